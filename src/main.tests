@@ -1,0 +1,59 @@
+// These tests run the real main on a simulated network, disk and clock.
+import tasks
+import server/scenarios { power_loss, start, write_bytes }
+
+with scenarios
+
+fn with_server(scenario: fn()) {
+  scenarios.run(main, settings: ["--listen", "127.0.0.1:8090"], scenario)
+}
+
+// Sends a request on the named connection, which stays open. Returns the reply, which is empty if
+// there wasn't one.
+fn send(connection: Str, request: Str) -> Text {
+  write_bytes(connection, "{request}\n", 10s).bytes().utf8_lossy().trim_end()
+}
+
+// ## Innings
+
+test "an innings keeps its name through a power failure" {
+  with_server(() => {
+    expect send("ann", "NEW eng overs=20 Cook Root Pope") == "OK"
+    power_loss()
+    start([])
+    expect send("bob", "new eng Salt Brook") == "ERR exists an innings already has that name"
+  })
+}
+
+test "an innings needs a proper lineup and limit" {
+  with_server(() => {
+    expect send("ann", "NEW") == "ERR bad usage: NEW innings [overs=N] batter batter ..."
+    expect send("ann", "NEW eng Cook") == "ERR bad list 2 to 22 different batters"
+    expect send("ann", "NEW eng Cook Root Cook") == "ERR bad list 2 to 22 different batters"
+    expect send("ann", "NEW eng overs=0 Cook Root") == "ERR bad the limit is 1 to 1000 overs"
+    expect send("ann", "NEW e:g Cook Root") == "ERR bad a name is 1 to 40 bytes, without = : or ,"
+  })
+}
+
+test "of the scorers who start the same innings at once, one succeeds" {
+  with_server(() => {
+    replies = simulate(only: [], () => tasks.map(["ann", "bob"], who => send(who, "NEW eng A B")))
+    expect replies.count(reply => reply == "OK") == 1
+  })
+}
+
+// ## Connections
+
+test "a line that isn't a command closes the connection, and the lines after it aren't run" {
+  with_server(() => {
+    reply = write_bytes("ann", "HELLO\nNEW eng Cook Root\n", 1s)
+    expect reply.bytes() == "ERR unknown there's no such command\n" and reply.is_closed()
+    expect send("bob", "NEW eng Cook Root") == "OK"
+  })
+}
+
+test "a line that's too long closes the connection" {
+  with_server(() => {
+    expect send("ann", "x".repeat(2_049)) == "ERR bad a line is at most 2048 bytes"
+  })
+}
