@@ -1,11 +1,21 @@
 // These tests run the real main on a simulated network, disk and clock.
 import tasks
-import server/scenarios { power_loss, start, write_bytes }
+import server/scenarios { power_loss, start, wait, write_bytes }
 
 with scenarios
 
+const tokens = "TOKENS=ann:ann-0123456789abcdef,bob:bob-0123456789abcdef"
+
+// The connections "ann" and "bob" are signed in as those scorers, and any other is a reader's.
 fn with_server(scenario: fn()) {
-  scenarios.run(main, settings: ["--listen", "127.0.0.1:8090"], scenario)
+  scenarios.run(main, settings: ["--listen", "127.0.0.1:8090", tokens], () => {
+    for scorer in ["ann", "bob"] { sign_in(scorer, scorer) }
+    scenario()
+  })
+}
+
+fn sign_in(connection: Str, scorer: Str) {
+  expect send(connection, "AUTH {scorer}-0123456789abcdef") == "OK scorer={scorer}"
 }
 
 // Sends a request on the named connection, which stays open. Returns the reply, which is empty if
@@ -21,7 +31,8 @@ test "an innings keeps its name through a power failure" {
     expect send("ann", "NEW eng overs=20 Cook Root Pope") == "OK"
     power_loss()
     start([])
-    expect send("bob", "new eng Salt Brook") == "ERR exists an innings already has that name"
+    sign_in("later", "bob")
+    expect send("later", "new eng Salt Brook") == "ERR exists an innings already has that name"
   })
 }
 
@@ -55,5 +66,26 @@ test "a line that isn't a command closes the connection, and the lines after it 
 test "a line that's too long closes the connection" {
   with_server(() => {
     expect send("ann", "x".repeat(2_049)) == "ERR bad a line is at most 2048 bytes"
+  })
+}
+
+test "only a scorer may write" {
+  with_server(() => {
+    expect send("reader", "NEW eng Cook Root")
+      == "ERR denied only a scorer may do that, so send AUTH first"
+  })
+}
+
+test "a wrong token closes the connection" {
+  with_server(() => {
+    reply = write_bytes("reader", "AUTH ann-0123456789abcdeg\nNEW eng Cook Root\n", 10s)
+    expect reply.bytes() == "ERR denied that's not a scorer's token\n" and reply.is_closed()
+  })
+}
+
+test "a scorer is still connected after lunch" {
+  with_server(() => {
+    wait(40m, jumps: 10)
+    expect send("ann", "NEW eng Cook Root") == "OK"
   })
 }

@@ -4,9 +4,10 @@ import ./notation { parse_name, parse_setup }
 import ./rejection { Rejection }
 import ./setup { Setup }
 
-pub type Request = create(innings: Name, setup: Setup)
+pub type Request = sign_in(token: Text) | create(innings: Name, setup: Setup)
 
 table Verb | usage: Str {
+  auth     | "AUTH token"
   new      | "NEW innings [overs=N] batter batter ..."
 }
 
@@ -16,6 +17,7 @@ pub fn parse(line: [u8]) -> Request {
   verb = Verb.from_name(words.first()?.lower_ascii() else "") else fail Rejection.unknown_command
   arguments = words[1..]
   match (verb, arguments) {
+    (:auth, [token]) => :sign_in(token)
     (:new, [innings, ..]) => :create(parse_name(innings), parse_setup(arguments[1..]))
     else => fail Rejection.bad_request("usage: {verb.usage}")
   }

@@ -1,17 +1,29 @@
 // Why a request was rejected. A rejected request changes nothing.
 
-pub type Rejection = unknown_command | bad_request(hint: Text) | innings_exists | too_many_innings
+pub type Rejection =
+  | unknown_command
+  | bad_request(hint: Text)
+  | wrong_token
+  | too_many_tries
+  | not_signed_in
+  | innings_exists
+  | too_many_innings
 
 // The line that the client gets: "ERR", a word for programs, and an explanation for people.
 pub fn Rejection.reply(self) -> Text {
   match self {
     :unknown_command => "ERR unknown there's no such command"
     :bad_request(hint) => "ERR bad {hint}"
+    :wrong_token => "ERR denied that's not a scorer's token"
+    :too_many_tries => "ERR denied too many wrong tokens, so try later"
+    :not_signed_in => "ERR denied only a scorer may do that, so send AUTH first"
     :innings_exists => "ERR exists an innings already has that name"
     :too_many_innings => "ERR full the server has no room for another innings"
   }
 }
 
 // A client that sends an unknown command may be speaking another protocol, so its later lines
-// mustn't run as commands.
-pub fn Rejection.closes_connection(self) -> Bool { self is :unknown_command }
+// mustn't run as commands. One that's guessing tokens has to connect again for each.
+pub fn Rejection.closes_connection(self) -> Bool {
+  self is :unknown_command | :wrong_token | :too_many_tries
+}

@@ -1,26 +1,29 @@
-// Handles one connection. A write gets its reply only once it's on disk.
+// Handles one connection: it reads each line, and sends the reply.
 import error
 import net
+import server/config
 import server/listener
-import server/rules
-import ./protocol { Request }
+import ./client { Client }
+import ./protocol
 import ./rejection { Rejection }
-import ./state { database }
 
 const max_line_size = 2_048
+const scorer_idle_timeout = 2h  // long enough for lunch, or a shower of rain
 
 pub const options: listener.Options = listener.Options {
   idle_timeout: 10m,
   request_read_timeout: 30s,
   shutdown_timeout: 4s,
   files_per_connection: 0,
+  evict_when_full: :any_idle,  // so that idle readers can't keep a scorer out
 }
 
-pub fn handle_connection(edit connection: listener.Connection) {
+pub fn handle_connection(edit connection: listener.Connection, tokens: config.Tokens) {
+  var client = Client(connection.socket)
   loop {
     connection.mark_idle()  // A shutdown doesn't wait for a connection that is between requests.
     line = connection.read_line(max_line_size)
-    reply = respond(protocol.parse(line)) catch e {
+    reply = client.respond(protocol.parse(line), tokens) catch e {
       match e {
         Rejection(reason) => {
           if reason.closes_connection() { return connection.send("{reason.reply()}\n") }
@@ -34,16 +37,12 @@ pub fn handle_connection(edit connection: listener.Connection) {
       }
     }
 
-    connection.send("{reply}\n")
-  }
-}
-
-fn respond(request: Request) -> Text {
-  match request {
-    :create(innings, setup) => {
-      database.change(rules.no_caller(), (state, _) => state.create(innings, setup))
-      "OK"
+    if client.scorer is not none {
+      connection.idle_timeout = scorer_idle_timeout
+      connection.evict_when_full = :never
     }
+
+    connection.send("{reply}\n")
   }
 }
 

@@ -1,0 +1,46 @@
+// Carries out one client's requests. A write returns only once it's on disk.
+import net
+import server/auth_throttle
+import server/config
+import server/rules
+import ./protocol { Request }
+import ./rejection { Rejection }
+import ./state { database, State }
+
+// What the server remembers about a connection.
+pub type Client { socket: net.ConnId, pub readonly scorer: Text? = none }
+
+pub fn Client.new(socket: net.ConnId) -> Client { Client { socket } }
+
+// Returns the reply, without its last newline.
+pub fn Client.respond(edit self, request: Request, tokens: config.Tokens) -> Text {
+  match request {
+    :sign_in(token) => @sign_in(token, tokens)
+    :create(innings, setup) => {
+      @change((state, _) => state.create(innings, setup))
+      "OK"
+    }
+  }
+}
+
+fn Client.sign_in(edit self, token: Str, tokens: config.Tokens) -> Text {
+  match auth_throttle.verify_token_text(@socket, token, tokens) {
+    :valid(scorer) => {
+      @scorer = scorer
+      "OK scorer={scorer}"
+    }
+    :invalid => fail Rejection.wrong_token
+    :try_later => fail Rejection.too_many_tries
+  }
+}
+
+fn Client.signed_in_scorer(self) -> Text { @scorer else fail Rejection.not_signed_in }
+
+// Every write goes through here, so only a scorer can make one. `apply` is given the scorer's name.
+fn Client.change<T: Copy + Owned>(
+  self,
+  apply: pure fn(edit State, Str) -> T fails Rejection uses nothing,
+) -> T {
+  scorer = @signed_in_scorer()
+  database.change(rules.no_caller(), (state, _) => apply(edit state, scorer))
+}
