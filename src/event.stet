@@ -1,0 +1,66 @@
+// What a scorer records. It's only what was seen, and leaves out all that a replay works out, such
+// as which over a ball was in.
+import ./name { Name }
+
+pub const max_runs = 99
+
+pub type Runs = Int where 0 <= it <= max_runs
+
+pub type Call = fair | wide | no_ball
+
+// Where a delivery's runs are entered, apart from the one that a wide or a no-ball costs.
+pub type Credit = batter | wides | byes | leg_byes
+
+pub table Kind     | call: Call | credit: Credit {
+  fair             | :fair      | :batter
+  byes             | :fair      | :byes
+  leg_byes         | :fair      | :leg_byes
+  wide             | :wide      | :wides
+  no_ball          | :no_ball   | :batter
+  no_ball_byes     | :no_ball   | :byes
+  no_ball_leg_byes | :no_ball   | :leg_byes
+}
+
+// If `is_running` is false, only the striker can be out that way, and no runs count.
+pub table Dismissal | is_bowlers: Bool | is_running: Bool | off_wide: Bool | off_no_ball: Bool {
+  bowled            | true             | false            | false          | false
+  caught            | true             | false            | false          | false
+  lbw               | true             | false            | false          | false
+  stumped           | true             | false            | true           | false
+  hit_wicket        | true             | false            | true           | false
+  hit_twice         | false            | false            | false          | true
+  run_out           | false            | true             | true           | true
+  obstructing       | false            | true             | true           | true
+}
+
+// The batter is named, so that a correction which changes the strike can't give the other one out.
+pub data Wicket {
+  how: Dismissal,
+  batter: Name,
+  fielder: Name? = none,
+  next: Name? = none,  // who comes in, if it isn't the first in the lineup who is yet to bat
+}
+
+pub data Ball {
+  bowler: Name,
+  runs: Runs,  // without the one that a wide or a no-ball costs
+  kind: Kind = :fair,
+  is_all_run: Bool = false,    // The 4 or 6 wasn't a boundary.
+  is_uncounted: Bool = false,  // The umpire miscounted, and this was one too many in its over.
+  is_relief: Bool = false,     // The bowler took over partway through an over.
+  faced: Name? = none,         // who the scorer saw on strike
+  wicket: Wicket? = none,
+} where is_possible(wicket, kind, runs)
+
+pub type Event = ball(Ball)
+
+pub fn is_possible(wicket: Wicket?, kind: Kind, runs: Runs) -> Bool {
+  how = wicket?.how else return true
+  suits_call = match kind.call {
+    :fair => true
+    :wide => how.off_wide
+    :no_ball => how.off_no_ball
+  }
+
+  suits_call and (how.is_running or runs == 0)
+}
