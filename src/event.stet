@@ -52,6 +52,11 @@ pub data Ball {
   wicket: Wicket? = none,
 } where is_possible(wicket, kind, runs)
 
+// All that the ball adds to the team's total.
+pub fn Ball.total_runs(self) -> Int {
+  @runs + if @kind.call is :fair { 0 } else { 1 }
+}
+
 pub type Event = ball(Ball)
 
 pub fn is_possible(wicket: Wicket?, kind: Kind, runs: Runs) -> Bool {
