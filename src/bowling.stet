@@ -1,0 +1,89 @@
+// The fielding side's half of a scorecard: the overs, and each bowler's figures.
+import ./event { Ball }
+import ./name { Name }
+
+pub const balls_per_over = 6
+
+pub data Bowler {
+  balls: Int = 0,  // those that count toward an over
+  maidens: Int = 0,
+  runs: Int = 0,
+  wickets: Int = 0,
+  wides: Int = 0,
+  no_balls: Int = 0,
+}
+
+pub data Over {
+  bowlers: List<Name> = [],  // in turn, so the last has the ball
+  balls: Int = 0,            // those that count
+  runs: Int = 0,
+  conceded: Int = 0,  // the runs that are charged to a bowler
+  wickets: Int = 0,
+}
+
+pub type Bowling {
+  pub readonly bowlers: Map<Name, Bowler> = Map(),  // in the order that they came on
+  pub readonly finished: List<Over> = [],
+  pub readonly over: Over = Over {},  // the one in progress
+}
+  claim 0 <= @over.balls < balls_per_over
+
+  // The bowlers' overs add up to the innings'.
+  claim @bowlers.values().sum(bowler => bowler.balls)
+    == balls_per_over * @finished.size + @over.balls
+
+pub fn Bowling.new() -> Bowling { Bowling {} }
+
+// How far the innings has got, in balls that count.
+pub fn Bowling.balls(self) -> Int { balls_per_over * @finished.size + @over.balls }
+
+// Returns none between overs.
+pub fn Bowling.current_bowler(self) -> Name? { @over.bowlers.last() }
+
+pub fn Bowling.bowled_previous_over(self, bowler: Name) -> Bool {
+  @finished.last() is some(previous) and previous.bowlers.has(bowler)
+}
+
+// Returns true if the ball finished the over.
+pub fn Bowling.bowl(edit self, ball: Ball, took_wicket: Bool) -> Bool {
+  // A wide or a no-ball doesn't count toward the over, and six balls that do count finish it.
+  spec counts = ball.kind.call is :fair and not ball.is_uncounted
+  claim @balls() == old @balls() + if counts { 1 } else { 0 }
+  claim result == (counts and old @over.balls == 5)
+
+  if @current_bowler() != ball.bowler { @over.bowlers.push(ball.bowler) }
+  edit bowler = @bowlers.get_or_insert(ball.bowler, Bowler {})
+
+  conceded = runs_conceded(ball)
+  bowler.runs += conceded
+  @over.conceded += conceded
+  @over.runs += ball.total_runs()
+
+  if took_wicket {
+    @over.wickets += 1
+    if ball.wicket is some(wicket) and wicket.how.is_bowlers { bowler.wickets += 1 }
+  }
+
+  match ball.kind.call {
+    :wide => bowler.wides += ball.total_runs()
+    :no_ball => bowler.no_balls += 1
+    :fair => if not ball.is_uncounted {
+      bowler.balls += 1
+      @over.balls += 1
+    }
+  }
+
+  if @over.balls < balls_per_over { return false }
+  if @over.is_maiden() { bowler.maidens += 1 }
+  @finished.push(replace(edit @over, Over {}))
+  true
+}
+
+fn Over.is_maiden(self) -> Bool { @conceded == 0 and @bowlers.size == 1 }
+
+fn runs_conceded(ball: Ball) -> Int {
+  match ball.kind.credit {
+    :batter | :wides => ball.total_runs()
+    :byes | :leg_byes => ball.total_runs() - ball.runs
+  }
+}
