@@ -137,8 +137,8 @@ pub fn Batting.swap_strike(edit self) {
 
 // A batter leaves, and `next` takes the same end. If there's no `next`, the innings is over.
 pub fn Batting.leave(edit self, name: Name, standing: Standing, next: Name?) {
-  require @is_at_crease(name)
-  require if next is some(newcomer) { @can_come_in(newcomer) }
+  proved require @is_at_crease(name)
+  proved require if next is some(newcomer) { @can_come_in(newcomer) }
 
   claim if standing.is_out() { is_out(@batters, name) }
 

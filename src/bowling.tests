@@ -1,11 +1,10 @@
-import ./notation { parse_event }
+import ./helpers { event }
 
 // Each ball is written as after the word "ball".
 fn after(balls: [Str]) -> Bowling {
   var bowling = Bowling()
   for text in balls {
-    line = "ball {text}"
-    match parse_event(line.words().list()) {
+    match event("ball {text}") {
       :ball(ball) => _ = bowling.bowl(ball, ball.wicket is not none)
     }
   }

@@ -1,0 +1,107 @@
+// The state of an innings between two events: which events fit there, and what each one does.
+import ./batting { Batting, is_out, Standing }
+import ./bowling { Bowling }
+import ./event { Ball, Event }
+import ./misfit { Misfit }
+import ./name { Name }
+import ./setup { OverLimit, Setup }
+
+pub type Score {
+  pub readonly over_limit: OverLimit?,
+  pub readonly batting: Batting,
+  pub readonly bowling: Bowling,
+}
+  // A batter who is out stays out.
+  claim every method {
+    every name: Name {
+      if is_out(old @batting.batters, name) { is_out(@batting.batters, name) }
+    }
+  }
+
+pub fn Score.new(setup: Setup) -> Score {
+  Score { over_limit: setup.over_limit, batting: Batting(setup.lineup), bowling: Bowling() }
+}
+
+// Returns none once the innings is over.
+pub fn Score.striker(self) -> Name? { @batting.crease?.striker }
+
+// ## What fits
+
+// Returns none if the event can come next.
+pub fn Score.misfit(self, event: Event) -> Misfit? {
+  striker = @striker() else return :innings_over
+  match event {
+    :ball(ball) => @batter_misfit(ball, striker) else @bowler_misfit(ball)
+  }
+}
+
+fn Score.batter_misfit(self, ball: Ball, striker: Name) -> Misfit? {
+  if ball.faced is some(named) and named != striker { return :not_on_strike(named, striker) }
+
+  wicket = try ball.wicket
+  if not wicket.how.is_running and wicket.batter != striker {
+    return :not_on_strike(wicket.batter, striker)
+  }
+
+  @departure_misfit(wicket.batter, wicket.next)
+}
+
+fn Score.departure_misfit(self, leaving: Name, next: Name?) -> Misfit? {
+  if not @batting.is_at_crease(leaving) { return :not_at_crease(leaving) }
+  if next is some(named) and not @batting.can_come_in(named) { return :cannot_come_in(named) }
+  none
+}
+
+// A bowler is checked on taking the ball, so a wrong one is reported once and not six times.
+fn Score.bowler_misfit(self, ball: Ball) -> Misfit? {
+  if @bowling.current_bowler() is some(current) {
+    if current == ball.bowler { return none }
+    if not ball.is_relief { return :another_bowlers_over(current) }
+  }
+
+  if @bowling.bowled_previous_over(ball.bowler) { :consecutive_overs(ball.bowler) } else { none }
+}
+
+// ## What an event does
+
+// Of an event that doesn't fit, this does as much as can be done, so that a scorer still sees a
+// whole card partway through a correction.
+pub fn Score.apply(edit self, event: Event) {
+  if @striker() is none { return }
+  match event {
+    :ball(ball) => @bowl(ball)
+  }
+}
+
+fn Score.bowl(edit self, ball: Ball) {
+  takes_wicket = ball.wicket is some(named) and @batting.is_at_crease(named.batter)
+  @batting.face(ball)
+  ends_over = @bowling.bowl(ball, takes_wicket)
+  if takes_wicket and ball.wicket is some(wicket) {
+    @replace_batter(wicket.batter, :out(wicket, ball.bowler), wicket.next)
+  }
+
+  if ends_over { @end_over() }
+}
+
+fn Score.replace_batter(edit self, leaving: Name, standing: Standing, named: Name?) {
+  proved require @batting.is_at_crease(leaving)
+
+  next: Name? = if @is_out_of_overs() {
+    none
+  } else if named is some(newcomer) and @batting.can_come_in(newcomer) {
+    newcomer
+  } else {
+    @batting.next_in_lineup()
+  }
+
+  @batting.leave(leaving, standing, next)
+}
+
+fn Score.end_over(edit self) {
+  if @is_out_of_overs() { @batting.close() } else { @batting.swap_strike() }
+}
+
+fn Score.is_out_of_overs(self) -> Bool {
+  @over_limit is some(limit) and @bowling.finished.size >= limit
+}

@@ -1,0 +1,66 @@
+import ./helpers { england, event, maiden }
+
+// Returns the score after events that all have to fit.
+fn after(events: List<Text>, setup: Setup = england) -> Score {
+  var score = Score(setup)
+  for text in events {
+    if score.misfit(event(text)) is some(misfit) { panic("{text}: {misfit.explain()}") }
+    score.apply(event(text))
+  }
+
+  score
+}
+
+fn Score.objection(self, text: Str) -> Text { @misfit(event(text))?.explain() else "fits" }
+
+test "the strike changes after an over, unless its last ball was a single" {
+  expect after(maiden("Starc")).striker() == "Root"
+  expect after(List.filled(5, "ball Starc 0") + ["ball Starc 1"]).striker() == "Cook"
+}
+
+test "a batter who comes in after an over's last ball isn't on strike" {
+  expect after(List.filled(5, "ball Starc 0") + ["ball Starc 0 bowled=Cook"]).striker() == "Root"
+}
+
+test "after a run out, the new batter takes the end that the completed runs led to" {
+  expect after(["ball Starc 1 run_out=Root next=Stokes"]).striker() == "Stokes"
+  expect after(["ball Starc 1 run_out=Cook"]).striker() == "Root"
+}
+
+test "a ball has to name the batters where they are" {
+  score = after(["ball Starc 0 bowled=Cook"])
+  expect score.objection("ball Starc 0 faced=Pope") == "fits"
+  expect score.objection("ball Starc 0 faced=Cook") == "Pope is on strike, not Cook"
+  expect score.objection("ball Starc 0 caught=Root") == "Pope is on strike, not Root"
+  expect score.objection("ball Starc 0 run_out=Root") == "fits"
+  expect score.objection("ball Starc 0 run_out=Cook") == "Cook isn't at the crease"
+  expect score.objection("ball Starc 0 lbw=Pope next=Cook") == "Cook isn't waiting to bat"
+  expect score.objection("ball Starc 0 lbw=Pope next=Root") == "Root isn't waiting to bat"
+}
+
+test "a bowler finishes an over unless relieved, and takes no part in the next" {
+  expect after(maiden("Starc")).objection("ball Starc 0") == "Starc bowled in the previous over"
+
+  score = after(maiden("Starc") + ["ball Lyon 0 wide"])
+  expect score.objection("ball Head 0") == "Lyon's over isn't finished"
+  expect score.objection("ball Head 0 relief") == "fits"
+  expect score.objection("ball Starc 0 relief") == "Starc bowled in the previous over"
+}
+
+test "the innings ends when nobody is left to come in" {
+  score = after(["ball Starc 0 lbw=Cook", "ball Starc 0 lbw=Pope", "ball Starc 0 lbw=Stokes"])
+  expect score.batting.wickets == 3 and score.objection("ball Starc 0") == "the innings is over"
+}
+
+test "the innings ends at its limit of overs, and nobody comes in after the last ball" {
+  last = each("ball Starc 0", "ball Starc 0 lbw=Cook")
+  score = after(List.filled(5, "ball Starc 0") + ["{last}"], Setup { ..england, over_limit: 1 })
+  expect score.objection("ball Lyon 0") == "the innings is over"
+  expect score.batting.batters.keys() == ["Cook", "Root"]
+}
+
+test "a ball whose batter isn't at the crease keeps its runs, and takes no wicket" {
+  var score = Score(england)
+  score.apply(event("ball Starc 2 run_out=Stokes"))
+  expect score.batting.total == 2 and score.batting.wickets == 0
+}
