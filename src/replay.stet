@@ -1,0 +1,102 @@
+// Replays an innings from its first ball. Every figure that anyone sees comes from here.
+import ./batting { is_out }
+import ./event { Event }
+import ./misfit { Misfit }
+import ./name { Name }
+import ./score { Score }
+import ./setup { Setup }
+
+// An entry keeps its id however the entries around it change.
+pub type EntryId = distinct Int
+
+pub data Entry { id: EntryId, event: Event }
+
+// An entry, and what the replay made of it.
+pub data Line {
+  entry: Entry,
+  balls_before: Int,  // how many balls that count came before it
+  faced: Name?,       // none unless it's a delivery within the innings
+  total: Int,         // after it
+  wickets: Int,       // after it
+  misfit: Misfit?,
+}
+
+pub data Card { score: Score, lines: List<Line> }
+
+pub fn replay(setup: Setup, entries: [Entry]) -> Card {
+  // Each entry has its line.
+  claim result.lines.size == entries.size
+  claim every i in 0..entries.size { result.lines[i].entry == entries[i] }
+
+  // **Once an entry that fits has a batter out,** that batter faces no later ball.
+  claim every later in 0..entries.size {
+    every earlier in 0..later {
+      if dismissed(result.lines[earlier]) is some(name) { result.lines[later].faced != name }
+    }
+  }
+
+  var score = Score(setup), lines = List<Line>()
+  for at, entry in entries {
+    invariant lines.size == at and every i in 0..at { lines[i].entry == entries[i] }
+    invariant every line in lines {
+      if dismissed(line) is some(name) { is_out(score.batting.batters, name) }
+    }
+
+    invariant every later in 0..at {
+      every earlier in 0..later {
+        if dismissed(lines[earlier]) is some(name) { lines[later].faced != name }
+      }
+    }
+
+    lines.push(play(edit score, entry))
+  }
+
+  Card { score, lines }
+}
+
+// Who is out on this line, going by what the scorer wrote.
+spec fn dismissed(line: Line) -> Name? {
+  if line.misfit is not none { return none }
+  match line.entry.event {
+    :ball(ball) => ball.wicket?.batter
+  }
+}
+
+fn play(edit score: Score, entry: Entry) -> Line {
+  claim result.entry == entry
+  claim if dismissed(result) is some(name) { is_out(score.batting.batters, name) }
+  claim every name: Name {
+    if is_out(old score.batting.batters, name) {
+      is_out(score.batting.batters, name) and result.faced != name
+    }
+  }
+
+  // A delivery that fits was faced by somebody, who is the batter that it names if it names one.
+  claim if result.misfit is none and entry.event is :ball(ball) {
+    result.faced is not none and (ball.faced is none or ball.faced == result.faced)
+  }
+
+  balls_before = score.bowling.balls()
+  faced = if entry.event is :ball(_) { score.striker() } else { none }
+  misfit = score.misfit(entry.event)
+  score.apply(entry.event)
+  Line {
+    entry,
+    balls_before,
+    faced,
+    total: score.batting.total,
+    wickets: score.batting.wickets,
+    misfit,
+  }
+}
+
+// Returns the first entry that doesn't fit, and why.
+pub fn first_misfit(setup: Setup, entries: [Entry]) -> (EntryId, Misfit)? {
+  claim (result is none) == replay(setup, entries).lines.all(line => line.misfit is none)
+
+  for line in replay(setup, entries).lines {
+    if line.misfit is some(misfit) { return (line.entry.id, misfit) }
+  }
+
+  none
+}

@@ -1,0 +1,34 @@
+import ./helpers { england, event, maiden }
+
+// Numbers the events from 1.
+fn entries(events: List<Text>) -> List<Entry> {
+  List.filled_by(events.size, i => Entry { id: EntryId(i + 1), event: event(events[i]) })
+}
+
+test "each line has who faced the ball, and the score after it" {
+  events: List<Text> = [
+    "ball Starc 1",
+    "ball Starc 0 wide",
+    "ball Starc 0 lbw=Root",
+    "ball Starc 4",
+  ]
+  lines = replay(england, entries(events)).lines
+  expect lines.filter_map(line => line.faced) == ["Cook", "Root", "Root", "Pope"]
+  expect lines.map(line => line.balls_before) == [0, 1, 1, 2]
+  expect lines.map(line => (line.total, line.wickets)) == [(1, 0), (2, 0), (2, 1), (6, 1)]
+}
+
+test "an early wide draws the next bowler's first ball into the over" {
+  var events = maiden("Starc") + maiden("Lyon")
+  expect first_misfit(england, entries(events)) is none
+
+  events[2] = "ball Starc 0 wide"
+  expect first_misfit(england, entries(events))
+    == (EntryId(7), Misfit.another_bowlers_over("Starc"))
+}
+
+test "a ball after the innings is over is faced by nobody, and scores nothing" {
+  pair = Setup { lineup: ["Cook", "Root"] }
+  card = replay(pair, entries(["ball Starc 0 lbw=Cook", "ball Starc 4"]))
+  expect card.lines[1] is Line { faced: none, total: 0, misfit: some(:innings_over), .. }
+}
