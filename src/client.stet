@@ -3,9 +3,11 @@ import net
 import server/auth_throttle
 import server/config
 import server/rules
-import ./protocol { Request }
+import ./commands
+import ./name { Name }
+import ./protocol { Command, Request }
 import ./rejection { Rejection }
-import ./state { database, State }
+import ./state { database }
 
 // What the server remembers about a connection.
 pub type Client { socket: net.ConnId, pub readonly scorer: Text? = none }
@@ -16,10 +18,7 @@ pub fn Client.new(socket: net.ConnId) -> Client { Client { socket } }
 pub fn Client.respond(edit self, request: Request, tokens: config.Tokens) -> Text {
   match request {
     :sign_in(token) => @sign_in(token, tokens)
-    :create(innings, setup) => {
-      @change((state, _) => state.create(innings, setup))
-      "OK"
-    }
+    :write(innings, command) => @write(innings, command)
   }
 }
 
@@ -36,11 +35,7 @@ fn Client.sign_in(edit self, token: Str, tokens: config.Tokens) -> Text {
 
 fn Client.signed_in_scorer(self) -> Text { @scorer else fail Rejection.not_signed_in }
 
-// Every write goes through here, so only a scorer can make one. `apply` is given the scorer's name.
-fn Client.change<T: Copy + Owned>(
-  self,
-  apply: pure fn(edit State, Str) -> T fails Rejection uses nothing,
-) -> T {
-  scorer = @signed_in_scorer()
-  database.change(rules.no_caller(), (state, _) => apply(edit state, scorer))
+fn Client.write(self, innings: Name, command: Command) -> Text {
+  _ = @signed_in_scorer()
+  database.change(rules.no_caller(), (state, _) => commands.run(edit state, innings, command))
 }

@@ -53,6 +53,57 @@ test "of the scorers who start the same innings at once, one succeeds" {
   })
 }
 
+// ## Scoring
+
+// Sends requests that all have to succeed.
+fn send_all(connection: Str, requests: [Text]) {
+  for request in requests { expect send(connection, request).starts_with("OK") }
+}
+
+// Starts the innings "eng" with these events, whose ids count from 1.
+fn score_innings(events: List<Text>) {
+  send_all("ann", ["NEW eng Cook Root Pope Stokes"])
+  send_all("ann", events.map(event => "ADD eng {event}"))
+}
+
+test "each ball is answered with the score, and one that doesn't fit is refused" {
+  with_server(() => {
+    score_innings([])
+    expect send("ann", "ADD eng ball Starc 1")
+      == "OK id=1 score=1/0 overs=0.1 striker=Root non_striker=Cook"
+    expect send("ann", "ADD eng ball Starc 0 lbw=Cook") == "ERR misfit Root is on strike, not Cook"
+    expect send("bob", "ADD eng ball Starc 0 lbw=Root")
+      == "OK id=2 score=1/1 overs=0.2 striker=Pope non_striker=Cook"
+    expect send("ann", "ADD aus ball Wood 0") == "ERR missing there's no such innings"
+  })
+}
+
+test "when two scorers add the same ball at once, it's entered once" {
+  with_server(() => {
+    score_innings(["ball Starc 1"])
+    replies = simulate(only: [], () => {
+      tasks.map(["ann", "bob"], scorer => send(scorer, "ADD eng after=1 ball Starc 4"))
+    })
+
+    expect replies.sorted() == [
+      "ERR moved the last entry is 2",
+      "OK id=2 score=5/0 overs=0.2 striker=Root non_striker=Cook",
+    ]
+  })
+}
+
+test "whatever fails, a confirmed ball is kept, and sending it again doesn't double it" {
+  with_server(() => {
+    score_innings([])
+    first = simulate(() => send("ann", "ADD eng after=0 ball Starc 4"))
+
+    sign_in("later", "ann")
+    second = send("later", "ADD eng after=0 ball Starc 4")
+    expect second == "ERR moved the last entry is 1" or not first.starts_with("OK")
+    expect send("later", "ADD eng ball Starc 0").starts_with("OK id=2 score=4/0 overs=0.2")
+  })
+}
+
 // ## Connections
 
 test "a line that isn't a command closes the connection, and the lines after it aren't run" {

@@ -2,6 +2,7 @@
 import ./event { Ball, Dismissal, Event, is_possible, Kind, max_runs, Runs, Wicket }
 import ./name { Name }
 import ./rejection { Rejection }
+import ./replay { EntryId }
 import ./setup { Lineup, max_batters, max_overs, OverLimit, Setup }
 
 pub fn parse_name(word: Str) -> Name {
@@ -11,6 +12,8 @@ pub fn parse_name(word: Str) -> Name {
 fn parse_number(word: Str) -> Int {
   word.parse_digits(10) else fail Rejection.bad_request("expected a whole number")
 }
+
+pub fn parse_id(word: Str) -> EntryId { EntryId(parse_number(word)) }
 
 fn parse_runs(word: Str) -> Runs {
   Runs.of(parse_number(word)) else fail Rejection.bad_request("runs are 0 to {max_runs}")

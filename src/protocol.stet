@@ -1,14 +1,19 @@
 // Parses a line into a request. README.md describes the commands.
+import ./event { Event }
 import ./name { Name }
-import ./notation { parse_name, parse_setup }
+import ./notation { parse_event, parse_id, parse_name, parse_setup }
 import ./rejection { Rejection }
+import ./replay { EntryId }
 import ./setup { Setup }
 
-pub type Request = sign_in(token: Text) | create(innings: Name, setup: Setup)
+pub type Request = sign_in(token: Text) | write(innings: Name, command: Command)
+
+pub type Command = create(Setup) | add(event: Event, after: EntryId?)
 
 table Verb | usage: Str {
   auth     | "AUTH token"
   new      | "NEW innings [overs=N] batter batter ..."
+  add      | "ADD innings [after=ID] event"
 }
 
 pub fn parse(line: [u8]) -> Request {
@@ -18,7 +23,21 @@ pub fn parse(line: [u8]) -> Request {
   arguments = words[1..]
   match (verb, arguments) {
     (:auth, [token]) => :sign_in(token)
-    (:new, [innings, ..]) => :create(parse_name(innings), parse_setup(arguments[1..]))
-    else => fail Rejection.bad_request("usage: {verb.usage}")
+    (_, [innings, ..]) => :write(parse_name(innings), parse_command(verb, arguments[1..]))
+    else => fail misuse(verb)
   }
 }
+
+// `words` are those after the innings' name.
+fn parse_command(verb: Verb, words: [Str]) -> Command {
+  match (verb, words) {
+    (:new, _) => :create(parse_setup(words))
+    (:add, [first, ..]) => match first.strip_prefix("after=") {
+      some(id) => :add(parse_event(words[1..]), parse_id(id))
+      none => :add(parse_event(words), none)
+    }
+    else => fail misuse(verb)
+  }
+}
+
+fn misuse(verb: Verb) -> Rejection { :bad_request("usage: {verb.usage}") }

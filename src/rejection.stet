@@ -1,4 +1,6 @@
 // Why a request was rejected. A rejected request changes nothing.
+import ./misfit { Misfit }
+import ./replay { EntryId }
 
 pub type Rejection =
   | unknown_command
@@ -8,6 +10,10 @@ pub type Rejection =
   | not_signed_in
   | innings_exists
   | too_many_innings
+  | no_such_innings
+  | too_many_entries(limit: Int)
+  | not_last(last: EntryId)
+  | misfit(Misfit)
 
 // The line that the client gets: "ERR", a word for programs, and an explanation for people.
 pub fn Rejection.reply(self) -> Text {
@@ -19,6 +25,10 @@ pub fn Rejection.reply(self) -> Text {
     :not_signed_in => "ERR denied only a scorer may do that, so send AUTH first"
     :innings_exists => "ERR exists an innings already has that name"
     :too_many_innings => "ERR full the server has no room for another innings"
+    :no_such_innings => "ERR missing there's no such innings"
+    :too_many_entries(limit) => "ERR full an innings has at most {limit} entries"
+    :not_last(last) => "ERR moved the last entry is {last}"
+    :misfit(misfit) => "ERR misfit {misfit.explain()}"
   }
 }
 
