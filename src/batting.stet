@@ -1,11 +1,11 @@
 // The batting side's half of a scorecard: the total, the batters, the extras and the partnerships.
-import ./event { Ball, Wicket }
+import ./event { Ball, Runs, Wicket }
 import ./name { Name }
 import ./setup { Lineup }
 
-pub type Standing = not_out | out(wicket: Wicket, bowler: Name)
+pub type Standing = not_out | retired_hurt | retired_out | out(wicket: Wicket, bowler: Name)
 
-pub fn Standing.is_out(self) -> Bool { self is :out(_, _) }
+pub fn Standing.is_out(self) -> Bool { self is :retired_out | :out(_, _) }
 
 pub data Batter {
   runs: Int = 0,
@@ -15,9 +15,15 @@ pub data Batter {
   standing: Standing = :not_out,
 }
 
-pub data Extras { byes: Int = 0, leg_byes: Int = 0, wides: Int = 0, no_balls: Int = 0 }
+pub data Extras {
+  byes: Int = 0,
+  leg_byes: Int = 0,
+  wides: Int = 0,
+  no_balls: Int = 0,
+  penalties: Int = 0,
+}
 
-pub fn Extras.total(self) -> Int { @byes + @leg_byes + @wides + @no_balls }
+pub fn Extras.total(self) -> Int { @byes + @leg_byes + @wides + @no_balls + @penalties }
 
 pub data Crease { striker: Name, non_striker: Name }
 
@@ -39,6 +45,7 @@ pub type Batting {
       + @extras.leg_byes
       + @extras.wides
       + @extras.no_balls
+      + @extras.penalties
 
   // Each run belongs to one partnership.
   claim @total == @partnerships.sum(partnership => partnership.runs)
@@ -62,7 +69,7 @@ spec fn is_in(batters: Map<Name, Batter>, name: Name) -> Bool {
 }
 
 pub spec fn is_out(batters: Map<Name, Batter>, name: Name) -> Bool {
-  batters.get(name)?.standing is some(:out(_, _))
+  batters.get(name)?.standing is some(:retired_out | :out(_, _))
 }
 
 pub fn Batting.new(lineup: Lineup) -> Batting {
@@ -84,9 +91,13 @@ pub fn Batting.is_at_crease(self, name: Name) -> Bool {
 }
 
 pub fn Batting.can_come_in(self, name: Name) -> Bool {
-  @lineup.has(name) and not @batters.has(name)
+  match @batters.get(name) {
+    some(batter) => batter.standing is :retired_hurt
+    none => @lineup.has(name)
+  }
 }
 
+// A batter who retired hurt is passed over, since only the scorer knows when they're fit.
 pub fn Batting.next_in_lineup(self) -> Name? { @lineup.first_where(name => not @batters.has(name)) }
 
 // Enters a delivery's runs, and leaves the batters at the ends that they ran to.
@@ -128,6 +139,12 @@ fn Batter.add_hit(edit self, ball: Ball) {
   if ball.runs == 6 and not ball.is_all_run { @sixes += 1 }
 }
 
+pub fn Batting.add_penalty(edit self, runs: Runs) {
+  @total += runs
+  @extras.penalties += runs
+  @partnerships[@partnerships.size - 1].runs += runs
+}
+
 pub fn Batting.swap_strike(edit self) {
   @crease = @crease.map(old_crease => Crease {
     striker: old_crease.non_striker,
@@ -154,7 +171,7 @@ pub fn Batting.leave(edit self, name: Name, standing: Standing, next: Name?) {
 
   was_striker = crease.striker == name
   partner = if was_striker { crease.non_striker } else { crease.striker }
-  @batters[newcomer] = Batter {}
+  @batters.get_or_insert(newcomer, Batter {}).standing = :not_out
   @partnerships.push(Partnership { first: partner, second: newcomer })
   @crease = if was_striker {
     Crease { striker: newcomer, non_striker: partner }

@@ -1,4 +1,4 @@
-import ./event { Kind, Runs }
+import ./event { Kind }
 
 fn after(balls: [(Runs, Kind)]) -> Batting {
   var batting = Batting(["Cook", "Root", "Pope"])

@@ -1,5 +1,5 @@
 // The fielding side's half of a scorecard: the overs, and each bowler's figures.
-import ./event { Ball }
+import ./event { Ball, Runs }
 import ./name { Name }
 
 pub const balls_per_over = 6
@@ -78,6 +78,18 @@ pub fn Bowling.bowl(edit self, ball: Ball, took_wicket: Bool) -> Bool {
   @finished.push(replace(edit @over, Over {}))
   true
 }
+
+// An over that was called early counts as a whole one, for the innings and for whoever ended it.
+pub fn Bowling.end_over_early(edit self) {
+  name = @current_bowler() else panic("an over is in progress")
+  edit bowler = @bowlers.get(name) else panic("the current bowler has figures")
+  bowler.balls += balls_per_over - @over.balls
+  if @over.is_maiden() { bowler.maidens += 1 }
+  @finished.push(replace(edit @over, Over {}))
+}
+
+// Penalty runs aren't any bowler's. Between overs, they go in the one to come.
+pub fn Bowling.add_penalty(edit self, runs: Runs) { @over.runs += runs }
 
 fn Over.is_maiden(self) -> Bool { @conceded == 0 and @bowlers.size == 1 }
 

@@ -4,9 +4,8 @@ import ./helpers { event }
 fn after(balls: [Str]) -> Bowling {
   var bowling = Bowling()
   for text in balls {
-    match event("ball {text}") {
-      :ball(ball) => _ = bowling.bowl(ball, ball.wicket is not none)
-    }
+    :ball(ball) = event("ball {text}") else panic("it's a ball")
+    _ = bowling.bowl(ball, ball.wicket is not none)
   }
 
   bowling

@@ -57,7 +57,15 @@ pub fn Ball.total_runs(self) -> Int {
   @runs + if @kind.call is :fair { 0 } else { 1 }
 }
 
-pub type Event = ball(Ball)
+// A batter who retires hurt isn't out, and may come back.
+pub data Retirement { batter: Name, is_out: Bool = false, next: Name? = none }
+
+pub type Event =
+  | ball(Ball)
+  | swap           // The batters aren't at the ends that the runs suggest, as after a short run.
+  | short_over     // The umpire miscounted, and called the over early.
+  | penalty(Runs)  // awarded to the batting side
+  | retire(Retirement)
 
 pub fn is_possible(wicket: Wicket?, kind: Kind, runs: Runs) -> Bool {
   how = wicket?.how else return true

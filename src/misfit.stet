@@ -8,6 +8,7 @@ pub type Misfit =
   | cannot_come_in(named: Name)
   | another_bowlers_over(bowler: Name)
   | consecutive_overs(bowler: Name)
+  | between_overs
 
 pub fn Misfit.explain(self) -> Text {
   match self {
@@ -17,5 +18,6 @@ pub fn Misfit.explain(self) -> Text {
     :cannot_come_in(named) => "{named} isn't waiting to bat"
     :another_bowlers_over(bowler) => "{bowler}'s over isn't finished"
     :consecutive_overs(bowler) => "{bowler} bowled in the previous over"
+    :between_overs => "no over is in progress"
   }
 }

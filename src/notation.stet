@@ -1,5 +1,5 @@
 // Reads what a scorer writes, and writes an event back in the same words.
-import ./event { Ball, Dismissal, Event, is_possible, Kind, max_runs, Runs, Wicket }
+import ./event { Ball, Dismissal, Event, is_possible, Kind, max_runs, Retirement, Runs, Wicket }
 import ./name { Name }
 import ./rejection { Rejection }
 import ./replay { EntryId }
@@ -71,7 +71,13 @@ fn Details.check_all_read(self) {
 pub fn parse_event(words: [Str]) -> Event {
   match words {
     ["ball", bowler, runs, ..] => :ball(parse_ball(bowler, parse_runs(runs), words[3..]))
-    else => fail Rejection.bad_request("expected ball BOWLER RUNS")
+    ["swap"] => :swap
+    ["short_over"] => :short_over
+    ["penalty", runs] => :penalty(parse_runs(runs))
+    ["retire", batter, ..] => :retire(parse_retirement(batter, words[2..]))
+    else => fail Rejection.bad_request(
+      "expected ball BOWLER RUNS, swap, short_over, penalty RUNS or retire BATTER"
+    )
   }
 }
 
@@ -115,11 +121,24 @@ fn take_wicket(edit details: Details) -> Wicket? {
   none
 }
 
+fn parse_retirement(batter: Str, words: [Str]) -> Retirement {
+  var details = Details(words)
+  is_out = details.take_flag("out")
+  next = details.take_name("next")
+  details.check_all_read()
+  Retirement { batter: parse_name(batter), is_out, next }
+}
+
 // ## Writing an event
 
 pub fn format_event(event: Event) -> Text {
   match event {
     :ball(ball) => format_ball(ball)
+    :swap => "swap"
+    :short_over => "short_over"
+    :penalty(runs) => "penalty {runs}"
+    :retire(Retirement { batter, is_out, next }) =>
+      "retire {batter}{if is_out { " out" } else { "" }}{format_detail("next", next)}"
   }
 }
 

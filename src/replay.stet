@@ -59,6 +59,8 @@ spec fn dismissed(line: Line) -> Name? {
   if line.misfit is not none { return none }
   match line.entry.event {
     :ball(ball) => ball.wicket?.batter
+    :retire(retirement) => if retirement.is_out { retirement.batter } else { none }
+    :swap | :short_over | :penalty(_) => none
   }
 }
 

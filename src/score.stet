@@ -1,7 +1,7 @@
 // The state of an innings between two events: which events fit there, and what each one does.
 import ./batting { Batting, is_out, Standing }
 import ./bowling { Bowling }
-import ./event { Ball, Event }
+import ./event { Ball, Event, Retirement }
 import ./misfit { Misfit }
 import ./name { Name }
 import ./setup { OverLimit, Setup }
@@ -32,6 +32,9 @@ pub fn Score.misfit(self, event: Event) -> Misfit? {
   striker = @striker() else return :innings_over
   match event {
     :ball(ball) => @batter_misfit(ball, striker) else @bowler_misfit(ball)
+    :short_over => if @bowling.current_bowler() is none { :between_overs } else { none }
+    :retire(retirement) => @departure_misfit(retirement.batter, retirement.next)
+    :swap | :penalty(_) => none
   }
 }
 
@@ -70,6 +73,20 @@ pub fn Score.apply(edit self, event: Event) {
   if @striker() is none { return }
   match event {
     :ball(ball) => @bowl(ball)
+    :swap => @batting.swap_strike()
+    :short_over => if @bowling.current_bowler() is not none {
+      @bowling.end_over_early()
+      @end_over()
+    }
+    :penalty(runs) => {
+      @batting.add_penalty(runs)
+      @bowling.add_penalty(runs)
+    }
+    :retire(Retirement { batter, is_out: counts_as_out, next }) => if @batting.is_at_crease(
+      batter
+    ) {
+      @replace_batter(batter, if counts_as_out { :retired_out } else { :retired_hurt }, next)
+    }
   }
 }
 

@@ -64,3 +64,33 @@ test "a ball whose batter isn't at the crease keeps its runs, and takes no wicke
   score.apply(event("ball Starc 2 run_out=Stokes"))
   expect score.batting.total == 2 and score.batting.wickets == 0
 }
+
+test "a swap puts the other batter on strike" {
+  expect after(["ball Starc 1", "swap"]).striker() == "Cook"
+}
+
+test "a short over counts as a whole one" {
+  score = after(List.filled(5, "ball Starc 0") + ["short_over"])
+  expect score.striker() == "Root" and score.bowling.balls() == 6
+  expect score.bowling.bowlers["Starc"].balls == 6 and score.bowling.bowlers["Starc"].maidens == 1
+  expect score.objection("ball Lyon 0") == "fits"
+  expect score.objection("short_over") == "no over is in progress"
+}
+
+test "penalty runs are extras, and don't spoil a maiden or change the strike" {
+  score = after(["ball Starc 0", "penalty 5"] + List.filled(5, "ball Starc 0"))
+  expect score.batting.total == 5 and score.batting.extras.penalties == 5
+  expect score.bowling.bowlers["Starc"].maidens == 1 and score.striker() == "Root"
+}
+
+test "a batter who retired hurt can resume with the same runs" {
+  score = after(["ball Starc 4", "retire Cook", "ball Starc 0 lbw=Pope next=Cook", "ball Starc 2"])
+  expect score.batting.batters["Cook"].runs == 6 and score.batting.wickets == 1
+}
+
+test "a batter who retired out is a wicket, and can't come back" {
+  score = after(["retire Cook out"])
+  expect score.batting.wickets == 1
+  expect score.objection("retire Root next=Cook") == "Cook isn't waiting to bat"
+  expect score.objection("retire Cook") == "Cook isn't at the crease"
+}
