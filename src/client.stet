@@ -8,9 +8,10 @@ import ./name { Name }
 import ./protocol { Command, Request }
 import ./rejection { Rejection }
 import ./state { database }
+import ./view { View }
 
 // What the server remembers about a connection.
-pub type Client { socket: net.ConnId, pub readonly scorer: Text? = none }
+pub type Client { socket: net.ConnId, pub readonly scorer: Text? = none, view: View? = none }
 
 pub fn Client.new(socket: net.ConnId) -> Client { Client { socket } }
 
@@ -19,6 +20,8 @@ pub fn Client.respond(edit self, request: Request, tokens: config.Tokens) -> Tex
   match request {
     :sign_in(token) => @sign_in(token, tokens)
     :write(innings, command) => @write(innings, command)
+    :view(innings) => @open(View.of_committed(innings, database.state().book(innings)))
+    :page(section, number) => (@view else fail Rejection.no_view).page(section, number)
   }
 }
 
@@ -34,6 +37,12 @@ fn Client.sign_in(edit self, token: Str, tokens: config.Tokens) -> Text {
 }
 
 fn Client.signed_in_scorer(self) -> Text { @scorer else fail Rejection.not_signed_in }
+
+fn Client.open(edit self, take view: View) -> Text {
+  heading = view.heading()
+  @view = view
+  heading
+}
 
 fn Client.write(self, innings: Name, command: Command) -> Text {
   _ = @signed_in_scorer()

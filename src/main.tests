@@ -1,6 +1,6 @@
 // These tests run the real main on a simulated network, disk and clock.
 import tasks
-import server/scenarios { power_loss, start, wait, write_bytes }
+import server/scenarios { power_loss, set_disk_fault, start, wait, write_bytes }
 
 with scenarios
 
@@ -101,6 +101,33 @@ test "whatever fails, a confirmed ball is kept, and sending it again doesn't dou
     second = send("later", "ADD eng after=0 ball Starc 4")
     expect second == "ERR moved the last entry is 1" or not first.starts_with("OK")
     expect send("later", "ADD eng ball Starc 0").starts_with("OK id=2 score=4/0 overs=0.2")
+  })
+}
+
+// ## Reading
+
+test "a reader's pages stay as they were until the next VIEW" {
+  with_server(() => {
+    score_innings(["ball Starc 4"])
+    expect send("reader", "PAGE card") == "ERR missing no card is open, so send VIEW first"
+    expect send("reader", "VIEW eng")
+      == "OK innings=eng revision=1 score=4/0 overs=0.1 striker=Cook non_striker=Root"
+
+    send_all("ann", ["ADD eng ball Starc 6"])
+    expect send("reader", "PAGE overs").ends_with("over 1 bowlers=Starc balls=1 runs=4 wickets=0")
+    expect send("reader", "PAGE overs 2") == "ERR missing the pages are 1 to 1"
+
+    send_all("reader", ["VIEW eng"])
+    expect send("reader", "PAGE overs").ends_with("over 1 bowlers=Starc balls=2 runs=10 wickets=0")
+  })
+}
+
+test "a ball that can't be saved isn't shown to readers" {
+  with_server(() => {
+    score_innings([])
+    set_disk_fault(:full)
+    expect send("ann", "ADD eng ball Starc 4").starts_with("ERR down")
+    expect send("reader", "VIEW eng").starts_with("OK innings=eng revision=0 score=0/0")
   })
 }
 

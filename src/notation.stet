@@ -9,7 +9,7 @@ pub fn parse_name(word: Str) -> Name {
   Name.of(word) else fail Rejection.bad_request("a name is 1 to 40 bytes, without = : or ,")
 }
 
-fn parse_number(word: Str) -> Int {
+pub fn parse_number(word: Str) -> Int {
   word.parse_digits(10) else fail Rejection.bad_request("expected a whole number")
 }
 

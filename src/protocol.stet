@@ -1,12 +1,17 @@
 // Parses a line into a request. README.md describes the commands.
 import ./event { Event }
 import ./name { Name }
-import ./notation { parse_event, parse_id, parse_name, parse_setup }
+import ./notation { parse_event, parse_id, parse_name, parse_number, parse_setup }
 import ./rejection { Rejection }
 import ./replay { EntryId }
 import ./setup { Setup }
+import ./view { Section }
 
-pub type Request = sign_in(token: Text) | write(innings: Name, command: Command)
+pub type Request =
+  | sign_in(token: Text)
+  | write(innings: Name, command: Command)
+  | view(innings: Name)
+  | page(section: Section, number: Int)
 
 pub type Command = create(Setup) | add(event: Event, after: EntryId?)
 
@@ -14,6 +19,8 @@ table Verb | usage: Str {
   auth     | "AUTH token"
   new      | "NEW innings [overs=N] batter batter ..."
   add      | "ADD innings [after=ID] event"
+  view     | "VIEW innings"
+  page     | "PAGE section [number]"
 }
 
 pub fn parse(line: [u8]) -> Request {
@@ -23,6 +30,9 @@ pub fn parse(line: [u8]) -> Request {
   arguments = words[1..]
   match (verb, arguments) {
     (:auth, [token]) => :sign_in(token)
+    (:view, [innings]) => :view(parse_name(innings))
+    (:page, [section]) => :page(parse_section(section), 1)
+    (:page, [section, number]) => :page(parse_section(section), parse_number(number))
     (_, [innings, ..]) => :write(parse_name(innings), parse_command(verb, arguments[1..]))
     else => fail misuse(verb)
   }
@@ -38,6 +48,11 @@ fn parse_command(verb: Verb, words: [Str]) -> Command {
     }
     else => fail misuse(verb)
   }
+}
+
+fn parse_section(word: Str) -> Section {
+  names = Section.all.map(section => section.name).join(", ")
+  Section.from_name(word) else fail Rejection.bad_request("the sections are {names}")
 }
 
 fn misuse(verb: Verb) -> Rejection { :bad_request("usage: {verb.usage}") }

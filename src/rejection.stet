@@ -14,6 +14,8 @@ pub type Rejection =
   | too_many_entries(limit: Int)
   | not_last(last: EntryId)
   | misfit(Misfit)
+  | no_view
+  | no_such_page(pages: Int)
 
 // The line that the client gets: "ERR", a word for programs, and an explanation for people.
 pub fn Rejection.reply(self) -> Text {
@@ -29,6 +31,8 @@ pub fn Rejection.reply(self) -> Text {
     :too_many_entries(limit) => "ERR full an innings has at most {limit} entries"
     :not_last(last) => "ERR moved the last entry is {last}"
     :misfit(misfit) => "ERR misfit {misfit.explain()}"
+    :no_view => "ERR missing no card is open, so send VIEW first"
+    :no_such_page(pages) => "ERR missing the pages are 1 to {pages}"
   }
 }
 

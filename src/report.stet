@@ -1,6 +1,13 @@
-// Puts a card into words. Each line is a label, and then figures written as key=value.
-import ./bowling { balls_per_over }
-import ./replay { Card }
+// Puts a card into words.
+import ./batting { Batting, Standing }
+import ./bowling { balls_per_over, Bowling }
+import ./notation { format_detail, format_event }
+import ./replay { Card, Line }
+
+// A line of a page. Its label says what it's about, and no two in a section have the same one.
+pub data Row { label: Text, figures: Text }
+
+pub fn Row.text(self) -> Text { "{@label} {@figures}" }
 
 // Writes a count of balls as overs, so 57 is 9.3.
 fn overs(balls: Int) -> Text { "{balls / balls_per_over}.{balls % balls_per_over}" }
@@ -14,4 +21,101 @@ pub fn summary(card: Card) -> Text {
   }
 
   "score={batting.total}/{batting.wickets} overs={overs(card.score.bowling.balls())} {at_crease}"
+}
+
+// ## The scorecard
+
+pub fn card_rows(card: Card) -> List<Row> {
+  batting = card.score.batting
+  var rows: List<Row> = [Row { label: "total", figures: summary(card) }, extras_row(batting)]
+  rows.append(batter_rows(batting))
+  rows.append(bowler_rows(card.score.bowling))
+  rows.append(partnership_rows(batting))
+  rows
+}
+
+fn extras_row(batting: Batting) -> Row {
+  extras = batting.extras
+  figures = "runs={extras.total()} byes={extras.byes} leg_byes={extras.leg_byes}"
+    + " wides={extras.wides} no_balls={extras.no_balls} penalties={extras.penalties}"
+  Row { label: "extras", figures }
+}
+
+fn batter_rows(batting: Batting) -> List<Row> {
+  var rows = batting.batters.map((name, batter) => Row {
+    label: "batter {name}",
+    figures: "runs={batter.runs} balls={batter.balls} fours={batter.fours} sixes={batter.sixes}"
+      + " {describe_standing(batter.standing)}",
+  })
+
+  for name in batting.lineup {
+    if not batting.batters.has(name) {
+      rows.push(Row { label: "batter {name}", figures: "status=yet_to_bat" })
+    }
+  }
+
+  rows
+}
+
+fn describe_standing(standing: Standing) -> Text {
+  match standing {
+    :not_out => "status=not_out"
+    :retired_hurt => "status=retired_hurt"
+    :retired_out => "status=retired_out"
+    :out(wicket, bowler) => "status={wicket.how.name}"
+      + format_detail("by", wicket.fielder)
+      + format_detail("bowler", if wicket.how.is_bowlers { bowler } else { none })
+  }
+}
+
+fn bowler_rows(bowling: Bowling) -> List<Row> {
+  bowling.bowlers.map((name, bowler) => Row {
+    label: "bowler {name}",
+    figures: "overs={overs(bowler.balls)} maidens={bowler.maidens} runs={bowler.runs}"
+      + " wickets={bowler.wickets} wides={bowler.wides} no_balls={bowler.no_balls}",
+  })
+}
+
+fn partnership_rows(batting: Batting) -> List<Row> {
+  var rows = List<Row>()
+  for index, stand in batting.partnerships {
+    figures = "batters={stand.first},{stand.second} runs={stand.runs} balls={stand.balls}"
+    rows.push(Row { label: "partnership {index + 1}", figures })
+  }
+
+  rows
+}
+
+// ## Over by over
+
+pub fn over_rows(card: Card) -> List<Row> {
+  bowling = card.score.bowling
+  var overs_begun = copy bowling.finished
+  if not bowling.over.bowlers.is_empty() or bowling.over.runs > 0 { overs_begun.push(bowling.over) }
+
+  var rows = List<Row>()
+  for index, over in overs_begun {
+    bowlers = over.bowlers.join(",")
+    figures = "bowlers={bowlers} balls={over.balls} runs={over.runs} wickets={over.wickets}"
+    rows.push(Row { label: "over {index + 1}", figures })
+  }
+
+  rows
+}
+
+// ## Ball by ball
+
+pub fn entry_rows(card: Card) -> List<Row> {
+  card.lines.map(line => Row {
+    label: "entry {line.entry.id}",
+    figures: "at={position(line)}{format_detail("striker", line.faced)}"
+      + " score={line.total}/{line.wickets} : {format_event(line.entry.event)}",
+  })
+}
+
+// A delivery is numbered 0.1 to 0.6 in the first over, and a wide shares its number with the ball
+// that replaces it. Any other entry has the overs that were bowled before it.
+fn position(line: Line) -> Text {
+  if line.faced is none { return overs(line.balls_before) }
+  "{line.balls_before / balls_per_over}.{line.balls_before % balls_per_over + 1}"
 }

@@ -24,6 +24,10 @@ pub fn State.create(edit self, innings: Name, setup: Setup) {
   @books.insert(innings, Book(setup))
 }
 
+pub fn State.book(self, innings: Name) -> Book {
+  @books.get(innings) else fail Rejection.no_such_innings
+}
+
 pub fn State.book_to_edit(edit self, innings: Name) -> edit Book fails Rejection {
   edit book = @books.get_to_edit(innings) else fail Rejection.no_such_innings
   book

@@ -15,7 +15,8 @@ pub const options: listener.Options = listener.Options {
   request_read_timeout: 30s,
   shutdown_timeout: 4s,
   files_per_connection: 0,
-  evict_when_full: :any_idle,  // so that idle readers can't keep a scorer out
+  memory_per_connection: 2 << 20,  // for a view of the longest innings
+  evict_when_full: :any_idle,      // so that idle readers can't keep a scorer out
 }
 
 pub fn handle_connection(edit connection: listener.Connection, tokens: config.Tokens) {

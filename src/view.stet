@@ -1,0 +1,53 @@
+// A card as it stood at one moment. It's written out whole when it's opened, so its pages agree
+// with each other whatever happens to the book while a reader turns them.
+import ./book { Book }
+import ./name { Name }
+import ./rejection { Rejection }
+import ./replay { Card, replay }
+import ./report { Row }
+
+const lines_per_page = 50
+
+pub type Section = card | overs | balls
+
+pub type View {
+  title: Text,  // which card this is
+  summary: Text,
+  sections: Map<Section, List<Text>>,
+}
+
+pub fn View.of_committed(innings: Name, book: Book) -> View {
+  card = replay(book.setup, book.entries)
+  View {
+    title: "innings={innings} revision={book.revision}",
+    summary: report.summary(card),
+    sections: Map.of(Section.all, section => (section, rows(card, section).map(row => row.text()))),
+  }
+}
+
+fn rows(card: Card, section: Section) -> List<Row> {
+  match section {
+    :card => report.card_rows(card)
+    :overs => report.over_rows(card)
+    :balls => report.entry_rows(card)
+  }
+}
+
+pub fn View.heading(self) -> Text { "OK {@title} {@summary}" }
+
+// Pages count from 1, and an empty section has one page.
+pub fn View.page(self, section: Section, number: Int) -> Text {
+  lines = @sections[section]
+  pages = max(lines.size.ceil_div(lines_per_page), 1)
+  if not (1 <= number <= pages) { fail Rejection.no_such_page(pages) }
+
+  shown = lines[(number - 1) * lines_per_page..].first_items(lines_per_page)
+  listing("page={number}/{pages} {@title}", shown)
+}
+
+// A reply of several lines. Its first says how many follow.
+pub fn listing(about: Str, lines: [Text]) -> Text {
+  var reply = "OK lines={lines.size} {about}"
+  for line in lines { reply.add("\n{line}") }
+  reply
+}

@@ -1,0 +1,76 @@
+import ./helpers { england, event }
+
+fn book_of(events: List<Text>) -> Book {
+  var book = Book(england)
+  for text in events { _ = book.add(event(text)) }
+  book
+}
+
+fn sample() -> View {
+  View.of_committed("eng", book_of([
+    "ball Starc 4",
+    "ball Starc 1 wide",
+    "ball Starc 6 no_ball",
+    "ball Starc 0 caught=Root by=Head",
+    "ball Starc 4 all_run",
+    "ball Starc 1 leg_byes",
+    "ball Starc 0",
+    "ball Starc 0",
+    "penalty 5",
+    "ball Lyon 1 run_out=Pope by=Head",
+  ]))
+}
+
+test "the card has the batters, the bowlers and the partnerships" {
+  expect sample().page(:card, 1) == """
+    OK lines=11 page=1/1 innings=eng revision=10
+    total score=24/2 overs=1.1 striker=Cook non_striker=Stokes
+    extras runs=9 byes=0 leg_byes=1 wides=2 no_balls=1 penalties=5
+    batter Cook runs=4 balls=3 fours=1 sixes=0 status=not_out
+    batter Root runs=6 balls=2 fours=0 sixes=1 status=caught by=Head bowler=Starc
+    batter Pope runs=5 balls=3 fours=0 sixes=0 status=run_out by=Head
+    batter Stokes runs=0 balls=0 fours=0 sixes=0 status=not_out
+    bowler Starc overs=1.0 maidens=0 runs=17 wickets=1 wides=2 no_balls=1
+    bowler Lyon overs=0.1 maidens=0 runs=1 wickets=0 wides=0 no_balls=0
+    partnership 1 batters=Cook,Root runs=13 balls=3
+    partnership 2 batters=Cook,Pope runs=11 balls=5
+    partnership 3 batters=Cook,Stokes runs=0 balls=0
+    """
+}
+
+test "the overs include the one in progress" {
+  expect sample().page(:overs, 1) == """
+    OK lines=2 page=1/1 innings=eng revision=10
+    over 1 bowlers=Starc balls=6 runs=18 wickets=1
+    over 2 bowlers=Lyon balls=1 runs=6 wickets=1
+    """
+}
+
+test "each ball has its number, its striker and the score after it" {
+  expect sample().page(:balls, 1) == """
+    OK lines=10 page=1/1 innings=eng revision=10
+    entry 1 at=0.1 striker=Cook score=4/0 : ball Starc 4
+    entry 2 at=0.2 striker=Cook score=6/0 : ball Starc 1 wide
+    entry 3 at=0.2 striker=Root score=13/0 : ball Starc 6 no_ball
+    entry 4 at=0.2 striker=Root score=13/1 : ball Starc 0 caught=Root by=Head
+    entry 5 at=0.3 striker=Pope score=17/1 : ball Starc 4 all_run
+    entry 6 at=0.4 striker=Pope score=18/1 : ball Starc 1 leg_byes
+    entry 7 at=0.5 striker=Cook score=18/1 : ball Starc 0
+    entry 8 at=0.6 striker=Cook score=18/1 : ball Starc 0
+    entry 9 at=1.0 score=23/1 : penalty 5
+    entry 10 at=1.1 striker=Pope score=24/2 : ball Lyon 1 run_out=Pope by=Head
+    """
+}
+
+test "the pages have every line once, in order" {
+  (count, pages) = each((0, 1), (50, 1), (51, 2), (100, 2), (101, 3))
+  view = View.of_committed("eng", book_of(List.filled(count, "swap")))
+  var lines = List<Text>()
+  for number in 1..=pages {
+    page = view.page(:balls, number)
+    for line in page.lines()[1..] { lines.push(line) }
+  }
+
+  expect lines == List.filled_by(count, i => "entry {i + 1} at=0.0 score=0/0 : swap")
+  expect view.page(:balls, each(0, pages + 1, Int.max_value())) fails Rejection.no_such_page(_)
+}
