@@ -1,5 +1,6 @@
 // What a scorer records. It's only what was seen, and leaves out all that a replay works out, such
 // as which over a ball was in.
+import ./checkpoint { Checkpoint }
 import ./name { Name }
 
 pub const max_runs = 99
@@ -66,6 +67,7 @@ pub type Event =
   | short_over     // The umpire miscounted, and called the over early.
   | penalty(Runs)  // awarded to the batting side
   | retire(Retirement)
+  | check(Checkpoint)
 
 pub fn is_possible(wicket: Wicket?, kind: Kind, runs: Runs) -> Bool {
   how = wicket?.how else return true

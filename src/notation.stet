@@ -1,4 +1,6 @@
 // Reads what a scorer writes, and writes an event back in the same words.
+import ./bowling { balls_per_over }
+import ./checkpoint { Checkpoint, Figure, max_figure, max_observations, Observation }
 import ./event { Ball, Dismissal, Event, is_possible, Kind, max_runs, Retirement, Runs, Wicket }
 import ./name { Name }
 import ./rejection { Rejection }
@@ -75,8 +77,9 @@ pub fn parse_event(words: [Str]) -> Event {
     ["short_over"] => :short_over
     ["penalty", runs] => :penalty(parse_runs(runs))
     ["retire", batter, ..] => :retire(parse_retirement(batter, words[2..]))
+    ["check", ..] => :check(parse_checkpoint(words[1..]))
     else => fail Rejection.bad_request(
-      "expected ball BOWLER RUNS, swap, short_over, penalty RUNS or retire BATTER"
+      "expected ball BOWLER RUNS, swap, short_over, penalty RUNS, retire BATTER or check"
     )
   }
 }
@@ -129,6 +132,39 @@ fn parse_retirement(batter: Str, words: [Str]) -> Retirement {
   Retirement { batter: parse_name(batter), is_out, next }
 }
 
+fn parse_checkpoint(words: [Str]) -> Checkpoint {
+  Checkpoint.of(words.map(word => parse_observation(word)))
+    else fail Rejection.bad_request("a check has 1 to {max_observations} observations")
+}
+
+fn parse_observation(word: Str) -> Observation {
+  match word.cut('=') {
+    ("runs", some(runs)) => :runs(parse_figure(runs))
+    ("wickets", some(wickets)) => :wickets(parse_figure(wickets))
+    ("overs", some(overs)) => :overs(parse_overs(overs))
+    ("striker", some(name)) => :striker(parse_name(name))
+    ("batter", some(both)) if both.cut(':') is (name, some(runs)) =>
+      :batter(parse_name(name), parse_figure(runs))
+    else => fail Rejection.bad_request(
+      "expected runs=N, wickets=N, overs=N.N, striker=NAME or batter=NAME:RUNS"
+    )
+  }
+}
+
+fn parse_figure(word: Str) -> Figure { to_figure(parse_number(word)) }
+
+fn to_figure(number: Int) -> Figure {
+  Figure.of(number) else fail Rejection.bad_request("a figure is at most {max_figure}")
+}
+
+// Reads "9.3" or "10" as a count of balls.
+fn parse_overs(word: Str) -> Figure {
+  (whole, part) = word.cut('.')
+  balls = parse_number(part else "0")
+  if balls >= balls_per_over { fail Rejection.bad_request("overs end in .0 to .5") }
+  to_figure(parse_figure(whole) * balls_per_over + balls)
+}
+
 // ## Writing an event
 
 pub fn format_event(event: Event) -> Text {
@@ -139,8 +175,22 @@ pub fn format_event(event: Event) -> Text {
     :penalty(runs) => "penalty {runs}"
     :retire(Retirement { batter, is_out, next }) =>
       "retire {batter}{if is_out { " out" } else { "" }}{format_detail("next", next)}"
+    :check(checkpoint) => "check " + checkpoint.map(seen => format_observation(seen)).join(" ")
   }
 }
+
+pub fn format_observation(observation: Observation) -> Text {
+  match observation {
+    :runs(runs) => "runs={runs}"
+    :wickets(wickets) => "wickets={wickets}"
+    :overs(balls) => "overs={format_overs(balls)}"
+    :striker(name) => "striker={name}"
+    :batter(name, runs) => "batter={name}:{runs}"
+  }
+}
+
+// Writes a count of balls as overs, so 57 is 9.3.
+pub fn format_overs(balls: Int) -> Text { "{balls / balls_per_over}.{balls % balls_per_over}" }
 
 fn format_ball(ball: Ball) -> Text {
   var text = "ball {ball.bowler} {ball.runs}"

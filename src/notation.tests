@@ -32,3 +32,10 @@ expect parse("ball Starc 100") fails Rejection.bad_request("runs are 0 to 99")
 expect parse("ball Starc -1") fails Rejection.bad_request("expected a whole number")
 expect parse("ball Starc 99999999999999999999") fails Rejection.bad_request(_)
 expect parse("ball Starc") fails Rejection.bad_request(_)
+
+expect parse("check overs=10 batter=Root:50") == :check([:overs(60), :batter("Root", 50)])
+
+test "a malformed check is refused" {
+  seen = each("", "runs", "runs=", "overs=9.6", "overs=1.", "overs=999999", "batter=Root", "x=1")
+  expect parse("check {seen}") fails Rejection.bad_request(_)
+}

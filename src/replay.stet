@@ -1,5 +1,6 @@
 // Replays an innings from its first ball. Every figure that anyone sees comes from here.
 import ./batting { is_out }
+import ./checkpoint { Disagreement }
 import ./event { Event }
 import ./misfit { Misfit }
 import ./name { Name }
@@ -19,6 +20,7 @@ pub data Line {
   total: Int,         // after it
   wickets: Int,       // after it
   misfit: Misfit?,
+  disagreements: List<Disagreement>,
 }
 
 pub data Card { score: Score, lines: List<Line> }
@@ -60,7 +62,7 @@ spec fn dismissed(line: Line) -> Name? {
   match line.entry.event {
     :ball(ball) => ball.wicket?.batter
     :retire(retirement) => if retirement.is_out { retirement.batter } else { none }
-    :swap | :short_over | :penalty(_) => none
+    :swap | :short_over | :penalty(_) | :check(_) => none
   }
 }
 
@@ -89,6 +91,7 @@ fn play(edit score: Score, entry: Entry) -> Line {
     total: score.batting.total,
     wickets: score.batting.wickets,
     misfit,
+    disagreements: if entry.event is :check(seen) { score.disagreements(seen) } else { [] },
   }
 }
 

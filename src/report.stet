@@ -1,16 +1,14 @@
 // Puts a card into words.
 import ./batting { Batting, Standing }
 import ./bowling { balls_per_over, Bowling }
-import ./notation { format_detail, format_event }
+import ./checkpoint { Disagreement }
+import ./notation { format_detail, format_event, format_observation, format_overs }
 import ./replay { Card, Line }
 
 // A line of a page. Its label says what it's about, and no two in a section have the same one.
 pub data Row { label: Text, figures: Text }
 
 pub fn Row.text(self) -> Text { "{@label} {@figures}" }
-
-// Writes a count of balls as overs, so 57 is 9.3.
-fn overs(balls: Int) -> Text { "{balls / balls_per_over}.{balls % balls_per_over}" }
 
 // Where the innings stands.
 pub fn summary(card: Card) -> Text {
@@ -20,7 +18,15 @@ pub fn summary(card: Card) -> Text {
     none => "ended"
   }
 
-  "score={batting.total}/{batting.wickets} overs={overs(card.score.bowling.balls())} {at_crease}"
+  overs = format_overs(card.score.bowling.balls())
+  disagreements = card.lines.count(line => not line.disagreements.is_empty())
+  "score={batting.total}/{batting.wickets} overs={overs} {at_crease}"
+    + format_count("disagreements", disagreements)
+}
+
+// Returns " key=count", or nothing if the count is 0.
+fn format_count(key: Str, count: Int) -> Text {
+  if count == 0 { "" } else { " {key}={count}" }
 }
 
 // ## The scorecard
@@ -71,7 +77,7 @@ fn describe_standing(standing: Standing) -> Text {
 fn bowler_rows(bowling: Bowling) -> List<Row> {
   bowling.bowlers.map((name, bowler) => Row {
     label: "bowler {name}",
-    figures: "overs={overs(bowler.balls)} maidens={bowler.maidens} runs={bowler.runs}"
+    figures: "overs={format_overs(bowler.balls)} maidens={bowler.maidens} runs={bowler.runs}"
       + " wickets={bowler.wickets} wides={bowler.wides} no_balls={bowler.no_balls}",
   })
 }
@@ -116,6 +122,21 @@ pub fn entry_rows(card: Card) -> List<Row> {
 // A delivery is numbered 0.1 to 0.6 in the first over, and a wide shares its number with the ball
 // that replaces it. Any other entry has the overs that were bowled before it.
 fn position(line: Line) -> Text {
-  if line.faced is none { return overs(line.balls_before) }
+  if line.faced is none { return format_overs(line.balls_before) }
   "{line.balls_before / balls_per_over}.{line.balls_before % balls_per_over + 1}"
+}
+
+// ## Flags
+
+pub fn flag_rows(card: Card) -> List<Row> { card.lines.filter_map(line => flag_row(line)) }
+
+fn flag_row(line: Line) -> Row? {
+  if line.disagreements.is_empty() { return none }
+  explanation = line.disagreements.map(each => describe_disagreement(each)).join("; ")
+  Row { label: "disagreement {line.entry.id}", figures: "at={position(line)} : {explanation}" }
+}
+
+fn describe_disagreement(disagreement: Disagreement) -> Text {
+  derived = disagreement.derived.map(reading => format_observation(reading)) else "none"
+  "saw {format_observation(disagreement.seen)} but the replay has {derived}"
 }

@@ -1,6 +1,7 @@
 // The state of an innings between two events: which events fit there, and what each one does.
 import ./batting { Batting, is_out, Standing }
 import ./bowling { Bowling }
+import ./checkpoint { Disagreement, Observation }
 import ./event { Ball, Event, Retirement }
 import ./misfit { Misfit }
 import ./name { Name }
@@ -29,12 +30,14 @@ pub fn Score.striker(self) -> Name? { @batting.crease?.striker }
 
 // Returns none if the event can come next.
 pub fn Score.misfit(self, event: Event) -> Misfit? {
+  // The scoreboard may be what's wrong, so it's only flagged.
+  if event is :check(_) { return none }
   striker = @striker() else return :innings_over
   match event {
     :ball(ball) => @batter_misfit(ball, striker) else @bowler_misfit(ball)
     :short_over => if @bowling.current_bowler() is none { :between_overs } else { none }
     :retire(retirement) => @departure_misfit(retirement.batter, retirement.next)
-    :swap | :penalty(_) => none
+    :swap | :penalty(_) | :check(_) => none
   }
 }
 
@@ -65,6 +68,25 @@ fn Score.bowler_misfit(self, ball: Ball) -> Misfit? {
   if @bowling.bowled_previous_over(ball.bowler) { :consecutive_overs(ball.bowler) } else { none }
 }
 
+// ## Checkpoints
+
+pub fn Score.disagreements(self, observations: [Observation]) -> List<Disagreement> {
+  observations
+    .map(seen => Disagreement { seen, derived: @reading(seen) })
+    .filter(pair => pair.derived != pair.seen)
+}
+
+// Returns this score's own value for the thing that was observed.
+fn Score.reading(self, seen: Observation) -> Observation? {
+  match seen {
+    :runs(_) => :runs(@batting.total)
+    :wickets(_) => :wickets(@batting.wickets)
+    :overs(_) => :overs(@bowling.balls())
+    :striker(_) => :striker(try @striker())
+    :batter(name, _) => :batter(name, try @batting.batters.get(name)?.runs)
+  }
+}
+
 // ## What an event does
 
 // Of an event that doesn't fit, this does as much as can be done, so that a scorer still sees a
@@ -87,6 +109,7 @@ pub fn Score.apply(edit self, event: Event) {
     ) {
       @replace_batter(batter, if counts_as_out { :retired_out } else { :retired_hurt }, next)
     }
+    :check(_) => {}
   }
 }
 

@@ -8,7 +8,7 @@ import ./report { Row }
 
 const lines_per_page = 50
 
-pub type Section = card | overs | balls
+pub type Section = card | overs | balls | flags
 
 pub type View {
   title: Text,  // which card this is
@@ -30,6 +30,7 @@ fn rows(card: Card, section: Section) -> List<Row> {
     :card => report.card_rows(card)
     :overs => report.over_rows(card)
     :balls => report.entry_rows(card)
+    :flags => report.flag_rows(card)
   }
 }
 

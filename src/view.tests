@@ -74,3 +74,26 @@ test "the pages have every line once, in order" {
   expect lines == List.filled_by(count, i => "entry {i + 1} at=0.0 score=0/0 : swap")
   expect view.page(:balls, each(0, pages + 1, Int.max_value())) fails Rejection.no_such_page(_)
 }
+
+test "a checkpoint is flagged for just what the replay doesn't bear out" {
+  view = View.of_committed("eng", book_of([
+    "ball Starc 3",
+    "check runs=3 wickets=0 overs=0.1 striker=Root batter=Cook:3 batter=Root:0",
+    "check runs=4 wickets=0 overs=0.0",
+    "check wickets=1 striker=Cook batter=Cook:2 batter=Pope:0",
+  ]))
+  expect view.heading().ends_with(" disagreements=2")
+  expect view.page(:flags, 1).lines()[1..] == [
+    "disagreement 3 at=0.1 : saw runs=4 but the replay has runs=3;"
+      + " saw overs=0.0 but the replay has overs=0.1",
+    "disagreement 4 at=0.1 : saw wickets=1 but the replay has wickets=0;"
+      + " saw striker=Cook but the replay has striker=Root;"
+      + " saw batter=Cook:2 but the replay has batter=Cook:3;"
+      + " saw batter=Pope:0 but the replay has none",
+  ]
+}
+
+test "the final score can be checked after the innings is over" {
+  book = book_of(["retire Cook", "retire Root", "retire Pope", "check runs=0 wickets=0"])
+  expect View.of_committed("eng", book).heading().ends_with("score=0/0 overs=0.0 ended")
+}
