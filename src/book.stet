@@ -1,5 +1,6 @@
 // One innings' scorebook. It holds only what was recorded, and every figure is replayed from that.
 import server/store
+import ./correction { Correction, Edit, start_of_innings }
 import ./event { Event }
 import ./rejection { Rejection }
 import ./replay { Entry, EntryId, first_misfit }
@@ -11,7 +12,8 @@ pub const max_entries = 5_000
 pub type Book {
   pub readonly setup: Setup,
   pub readonly entries: List<Entry> = [],  // what's committed, which is all that readers see
-  pub readonly revision: Int = 0,          // how many times `entries` has changed
+  pub readonly revision: Int = 0,          // counts each `add` and `commit`
+  pub readonly correction: Correction? = none,
   ids_used: Int = 0,
 }
   // **Every committed entry fits.** A new book has none, and each method keeps it so.
@@ -33,24 +35,75 @@ pub fn Book.new(setup: Setup) -> Book {
   Book { setup }
 }
 
-// Commits the next event of the innings.
+// ## Scoring live
+
+// Commits the next event of the innings. An open correction gets it too, and can't hold it up.
 pub fn Book.add(edit self, event: Event) -> EntryId {
   claim if succeeds { @entries == old @entries + [Entry { id: result, event }] }
 
   if @entries.size >= max_entries { fail Rejection.too_many_entries(max_entries) }
-  entry = Entry { id: EntryId(@ids_used + 1), event }
+  entry = Entry { id: @next_id(), event }
   entries = @entries + [entry]
-  check_fit(@setup, entries)
+  if first_misfit(@setup, entries) is some((_, misfit)) { fail Rejection.misfit(misfit) }
 
   @entries = entries
+  if edit @correction is some(correction) { correction.keep(entry) }
   @revision += 1
   @ids_used += 1
   entry.id
 }
 
-// The id of the last committed entry, or 0 if there's none.
-pub fn Book.last_id(self) -> EntryId { @entries.last()?.id else EntryId(0) }
+pub fn Book.last_id(self) -> EntryId { @entries.last()?.id else start_of_innings }
 
-fn check_fit(setup: Setup, entries: [Entry]) {
-  if first_misfit(setup, entries) is some((_, misfit)) { fail Rejection.misfit(misfit) }
+fn Book.next_id(self) -> EntryId { EntryId(@ids_used + 1) }
+
+// ## Correcting
+
+pub fn Book.begin(edit self, scorer: Str) {
+  if @correction is some(open) { fail Rejection.being_corrected(open.scorer) }
+  @correction = Correction(scorer, @entries)
+}
+
+// Returns the id of the entry that was inserted, amended or removed.
+pub fn Book.correct(edit self, scorer: Str, change: Edit) -> EntryId {
+  var correction = @correction_by(scorer)
+  is_insertion = change is :insert(_, _)
+  if is_insertion and correction.entries.size >= max_entries {
+    fail Rejection.too_many_entries(max_entries)
+  }
+
+  id = correction.apply(change, @next_id())
+  @correction = correction
+  if is_insertion { @ids_used += 1 }
+  id
+}
+
+pub fn Book.commit(edit self, scorer: Str) {
+  entries = @correction_by(scorer).entries
+  if entries.size > max_entries { fail Rejection.too_many_entries(max_entries) }
+  if first_misfit(@setup, entries) is some((id, misfit)) { fail Rejection.blocked(id, misfit) }
+
+  @entries = entries
+  @correction = none
+  @revision += 1
+}
+
+pub fn Book.abort(edit self, scorer: Str) {
+  _ = @correction_by(scorer)
+  @correction = none
+}
+
+// Passes the correction to another scorer with its edits, so that one who has gone home doesn't
+// leave the innings locked.
+pub fn Book.take_over(edit self, scorer: Str) {
+  edit correction = @correction else fail Rejection.no_correction
+  correction.scorer = scorer
+}
+
+pub fn Book.open_correction(self) -> Correction { @correction else fail Rejection.no_correction }
+
+fn Book.correction_by(self, scorer: Str) -> Correction {
+  correction = @open_correction()
+  if correction.scorer != scorer { fail Rejection.being_corrected(correction.scorer) }
+  correction
 }

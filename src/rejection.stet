@@ -14,6 +14,10 @@ pub type Rejection =
   | too_many_entries(limit: Int)
   | not_last(last: EntryId)
   | misfit(Misfit)
+  | being_corrected(scorer: Text)
+  | no_correction
+  | no_such_entry
+  | blocked(id: EntryId, misfit: Misfit)
   | no_view
   | no_such_page(pages: Int)
 
@@ -31,6 +35,10 @@ pub fn Rejection.reply(self) -> Text {
     :too_many_entries(limit) => "ERR full an innings has at most {limit} entries"
     :not_last(last) => "ERR moved the last entry is {last}"
     :misfit(misfit) => "ERR misfit {misfit.explain()}"
+    :being_corrected(scorer) => "ERR busy {scorer} has a correction open"
+    :no_correction => "ERR missing no correction is open"
+    :no_such_entry => "ERR missing the correction has no such entry"
+    :blocked(id, misfit) => "ERR blocked entry {id} doesn't fit: {misfit.explain()}"
     :no_view => "ERR missing no card is open, so send VIEW first"
     :no_such_page(pages) => "ERR missing the pages are 1 to {pages}"
   }

@@ -1,10 +1,4 @@
-import ./helpers { england, event }
-
-fn book_of(events: List<Text>) -> Book {
-  var book = Book(england)
-  for text in events { _ = book.add(event(text)) }
-  book
-}
+import ./helpers { book_of }
 
 fn sample() -> View {
   View.of_committed("eng", book_of([

@@ -1,0 +1,52 @@
+// A scorer's working copy of an innings. Its entries needn't fit until it's committed.
+import server/store
+import ./event { Event }
+import ./rejection { Rejection }
+import ./replay { Entry, EntryId }
+
+// An insertion after this id goes before the first entry.
+pub const start_of_innings = EntryId(0)
+
+pub type Edit =
+  | insert(after: EntryId, event: Event)
+  | amend(id: EntryId, event: Event)
+  | remove(id: EntryId)
+
+pub type Correction {
+  pub scorer: Text,
+  pub readonly entries: List<Entry>,
+  pub readonly added: List<EntryId> = [],  // the entries that were scored live while it was open
+}
+
+pub Correction is store.Row
+
+pub fn Correction.new(scorer: Str, entries: List<Entry>) -> Correction {
+  Correction { scorer, entries }
+}
+
+// Takes in an entry that has just been scored live, whether or not it fits here.
+pub fn Correction.keep(edit self, entry: Entry) {
+  @entries.push(entry)
+  @added.push(entry.id)
+}
+
+// Returns the id of the entry that was edited, which for an insertion is `new_id`.
+pub fn Correction.apply(edit self, change: Edit, new_id: EntryId) -> EntryId {
+  match change {
+    :insert(after, event) => {
+      index = if after == start_of_innings { 0 } else { @index_of(after) + 1 }
+      @entries.insert(index, Entry { id: new_id, event })
+      new_id
+    }
+    :amend(id, event) => {
+      index = @index_of(id)
+      @entries[index] = Entry { id, event }
+      id
+    }
+    :remove(id) => @entries.remove(@index_of(id)).id
+  }
+}
+
+fn Correction.index_of(self, id: EntryId) -> Size {
+  @entries.find_where(entry => entry.id == id) else fail Rejection.no_such_entry
+}
