@@ -45,6 +45,9 @@ fn Client.open(edit self, take view: View) -> Text {
 }
 
 fn Client.write(self, innings: Name, command: Command) -> Text {
-  _ = @signed_in_scorer()
-  database.change(rules.no_caller(), (state, _) => commands.run(edit state, innings, command))
+  scorer = @signed_in_scorer()
+  database.change(
+    rules.no_caller(),
+    (state, _) => commands.run(edit state, scorer, innings, command),
+  )
 }

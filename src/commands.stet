@@ -8,7 +8,7 @@ import ./report
 import ./state { State }
 
 // Returns the reply.
-pub fn run(edit state: State, innings: Name, command: Command) -> Text {
+pub fn run(edit state: State, scorer: Str, innings: Name, command: Command) -> Text {
   match command {
     :create(setup) => {
       state.create(innings, setup)
@@ -20,6 +20,30 @@ pub fn run(edit state: State, innings: Name, command: Command) -> Text {
       id = book.add(event)
       "OK id={id} {committed_summary(book)}"
     }
+    :begin => {
+      edit book = state.book_to_edit(innings)
+      book.begin(scorer)
+      "OK {corrected_summary(book)}"
+    }
+    :correct(change) => {
+      edit book = state.book_to_edit(innings)
+      id = book.correct(scorer, change)
+      "OK id={id} {corrected_summary(book)}"
+    }
+    :commit => {
+      edit book = state.book_to_edit(innings)
+      book.commit(scorer)
+      "OK revision={book.revision} {committed_summary(book)}"
+    }
+    :abort => {
+      state.book_to_edit(innings).abort(scorer)
+      "OK"
+    }
+    :take_over => {
+      edit book = state.book_to_edit(innings)
+      book.take_over(scorer)
+      "OK {corrected_summary(book)}"
+    }
   }
 }
 
@@ -29,3 +53,7 @@ fn check_is_last(book: Book, id: EntryId) {
 }
 
 fn committed_summary(book: Book) -> Text { report.summary(replay(book.setup, book.entries)) }
+
+fn corrected_summary(book: Book) -> Text {
+  report.summary(replay(book.setup, book.open_correction().entries))
+}

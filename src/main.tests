@@ -131,6 +131,112 @@ test "a ball that can't be saved isn't shown to readers" {
   })
 }
 
+// ## Correcting
+
+// Returns what a new VIEW of "eng" says.
+fn committed(reader: Str) -> Text { send(reader, "VIEW eng").trim_prefix("OK innings=eng ") }
+
+test "a scorer sees a correction's effect before readers do" {
+  with_server(() => {
+    score_innings(List.filled(6, "ball Starc 1"))
+    expect send("ann", "BEGIN eng") == "OK score=6/0 overs=1.0 striker=Root non_striker=Cook"
+    expect send("ann", "AMEND eng 2 ball Starc 0 wide")
+      == "OK id=2 score=6/0 overs=0.5 striker=Root non_striker=Cook"
+    expect send("ann", "REMOVE eng 1")
+      == "OK id=1 score=5/0 overs=0.4 striker=Cook non_striker=Root"
+    expect send("bob", "ADD eng ball Lyon 4").starts_with("OK id=7 score=10/0 overs=1.1")
+    expect send("ann", "COMMIT eng")
+      == "ERR blocked entry 7 doesn't fit: Starc's over isn't finished"
+    expect send("ann", "INSERT eng after=6 ball Starc 2")
+      == "OK id=8 score=11/0 overs=1.0 striker=Root non_striker=Cook misfits=1"
+    send_all("ann", ["INSERT eng after=0 ball Starc 0"])
+    expect committed("reader") == "revision=7 score=10/0 overs=1.1 striker=Root non_striker=Cook"
+
+    corrected = "revision=8 score=11/0 overs=1.1 striker=Root non_striker=Cook"
+    expect send("ann", "COMMIT eng") == "OK {corrected}"
+    expect send("reader", "PAGE overs").contains("over 1 bowlers=Starc balls=6 runs=6")
+    expect committed("reader") == corrected
+  })
+}
+
+test "a correction outlasts its connection and a power failure, and can be taken over" {
+  with_server(() => {
+    score_innings(["ball Starc 0"])
+    send_all("ann", ["BEGIN eng", "AMEND eng 1 ball Starc 4"])
+    power_loss()
+    start([])
+    sign_in("later", "bob")
+    expect send("later", "BEGIN eng") == "ERR busy ann has a correction open"
+    expect send("later", "TAKEOVER eng").starts_with("OK score=4/0")
+    expect send("later", "ABORT eng") == "OK"
+    expect send("later", "COMMIT eng") == "ERR missing no correction is open"
+    expect committed("reader").starts_with("revision=1 score=0/0")
+  })
+}
+
+test "of the scorers who begin a correction at once, one succeeds" {
+  with_server(() => {
+    score_innings([])
+    replies = simulate(only: [], () => tasks.map(["ann", "bob"], who => send(who, "BEGIN eng")))
+    expect replies.count(reply => reply.starts_with("OK")) == 1
+    expect replies.count(reply => reply.starts_with("ERR busy")) == 1
+  })
+}
+
+test "a ball that races a commit is kept, and a reader sees all of the correction or none" {
+  with_server(() => {
+    score_innings(["ball Starc 0", "ball Starc 0"])
+    send_all("ann", ["BEGIN eng", "AMEND eng 1 ball Starc 2", "AMEND eng 2 ball Starc 6"])
+    (commit, add, seen) = simulate(
+      only: [],
+      () => tasks.all(
+        () => send("ann", "COMMIT eng"),
+        () => send("bob", "ADD eng ball Starc 1"),
+        () => committed("reader"),
+      ),
+    )
+    expect commit.starts_with("OK") and add.starts_with("OK")
+    expect [0, 1, 8, 9].any(total => seen.contains("score={total}/0"))
+    expect committed("reader").starts_with("revision=4 score=9/0 overs=0.3")
+  })
+}
+
+test "when a wicket races a commit that changes the strike, just one of them goes in" {
+  with_server(() => {
+    score_innings(["ball Starc 0"])
+    send_all("ann", ["BEGIN eng", "AMEND eng 1 ball Starc 1"])
+    (commit, add) = simulate(
+      only: [],
+      () => tasks.all(
+        () => send("ann", "COMMIT eng"),
+        () => send("bob", "ADD eng ball Starc 0 lbw=Cook"),
+      ),
+    )
+    if commit.starts_with("OK") {
+      expect add == "ERR misfit Root is on strike, not Cook"
+    } else {
+      expect add.starts_with("OK")
+      expect commit == "ERR blocked entry 2 doesn't fit: Root is on strike, not Cook"
+    }
+  })
+}
+
+test "whatever fails, a commit happens whole or stays open, and a confirmed one is kept" {
+  with_server(() => {
+    score_innings(["ball Starc 0", "ball Starc 0"])
+    send_all("ann", ["BEGIN eng", "AMEND eng 1 ball Starc 2", "AMEND eng 2 ball Starc 6"])
+    reply = simulate(() => send("ann", "COMMIT eng"))
+
+    if committed("reader").starts_with("revision=2 score=0/0") {
+      expect not reply.starts_with("OK")
+      sign_in("later", "ann")
+      send_all("later", ["COMMIT eng"])
+    }
+
+    expect committed("reader").starts_with("revision=3 score=8/0")
+  })
+}
+
 // ## Connections
 
 test "a line that isn't a command closes the connection, and the lines after it aren't run" {
@@ -149,8 +255,20 @@ test "a line that's too long closes the connection" {
 
 test "only a scorer may write" {
   with_server(() => {
-    expect send("reader", "NEW eng Cook Root")
-      == "ERR denied only a scorer may do that, so send AUTH first"
+    score_innings(["ball Starc 0"])
+    send_all("ann", ["BEGIN eng"])
+    request = each(
+      "NEW aus Head Smith",
+      "ADD eng swap",
+      "BEGIN eng",
+      "INSERT eng after=0 swap",
+      "AMEND eng 1 swap",
+      "REMOVE eng 1",
+      "COMMIT eng",
+      "ABORT eng",
+      "TAKEOVER eng",
+    )
+    expect send("reader", request) == "ERR denied only a scorer may do that, so send AUTH first"
   })
 }
 

@@ -1,4 +1,5 @@
 // Parses a line into a request. README.md describes the commands.
+import ./correction { Edit }
 import ./event { Event }
 import ./name { Name }
 import ./notation { parse_event, parse_id, parse_name, parse_number, parse_setup }
@@ -13,12 +14,26 @@ pub type Request =
   | view(innings: Name)
   | page(section: Section, number: Int)
 
-pub type Command = create(Setup) | add(event: Event, after: EntryId?)
+pub type Command =
+  | create(Setup)
+  | add(event: Event, after: EntryId?)
+  | begin
+  | correct(Edit)
+  | commit
+  | abort
+  | take_over
 
 table Verb | usage: Str {
   auth     | "AUTH token"
   new      | "NEW innings [overs=N] batter batter ..."
   add      | "ADD innings [after=ID] event"
+  begin    | "BEGIN innings"
+  insert   | "INSERT innings after=ID event"
+  amend    | "AMEND innings ID event"
+  remove   | "REMOVE innings ID"
+  commit   | "COMMIT innings"
+  abort    | "ABORT innings"
+  takeover | "TAKEOVER innings"
   view     | "VIEW innings"
   page     | "PAGE section [number]"
 }
@@ -46,6 +61,14 @@ fn parse_command(verb: Verb, words: [Str]) -> Command {
       some(id) => :add(parse_event(words[1..]), parse_id(id))
       none => :add(parse_event(words), none)
     }
+    (:begin, []) => :begin
+    (:insert, [first, ..]) if first.strip_prefix("after=") is some(id) =>
+      :correct(:insert(parse_id(id), parse_event(words[1..])))
+    (:amend, [id, ..]) => :correct(:amend(parse_id(id), parse_event(words[1..])))
+    (:remove, [id]) => :correct(:remove(parse_id(id)))
+    (:commit, []) => :commit
+    (:abort, []) => :abort
+    (:takeover, []) => :take_over
     else => fail misuse(verb)
   }
 }

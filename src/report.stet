@@ -21,6 +21,7 @@ pub fn summary(card: Card) -> Text {
   overs = format_overs(card.score.bowling.balls())
   disagreements = card.lines.count(line => not line.disagreements.is_empty())
   "score={batting.total}/{batting.wickets} overs={overs} {at_crease}"
+    + format_count("misfits", card.lines.count(line => line.misfit is not none))
     + format_count("disagreements", disagreements)
 }
 
