@@ -21,6 +21,10 @@ pub fn Client.respond(edit self, request: Request, tokens: config.Tokens) -> Tex
     :sign_in(token) => @sign_in(token, tokens)
     :write(innings, command) => @write(innings, command)
     :view(innings) => @open(View.of_committed(innings, database.state().book(innings)))
+    :preview(innings) => {
+      _ = @signed_in_scorer()
+      @open(View.of_correction(innings, database.state().book(innings)))
+    }
     :page(section, number) => (@view else fail Rejection.no_view).page(section, number)
   }
 }

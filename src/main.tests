@@ -159,6 +159,21 @@ test "a scorer sees a correction's effect before readers do" {
   })
 }
 
+test "any scorer can preview a correction, while readers page through the committed card" {
+  with_server(() => {
+    score_innings(["ball Starc 0"])
+    expect send("bob", "PREVIEW eng") == "ERR missing no correction is open"
+    send_all("ann", ["BEGIN eng", "AMEND eng 1 ball Starc 4"])
+    expect send("bob", "PREVIEW eng")
+      .starts_with("OK innings=eng revision=1 correction=ann added=0")
+    expect send("bob", "PAGE changes").contains("\n+ total score=4/0")
+
+    send_all("reader", ["VIEW eng"])
+    expect send("reader", "PAGE card").contains("\ntotal score=0/0")
+    expect send("reader", "PAGE changes") == "OK lines=0 page=1/1 innings=eng revision=1"
+  })
+}
+
 test "a correction outlasts its connection and a power failure, and can be taken over" {
   with_server(() => {
     score_innings(["ball Starc 0"])
@@ -253,7 +268,7 @@ test "a line that's too long closes the connection" {
   })
 }
 
-test "only a scorer may write" {
+test "only a scorer may write, or see a correction" {
   with_server(() => {
     score_innings(["ball Starc 0"])
     send_all("ann", ["BEGIN eng"])
@@ -267,6 +282,7 @@ test "only a scorer may write" {
       "COMMIT eng",
       "ABORT eng",
       "TAKEOVER eng",
+      "PREVIEW eng",
     )
     expect send("reader", request) == "ERR denied only a scorer may do that, so send AUTH first"
   })

@@ -12,6 +12,7 @@ pub type Request =
   | sign_in(token: Text)
   | write(innings: Name, command: Command)
   | view(innings: Name)
+  | preview(innings: Name)
   | page(section: Section, number: Int)
 
 pub type Command =
@@ -35,6 +36,7 @@ table Verb | usage: Str {
   abort    | "ABORT innings"
   takeover | "TAKEOVER innings"
   view     | "VIEW innings"
+  preview  | "PREVIEW innings"
   page     | "PAGE section [number]"
 }
 
@@ -46,6 +48,7 @@ pub fn parse(line: [u8]) -> Request {
   match (verb, arguments) {
     (:auth, [token]) => :sign_in(token)
     (:view, [innings]) => :view(parse_name(innings))
+    (:preview, [innings]) => :preview(parse_name(innings))
     (:page, [section]) => :page(parse_section(section), 1)
     (:page, [section, number]) => :page(parse_section(section), parse_number(number))
     (_, [innings, ..]) => :write(parse_name(innings), parse_command(verb, arguments[1..]))

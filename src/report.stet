@@ -132,6 +132,11 @@ fn position(line: Line) -> Text {
 pub fn flag_rows(card: Card) -> List<Row> { card.lines.filter_map(line => flag_row(line)) }
 
 fn flag_row(line: Line) -> Row? {
+  if line.misfit is some(misfit) {
+    figures = "at={position(line)} : {format_event(line.entry.event)} : {misfit.explain()}"
+    return Row { label: "misfit {line.entry.id}", figures }
+  }
+
   if line.disagreements.is_empty() { return none }
   explanation = line.disagreements.map(each => describe_disagreement(each)).join("; ")
   Row { label: "disagreement {line.entry.id}", figures: "at={position(line)} : {explanation}" }
@@ -141,3 +146,31 @@ fn describe_disagreement(disagreement: Disagreement) -> Text {
   derived = disagreement.derived.map(reading => format_observation(reading)) else "none"
   "saw {format_observation(disagreement.seen)} but the replay has {derived}"
 }
+
+// ## What a correction changes
+
+// Returns the rows that differ, with "-" before the old and "+" before the new.
+pub fn changes(before: Card, after: Card) -> List<Row> {
+  compare(card_rows(before), card_rows(after))
+    + compare(over_rows(before), over_rows(after))
+    + compare(flag_rows(before), flag_rows(after))
+    + compare(entry_rows(before), entry_rows(after))
+}
+
+fn compare(before: [Row], after: [Row]) -> List<Row> {
+  old_figures = Map.of(before, row => (row.label, row.figures))
+  new_labels = Set.of(after.map(row => row.label))
+  var rows = before.filter(row => not new_labels.has(row.label)).map(row => row.marked("-"))
+  for row in after {
+    if old_figures.get(row.label) is some(figures) {
+      if figures == row.figures { continue }
+      rows.push(Row { ..row, figures }.marked("-"))
+    }
+
+    rows.push(row.marked("+"))
+  }
+
+  rows
+}
+
+fn Row.marked(self, sign: Str) -> Row { Row { ..self, label: "{sign} {@label}" } }

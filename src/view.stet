@@ -8,7 +8,7 @@ import ./report { Row }
 
 const lines_per_page = 50
 
-pub type Section = card | overs | balls | flags
+pub type Section = card | overs | balls | flags | changes
 
 pub type View {
   title: Text,  // which card this is
@@ -18,20 +18,34 @@ pub type View {
 
 pub fn View.of_committed(innings: Name, book: Book) -> View {
   card = replay(book.setup, book.entries)
-  View {
-    title: "innings={innings} revision={book.revision}",
-    summary: report.summary(card),
-    sections: Map.of(Section.all, section => (section, rows(card, section).map(row => row.text()))),
-  }
+  View("innings={innings} revision={book.revision}", card, changes: [])
 }
 
-fn rows(card: Card, section: Section) -> List<Row> {
-  match section {
-    :card => report.card_rows(card)
-    :overs => report.over_rows(card)
-    :balls => report.entry_rows(card)
-    :flags => report.flag_rows(card)
+// The card as it would be if the open correction were committed now.
+pub fn View.of_correction(innings: Name, book: Book) -> View {
+  correction = book.open_correction()
+  committed = replay(book.setup, book.entries)
+  corrected = replay(book.setup, correction.entries)
+  title = "innings={innings} revision={book.revision} correction={correction.scorer}"
+    + " added={correction.added.size}"
+  View(title, corrected, changes: report.changes(committed, corrected))
+}
+
+fn View.new(title: Text, card: Card, changes: List<Row>) -> View {
+  var sections = Map<Section, List<Text>>()
+  for section in Section.all {
+    rows = match section {
+      :card => report.card_rows(card)
+      :overs => report.over_rows(card)
+      :balls => report.entry_rows(card)
+      :flags => report.flag_rows(card)
+      :changes => changes
+    }
+
+    sections[section] = rows.map(row => row.text())
   }
+
+  View { title, summary: report.summary(card), sections }
 }
 
 pub fn View.heading(self) -> Text { "OK {@title} {@summary}" }

@@ -1,4 +1,5 @@
-import ./helpers { book_of }
+import ./helpers { book_of, event }
+import ./replay { EntryId }
 
 fn sample() -> View {
   View.of_committed("eng", book_of([
@@ -90,4 +91,42 @@ test "a checkpoint is flagged for just what the replay doesn't bear out" {
 test "the final score can be checked after the innings is over" {
   book = book_of(["retire Cook", "retire Root", "retire Pope", "check runs=0 wickets=0"])
   expect View.of_committed("eng", book).heading().ends_with("score=0/0 overs=0.0 ended")
+}
+
+test "a preview shows what an early wide does to the batters, the overs and the total" {
+  var book = book_of(List.filled(6, "ball Starc 0") + ["check runs=1"])
+  book.begin("ann")
+  expect View.of_correction("eng", book).page(:changes, 1).starts_with("OK lines=0 ")
+
+  _ = book.correct("ann", :amend(EntryId(6), event("ball Starc 0 wide")))
+  _ = book.add(event("ball Lyon 4"))
+  view = View.of_correction("eng", book)
+  expect view.page(:changes, 1) == """
+    OK lines=23 page=1/1 innings=eng revision=8 correction=ann added=1
+    - total score=4/0 overs=1.1 striker=Root non_striker=Cook disagreements=1
+    + total score=5/0 overs=1.0 striker=Root non_striker=Cook misfits=1
+    - extras runs=0 byes=0 leg_byes=0 wides=0 no_balls=0 penalties=0
+    + extras runs=1 byes=0 leg_byes=0 wides=1 no_balls=0 penalties=0
+    - batter Cook runs=0 balls=6 fours=0 sixes=0 status=not_out
+    + batter Cook runs=4 balls=6 fours=1 sixes=0 status=not_out
+    - batter Root runs=4 balls=1 fours=1 sixes=0 status=not_out
+    + batter Root runs=0 balls=0 fours=0 sixes=0 status=not_out
+    - bowler Starc overs=1.0 maidens=1 runs=0 wickets=0 wides=0 no_balls=0
+    + bowler Starc overs=0.5 maidens=0 runs=1 wickets=0 wides=1 no_balls=0
+    - partnership 1 batters=Cook,Root runs=4 balls=7
+    + partnership 1 batters=Cook,Root runs=5 balls=6
+    - over 2 bowlers=Lyon balls=1 runs=4 wickets=0
+    - over 1 bowlers=Starc balls=6 runs=0 wickets=0
+    + over 1 bowlers=Starc,Lyon balls=6 runs=5 wickets=0
+    - disagreement 7 at=1.0 : saw runs=1 but the replay has runs=0
+    + misfit 8 at=0.6 : ball Lyon 4 : Starc's over isn't finished
+    - entry 6 at=0.6 striker=Cook score=0/0 : ball Starc 0
+    + entry 6 at=0.6 striker=Cook score=1/0 : ball Starc 0 wide
+    - entry 7 at=1.0 score=0/0 : check runs=1
+    + entry 7 at=0.5 score=1/0 : check runs=1
+    - entry 8 at=1.1 striker=Root score=4/0 : ball Lyon 4
+    + entry 8 at=0.6 striker=Cook score=5/0 : ball Lyon 4
+    """
+  expect view.page(:flags, 1).lines()[1..]
+    == ["misfit 8 at=0.6 : ball Lyon 4 : Starc's over isn't finished"]
 }
