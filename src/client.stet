@@ -8,7 +8,7 @@ import ./name { Name }
 import ./protocol { Command, Request }
 import ./rejection { Rejection }
 import ./state { database }
-import ./view { View }
+import ./view { lines_per_page, listing, View }
 
 // What the server remembers about a connection.
 pub type Client { socket: net.ConnId, pub readonly scorer: Text? = none, view: View? = none }
@@ -20,6 +20,7 @@ pub fn Client.respond(edit self, request: Request, tokens: config.Tokens) -> Tex
   match request {
     :sign_in(token) => @sign_in(token, tokens)
     :write(innings, command) => @write(innings, command)
+    :list(after) => list_innings(after)
     :view(innings) => @open(View.of_committed(innings, database.state().book(innings)))
     :preview(innings) => {
       _ = @signed_in_scorer()
@@ -54,4 +55,9 @@ fn Client.write(self, innings: Name, command: Command) -> Text {
     rules.no_caller(),
     (state, _) => commands.run(edit state, scorer, innings, command),
   )
+}
+
+fn list_innings(after: Name?) -> Text {
+  names = database.state().names_after(after, lines_per_page + 1)
+  listing("more={names.size > lines_per_page}", names.first_items(lines_per_page))
 }

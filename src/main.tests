@@ -131,6 +131,16 @@ test "a ball that can't be saved isn't shown to readers" {
   })
 }
 
+test "the innings are listed by name, fifty at a time" {
+  with_server(() => {
+    expect send("reader", "LIST") == "OK lines=0 more=false"
+    send_all("ann", List.filled_by(51, i => "NEW game-{(50 - i).zero_pad(2)} Cook Root"))
+    expect send("reader", "LIST").starts_with("OK lines=50 more=true\ngame-00\ngame-01\n")
+    expect send("reader", "LIST game-00").starts_with("OK lines=50 more=false\ngame-01\n")
+    expect send("reader", "LIST game-49") == "OK lines=1 more=false\ngame-50"
+  })
+}
+
 // ## Correcting
 
 // Returns what a new VIEW of "eng" says.

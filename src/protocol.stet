@@ -11,6 +11,7 @@ import ./view { Section }
 pub type Request =
   | sign_in(token: Text)
   | write(innings: Name, command: Command)
+  | list(after: Name?)
   | view(innings: Name)
   | preview(innings: Name)
   | page(section: Section, number: Int)
@@ -35,6 +36,7 @@ table Verb | usage: Str {
   commit   | "COMMIT innings"
   abort    | "ABORT innings"
   takeover | "TAKEOVER innings"
+  list     | "LIST [last innings seen]"
   view     | "VIEW innings"
   preview  | "PREVIEW innings"
   page     | "PAGE section [number]"
@@ -47,6 +49,8 @@ pub fn parse(line: [u8]) -> Request {
   arguments = words[1..]
   match (verb, arguments) {
     (:auth, [token]) => :sign_in(token)
+    (:list, []) => :list(none)
+    (:list, [after]) => :list(parse_name(after))
     (:view, [innings]) => :view(parse_name(innings))
     (:preview, [innings]) => :preview(parse_name(innings))
     (:page, [section]) => :page(parse_section(section), 1)

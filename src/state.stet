@@ -24,6 +24,11 @@ pub fn State.create(edit self, innings: Name, setup: Setup) {
   @books.insert(innings, Book(setup))
 }
 
+pub fn State.names_after(self, after: Name?, limit: Size) -> List<Text> {
+  later = if after is some(name) { @books.all().after(name) } else { @books.all() }
+  later.limit(limit).keys().map(innings => "{innings}")
+}
+
 pub fn State.book(self, innings: Name) -> Book {
   @books.get(innings) else fail Rejection.no_such_innings
 }

@@ -6,7 +6,7 @@ import ./rejection { Rejection }
 import ./replay { Card, replay }
 import ./report { Row }
 
-const lines_per_page = 50
+pub const lines_per_page = 50
 
 pub type Section = card | overs | balls | flags | changes
 
