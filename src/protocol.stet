@@ -43,9 +43,9 @@ table Verb | usage: Str {
 }
 
 pub fn parse(line: [u8]) -> Request {
+  verb = find_verb(line) else fail Rejection.unknown_command
   text = line.utf8() else fail Rejection.bad_request("a request is UTF-8 text")
   words = text.words().list()
-  verb = Verb.from_name(words.first()?.lower_ascii() else "") else fail Rejection.unknown_command
   arguments = words[1..]
   match (verb, arguments) {
     (:auth, [token]) => :sign_in(token)
@@ -58,6 +58,11 @@ pub fn parse(line: [u8]) -> Request {
     (_, [innings, ..]) => :write(parse_name(innings), parse_command(verb, arguments[1..]))
     else => fail misuse(verb)
   }
+}
+
+fn find_verb(line: [u8]) -> Verb? {
+  word = try line.words().first()
+  Verb.from_name((try word.utf8()).lower_ascii())
 }
 
 // `words` are those after the innings' name.
