@@ -1,0 +1,253 @@
+// Compares a book with a plain model, over long random innings that are corrected as they go. The
+// model follows the Laws in its own way, and calls none of the code that it checks.
+import random
+import ./book { Book }
+import ./event { Ball, Dismissal, Event, Kind, Retirement, Wicket }
+import ./name { Name }
+import ./replay { Card, Entry, EntryId, replay }
+import ./setup { Setup }
+
+// ## The model
+
+data Delivery { ball: Ball, striker: Name, over: Int }
+
+// The batters stay at their ends after an over, and the bowling changes ends.
+data Model {
+  setup: Setup,
+  ends: List<Name>,
+  came_in: List<Name>,
+  hurt: List<Name> = [],
+  out: List<Name> = [],
+  deliveries: List<Delivery> = [],
+  penalties: Int = 0,
+  over: Int = 0,
+  is_all_out: Bool = false,
+  first_misfit: EntryId? = none,
+}
+
+fn is_wide(ball: Ball) -> Bool { ball.kind is :wide }
+fn is_illegal(ball: Ball) -> Bool { is_wide(ball) or ball.kind.name.starts_with("no_ball") }
+fn is_bye(ball: Ball) -> Bool { ball.kind.name.ends_with("byes") }
+
+fn cost(ball: Ball) -> Int {
+  ball.runs + if is_illegal(ball) { 1 } else { 0 }
+}
+
+fn off_bat(ball: Ball) -> Int {
+  if is_wide(ball) or is_bye(ball) { 0 } else { ball.runs }
+}
+
+fn Model.striker(self) -> Name { @ends[@over % 2] }
+
+fn Model.balls_in(self, over: Int) -> List<Ball> {
+  @deliveries.filter(each => each.over == over).map(each => each.ball)
+}
+
+fn Model.counted(self) -> Int {
+  @balls_in(@over).count(ball => not is_illegal(ball) and not ball.is_uncounted)
+}
+
+fn Model.is_ended(self) -> Bool { @is_all_out or @setup.over_limit == @over }
+
+fn Model.can_leave(self, batter: Name, next: Name?) -> Bool {
+  waiting = @hurt + @setup.lineup.filter(name => not @came_in.has(name))
+  @ends.has(batter) and (next.map(name => waiting.has(name)) else true)
+}
+
+fn Model.fits(self, event: Event) -> Bool {
+  match event {
+    :check(_) => true
+    _ if @is_ended() => false
+    :swap | :penalty(_) => true
+    :short_over => not @balls_in(@over).is_empty()
+    :retire(retirement) => @can_leave(retirement.batter, retirement.next)
+    :ball(ball) => {
+      if ball.wicket is some(wicket) {
+        is_either = wicket.how is :run_out | :obstructing
+        if not @can_leave(wicket.batter, wicket.next) { return false }
+        if not is_either and wicket.batter != @striker() { return false }
+      }
+
+      (ball.faced else @striker()) == @striker()
+        and (ball.is_relief or (@balls_in(@over).last()?.bowler else ball.bowler) == ball.bowler)
+        and @balls_in(@over - 1).all(earlier => earlier.bowler != ball.bowler)
+    }
+  }
+}
+
+fn Model.leave(edit self, batter: Name, is_out: Bool, named: Name?) {
+  if is_out { @out.push(batter) } else { @hurt.push(batter) }
+  next = named else @setup.lineup.first_where(name => not @came_in.has(name)) else {
+    @is_all_out = true
+    return
+  }
+
+  @ends = @ends.map(name => if name == batter { next } else { name })
+  @hurt.retain(name => name != next)
+  @came_in.push_unique(next)
+}
+
+// Plays the entries up to the first that doesn't fit.
+fn play(setup: Setup, entries: [Entry]) -> Model {
+  openers = copy setup.lineup[..2]
+  var model = Model { setup, ends: openers, came_in: openers }
+  for entry in entries {
+    if not model.fits(entry.event) { return Model { ..model, first_misfit: entry.id } }
+    match entry.event {
+      :check(_) => {}
+      :swap => model.ends.reverse()
+      :short_over => model.over += 1
+      :penalty(runs) => model.penalties += runs
+      :retire(retirement) => model.leave(retirement.batter, retirement.is_out, retirement.next)
+      :ball(ball) => {
+        model.deliveries.push(Delivery { ball, striker: model.striker(), over: model.over })
+        for _ in 0..ball.runs { model.ends.reverse() }
+        if ball.wicket is some(wicket) { model.leave(wicket.batter, true, wicket.next) }
+        if model.counted() == 6 { model.over += 1 }
+      }
+    }
+  }
+
+  model
+}
+
+// ## Comparing
+
+fn expect_same_figures(card: Card, model: Model) {
+  batting = card.score.batting
+  expect card.lines.filter_map(line => line.faced) == model.deliveries.map(each => each.striker)
+  expect card.score.striker() == if model.is_ended() { none } else { some(model.striker()) }
+  expect card.score.bowling.balls() == 6 * model.over + model.counted()
+  expect batting.total == model.deliveries.sum(each => cost(each.ball)) + model.penalties
+  expect batting.extras.total() == batting.total - model.deliveries.sum(each => off_bat(each.ball))
+  expect batting.wickets == model.out.size
+
+  for name, batter in batting.batters {
+    faced = model.deliveries.filter(each => each.striker == name).map(each => each.ball)
+    expect batter.runs == faced.sum(ball => off_bat(ball))
+    expect batter.balls == faced.count(ball => not is_wide(ball))
+    expect batter.standing.is_out() == model.out.has(name)
+  }
+
+  overs = List.filled_by(model.over, over => model.balls_in(over))
+  for name, bowler in card.score.bowling.bowlers {
+    bowled = model.deliveries.map(each => each.ball).filter(ball => ball.bowler == name)
+    expect bowler.runs == bowled.sum(ball => charged(ball))
+    expect bowler.wickets == bowled.count(
+      ball => ball.wicket?.how is some(:bowled | :caught | :lbw | :stumped | :hit_wicket)
+    )
+    expect bowler.maidens
+      == overs.count(over => over.all(ball => ball.bowler == name and charged(ball) == 0))
+  }
+}
+
+fn charged(ball: Ball) -> Int {
+  cost(ball) - if is_bye(ball) { ball.runs } else { 0 }
+}
+
+// ## Random events
+
+const batters: List<Name> = ["Cook", "Root", "Pope", "Stokes", "Wood"]
+const bowlers: List<Name> = ["Starc", "Lyon", "Head"]
+
+fn pick<T: Copy>(edit rng: random.Rng, choices: [T]) -> T { choices[rng.below(choices.size)] }
+
+fn rare_batter(edit rng: random.Rng) -> Name? {
+  if rng.below(6) == 0 { pick(edit rng, batters) } else { none }
+}
+
+// Most of these fit after `model`, so that an innings gets somewhere.
+fn random_event(edit rng: random.Rng, model: Model) -> Event {
+  usual_bowler = model.balls_in(model.over).last()?.bowler else bowlers[model.over % 3]
+  ball = Ball {
+    bowler: if rng.below(10) == 0 { pick(edit rng, bowlers) } else { usual_bowler },
+    runs: pick(edit rng, [0, 0, 0, 0, 1, 2, 3, 4, 6]),
+    kind: if rng.below(4) == 0 { pick(edit rng, Kind.all) } else { :fair },
+    is_uncounted: rng.below(30) == 0,
+    is_relief: rng.below(5) == 0,
+    faced: rare_batter(edit rng),
+  }
+
+  batter = rare_batter(edit rng) else pick(edit rng, model.ends)
+  next = rare_batter(edit rng)
+  match rng.below(40) {
+    0 => :swap
+    1 => :short_over
+    2 => :penalty(5)
+    3 => :check([:runs(10)])
+    4 => :retire(Retirement { batter, is_out: rng.below(3) == 0, next })
+    5 => :ball(Ball { ..ball, wicket: Wicket { how: :run_out, batter, next } })
+    6 | 7 => {
+      wicket = Wicket { how: pick(edit rng, Dismissal.all), batter, next }
+      :ball(Ball { ..ball, runs: 0, kind: :fair, wicket })
+    }
+    else => :ball(ball)
+  }
+}
+
+// ## The test
+
+// The model's side of a book.
+data Lists { committed: List<Entry> = [], draft: List<Entry>? = none, ids_used: Int = 0 }
+
+fn add_at_random(edit rng: random.Rng, edit book: Book, edit lists: Lists) {
+  model = play(book.setup, lists.committed)
+  entry = Entry { id: EntryId(lists.ids_used + 1), event: random_event(edit rng, model) }
+  if not model.fits(entry.event) {
+    expect book.add(entry.event) fails :misfit(_)
+    return
+  }
+
+  expect book.add(entry.event) == entry.id
+  lists.ids_used += 1
+  lists.committed.push(entry)
+  if edit lists.draft is some(draft) { draft.push(entry) }
+}
+
+fn correct_at_random(edit rng: random.Rng, edit book: Book, edit lists: Lists) {
+  if lists.draft is none {
+    book.begin("ann")
+    lists.draft = lists.committed
+  }
+
+  edit draft = lists.draft else panic("it has just begun")
+  at = rng.below(draft.size + 1)
+  event = random_event(edit rng, play(book.setup, draft[..at]))
+  if at == draft.size or rng.below(3) == 0 {
+    _ = book.correct("ann", :insert(draft[..at].last()?.id else EntryId(0), event))
+    lists.ids_used += 1
+    draft.insert(at, Entry { id: EntryId(lists.ids_used), event })
+  } else if rng.below(2) == 0 {
+    _ = book.correct("ann", :amend(draft[at].id, event))
+    draft[at].event = event
+  } else {
+    _ = book.correct("ann", :remove(draft.remove(at).id))
+  }
+}
+
+fn finish_correction(edit book: Book, edit lists: Lists) {
+  draft = lists.draft.take() else return
+  if play(book.setup, draft).first_misfit is some(expected) {
+    expect book.commit("ann") fails :blocked(id, _) and id == expected
+    book.abort("ann")
+  } else {
+    book.commit("ann")
+    lists.committed = draft
+  }
+}
+
+test "a book agrees with the model" (seed: u64, has_limit: Bool) {
+  var rng = random.new(seed), lists = Lists {}
+  var book = Book(Setup { lineup: batters, over_limit: if has_limit { 4 } else { none } })
+  for _ in 0..80 {
+    match rng.below(8) {
+      0 => correct_at_random(edit rng, edit book, edit lists)
+      1 => finish_correction(edit book, edit lists)
+      else => add_at_random(edit rng, edit book, edit lists)
+    }
+
+    expect book.entries == lists.committed and book.correction?.entries == lists.draft
+  }
+
+  expect_same_figures(replay(book.setup, book.entries), play(book.setup, lists.committed))
+}
