@@ -57,10 +57,10 @@ pub type Batting {
       and is_in(@batters, crease.non_striker)
   }
 
-  // A batter who is out stays out.
+  // A batter who is out stays out, and gets no more runs or balls.
   claim every method {
     every name: Name {
-      if is_out(old @batters, name) { is_out(@batters, name) }
+      if is_out(old @batters, name) { @batters.get(name) == (old @batters).get(name) }
     }
   }
 

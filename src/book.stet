@@ -22,12 +22,29 @@ pub type Book {
       and (first_misfit(@setup, old @entries) is not none or first_misfit(@setup, @entries) is none)
   }
 
+  // **What readers see** changes only by live scoring, or by a whole correction at once.
+  claim every method except [add, commit] {
+    @entries == old @entries and @revision == old @revision
+  }
+
+  // **No entry is lost,** or altered, except by an edit that names it (see `correct`).
+  claim every method except [correct] {
+    every entry in old @entries {
+      if is_kept(old self, entry) { is_kept(self, entry) }
+    }
+  }
+
   // A change that's rejected leaves the book as it was.
   claim every method {
     if fails { identical(self, old self) }
   }
 
 pub Book is store.Row
+
+// Whether the entry is committed, and still will be whichever way an open correction ends.
+spec fn is_kept(book: Book, entry: Entry) -> Bool {
+  book.entries.has(entry) and if book.correction is some(open) { open.entries.has(entry) }
+}
 
 pub fn Book.new(setup: Setup) -> Book {
   claim result.entries.is_empty()
@@ -40,6 +57,13 @@ pub fn Book.new(setup: Setup) -> Book {
 // Commits the next event of the innings. An open correction gets it too, and can't hold it up.
 pub fn Book.add(edit self, event: Event) -> EntryId {
   claim if succeeds { @entries == old @entries + [Entry { id: result, event }] }
+  claim if succeeds { is_kept(self, Entry { id: result, event }) }
+
+  // It's accepted whenever there's room and it fits, whatever is in an open correction.
+  claim if old @entries.size < max_entries {
+    succeeds
+      == (first_misfit(@setup, old @entries + [Entry { id: (old self).next_id(), event }]) is none)
+  }
 
   if @entries.size >= max_entries { fail Rejection.too_many_entries(max_entries) }
   entry = Entry { id: @next_id(), event }
@@ -66,6 +90,10 @@ pub fn Book.begin(edit self, scorer: Str) {
 
 // Returns the id of the entry that was inserted, amended or removed.
 pub fn Book.correct(edit self, scorer: Str, change: Edit) -> EntryId {
+  claim every entry in old @entries {
+    if is_kept(old self, entry) and change.target() != entry.id { is_kept(self, entry) }
+  }
+
   var correction = @correction_by(scorer)
   is_insertion = change is :insert(_, _)
   if is_insertion and correction.entries.size >= max_entries {
@@ -79,6 +107,14 @@ pub fn Book.correct(edit self, scorer: Str, change: Edit) -> EntryId {
 }
 
 pub fn Book.commit(edit self, scorer: Str) {
+  // **A misfit blocks the commit,** and nothing else does but the limit on size, or whose it is.
+  claim succeeds
+    == (old @correction is some(open)
+      and open.scorer == scorer
+      and open.entries.size <= max_entries
+      and first_misfit(@setup, open.entries) is none)
+  claim if succeeds { old @correction?.entries == @entries and @correction is none }
+
   entries = @correction_by(scorer).entries
   if entries.size > max_entries { fail Rejection.too_many_entries(max_entries) }
   if first_misfit(@setup, entries) is some((id, misfit)) { fail Rejection.blocked(id, misfit) }

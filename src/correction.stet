@@ -12,6 +12,14 @@ pub type Edit =
   | amend(id: EntryId, event: Event)
   | remove(id: EntryId)
 
+// The entry that an edit replaces or removes.
+pub spec fn Edit.target(self) -> EntryId? {
+  match self {
+    :insert(_, _) => none
+    :amend(id, _) | :remove(id) => id
+  }
+}
+
 pub type Correction {
   pub scorer: Text,
   pub readonly entries: List<Entry>,

@@ -37,9 +37,12 @@ pub fn replay(setup: Setup, entries: [Entry]) -> Card {
     }
   }
 
+  claim every line in result.lines { has_its_striker(line) }
+
   var score = Score(setup), lines = List<Line>()
   for at, entry in entries {
     invariant lines.size == at and every i in 0..at { lines[i].entry == entries[i] }
+    invariant every line in lines { has_its_striker(line) }
     invariant every line in lines {
       if dismissed(line) is some(name) { is_out(score.batting.batters, name) }
     }
@@ -66,6 +69,13 @@ spec fn dismissed(line: Line) -> Name? {
   }
 }
 
+// A delivery that fits was faced by somebody, who is the batter that it names if it names one.
+spec fn has_its_striker(line: Line) -> Bool {
+  if line.misfit is none and line.entry.event is :ball(ball) {
+    line.faced is not none and (ball.faced is none or ball.faced == line.faced)
+  }
+}
+
 fn play(edit score: Score, entry: Entry) -> Line {
   claim result.entry == entry
   claim if dismissed(result) is some(name) { is_out(score.batting.batters, name) }
@@ -75,10 +85,7 @@ fn play(edit score: Score, entry: Entry) -> Line {
     }
   }
 
-  // A delivery that fits was faced by somebody, who is the batter that it names if it names one.
-  claim if result.misfit is none and entry.event is :ball(ball) {
-    result.faced is not none and (ball.faced is none or ball.faced == result.faced)
-  }
+  claim has_its_striker(result)
 
   balls_before = score.bowling.balls()
   faced = if entry.event is :ball(_) { score.striker() } else { none }

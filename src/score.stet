@@ -12,6 +12,13 @@ pub type Score {
   pub readonly batting: Batting,
   pub readonly bowling: Bowling,
 }
+  // The bowlers are charged with every run but the byes, the leg byes and the penalties.
+  claim @batting.total
+    == @bowling.bowlers.values().sum(bowler => bowler.runs)
+      + @batting.extras.byes
+      + @batting.extras.leg_byes
+      + @batting.extras.penalties
+
   // A batter who is out stays out.
   claim every method {
     every name: Name {
