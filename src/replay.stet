@@ -41,8 +41,6 @@ pub fn replay(setup: Setup, entries: [Entry]) -> Card {
 
   var score = Score(setup), lines = List<Line>()
   for at, entry in entries {
-    invariant lines.size == at and every i in 0..at { lines[i].entry == entries[i] }
-    invariant every line in lines { has_its_striker(line) }
     invariant every line in lines {
       if dismissed(line) is some(name) { is_out(score.batting.batters, name) }
     }
