@@ -1,5 +1,4 @@
 // One innings' scorebook. It holds only what was recorded, and every figure is replayed from that.
-import server/store
 import ./correction { Correction, Edit, start_of_innings }
 import ./event { Event }
 import ./rejection { Rejection }
@@ -38,8 +37,6 @@ pub type Book {
   claim every method {
     if fails { identical(self, old self) }
   }
-
-pub Book is store.Row
 
 // Whether the entry is committed, and still will be whichever way an open correction ends.
 spec fn is_kept(book: Book, entry: Entry) -> Bool {
@@ -85,7 +82,7 @@ fn Book.next_id(self) -> EntryId { EntryId(@ids_used + 1) }
 
 pub fn Book.begin(edit self, scorer: Str) {
   if @correction is some(open) { fail Rejection.being_corrected(open.scorer) }
-  @correction = Correction(scorer, @entries)
+  @correction = Correction { scorer, entries: @entries }
 }
 
 // Returns the id of the entry that was inserted, amended or removed.
@@ -142,4 +139,39 @@ fn Book.correction_by(self, scorer: Str) -> Correction {
   correction = @open_correction()
   if correction.scorer != scorer { fail Rejection.being_corrected(correction.scorer) }
   correction
+}
+
+// ## Saving
+
+// All of a book but its lists of entries, which are saved apart.
+pub data Cover { setup: Setup, revision: Int, ids_used: Int, session: Session? }
+
+pub data Session { scorer: Text, added: Int }
+
+pub fn Book.cover(self) -> Cover {
+  session = @correction.map(open => Session { scorer: open.scorer, added: open.added })
+  Cover { setup: @setup, revision: @revision, ids_used: @ids_used, session }
+}
+
+pub fn Book.corrected_entries(self) -> List<Entry> { @correction?.entries else [] }
+
+// The parts have to come from one book, since they aren't checked again.
+pub fn Book.restore(cover: Cover, take entries: List<Entry>, take corrected: List<Entry>) -> Book {
+  correction: Correction? = if cover.session is some(Session { scorer, added }) {
+    Correction { scorer, entries: corrected, added }
+  } else {
+    none
+  }
+
+  Book {
+    setup: cover.setup,
+    entries,
+    revision: cover.revision,
+    correction,
+    ids_used: cover.ids_used,
+  }
+}
+
+pub proof fn a_book_is_restored_as_it_was(book: Book) {
+  claim Book.restore(book.cover(), book.entries, book.corrected_entries()) == book
 }

@@ -14,36 +14,31 @@ pub fn run(edit state: State, scorer: Str, innings: Name, command: Command) -> T
       state.create(innings, setup)
       "OK"
     }
-    :add(event, after) => {
-      edit book = state.book_to_edit(innings)
+    :add(event, after) => state.update(innings, book => {
       if after is some(expected) { check_is_last(book, expected) }
       id = book.add(event)
       "OK id={id} {committed_summary(book)}"
-    }
-    :begin => {
-      edit book = state.book_to_edit(innings)
+    })
+    :begin => state.update(innings, book => {
       book.begin(scorer)
       "OK {corrected_summary(book)}"
-    }
-    :correct(change) => {
-      edit book = state.book_to_edit(innings)
+    })
+    :correct(change) => state.update(innings, book => {
       id = book.correct(scorer, change)
       "OK id={id} {corrected_summary(book)}"
-    }
-    :commit => {
-      edit book = state.book_to_edit(innings)
+    })
+    :commit => state.update(innings, book => {
       book.commit(scorer)
       "OK revision={book.revision} {committed_summary(book)}"
-    }
-    :abort => {
-      state.book_to_edit(innings).abort(scorer)
+    })
+    :abort => state.update(innings, book => {
+      book.abort(scorer)
       "OK"
-    }
-    :take_over => {
-      edit book = state.book_to_edit(innings)
+    })
+    :take_over => state.update(innings, book => {
       book.take_over(scorer)
       "OK {corrected_summary(book)}"
-    }
+    })
   }
 }
 

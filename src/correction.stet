@@ -1,5 +1,4 @@
 // A scorer's working copy of an innings. Its entries needn't fit until it's committed.
-import server/store
 import ./event { Event }
 import ./rejection { Rejection }
 import ./replay { Entry, EntryId }
@@ -20,22 +19,16 @@ pub spec fn Edit.target(self) -> EntryId? {
   }
 }
 
-pub type Correction {
-  pub scorer: Text,
-  pub readonly entries: List<Entry>,
-  pub readonly added: List<EntryId> = [],  // the entries that were scored live while it was open
-}
-
-pub Correction is store.Row
-
-pub fn Correction.new(scorer: Str, entries: List<Entry>) -> Correction {
-  Correction { scorer, entries }
+pub data Correction {
+  scorer: Text,
+  entries: List<Entry>,
+  added: Int = 0,  // how many entries have been scored live while it was open
 }
 
 // Takes in an entry that has just been scored live, whether or not it fits here.
 pub fn Correction.keep(edit self, entry: Entry) {
   @entries.push(entry)
-  @added.push(entry.id)
+  @added += 1
 }
 
 // Returns the id of the entry that was edited, which for an insertion is `new_id`.

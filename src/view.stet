@@ -27,7 +27,7 @@ pub fn View.of_correction(innings: Name, book: Book) -> View {
   committed = replay(book.setup, book.entries)
   corrected = replay(book.setup, correction.entries)
   title = "innings={innings} revision={book.revision} correction={correction.scorer}"
-    + " added={correction.added.size}"
+    + " added={correction.added}"
   View(title, corrected, changes: report.changes(committed, corrected))
 }
 
