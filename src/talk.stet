@@ -15,7 +15,7 @@ pub const options: listener.Options = listener.Options {
   request_read_timeout: 30s,
   shutdown_timeout: 4s,
   files_per_connection: 0,
-  memory_per_connection: 2 << 20,  // for a view of the longest innings
+  memory_per_connection: 4 << 20,  // for a view of 5,000 deliveries with the longest names
   evict_when_full: :any_idle,      // so that idle readers can't keep a scorer out
 }
 

@@ -1,0 +1,102 @@
+// Runs the built server on real sockets, with the longest innings that it allows. Many readers page
+// through that while a correction is committed, and then the server is killed and started again.
+//
+// It starts in an empty folder, with the program's path in PROGRAM and a free port in PORT.
+import exec
+import net
+import settings
+import tasks
+import server/listener { Connection }
+
+const token: Literal = "ann-0123456789abcdef"
+const entries = 5_000
+const readers = 50
+
+fn main() {
+  program = Env.get("PROGRAM") else panic("PROGRAM isn't set")
+  port = settings.port("PORT") else panic("PORT isn't set")
+
+  first = start_server(program, port)
+  score_and_correct(port)
+  _ = exec.stop(first, :kill, 10s)
+
+  second = start_server(program, port)
+  with_connection(port, reader => {
+    ask(edit reader, "VIEW eng", "OK innings=eng revision=5001 score=5001/0 overs=833.1")
+    ask(edit reader, "LIST", "OK lines=1")
+  })
+
+  if exec.stop(second, :term, 10s) is not :exited(0) { panic("the server didn't stop cleanly") }
+}
+
+fn score_and_correct(port: net.Port) {
+  with_connection(port, scorer => {
+    ask(edit scorer, "AUTH {token}", "OK")
+    ask(edit scorer, "NEW eng Cook Root Pope", "OK")
+    for ball in 0..entries - 1 { ask(edit scorer, "ADD eng {single(ball)}", "OK") }
+
+    ask(edit scorer, "BEGIN eng", "OK")
+    ask(edit scorer, "AMEND eng 1 ball Starc 1 wide", "OK")
+    ask(edit scorer, "ADD eng {single(entries - 1)}", "OK id=5000")
+    ask(edit scorer, "ADD eng swap", "ERR full")
+    ask(edit scorer, "COMMIT eng", "ERR blocked entry 7 ")
+    ask(edit scorer, "INSERT eng after=6 short_over", "ERR full")
+
+    // The innings is full, so its last ball has to make room for the umpire's early call.
+    ask(edit scorer, "REMOVE eng 5000", "OK")
+    ask(edit scorer, "INSERT eng after=6 short_over", "OK")
+    ask(edit scorer, "AMEND eng 4999 ball Lyon 2", "OK")
+    ask(
+      edit scorer,
+      "PREVIEW eng",
+      "OK innings=eng revision=5000 correction=ann added=1 score=5001",
+    )
+
+    _ = tasks.all(
+      () => {
+        _ = tasks.sleep(50ms)
+        ask(edit scorer, "COMMIT eng", "OK revision=5001")
+      },
+      () => tasks.map_index(readers, _ => with_connection(port, reader => read_all(edit reader))),
+    )
+  })
+}
+
+fn single(ball: Int) -> Text { "ball {if ball / 6 % 2 == 0 { "Starc" } else { "Lyon" }} 1" }
+
+// The first and last lines both differ once the correction is committed, so they have to agree.
+fn read_all(edit reader: Connection) {
+  ask(edit reader, "VIEW eng", "OK")
+  var lines = List<Text>()
+  for page in 1..=entries / 50 {
+    ask(edit reader, "PAGE balls {page}", "OK lines=50 page={page}/100")
+    for _ in 0..50 { lines.push(read_line(edit reader)) }
+  }
+
+  last_score = if lines[0].ends_with("wide") { "score=5001/0" } else { "score=5000/0" }
+  if not lines[entries - 1].contains(last_score) { panic("the pages are of different cards") }
+}
+
+fn start_server(program: Str, port: net.Port) -> exec.Child {
+  command = exec.any_program(program, ["--listen", "127.0.0.1:{port}"])
+  tokens = exec.EnvVar { name: "TOKENS", value: "ann:{token}" }
+  options = exec.Start { output: :pipe, error: :inherit, settings: [tokens] }
+  :started(server) = exec.start(command, options) else panic("the server didn't start")
+  if Exec.stream(server, :output)?.next() is none { panic("the server didn't start") }
+  server
+}
+
+fn with_connection<E>(port: net.Port, talk: fn(edit Connection) fails E) {
+  socket = net.connect("127.0.0.1", port)
+  var connection = listener.wrap_outgoing(socket.id(), 60s)
+  talk(edit connection)
+}
+
+// Panics unless the reply's first line begins with `expected`.
+fn ask(edit connection: Connection, request: Str, expected: Str) {
+  connection.send("{request}\n")
+  reply = read_line(edit connection)
+  if not reply.starts_with(expected) { panic("{request} got {reply}") }
+}
+
+fn read_line(edit connection: Connection) -> Text { connection.read_line(4_096).utf8_lossy() }
