@@ -37,7 +37,8 @@ pub fn Score.striker(self) -> Name? { @batting.crease?.striker }
 
 // Returns none if the event can come next.
 pub fn Score.misfit(self, event: Event) -> Misfit? {
-  // The scoreboard may be what's wrong, so it's only flagged.
+  // A checkpoint always fits. The scoreboard may be what's wrong, so a disagreement is only
+  // flagged.
   if event is :check(_) { return none }
   striker = @striker() else return :innings_over
   match event {
@@ -111,11 +112,7 @@ pub fn Score.apply(edit self, event: Event) {
       @batting.add_penalty(runs)
       @bowling.add_penalty(runs)
     }
-    :retire(Retirement { batter, is_out: counts_as_out, next }) => if @batting.is_at_crease(
-      batter
-    ) {
-      @replace_batter(batter, if counts_as_out { :retired_out } else { :retired_hurt }, next)
-    }
+    :retire(retirement) => @retire(retirement)
     :check(_) => {}
   }
 }
@@ -129,6 +126,12 @@ fn Score.bowl(edit self, ball: Ball) {
   }
 
   if ends_over { @end_over() }
+}
+
+fn Score.retire(edit self, retirement: Retirement) {
+  if not @batting.is_at_crease(retirement.batter) { return }
+  standing: Standing = if retirement.is_out { :retired_out } else { :retired_hurt }
+  @replace_batter(retirement.batter, standing, retirement.next)
 }
 
 fn Score.replace_batter(edit self, leaving: Name, standing: Standing, named: Name?) {
