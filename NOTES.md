@@ -8,6 +8,8 @@
 - **Do later overs move when a ball turns out to be a wide?** They do, since an over is six balls.
   The next over's first ball then has the wrong bowler, and blocks the commit until the scorer
   supplies the missing ball, or records that the umpire called the over early.
+- **What if a live ball fits the correction, but not the committed innings?** It's refused, since
+  readers would see it. The correcting scorer can insert it, or commit first.
 - **May two corrections of one innings be open at once?** No, since merging them would be a guess.
 - **Who is a scorer?** Anyone who has a token, and for every innings. Readers need none.
 
@@ -20,3 +22,31 @@
 5. Readers see nothing of a correction until it's committed, and then they see all of it.
 6. The pages that a reader turns all belong to one card.
 7. What the server has confirmed survives a crash.
+
+## Other rules that a user would notice
+- An innings ends when it reaches its limit of overs, or when nobody comes in. Only a checkpoint
+  fits after that. For a declaration or a finished chase, the scorer just stops.
+- An innings' lineup and limit can't be changed, and an innings can't be deleted.
+- A batter who retired hurt comes back only when named by `next=`, even if nobody else is left.
+- An odd number of runs changes the strike. A new batter takes the end that the completed runs left
+  the dismissed one at, so a run out on which they crossed needs a `swap` after it.
+- A dismissal has to be one that the Laws allow off that ball. Runs count only with a run out or an
+  obstruction, and only those can dismiss the non-striker.
+- Nobody bowls in two overs running, even in part.
+- A no-ball counts as a ball faced, and a wide doesn't. Byes off a no-ball aren't the bowler's.
+- A short over counts as six balls in the innings' overs, and the bowler who ended it is credited
+  with the missing ones. A shared over is nobody's maiden.
+- Penalty runs go to the current partnership and over, and to no bowler.
+- A checkpoint stays between its neighbors, and is compared with the score at that point.
+- In a preview, an entry that doesn't fit still counts as far as it can. One that comes after the
+  innings has ended counts for nothing.
+- Each request stands alone, so a `COMMIT` sent behind an edit goes ahead even if that was refused.
+- An entry's id is never used again in its innings, even if its correction is abandoned.
+- A name is one word of up to 40 bytes, without `=`, `:` or `,`. Case matters, except in a
+  command's first word.
+- The limits are 100,000 innings, 5,000 entries in each, 2 to 22 batters, 1,000 overs for `overs=`,
+  99 runs in an event and 2,048 bytes in a line. A correction at the limit still takes in live
+  entries, and has to shrink before it's committed.
+- The server closes a connection after a line that isn't a command (even a blank one), a line that's
+  too long, a wrong token or `ERR down`. It also closes a reader's after 10 silent minutes, or
+  sooner if it's full, and a scorer's after two hours.

@@ -1,3 +1,131 @@
 # Scorebook
 
-A ball-by-ball cricket server, with a line-based protocol over TCP. SPEC.md says what it's for.
+A ball-by-ball cricket server, with a line-based protocol over TCP. Scorers record what they see,
+and the server replays it to work out who faced each ball, the overs, the bowling figures and the
+partnerships. A scorer repairs earlier deliveries in a correction, and sees all that it changes
+before readers do. Live scoring carries on meanwhile.
+
+    stet build
+    TOKENS=ann:change-me-0123456789 tmp/main --listen 127.0.0.1:7000 --data data
+
+TOKENS is a list of `scorer:token` pairs, with commas between them. Make each token from 16 random
+bytes. Nothing is encrypted, so on a network that you don't trust, put a TLS proxy in front.
+
+## An example
+
+Connect with `nc 127.0.0.1 7000`, and type the lines that begin with `>`. Ball 3 turns out to have
+been a wide, so Starc's over is a ball short, and Lyon's first no longer fits.
+
+    > AUTH change-me-0123456789
+    OK scorer=ann
+    > NEW eng overs=20 Cook Root Pope
+    OK
+    > ADD eng ball Starc 4
+    OK id=1 score=4/0 overs=0.1 striker=Cook non_striker=Root
+    > ADD eng ball Starc 1
+    OK id=2 score=5/0 overs=0.2 striker=Root non_striker=Cook
+    > ADD eng ball Starc 0
+    OK id=3 score=5/0 overs=0.3 striker=Root non_striker=Cook
+    > ADD eng ball Starc 0 caught=Root by=Head
+    OK id=4 score=5/1 overs=0.4 striker=Pope non_striker=Cook
+    > ADD eng ball Starc 0
+    OK id=5 score=5/1 overs=0.5 striker=Pope non_striker=Cook
+    > ADD eng ball Starc 2
+    OK id=6 score=7/1 overs=1.0 striker=Cook non_striker=Pope
+    > ADD eng check runs=8 wickets=1
+    OK id=7 score=7/1 overs=1.0 striker=Cook non_striker=Pope disagreements=1
+    > BEGIN eng
+    OK score=7/1 overs=1.0 striker=Cook non_striker=Pope disagreements=1
+    > AMEND eng 3 ball Starc 0 wide
+    OK id=3 score=8/1 overs=0.5 striker=Pope non_striker=Cook
+    > ADD eng ball Lyon 6
+    OK id=8 score=13/1 overs=1.1 striker=Cook non_striker=Pope disagreements=1
+    > COMMIT eng
+    ERR blocked entry 8 doesn't fit: Starc's over isn't finished
+    > INSERT eng after=3 ball Starc 0
+    OK id=9 score=14/1 overs=1.1 striker=Cook non_striker=Pope
+    > PREVIEW eng
+    OK innings=eng revision=8 correction=ann added=1 score=14/1 overs=1.1 striker=Cook non_striker=Pope
+    > PAGE overs
+    OK lines=2 page=1/1 innings=eng revision=8 correction=ann added=1
+    over 1 bowlers=Starc balls=6 runs=8 wickets=1
+    over 2 bowlers=Lyon balls=1 runs=6 wickets=0
+    > COMMIT eng
+    OK revision=9 score=14/1 overs=1.1 striker=Cook non_striker=Pope
+
+## The protocol
+
+A request is one line of words. The reply is `OK …`, or `ERR word explanation`. If it begins
+`OK lines=N`, N more lines follow.
+
+| Anyone may send | |
+|-|-|
+| `LIST [last innings seen]` | Names the innings, 50 at a time. |
+| `VIEW innings` | Opens the committed card. It stays as it is until this connection opens another. |
+| `PAGE section [number]` | Shows 50 lines of the open card. The sections are `card`, `overs`, `balls`, `flags` and `changes`. |
+| `AUTH token` | Signs in as a scorer. |
+
+| A scorer may send | |
+|-|-|
+| `NEW innings [overs=N] batter batter …` | Starts an innings. The first batter is on strike. |
+| `ADD innings [after=ID] event` | Commits the next event, if it fits. With `after`, that has to be the last entry (0 for none), which makes a retry safe. |
+| `BEGIN innings` | Opens a correction. It's saved, so it outlasts the connection. |
+| `INSERT innings after=ID event` | Adds an entry to the correction. `after=0` is the start. |
+| `AMEND innings ID event`, `REMOVE innings ID` | Replaces or removes an entry in the correction. |
+| `PREVIEW innings` | Opens the corrected card, as `VIEW` does the committed one. Its `changes` are the lines that differ, and its `flags` include each entry that doesn't fit. |
+| `COMMIT innings`, `ABORT innings` | Ends the correction. A commit is refused while an entry doesn't fit. |
+| `TAKEOVER innings` | Takes over another scorer's correction, with its edits. |
+
+| Event | |
+|-|-|
+| `ball BOWLER RUNS [details]` | A delivery. RUNS leaves out the one that a wide or a no-ball costs. |
+| `check OBSERVATION …` | A checkpoint: up to six of `runs=54`, `wickets=2`, `overs=9.3`, `striker=Root` and `batter=Root:50`. It's flagged if the replay disagrees. |
+| `swap` | The batters are at the other ends from those that the runs suggest. |
+| `short_over` | The umpire called the over early. |
+| `penalty RUNS` | Penalty runs for the batting side. |
+| `retire BATTER [out] [next=NAME]` | The batter retires hurt, or retires out. |
+
+A ball's details may come in any order:
+- One of `wide`, `no_ball`, `byes`, `leg_byes`, `no_ball_byes` and `no_ball_leg_byes`.
+- A wicket, as in `caught=Root`. The others are `bowled`, `lbw`, `stumped`, `hit_wicket`,
+  `hit_twice`, `run_out` and `obstructing`. Add `by=NAME` for the fielder, and `next=NAME` if the
+  new batter isn't the next in the lineup.
+- `faced=NAME` if you saw who was on strike. The ball then fits only where that's so.
+- `all_run` for a 4 or a 6 that wasn't a boundary, `relief` if the bowler took over partway through
+  an over, and `uncounted` for a seventh ball that the umpire allowed.
+
+The words after `ERR` are `bad`, `denied`, `missing`, `exists`, `full`, `moved`, `misfit`, `busy`,
+`blocked`, `unknown` and `down`. A refused request changes nothing, but after `ERR down` or no reply
+a write may have been saved, so look before you send it again.
+
+## What's proved
+
+- The total is the batters' runs plus the extras. It's also the sum of the partnerships, and the
+  bowlers' runs plus the byes, leg byes and penalties.
+- Every committed entry fits, and once an entry that fits has a batter out, that batter faces no
+  later ball.
+- An entry that's added during a correction goes into both the committed innings and the
+  correction. It stays in both, unaltered, unless an edit names it.
+- A scorer's commit of their own correction succeeds exactly when every entry fits and there are no
+  more than 5,000.
+- The committed entries change only when one is added, or when a commit replaces them with the whole
+  correction. A refused change leaves the book as it was.
+
+Those are about the replay and a book in memory. These are only tested:
+- Who is on strike, each player's own figures, and the rest of what "fits" means. Most of that is
+  compared with a separate model, over random innings and corrections.
+- Checkpoints, parsing, the text of the pages, and signing in.
+- That each command reaches the right part of the book, so readers see only what's committed, and
+  that a reader's pages belong to one card.
+- That a book is saved whole and survives a crash, under simulated faults and races.
+
+## The code
+
+- **event**, **checkpoint**, **setup** and **name** are what a scorer records, and **notation**
+  reads and writes them.
+- **batting** and **bowling** are the two halves of a **score**, which also says what's a
+  **misfit**. **replay** runs an innings through it.
+- **book** has an innings' committed entries and its **correction**. **state** and **sheets** save it.
+- **report** puts a card into words, and **view** divides it into pages.
+- **main**, **talk**, **protocol**, **client** and **commands** take a line from a socket to a book,
+  and **rejection** has the errors.
