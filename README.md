@@ -102,8 +102,9 @@ a write may have been saved, so look before you send it again.
 
 - The total is the batters' runs plus the extras. It's also the sum of the partnerships, and the
   bowlers' runs plus the byes, leg byes and penalties.
-- Every committed entry fits, and once an entry that fits has a batter out, that batter faces no
-  later ball.
+- Once an entry that fits has a batter out, that batter faces no later ball.
+- Every committed entry fits. That's checked on every `ADD` and `COMMIT`, by a replay, and the proof
+  is that no change to a book skips the check.
 - An entry that's added during a correction goes into both the committed innings and the
   correction. It stays in both, unaltered, unless an edit names it.
 - A scorer's commit of their own correction succeeds exactly when every entry fits and there are no

@@ -118,6 +118,10 @@ pub fn Score.apply(edit self, event: Event) {
 }
 
 fn Score.bowl(edit self, ball: Ball) {
+  claim if ball.wicket is some(fallen) and (old @batting).is_at_crease(fallen.batter) {
+    is_out(@batting.batters, fallen.batter)
+  }
+
   takes_wicket = ball.wicket is some(named) and @batting.is_at_crease(named.batter)
   @batting.face(ball)
   ends_over = @bowling.bowl(ball, takes_wicket)
@@ -129,6 +133,10 @@ fn Score.bowl(edit self, ball: Ball) {
 }
 
 fn Score.retire(edit self, retirement: Retirement) {
+  claim if retirement.is_out and (old @batting).is_at_crease(retirement.batter) {
+    is_out(@batting.batters, retirement.batter)
+  }
+
   if not @batting.is_at_crease(retirement.batter) { return }
   standing: Standing = if retirement.is_out { :retired_out } else { :retired_hurt }
   @replace_batter(retirement.batter, standing, retirement.next)
