@@ -56,6 +56,12 @@ pub fn Book.add(edit self, event: Event) -> EntryId {
   claim if succeeds { @entries == old @entries + [Entry { id: result, event }] }
   claim if succeeds { is_kept(self, Entry { id: result, event }) }
 
+  // It goes in once at the end of the correction too, which is otherwise left as it was.
+  claim @correction?.scorer == old @correction?.scorer
+  claim if succeeds and old @correction is some(was) {
+    @correction is some(now) and now.entries == was.entries + [Entry { id: result, event }]
+  }
+
   // It's accepted whenever there's room and it fits, whatever is in an open correction.
   claim if old @entries.size < max_entries {
     succeeds
@@ -81,12 +87,33 @@ fn Book.next_id(self) -> EntryId { EntryId(@ids_used + 1) }
 // ## Correcting
 
 pub fn Book.begin(edit self, scorer: Str) {
+  // A correction starts as a copy of what's committed, and never replaces one that's open.
+  claim succeeds == (old @correction is none)
+  claim if succeeds {
+    @is_corrected_by(scorer) and @correction?.entries == @entries
+  }
+
   if @correction is some(open) { fail Rejection.being_corrected(open.scorer) }
   @correction = Correction { scorer, entries: @entries }
 }
 
 // Returns the id of the entry that was inserted, amended or removed.
 pub fn Book.correct(edit self, scorer: Str, change: Edit) -> EntryId {
+  // **An edit does just what it says.**
+  claim if succeeds {
+    old @correction is some(was)
+      and @correction is some(now)
+      and change.turns(was.entries, now.entries, result)
+      and now.scorer == was.scorer
+  }
+
+  // It's made whenever the correction is the scorer's own, and has the entry and the room.
+  claim succeeds
+    == (old @correction is some(open)
+      and open.scorer == scorer
+      and change.applies_to(open.entries)
+      and (change is not :insert(_, _) or open.entries.size < max_entries))
+
   claim every entry in old @entries {
     if is_kept(old self, entry) and change.target() != entry.id { is_kept(self, entry) }
   }
@@ -122,6 +149,9 @@ pub fn Book.commit(edit self, scorer: Str) {
 }
 
 pub fn Book.abort(edit self, scorer: Str) {
+  claim succeeds == (old self).is_corrected_by(scorer)
+  claim if succeeds { @correction is none }
+
   _ = @correction_by(scorer)
   @correction = none
 }
@@ -129,11 +159,19 @@ pub fn Book.abort(edit self, scorer: Str) {
 // Passes the correction to another scorer with its edits, so that one who has gone home doesn't
 // leave the innings locked.
 pub fn Book.take_over(edit self, scorer: Str) {
+  claim succeeds == (old @correction is not none)
+  claim if succeeds { @is_corrected_by(scorer) }
+  claim @correction?.entries == old @correction?.entries
+
   edit correction = @correction else fail Rejection.no_correction
   correction.scorer = scorer
 }
 
 pub fn Book.open_correction(self) -> Correction { @correction else fail Rejection.no_correction }
+
+spec fn Book.is_corrected_by(self, scorer: Str) -> Bool {
+  @correction is some(open) and open.scorer == scorer
+}
 
 fn Book.correction_by(self, scorer: Str) -> Correction {
   correction = @open_correction()

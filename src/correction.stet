@@ -19,6 +19,29 @@ pub spec fn Edit.target(self) -> EntryId? {
   }
 }
 
+// Whether the entry that an edit names is there.
+pub spec fn Edit.applies_to(self, entries: [Entry]) -> Bool {
+  match self {
+    :insert(after, _) => after == EntryId(0) or any entry in entries { entry.id == after }
+    :amend(id, _) | :remove(id) => any entry in entries { entry.id == id }
+  }
+}
+
+// Whether `now` is `was` with this edit made to the entry `edited`, and no other difference.
+pub spec fn Edit.turns(self, was: [Entry], now: [Entry], edited: EntryId) -> Bool {
+  match self {
+    :insert(after, event) => any at in 0..=was.size {
+      (if after == EntryId(0) { at == 0 } else { at > 0 and was[at - 1].id == after })
+        and now == was[..at] + [Entry { id: edited, event }] + was[at..]
+    }
+    :amend(id, event) => edited == id and any at in 0..was.size {
+      was[at].id == id and now == was.with_item_at(at, Entry { id, event })
+    }
+    :remove(id) => edited == id
+      and any at in 0..was.size { was[at].id == id and now == was.without(at) }
+  }
+}
+
 pub data Correction {
   scorer: Text,
   entries: List<Entry>,
@@ -33,6 +56,9 @@ pub fn Correction.keep(edit self, entry: Entry) {
 
 // Returns the id of the entry that was edited, which for an insertion is `new_id`.
 pub fn Correction.apply(edit self, change: Edit, new_id: EntryId) -> EntryId {
+  claim succeeds == change.applies_to(old @entries)
+  claim if succeeds { change.turns(old @entries, @entries, result) }
+
   match change {
     :insert(after, event) => {
       index = if after == start_of_innings { 0 } else { @index_of(after) + 1 }
