@@ -13,7 +13,7 @@ pub type Book {
   pub readonly entries: List<Entry> = [],  // what's committed, which is all that readers see
   pub readonly revision: Int = 0,          // counts each `add` and `commit`
   pub readonly correction: Correction? = none,
-  ids_used: Int = 0,
+  pub readonly ids_used: Int = 0,
 }
   // **Every committed entry fits.** A new book has none, and each method keeps it so.
   claim every method {
@@ -33,6 +33,13 @@ pub type Book {
     }
   }
 
+  // **No two entries share an id,** and an id is never handed out twice.
+  claim every method {
+    @ids_used >= old @ids_used and if (old self).has_unique_ids() { @has_unique_ids() }
+  }
+
+  claim every method except [add, correct] { @ids_used == old @ids_used }
+
   // A change that's rejected leaves the book as it was.
   claim every method {
     if fails { identical(self, old self) }
@@ -43,8 +50,22 @@ spec fn is_kept(book: Book, entry: Entry) -> Bool {
   book.entries.has(entry) and if book.correction is some(open) { open.entries.has(entry) }
 }
 
+spec fn Book.has_unique_ids(self) -> Bool {
+  @ids_used >= 0
+    and are_unique(@entries, @ids_used)
+    and if @correction is some(open) { are_unique(open.entries, @ids_used) }
+}
+
+// Whether the entries' ids all differ, and have been handed out. So none is `start_of_innings`.
+spec fn are_unique(entries: [Entry], ids_used: Int) -> Bool {
+  every later in 0..entries.size {
+    1 <= Int(entries[later].id) <= ids_used
+      and every earlier in 0..later { entries[earlier].id != entries[later].id }
+  }
+}
+
 pub fn Book.new(setup: Setup) -> Book {
-  claim result.entries.is_empty()
+  claim result.entries.is_empty() and result.has_unique_ids()
 
   Book { setup }
 }
@@ -55,6 +76,7 @@ pub fn Book.new(setup: Setup) -> Book {
 pub fn Book.add(edit self, event: Event) -> EntryId {
   claim if succeeds { @entries == old @entries + [Entry { id: result, event }] }
   claim if succeeds { is_kept(self, Entry { id: result, event }) }
+  claim if succeeds { @ids_used == old @ids_used + 1 and Int(result) == @ids_used }
 
   // It goes in once at the end of the correction too, which is otherwise left as it was.
   claim @correction?.scorer == old @correction?.scorer
@@ -105,6 +127,13 @@ pub fn Book.correct(edit self, scorer: Str, change: Edit) -> EntryId {
       and @correction is some(now)
       and change.turns(was.entries, now.entries, result)
       and now.scorer == was.scorer
+  }
+
+  // Only an insertion uses up an id.
+  claim if succeeds and change is :insert(_, _) {
+    @ids_used == old @ids_used + 1 and Int(result) == @ids_used
+  } else {
+    @ids_used == old @ids_used
   }
 
   // It's made whenever the correction is the scorer's own, and has the entry and the room.
