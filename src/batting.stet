@@ -1,5 +1,6 @@
 // The batting side's half of a scorecard: the total, the batters, the extras and the partnerships.
 import ./event { Ball, Runs, Wicket }
+import ./laws { Position }
 import ./name { Name }
 import ./setup { Lineup }
 
@@ -70,6 +71,18 @@ spec fn is_in(batters: Map<Name, Batter>, name: Name) -> Bool {
 
 pub spec fn is_out(batters: Map<Name, Batter>, name: Name) -> Bool {
   batters.get(name)?.standing is some(:retired_out | :out(_, _))
+}
+
+// Whether the batters are as the Laws have them in that position.
+pub spec fn Batting.shows(self, position: Position) -> Bool {
+  @lineup == position.setup.lineup
+    and (if @crease is some(crease) {
+      crease.striker == position.striker and crease.non_striker == position.non_striker
+    })
+    and every name: Name {
+      @batters.has(name) == position.came_in.has(name)
+        and (@batters.get(name)?.standing is some(:retired_hurt)) == position.hurt.has(name)
+    }
 }
 
 pub fn Batting.new(lineup: Lineup) -> Batting {

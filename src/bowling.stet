@@ -1,5 +1,6 @@
 // The fielding side's half of a scorecard: the overs, and each bowler's figures.
 import ./event { Ball, Runs }
+import ./laws { Position }
 import ./name { Name }
 
 pub const balls_per_over = 6
@@ -31,6 +32,13 @@ pub type Bowling {
   // The bowlers' overs add up to the innings'.
   claim @bowlers.values().sum(bowler => bowler.balls)
     == balls_per_over * @finished.size + @over.balls
+
+// Whether the overs are as the Laws have them in that position.
+pub spec fn Bowling.shows(self, position: Position) -> Bool {
+  @finished.size == position.overs
+    and @over.balls == position.balls
+    and @over.bowlers.last() == position.bowlers.last()
+}
 
 pub fn Bowling.new() -> Bowling { Bowling {} }
 

@@ -2,6 +2,7 @@
 import ./batting { is_out }
 import ./checkpoint { Disagreement }
 import ./event { Event }
+import ./laws { Position, position_after }
 import ./misfit { Misfit }
 import ./name { Name }
 import ./score { Score }
@@ -30,6 +31,10 @@ pub fn replay(setup: Setup, entries: [Entry]) -> Card {
   claim result.lines.size == entries.size
   claim every i in 0..entries.size { result.lines[i].entry == entries[i] }
 
+  // **Each line is as the Laws have it,** given the entries before it, and so is the final score.
+  claim every i in 0..entries.size { result.lines[i].follows(position_after(setup, entries[..i])) }
+  claim result.score.is_at(position_after(setup, entries))
+
   // **Once an entry that fits has a batter out,** that batter faces no later ball.
   claim every later in 0..entries.size {
     every earlier in 0..later {
@@ -41,6 +46,9 @@ pub fn replay(setup: Setup, entries: [Entry]) -> Card {
 
   var score = Score(setup), lines = List<Line>()
   for at, entry in entries {
+    invariant score.is_at(position_after(setup, entries[..at]))
+    invariant lines.size == at
+    invariant every i in 0..at { lines[i].follows(position_after(setup, entries[..i])) }
     invariant every line in lines {
       if dismissed(line) is some(name) { is_out(score.batting.batters, name) }
     }
@@ -55,6 +63,12 @@ pub fn replay(setup: Setup, entries: [Entry]) -> Card {
   }
 
   Card { score, lines }
+}
+
+// Whether the line is right for an entry that's made in that position.
+spec fn Line.follows(self, position: Position) -> Bool {
+  @faced == (if @entry.event is :ball(_) { position.on_strike() } else { none })
+    and @balls_before == 6 * position.overs + position.balls
 }
 
 // Who is out on this line, going by what the scorer wrote.
@@ -76,6 +90,10 @@ spec fn has_its_striker(line: Line) -> Bool {
 
 fn play(edit score: Score, entry: Entry) -> Line {
   claim result.entry == entry
+  claim every was: Position {
+    if (old score).is_at(was) { result.follows(was) and score.is_at(was.after(entry.event)) }
+  }
+
   claim if dismissed(result) is some(name) { is_out(score.batting.batters, name) }
   claim every name: Name {
     if is_out(old score.batting.batters, name) {

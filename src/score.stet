@@ -3,6 +3,7 @@ import ./batting { Batting, is_out, Standing }
 import ./bowling { Bowling }
 import ./checkpoint { Disagreement, Observation }
 import ./event { Ball, Event, Retirement }
+import ./laws { opening, Position }
 import ./misfit { Misfit }
 import ./name { Name }
 import ./setup { OverLimit, Setup }
@@ -26,7 +27,19 @@ pub type Score {
     }
   }
 
+// Whether this is the score that the Laws give for that position.
+pub spec fn Score.is_at(self, position: Position) -> Bool {
+  @shows(position) and (@batting.crease is none) == position.has_ended()
+}
+
+// The same, but leaving out whether the innings has ended, which is settled last.
+spec fn Score.shows(self, position: Position) -> Bool {
+  @over_limit == position.setup.over_limit and @batting.shows(position) and @bowling.shows(position)
+}
+
 pub fn Score.new(setup: Setup) -> Score {
+  claim result.is_at(opening(setup))
+
   Score { over_limit: setup.over_limit, batting: Batting(setup.lineup), bowling: Bowling() }
 }
 
@@ -100,6 +113,10 @@ fn Score.reading(self, seen: Observation) -> Observation? {
 // Of an event that doesn't fit, this does as much as can be done, so that a scorer still sees a
 // whole card partway through a correction.
 pub fn Score.apply(edit self, event: Event) {
+  claim every was: Position {
+    if (old self).is_at(was) { @is_at(was.after(event)) }
+  }
+
   if @striker() is none { return }
   match event {
     :ball(ball) => @bowl(ball)
@@ -118,6 +135,10 @@ pub fn Score.apply(edit self, event: Event) {
 }
 
 fn Score.bowl(edit self, ball: Ball) {
+  claim every was: Position {
+    if (old self).is_at(was) { @is_at(was.after_ball(ball)) }
+  }
+
   claim if ball.wicket is some(fallen) and (old @batting).is_at_crease(fallen.batter) {
     is_out(@batting.batters, fallen.batter)
   }
@@ -144,6 +165,15 @@ fn Score.retire(edit self, retirement: Retirement) {
 
 fn Score.replace_batter(edit self, leaving: Name, standing: Standing, named: Name?) {
   proved require @batting.is_at_crease(leaving)
+  proved require standing is not :not_out
+
+  claim every was: Position {
+    if (old self).shows(was) and not was.is_all_out {
+      @shows(was.after_leaving(leaving, standing.is_out(), named))
+        and (@batting.crease is none)
+          == was.after_leaving(leaving, standing.is_out(), named).is_all_out
+    }
+  }
 
   next: Name? = if @is_out_of_overs() {
     none

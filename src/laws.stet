@@ -1,0 +1,112 @@
+// How an innings goes, by the Laws and NOTES.md. The replay is proved to agree with this, and only
+// proofs use it. It calls none of the replay's code, and reads none of its tables' columns, so that
+// one slip can't change both.
+import ./event { Ball, Event }
+import ./name { Name }
+import ./replay { Entry }
+import ./setup { Setup }
+
+// Where an innings stands between two events.
+pub spec data Position {
+  setup: Setup,
+  striker: Name,
+  non_striker: Name,
+  came_in: SpecSet<Name>,
+  hurt: SpecSet<Name>,  // those who retired hurt, and haven't come back
+  is_all_out: Bool,     // A batter left, and nobody came in.
+  overs: Int,           // those that are finished
+  balls: Int,           // those that count, in this over
+  bowlers: List<Name>,  // of each delivery in this over
+}
+
+pub spec fn position_after(setup: Setup, entries: [Entry]) -> Position {
+  last = entries.last() else return opening(setup)
+  position_after(setup, entries[..entries.size - 1]).after(last.event)
+}
+
+pub spec fn opening(setup: Setup) -> Position {
+  Position {
+    setup,
+    striker: setup.lineup[0],
+    non_striker: setup.lineup[1],
+    came_in: SpecSet<Name>().with_key(setup.lineup[0]).with_key(setup.lineup[1]),
+    hurt: SpecSet<Name>(),
+    is_all_out: false,
+    overs: 0,
+    balls: 0,
+    bowlers: [],
+  }
+}
+
+pub spec fn Position.has_ended(self) -> Bool { @is_all_out or @is_out_of_overs() }
+
+spec fn Position.is_out_of_overs(self) -> Bool {
+  @setup.over_limit is some(limit) and @overs >= limit
+}
+
+// Who faces the next ball.
+pub spec fn Position.on_strike(self) -> Name? {
+  if @has_ended() { none } else { @striker }
+}
+
+spec fn Position.is_batting(self, name: Name) -> Bool { name == @striker or name == @non_striker }
+
+spec fn Position.is_waiting(self, name: Name) -> Bool {
+  if @came_in.has(name) { @hurt.has(name) } else { @setup.lineup.has(name) }
+}
+
+// ## What an event does
+
+// One that doesn't fit counts as far as it can.
+pub spec fn Position.after(self, event: Event) -> Position {
+  if @has_ended() { return self }
+  match event {
+    :ball(ball) => @after_ball(ball)
+    :swap => @crossed()
+    :short_over => if @bowlers.is_empty() { self } else { @in_next_over().crossed() }
+    :retire(retirement) => @after_leaving(retirement.batter, retirement.is_out, retirement.next)
+    :penalty(_) | :check(_) => self
+  }
+}
+
+// The batters run, then a wicket falls, and then the bowling changes ends if the over is finished.
+pub spec fn Position.after_ball(self, ball: Ball) -> Position {
+  var now = @after_delivery(ball)
+  if ball.wicket is some(wicket) { now = now.after_leaving(wicket.batter, true, wicket.next) }
+  if now.overs > @overs { now.crossed() } else { now }
+}
+
+pub spec fn Position.after_delivery(self, ball: Ball) -> Position {
+  counts = ball.kind is :fair | :byes | :leg_byes and not ball.is_uncounted
+  var now = Position { ..self, bowlers: @bowlers + [ball.bowler] }
+  if counts { now.balls += 1 }
+  if ball.runs % 2 == 1 { now = now.crossed() }
+  if now.balls == 6 { now.in_next_over() } else { now }
+}
+
+// The new batter takes the same end. It's the one who is named, or else the first yet to bat.
+pub spec fn Position.after_leaving(self, batter: Name, is_out: Bool, named: Name?) -> Position {
+  if not @is_batting(batter) { return self }
+
+  var now = self
+  if not is_out { now.hurt = @hurt.with_key(batter) }
+  next = @next_batter(named) else return Position { ..now, is_all_out: true }
+  now.came_in = @came_in.with_key(next)
+  now.hurt = now.hurt.without(next)
+  if batter == @striker { now.striker = next } else { now.non_striker = next }
+  now
+}
+
+spec fn Position.next_batter(self, named: Name?) -> Name? {
+  if @is_out_of_overs() { return none }
+  if named is some(name) and @is_waiting(name) { return name }
+  @setup.lineup.first_where(each => not @came_in.has(each))
+}
+
+pub spec fn Position.crossed(self) -> Position {
+  Position { ..self, striker: @non_striker, non_striker: @striker }
+}
+
+spec fn Position.in_next_over(self) -> Position {
+  Position { ..self, overs: @overs + 1, balls: 0, bowlers: [] }
+}
