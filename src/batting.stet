@@ -118,6 +118,11 @@ pub fn Batting.face(edit self, ball: Ball) {
   require @crease is not none
 
   claim @total == old @total + ball.runs + if ball.kind.call is :fair { 0 } else { 1 }
+  claim @crease is not none
+  claim every name: Name { @is_at_crease(name) == (old self).is_at_crease(name) }
+  claim every was: Position {
+    if (old self).shows(was) { @shows(was.after_delivery(ball)) }
+  }
 
   crease = @crease else panic("the innings isn't over")
   edit striker = @batters.get(crease.striker) else panic("the striker has come in")

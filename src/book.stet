@@ -1,6 +1,7 @@
 // One innings' scorebook. It holds only what was recorded, and every figure is replayed from that.
 import ./correction { Correction, Edit, start_of_innings }
 import ./event { Event }
+import ./laws { all_fit, position_after }
 import ./rejection { Rejection }
 import ./replay { Entry, EntryId, first_misfit }
 import ./setup { Setup }
@@ -17,8 +18,7 @@ pub type Book {
 }
   // **Every committed entry fits.** A new book has none, and each method keeps it so.
   claim every method {
-    @setup == old @setup
-      and (first_misfit(@setup, old @entries) is not none or first_misfit(@setup, @entries) is none)
+    @setup == old @setup and if all_fit(@setup, old @entries) { all_fit(@setup, @entries) }
   }
 
   // **What readers see** changes only by live scoring, or by a whole correction at once.
@@ -84,11 +84,11 @@ pub fn Book.add(edit self, event: Event) -> EntryId {
     @correction is some(now) and now.entries == was.entries + [Entry { id: result, event }]
   }
 
-  // It's accepted whenever there's room and it fits, whatever is in an open correction.
-  claim if old @entries.size < max_entries {
-    succeeds
-      == (first_misfit(@setup, old @entries + [Entry { id: (old self).next_id(), event }]) is none)
-  }
+  // It's accepted exactly when there's room and it fits, whatever is in an open correction.
+  claim succeeds
+    == (old @entries.size < max_entries
+      and all_fit(@setup, old @entries)
+      and position_after(@setup, old @entries).allows(event))
 
   if @entries.size >= max_entries { fail Rejection.too_many_entries(max_entries) }
   entry = Entry { id: @next_id(), event }
@@ -165,7 +165,7 @@ pub fn Book.commit(edit self, scorer: Str) {
     == (old @correction is some(open)
       and open.scorer == scorer
       and open.entries.size <= max_entries
-      and first_misfit(@setup, open.entries) is none)
+      and all_fit(@setup, open.entries))
   claim if succeeds { old @correction?.entries == @entries and @correction is none }
 
   entries = @correction_by(scorer).entries

@@ -38,6 +38,11 @@ pub spec fn Bowling.shows(self, position: Position) -> Bool {
   @finished.size == position.overs
     and @over.balls == position.balls
     and @over.bowlers.last() == position.bowlers.last()
+    and every name: Name {
+      @over.bowlers.has(name) == position.bowlers.has(name)
+        and (@finished.last() is some(previous) and previous.bowlers.has(name))
+          == position.previous_bowlers.has(name)
+    }
 }
 
 pub fn Bowling.new() -> Bowling { Bowling {} }
@@ -58,6 +63,9 @@ pub fn Bowling.bowl(edit self, ball: Ball, took_wicket: Bool) -> Bool {
   spec counts = ball.kind.call is :fair and not ball.is_uncounted
   claim @balls() == old @balls() + if counts { 1 } else { 0 }
   claim result == (counts and old @over.balls == 5)
+  claim every was: Position {
+    if (old self).shows(was) { @shows(was.after_delivery(ball)) }
+  }
 
   if @current_bowler() != ball.bowler { @over.bowlers.push(ball.bowler) }
   edit bowler = @bowlers.get_or_insert(ball.bowler, Bowler {})

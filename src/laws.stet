@@ -12,11 +12,12 @@ pub spec data Position {
   striker: Name,
   non_striker: Name,
   came_in: SpecSet<Name>,
-  hurt: SpecSet<Name>,  // those who retired hurt, and haven't come back
-  is_all_out: Bool,     // A batter left, and nobody came in.
-  overs: Int,           // those that are finished
-  balls: Int,           // those that count, in this over
-  bowlers: List<Name>,  // of each delivery in this over
+  hurt: SpecSet<Name>,           // those who retired hurt, and haven't come back
+  is_all_out: Bool,              // A batter left, and nobody came in.
+  overs: Int,                    // those that are finished
+  balls: Int,                    // those that count, in this over
+  bowlers: List<Name>,           // of each delivery in this over
+  previous_bowlers: List<Name>,  // and in the one before
 }
 
 pub spec fn position_after(setup: Setup, entries: [Entry]) -> Position {
@@ -35,6 +36,7 @@ pub spec fn opening(setup: Setup) -> Position {
     overs: 0,
     balls: 0,
     bowlers: [],
+    previous_bowlers: [],
   }
 }
 
@@ -53,6 +55,39 @@ spec fn Position.is_batting(self, name: Name) -> Bool { name == @striker or name
 
 spec fn Position.is_waiting(self, name: Name) -> Bool {
   if @came_in.has(name) { @hurt.has(name) } else { @setup.lineup.has(name) }
+}
+
+// ## What fits
+
+pub spec fn all_fit(setup: Setup, entries: [Entry]) -> Bool {
+  every i in 0..entries.size { position_after(setup, entries[..i]).allows(entries[i].event) }
+}
+
+pub spec fn Position.allows(self, event: Event) -> Bool {
+  match event {
+    :check(_) => true
+    _ if @has_ended() => false
+    :swap | :penalty(_) => true
+    :short_over => not @bowlers.is_empty()
+    :retire(retirement) => @can_replace(retirement.batter, retirement.next)
+    :ball(ball) => @allows_batters(ball) and @allows_bowler(ball)
+  }
+}
+
+spec fn Position.allows_batters(self, ball: Ball) -> Bool {
+  if ball.faced is some(named) and named != @striker { return false }
+  wicket = ball.wicket else return true
+  @can_replace(wicket.batter, wicket.next)
+    and (wicket.batter == @striker or wicket.how is :run_out | :obstructing)
+}
+
+spec fn Position.allows_bowler(self, ball: Ball) -> Bool {
+  if @bowlers.last() == ball.bowler { return true }
+  (@bowlers.is_empty() or ball.is_relief) and not @previous_bowlers.has(ball.bowler)
+}
+
+spec fn Position.can_replace(self, batter: Name, next: Name?) -> Bool {
+  @is_batting(batter) and if next is some(name) { @is_waiting(name) }
 }
 
 // ## What an event does
@@ -108,5 +143,5 @@ pub spec fn Position.crossed(self) -> Position {
 }
 
 spec fn Position.in_next_over(self) -> Position {
-  Position { ..self, overs: @overs + 1, balls: 0, bowlers: [] }
+  Position { ..self, overs: @overs + 1, balls: 0, bowlers: [], previous_bowlers: @bowlers }
 }

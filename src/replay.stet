@@ -2,7 +2,7 @@
 import ./batting { is_out }
 import ./checkpoint { Disagreement }
 import ./event { Event }
-import ./laws { Position, position_after }
+import ./laws { all_fit, Position, position_after }
 import ./misfit { Misfit }
 import ./name { Name }
 import ./score { Score }
@@ -69,6 +69,7 @@ pub fn replay(setup: Setup, entries: [Entry]) -> Card {
 spec fn Line.follows(self, position: Position) -> Bool {
   @faced == (if @entry.event is :ball(_) { position.on_strike() } else { none })
     and @balls_before == 6 * position.overs + position.balls
+    and (@misfit is none) == position.allows(@entry.event)
 }
 
 // Who is out on this line, going by what the scorer wrote.
@@ -121,6 +122,7 @@ fn play(edit score: Score, entry: Entry) -> Line {
 // Returns the first entry that doesn't fit, and why.
 pub fn first_misfit(setup: Setup, entries: [Entry]) -> (EntryId, Misfit)? {
   claim (result is none) == replay(setup, entries).lines.all(line => line.misfit is none)
+  claim (result is none) == all_fit(setup, entries)
 
   for line in replay(setup, entries).lines {
     if line.misfit is some(misfit) { return (line.entry.id, misfit) }

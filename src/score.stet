@@ -50,6 +50,10 @@ pub fn Score.striker(self) -> Name? { @batting.crease?.striker }
 
 // Returns none if the event can come next.
 pub fn Score.misfit(self, event: Event) -> Misfit? {
+  claim every position: Position {
+    if @is_at(position) { (result is none) == position.allows(event) }
+  }
+
   // A checkpoint always fits. The scoreboard may be what's wrong, so a disagreement is only
   // flagged.
   if event is :check(_) { return none }
