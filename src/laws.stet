@@ -1,6 +1,8 @@
 // How an innings goes, by the Laws and NOTES.md. The replay is proved to agree with this, and only
 // proofs use it. It calls none of the replay's code, and reads none of its tables' columns, so that
 // one slip can't change both.
+part proofs/laws
+
 import ./event { Ball, Event }
 import ./name { Name }
 import ./replay { Entry }
@@ -21,6 +23,8 @@ pub spec data Position {
 }
 
 pub spec fn position_after(setup: Setup, entries: [Entry]) -> Position {
+  claim result.setup == setup
+
   last = entries.last() else return opening(setup)
   position_after(setup, entries[..entries.size - 1]).after(last.event)
 }
@@ -144,4 +148,65 @@ pub spec fn Position.crossed(self) -> Position {
 
 spec fn Position.in_next_over(self) -> Position {
   Position { ..self, overs: @overs + 1, balls: 0, bowlers: [], previous_bowlers: @bowlers }
+}
+
+// ## What can't happen in an innings whose entries all fit
+//
+// These look at a whole innings, and would catch a slip in the rules above.
+
+// The ball that's entered at an index, if it's a ball.
+spec fn ball_at(entries: [Entry], at: Int) -> Ball? {
+  if entries.get(at)?.event is some(:ball(ball)) { ball } else { none }
+}
+
+// Which over the entry at an index is in, counting from 0.
+spec fn over_at(setup: Setup, entries: [Entry], at: Int) -> Int {
+  require 0 <= at <= entries.size
+
+  position_after(setup, entries[..at]).overs
+}
+
+pub proof fn nobody_bowls_in_two_overs_running(
+  setup: Setup,
+  entries: [Entry],
+  earlier: Int,
+  later: Int,
+) {
+  require all_fit(setup, entries), 0 <= earlier < later < entries.size
+  require over_at(setup, entries, later) == over_at(setup, entries, earlier) + 1
+
+  claim if ball_at(entries, earlier) is some(first) and ball_at(entries, later) is some(second) {
+    first.bowler != second.bowler
+  }
+
+  a_bowler_is_remembered(setup, entries, earlier, later)
+  overs_share_no_bowler(setup, entries, later)
+}
+
+pub proof fn an_over_has_one_bowler_unless_relieved(
+  setup: Setup,
+  entries: [Entry],
+  earlier: Int,
+  later: Int,
+) {
+  require all_fit(setup, entries), 0 <= earlier < later < entries.size
+  require over_at(setup, entries, later) == over_at(setup, entries, earlier)
+  require every at in earlier + 1..=later { ball_at(entries, at)?.is_relief != true }
+
+  claim if ball_at(entries, earlier) is some(first) and ball_at(entries, later) is some(second) {
+    first.bowler == second.bowler
+  }
+
+  a_bowler_keeps_the_ball(setup, entries, earlier, later)
+}
+
+pub proof fn an_innings_stays_within_its_overs(setup: Setup, entries: [Entry]) {
+  spec end = position_after(setup, entries)
+  claim if setup.over_limit is some(limit) {
+    end.overs < limit or (end.overs == limit and end.balls == 0)
+  }
+
+  if not entries.is_empty() {
+    an_innings_stays_within_its_overs(setup, entries[..entries.size - 1])
+  }
 }

@@ -83,9 +83,14 @@ spec fn dismissed(line: Line) -> Name? {
 }
 
 // A delivery that fits was faced by somebody, who is the batter that it names if it names one.
+// Nobody else is out off it, unless they were run out or obstructed the field.
 spec fn has_its_striker(line: Line) -> Bool {
   if line.misfit is none and line.entry.event is :ball(ball) {
-    line.faced is not none and (ball.faced is none or ball.faced == line.faced)
+    line.faced is not none
+      and (ball.faced is none or ball.faced == line.faced)
+      and if ball.wicket is some(wicket) and wicket.how is not :run_out | :obstructing {
+        line.faced == wicket.batter
+      }
   }
 }
 
