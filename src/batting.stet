@@ -76,12 +76,15 @@ pub spec fn is_out(batters: Map<Name, Batter>, name: Name) -> Bool {
 // Whether the batters are as the Laws have them in that position.
 pub spec fn Batting.shows(self, position: Position) -> Bool {
   @lineup == position.setup.lineup
+    and @total == position.total
+    and @wickets == position.wickets
     and (if @crease is some(crease) {
       crease.striker == position.striker and crease.non_striker == position.non_striker
     })
     and every name: Name {
       @batters.has(name) == position.came_in.has(name)
         and (@batters.get(name)?.standing is some(:retired_hurt)) == position.hurt.has(name)
+        and (@batters.get(name)?.runs else 0) == position.runs_of(name)
     }
 }
 

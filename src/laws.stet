@@ -3,6 +3,7 @@
 // one slip can't change both.
 part proofs/laws
 
+import ./checkpoint { Observation }
 import ./event { Ball, Event }
 import ./name { Name }
 import ./replay { Entry }
@@ -20,7 +21,13 @@ pub spec data Position {
   balls: Int,                    // those that count, in this over
   bowlers: List<Name>,           // of each delivery in this over
   previous_bowlers: List<Name>,  // and in the one before
+  total: Int,
+  wickets: Int,
+  hits: List<Hit>,
 }
+
+// The runs off the bat from one delivery.
+pub data Hit { batter: Name, runs: Int }
 
 pub spec fn position_after(setup: Setup, entries: [Entry]) -> Position {
   claim result.setup == setup
@@ -41,6 +48,9 @@ pub spec fn opening(setup: Setup) -> Position {
     balls: 0,
     bowlers: [],
     previous_bowlers: [],
+    total: 0,
+    wickets: 0,
+    hits: [],
   }
 }
 
@@ -59,6 +69,22 @@ spec fn Position.is_batting(self, name: Name) -> Bool { name == @striker or name
 
 spec fn Position.is_waiting(self, name: Name) -> Bool {
   if @came_in.has(name) { @hurt.has(name) } else { @setup.lineup.has(name) }
+}
+
+pub spec fn Position.runs_of(self, batter: Name) -> Int {
+  @hits.sum(hit => if hit.batter == batter { hit.runs } else { 0 })
+}
+
+// ## Checkpoints
+
+pub spec fn Position.bears_out(self, seen: Observation) -> Bool {
+  match seen {
+    :runs(runs) => runs == @total
+    :wickets(wickets) => wickets == @wickets
+    :overs(balls) => balls == 6 * @overs + @balls
+    :striker(name) => @on_strike() == name
+    :batter(name, runs) => @came_in.has(name) and runs == @runs_of(name)
+  }
 }
 
 // ## What fits
@@ -104,7 +130,8 @@ pub spec fn Position.after(self, event: Event) -> Position {
     :swap => @crossed()
     :short_over => if @bowlers.is_empty() { self } else { @in_next_over().crossed() }
     :retire(retirement) => @after_leaving(retirement.batter, retirement.is_out, retirement.next)
-    :penalty(_) | :check(_) => self
+    :penalty(runs) => Position { ..self, total: @total + runs }
+    :check(_) => self
   }
 }
 
@@ -116,9 +143,12 @@ pub spec fn Position.after_ball(self, ball: Ball) -> Position {
 }
 
 pub spec fn Position.after_delivery(self, ball: Ball) -> Position {
-  counts = ball.kind is :fair | :byes | :leg_byes and not ball.is_uncounted
+  is_fair = ball.kind is :fair | :byes | :leg_byes
+  off_bat = if ball.kind is :fair | :no_ball { ball.runs } else { 0 }
   var now = Position { ..self, bowlers: @bowlers + [ball.bowler] }
-  if counts { now.balls += 1 }
+  now.total += ball.runs + if is_fair { 0 } else { 1 }
+  now.hits = @hits + [Hit { batter: @striker, runs: off_bat }]
+  if is_fair and not ball.is_uncounted { now.balls += 1 }
   if ball.runs % 2 == 1 { now = now.crossed() }
   if now.balls == 6 { now.in_next_over() } else { now }
 }
@@ -128,7 +158,7 @@ pub spec fn Position.after_leaving(self, batter: Name, is_out: Bool, named: Name
   if not @is_batting(batter) { return self }
 
   var now = self
-  if not is_out { now.hurt = @hurt.with_key(batter) }
+  if is_out { now.wickets += 1 } else { now.hurt = @hurt.with_key(batter) }
   next = @next_batter(named) else return Position { ..now, is_all_out: true }
   now.came_in = @came_in.with_key(next)
   now.hurt = now.hurt.without(next)

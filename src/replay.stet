@@ -5,7 +5,7 @@ import ./event { Event }
 import ./laws { all_fit, Position, position_after }
 import ./misfit { Misfit }
 import ./name { Name }
-import ./score { Score }
+import ./score { flags_just_what_is_wrong, Score }
 import ./setup { Setup }
 
 // An entry keeps its id however the entries around it change.
@@ -70,6 +70,13 @@ spec fn Line.follows(self, position: Position) -> Bool {
   @faced == (if @entry.event is :ball(_) { position.on_strike() } else { none })
     and @balls_before == 6 * position.overs + position.balls
     and (@misfit is none) == position.allows(@entry.event)
+    and @total == position.after(@entry.event).total
+    and @wickets == position.after(@entry.event).wickets
+    and if @entry.event is :check(seen) {
+      flags_just_what_is_wrong(@disagreements, seen, position)
+    } else {
+      @disagreements.is_empty()
+    }
 }
 
 // Who is out on this line, going by what the scorer wrote.

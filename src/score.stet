@@ -96,13 +96,33 @@ fn Score.bowler_misfit(self, ball: Ball) -> Misfit? {
 // ## Checkpoints
 
 pub fn Score.disagreements(self, observations: [Observation]) -> List<Disagreement> {
+  claim every position: Position {
+    if @is_at(position) { flags_just_what_is_wrong(result, observations, position) }
+  }
+
   observations
     .map(seen => Disagreement { seen, derived: @reading(seen) })
     .filter(pair => pair.derived != pair.seen)
 }
 
+// Whether there's a flag for each observation that's wrong, and for no other.
+pub spec fn flags_just_what_is_wrong(
+  flags: [Disagreement],
+  observations: [Observation],
+  position: Position,
+) -> Bool {
+  flags.map(flag => flag.seen) == observations.filter(seen => not position.bears_out(seen))
+}
+
 // Returns this score's own value for the thing that was observed.
 fn Score.reading(self, seen: Observation) -> Observation? {
+  claim every position: Position {
+    if @is_at(position) {
+      (result == seen) == position.bears_out(seen)
+        and if result is some(own) { position.bears_out(own) }
+    }
+  }
+
   match seen {
     :runs(_) => :runs(@batting.total)
     :wickets(_) => :wickets(@batting.wickets)
