@@ -12,3 +12,11 @@ test "what was saved last is read back, and another innings is left alone" {
   sheets.save("eng", latest)
   expect sheets.load("eng") == latest and sheets.load("eng2") == numbered(500, 40)
 }
+
+test "an innings that shrinks leaves no sheet behind" {
+  var sheets = Sheets()
+  sheets.save("eng", numbered(1, 200))
+  (count, rows) = each((0, 0), (32, 1), (33, 2))
+  sheets.save("eng", numbered(1, count))
+  expect sheets.rows.size() == rows
+}
