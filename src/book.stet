@@ -64,8 +64,37 @@ spec fn are_unique(entries: [Entry], ids_used: Int) -> Bool {
   }
 }
 
+// What's true of every saved book (see `State.rules`).
+pub spec fn Book.is_valid(self) -> Bool {
+  all_fit(@setup, @entries) and @entries.size <= max_entries and @has_unique_ids()
+}
+
+// Whether one change could have made this book from `was` without losing a committed entry, or
+// showing part of a correction. Its revision moves whenever its entries do.
+pub spec fn Book.follows(self, was: Book) -> Bool {
+  is_commit = was.correction?.entries == @entries and @correction is none
+  @setup == was.setup
+    and @ids_used >= was.ids_used
+    and if @revision == was.revision {
+      @entries == was.entries
+    } else {
+      @revision == was.revision + 1
+        and (is_commit or (@entries.last() is some(entry) and @is_extended(was, entry)))
+    }
+}
+
+// Whether this is `was` with one more entry, at the end of both the innings and any correction.
+pub spec fn Book.is_extended(self, was: Book, entry: Entry) -> Bool {
+  @entries == was.entries + [entry] and match was.correction {
+    some(open) => @correction is some(now)
+      and now.scorer == open.scorer
+      and now.entries == open.entries + [entry]
+    none => @correction is none
+  }
+}
+
 pub fn Book.new(setup: Setup) -> Book {
-  claim result.entries.is_empty() and result.has_unique_ids()
+  claim result.entries.is_empty() and result.is_valid()
 
   Book { setup }
 }
@@ -74,15 +103,9 @@ pub fn Book.new(setup: Setup) -> Book {
 
 // Commits the next event of the innings. An open correction gets it too, and can't hold it up.
 pub fn Book.add(edit self, event: Event) -> EntryId {
-  claim if succeeds { @entries == old @entries + [Entry { id: result, event }] }
+  claim if succeeds { @is_extended(old self, Entry { id: result, event }) }
   claim if succeeds { is_kept(self, Entry { id: result, event }) }
   claim if succeeds { @ids_used == old @ids_used + 1 and Int(result) == @ids_used }
-
-  // It goes in once at the end of the correction too, which is otherwise left as it was.
-  claim @correction?.scorer == old @correction?.scorer
-  claim if succeeds and old @correction is some(was) {
-    @correction is some(now) and now.entries == was.entries + [Entry { id: result, event }]
-  }
 
   // It's accepted exactly when there's room and it fits, whatever is in an open correction.
   claim succeeds
@@ -222,7 +245,8 @@ pub fn Book.cover(self) -> Cover {
 
 pub fn Book.corrected_entries(self) -> List<Entry> { @correction?.entries else [] }
 
-// The parts have to come from one book, since they aren't checked again.
+// The parts aren't checked again. `State.rules` proves that those which are saved make a valid
+// book.
 pub fn Book.restore(cover: Cover, take entries: List<Entry>, take corrected: List<Entry>) -> Book {
   correction: Correction? = if cover.session is some(Session { scorer, added }) {
     Correction { scorer, entries: corrected, added }

@@ -17,9 +17,45 @@ pub type State {
 
 pub State is store.Tables
 
-// Book keeps the rules, and a book is only ever saved whole.
+// These are proved of every change. They don't run, since that would take another replay.
 pub State is saved_state.Stored {
-  fn rules(_before: State, _after: State, edit _tx: saved_state.Tx) {}
+  fn rules(before: State, after: State, edit _tx: saved_state.Tx) {
+    proved require if before.is_valid() { after.is_valid() }
+    proved require after.follows(before)
+  }
+}
+
+// Whether this is the book that's saved for an innings.
+pub spec fn State.holds(self, innings: Name, book: Book) -> Bool {
+  @covers.row(innings) == book.cover()
+    and @committed.entries(innings) == book.entries
+    and if book.correction is some(open) { @corrected.entries(innings) == open.entries }
+}
+
+pub spec fn State.has(self, innings: Name) -> Bool { @covers.row(innings) is not none }
+
+// **In every saved book,** each committed entry fits, and no two entries share an id.
+pub spec fn State.is_valid(self) -> Bool {
+  every innings: Name {
+    every book: Book {
+      if @holds(innings, book) { book.is_valid() }
+    }
+  }
+}
+
+pub proof fn a_new_server_is_valid() { claim State {}.is_valid() }
+
+// **No innings is lost,** and what's committed changes only by one entry or a whole correction.
+spec fn State.follows(self, before: State) -> Bool {
+  every innings: Name {
+    every was: Book {
+      if before.holds(innings, was) {
+        @has(innings) and every now: Book {
+          if @holds(innings, now) { now.follows(was) }
+        }
+      }
+    }
+  }
 }
 
 pub const database = saved_state.Database<State>.new()
@@ -30,6 +66,11 @@ pub fn State.names_after(self, after: Name?, limit: Size) -> List<Text> {
 }
 
 pub fn State.book(self, innings: Name) -> Book {
+  claim if @has(innings) { succeeds and @holds(innings, result) } else { fails :no_such_innings }
+  claim every book: Book {
+    if @holds(innings, book) { succeeds and identical(result, book) }
+  }
+
   cover = @covers.get(innings) else fail Rejection.no_such_innings
   Book.restore(cover, @committed.load(innings), @corrected.load(innings))
 }
@@ -53,7 +94,19 @@ pub fn State.update(
 }
 
 fn State.save(edit self, innings: Name, book: Book) {
+  claim every other: Book { @holds(innings, other) == identical(other, book) }
+  claim @differs_only_at(old self, innings)
+
   @covers.put(innings, book.cover())
   @committed.save(innings, book.entries)
   @corrected.save(innings, book.corrected_entries())
+}
+
+pub spec fn State.differs_only_at(self, was: State, innings: Name) -> Bool {
+  every other: Name {
+    if other != innings {
+      @has(other) == was.has(other)
+        and every book: Book { @holds(other, book) == was.holds(other, book) }
+    }
+  }
 }
