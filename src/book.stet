@@ -94,7 +94,8 @@ pub spec fn Book.is_extended(self, was: Book, entry: Entry) -> Bool {
 }
 
 pub fn Book.new(setup: Setup) -> Book {
-  claim result.entries.is_empty() and result.is_valid()
+  claim result.setup == setup and result.entries.is_empty() and result.correction is none
+  claim result.is_valid()
 
   Book { setup }
 }
@@ -106,12 +107,8 @@ pub fn Book.add(edit self, event: Event) -> EntryId {
   claim if succeeds { @is_extended(old self, Entry { id: result, event }) }
   claim if succeeds { is_kept(self, Entry { id: result, event }) }
   claim if succeeds { @ids_used == old @ids_used + 1 and Int(result) == @ids_used }
-
-  // It's accepted exactly when there's room and it fits, whatever is in an open correction.
-  claim succeeds
-    == (old @entries.size < max_entries
-      and all_fit(@setup, old @entries)
-      and position_after(@setup, old @entries).allows(event))
+  claim if succeeds { @revision == old @revision + 1 }
+  claim succeeds == (old self).can_add(event)
 
   if @entries.size >= max_entries { fail Rejection.too_many_entries(max_entries) }
   entry = Entry { id: @next_id(), event }
@@ -123,6 +120,13 @@ pub fn Book.add(edit self, event: Event) -> EntryId {
   @revision += 1
   @ids_used += 1
   entry.id
+}
+
+// Whether there's room and it fits. An open correction has no say.
+pub spec fn Book.can_add(self, event: Event) -> Bool {
+  @entries.size < max_entries
+    and all_fit(@setup, @entries)
+    and position_after(@setup, @entries).allows(event)
 }
 
 pub fn Book.last_id(self) -> EntryId { @entries.last()?.id else start_of_innings }
@@ -145,12 +149,8 @@ pub fn Book.begin(edit self, scorer: Str) {
 // Returns the id of the entry that was inserted, amended or removed.
 pub fn Book.correct(edit self, scorer: Str, change: Edit) -> EntryId {
   // **An edit does just what it says.**
-  claim if succeeds {
-    old @correction is some(was)
-      and @correction is some(now)
-      and change.turns(was.entries, now.entries, result)
-      and now.scorer == was.scorer
-  }
+  claim if succeeds { @is_edited(old self, change, result) }
+  claim succeeds == (old self).can_correct(scorer, change)
 
   // Only an insertion uses up an id.
   claim if succeeds and change is :insert(_, _) {
@@ -158,13 +158,6 @@ pub fn Book.correct(edit self, scorer: Str, change: Edit) -> EntryId {
   } else {
     @ids_used == old @ids_used
   }
-
-  // It's made whenever the correction is the scorer's own, and has the entry and the room.
-  claim succeeds
-    == (old @correction is some(open)
-      and open.scorer == scorer
-      and change.applies_to(open.entries)
-      and (change is not :insert(_, _) or open.entries.size < max_entries))
 
   claim every entry in old @entries {
     if is_kept(old self, entry) and change.target() != entry.id { is_kept(self, entry) }
@@ -182,13 +175,23 @@ pub fn Book.correct(edit self, scorer: Str, change: Edit) -> EntryId {
   id
 }
 
+pub spec fn Book.can_correct(self, scorer: Str, change: Edit) -> Bool {
+  @correction is some(open)
+    and open.scorer == scorer
+    and change.applies_to(open.entries)
+    and (change is not :insert(_, _) or open.entries.size < max_entries)
+}
+
+pub spec fn Book.is_edited(self, was: Book, change: Edit, edited: EntryId) -> Bool {
+  was.correction is some(before)
+    and @correction is some(after)
+    and change.turns(before.entries, after.entries, edited)
+    and after.scorer == before.scorer
+}
+
 pub fn Book.commit(edit self, scorer: Str) {
   // **A misfit blocks the commit,** and nothing else does but the limit on size, or whose it is.
-  claim succeeds
-    == (old @correction is some(open)
-      and open.scorer == scorer
-      and open.entries.size <= max_entries
-      and all_fit(@setup, open.entries))
+  claim succeeds == (old self).can_commit(scorer)
   claim if succeeds { old @correction?.entries == @entries and @correction is none }
 
   entries = @correction_by(scorer).entries
@@ -198,6 +201,13 @@ pub fn Book.commit(edit self, scorer: Str) {
   @entries = entries
   @correction = none
   @revision += 1
+}
+
+pub spec fn Book.can_commit(self, scorer: Str) -> Bool {
+  @correction is some(open)
+    and open.scorer == scorer
+    and open.entries.size <= max_entries
+    and all_fit(@setup, open.entries)
 }
 
 pub fn Book.abort(edit self, scorer: Str) {
@@ -221,7 +231,7 @@ pub fn Book.take_over(edit self, scorer: Str) {
 
 pub fn Book.open_correction(self) -> Correction { @correction else fail Rejection.no_correction }
 
-spec fn Book.is_corrected_by(self, scorer: Str) -> Bool {
+pub spec fn Book.is_corrected_by(self, scorer: Str) -> Bool {
   @correction is some(open) and open.scorer == scorer
 }
 

@@ -3,12 +3,31 @@ import ./book { Book }
 import ./name { Name }
 import ./protocol { Command }
 import ./rejection { Rejection }
-import ./replay { EntryId, replay }
+import ./replay { Entry, EntryId, replay }
 import ./report
 import ./state { State }
 
 // Returns the reply.
 pub fn run(edit state: State, scorer: Str, innings: Name, command: Command) -> Text {
+  // **A command is carried out exactly when it should be.**
+  claim every was: Book {
+    if (old state).holds(innings, was) and was.is_valid() {
+      succeeds == is_allowed(command, scorer, was)
+    }
+  }
+
+  // **It does what it says to the saved book,** and touches no other.
+  claim every was: Book {
+    every now: Book {
+      if succeeds and (old state).holds(innings, was) and state.holds(innings, now) {
+        was_done(command, scorer, was, now)
+      }
+    }
+  }
+
+  claim if succeeds and command is :create(setup) { state.holds(innings, Book(setup)) }
+  claim state.differs_only_at(old state, innings)
+
   match command {
     :create(setup) => {
       state.create(innings, setup)
@@ -40,6 +59,42 @@ pub fn run(edit state: State, scorer: Str, innings: Name, command: Command) -> T
       "OK {corrected_summary(book)}"
     })
   }
+}
+
+spec fn is_allowed(command: Command, scorer: Str, book: Book) -> Bool {
+  match command {
+    :create(_) => false
+    :add(event, after) => book.can_add(event)
+      and if after is some(id) { id == (book.entries.last()?.id else EntryId(0)) }
+    :begin => book.correction is none
+    :correct(change) => book.can_correct(scorer, change)
+    :commit => book.can_commit(scorer)
+    :abort => book.is_corrected_by(scorer)
+    :take_over => book.correction is not none
+  }
+}
+
+spec fn was_done(command: Command, scorer: Str, was: Book, now: Book) -> Bool {
+  new_id = EntryId(now.ids_used)
+  has_its_effect = match command {
+    :create(_) => false
+    :add(event, _) => now.is_extended(was, Entry { id: new_id, event })
+    :begin => now.is_corrected_by(scorer) and now.correction?.entries == was.entries
+    :correct(change) => now.is_edited(was, change, change.target() else new_id)
+    :commit => was.correction?.entries == now.entries and now.correction is none
+    :abort => now.correction is none
+    :take_over => now.is_corrected_by(scorer) and now.correction?.entries == was.correction?.entries
+  }
+
+  uses_an_id = command is :add(_, _) | :correct(:insert(_, _))
+  has_its_effect
+    and now.setup == was.setup
+    and now.ids_used == was.ids_used + (if uses_an_id { 1 } else { 0 })
+    and if command is :add(_, _) | :commit {
+      now.revision == was.revision + 1
+    } else {
+      now.revision == was.revision and now.entries == was.entries
+    }
 }
 
 // This stops a ball from being added twice, by a retry or by two scorers who both saw it.
