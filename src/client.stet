@@ -5,9 +5,9 @@ import server/config
 import server/rules
 import ./commands
 import ./name { Name }
-import ./protocol { Command, Request }
+import ./protocol { Command, Query, Request }
 import ./rejection { Rejection }
-import ./state { database }
+import ./state { database, State }
 import ./view { lines_per_page, listing, View }
 
 // What the server remembers about a connection.
@@ -20,11 +20,18 @@ pub fn Client.respond(edit self, request: Request, tokens: config.Tokens) -> Tex
   match request {
     :sign_in(token) => @sign_in(token, tokens)
     :write(innings, command) => @write(innings, command)
-    :list(after) => list_innings(after)
-    :view(innings) => @open(View.of_committed(innings, database.state().book(innings)))
+    :query(query) => @answer(query, database.state())
+  }
+}
+
+// privacy.stet's proof covers what's in here, so put all that a reader can ask for in a Query.
+pub fn Client.answer(edit self, query: Query, state: State) -> Text {
+  match query {
+    :list(after) => list_innings(state, after)
+    :view(innings) => @open(View.of_committed(innings, state.book(innings)))
     :preview(innings) => {
       _ = @signed_in_scorer()
-      @open(View.of_correction(innings, database.state().book(innings)))
+      @open(View.of_correction(innings, state.book(innings)))
     }
     :page(section, number) => (@view else fail Rejection.no_view).page(section, number)
   }
@@ -57,7 +64,7 @@ fn Client.write(self, innings: Name, command: Command) -> Text {
   )
 }
 
-fn list_innings(after: Name?) -> Text {
-  names = database.state().names_after(after, lines_per_page + 1)
+fn list_innings(state: State, after: Name?) -> Text {
+  names = state.names_after(after, lines_per_page + 1)
   listing("more={names.size > lines_per_page}", names.first_items(lines_per_page))
 }

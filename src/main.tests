@@ -262,6 +262,51 @@ test "whatever fails, a commit happens whole or stays open, and a confirmed one 
   })
 }
 
+// ## What a reader can tell
+
+// The replies to every kind of request that a reader can make, without the innings' own name.
+fn all_that_is_shown(innings: Str) -> Text {
+  sections = ["card", "overs", "balls", "flags", "changes", "balls 2"]
+  requests: List<Text> = ["LIST", "LIST one", "PREVIEW {innings}", "VIEW {innings}"]
+  (requests + sections.map(section => "PAGE {section}"))
+    .map(request => send("reader", request))
+    .join("\n")
+    .replace("innings={innings}", "innings=")
+}
+
+test "a correction that's abandoned leaves readers no trace but a gap in the ids" {
+  with_server(() => {
+    for innings in ["one", "two"] {
+      send_all("ann", ["NEW {innings} Cook Root Pope", "ADD {innings} ball Starc 4"])
+      send_all("ann", ["ADD {innings} check runs=5"])
+    }
+
+    for (scorer, request, reply) in [
+      ("ann", "BEGIN one", "OK"),
+      ("ann", "AMEND one 1 ball Starc 4 wide", "OK"),
+      ("ann", "INSERT one after=1 ball Starc 0 lbw=Root", "OK"),
+      ("ann", "INSERT one after=9 swap", "ERR missing the correction has no such entry"),
+      ("ann", "COMMIT one", "ERR blocked"),
+      ("bob", "TAKEOVER one", "OK"),
+      ("bob", "REMOVE one 2", "OK"),
+      ("bob", "ABORT one", "OK"),
+    ] {
+      before = all_that_is_shown("one")
+      expect send(scorer, request).starts_with(reply)
+      expect all_that_is_shown("one") == before
+
+      send_all("bob", ["ADD one ball Starc 1 no_ball", "ADD two ball Starc 1 no_ball"])
+      expect all_that_is_shown("one") == skipping_id(5, all_that_is_shown("two"))
+    }
+  })
+}
+
+// Renumbers the entries in some replies, as if an id had been used up.
+fn skipping_id(skipped: Int, take replies: Text) -> Text {
+  for id in reverse skipped..20 { replies = replies.replace("entry {id} ", "entry {id + 1} ") }
+  replies
+}
+
 // ## Connections
 
 test "a line that isn't a command closes the connection, and the lines after it aren't run" {

@@ -8,9 +8,9 @@ import ./replay { EntryId }
 import ./setup { Setup }
 import ./view { Section }
 
-pub type Request =
-  | sign_in(token: Text)
-  | write(innings: Name, command: Command)
+pub type Request = sign_in(token: Text) | write(innings: Name, command: Command) | query(Query)
+
+pub type Query =
   | list(after: Name?)
   | view(innings: Name)
   | preview(innings: Name)
@@ -49,12 +49,12 @@ pub fn parse(line: [u8]) -> Request {
   arguments = words[1..]
   match (verb, arguments) {
     (:auth, [token]) => :sign_in(token)
-    (:list, []) => :list(none)
-    (:list, [after]) => :list(parse_name(after))
-    (:view, [innings]) => :view(parse_name(innings))
-    (:preview, [innings]) => :preview(parse_name(innings))
-    (:page, [section]) => :page(parse_section(section), 1)
-    (:page, [section, number]) => :page(parse_section(section), parse_number(number))
+    (:list, []) => :query(:list(none))
+    (:list, [after]) => :query(:list(parse_name(after)))
+    (:view, [innings]) => :query(:view(parse_name(innings)))
+    (:preview, [innings]) => :query(:preview(parse_name(innings)))
+    (:page, [section]) => :query(:page(parse_section(section), 1))
+    (:page, [section, number]) => :query(:page(parse_section(section), parse_number(number)))
     (_, [innings, ..]) => :write(parse_name(innings), parse_command(verb, arguments[1..]))
     else => fail misuse(verb)
   }
