@@ -3,6 +3,8 @@ import net
 import server/auth_throttle
 import server/config
 import server/rules
+import server/saved_state
+import ./book { Book }
 import ./commands
 import ./name { Name }
 import ./protocol { Command, Query, Request }
@@ -17,6 +19,17 @@ pub fn Client.new(socket: net.ConnId) -> Client { Client { socket } }
 
 // Returns the reply, without its last newline.
 pub fn Client.respond(edit self, request: Request, tokens: config.Tokens) -> Text {
+  // **Only a scorer can change anything,** and only a valid token makes a client one.
+  claim if old @scorer is none { saved_state.Database.change never called }
+  claim if @scorer != old @scorer {
+    any auth_throttle.verify_token_text(_, given, _) returned verdict {
+      request is :sign_in(token) and given == token and verdict is :valid(name) and @scorer == name
+    }
+  }
+
+  // **A card stays open,** as it was, until this client opens another.
+  claim if fails or request is not :query(:view(_) | :preview(_)) { identical(@view, old @view) }
+
   match request {
     :sign_in(token) => @sign_in(token, tokens)
     :write(innings, command) => @write(innings, command)
@@ -26,6 +39,17 @@ pub fn Client.respond(edit self, request: Request, tokens: config.Tokens) -> Tex
 
 // privacy.stet's proof covers what's in here, so put all that a reader can ask for in a Query.
 pub fn Client.answer(edit self, query: Query, state: State) -> Text {
+  // **VIEW opens the card of the saved book,** and every page comes from the card that's open.
+  claim every book: Book {
+    if query is :view(innings) and state.holds(innings, book) {
+      succeeds and identical(@view, some(View.of_committed(innings, book)))
+    }
+  }
+
+  claim if succeeds and query is :page(section, number) {
+    @view is some(open) and result == open.page(section, number)
+  }
+
   match query {
     :list(after) => list_innings(state, after)
     :view(innings) => @open(View.of_committed(innings, state.book(innings)))

@@ -8,9 +8,13 @@ import tasks
 import server/config
 import server/listener
 import server/saved_state
+import ./client { Client }
 import ./privacy
 import ./state { database }
 import ./talk
+
+// Every change to the saved data is a client's request, so `respond`'s claims cover them all.
+claim never uses saved_state.Database.change except [Client.respond]
 
 data Options is cli.Cli {
   listen: net.Address,  // where clients connect

@@ -79,6 +79,15 @@ spec fn Line.follows(self, position: Position) -> Bool {
     }
 }
 
+// Whether every entry fits, and no batter who is written down as out faces a later ball.
+pub spec fn Card.is_sound(self) -> Bool {
+  every later, line in @lines {
+    line.misfit is none and has_its_striker(line) and every earlier in 0..later {
+      if dismissed(@lines[earlier]) is some(name) { line.faced != name }
+    }
+  }
+}
+
 // Who is out on this line, going by what the scorer wrote.
 spec fn dismissed(line: Line) -> Name? {
   if line.misfit is not none { return none }

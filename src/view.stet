@@ -17,6 +17,15 @@ pub type View {
 }
 
 pub fn View.of_committed(innings: Name, book: Book) -> View {
+  // **The card that a reader is served** is the replay of what's committed.
+  claim before View.new(_, shown, changes) {
+    identical(shown, replay(book.setup, book.entries))
+      and changes.is_empty()
+      and if book.is_valid() { shown.is_sound() }
+  }
+
+  claim last View.new returned view and identical(result, view)
+
   card = replay(book.setup, book.entries)
   View("innings={innings} revision={book.revision}", card, changes: [])
 }
