@@ -79,3 +79,13 @@ pub fn is_possible(wicket: Wicket?, kind: Kind, runs: Runs) -> Bool {
 
   suits_call and (how.is_running or runs == 0)
 }
+
+// This says what the Laws do without the tables above, so a slip in either is caught.
+pub proof fn a_dismissal_is_one_that_the_laws_allow(wicket: Wicket, kind: Kind, runs: Runs) {
+  claim is_possible(wicket, kind, runs) == match wicket.how {
+    :run_out | :obstructing => true
+    :bowled | :caught | :lbw => runs == 0 and kind is :fair | :byes | :leg_byes
+    :stumped | :hit_wicket => runs == 0 and kind is :fair | :byes | :leg_byes | :wide
+    :hit_twice => runs == 0 and kind is not :wide
+  }
+}
