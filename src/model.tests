@@ -1,7 +1,9 @@
 // Compares a book with a plain model, over long random innings that are corrected as they go. The
 // model follows the Laws in its own way, and calls none of the code that it checks.
 import random
+import ./batting { Batting }
 import ./book { Book }
+import ./bowling { Bowling }
 import ./event { Ball, Dismissal, Event, Kind, Retirement, Wicket }
 import ./name { Name }
 import ./replay { Card, Entry, EntryId, replay }
@@ -9,7 +11,8 @@ import ./setup { Setup }
 
 // ## The model
 
-data Delivery { ball: Ball, striker: Name, over: Int }
+data Delivery { ball: Ball, striker: Name, over: Int, stand: Int }
+data Penalty { runs: Int, over: Int, stand: Int }
 
 // The batters stay at their ends after an over, and the bowling changes ends.
 data Model {
@@ -19,7 +22,8 @@ data Model {
   hurt: List<Name> = [],
   out: List<Name> = [],
   deliveries: List<Delivery> = [],
-  penalties: Int = 0,
+  penalties: List<Penalty> = [],
+  stands: List<List<Name>>,  // each partnership's batters
   over: Int = 0,
   is_all_out: Bool = false,
   first_misfit: EntryId? = none,
@@ -28,6 +32,9 @@ data Model {
 fn is_wide(ball: Ball) -> Bool { ball.kind is :wide }
 fn is_illegal(ball: Ball) -> Bool { is_wide(ball) or ball.kind.name.starts_with("no_ball") }
 fn is_bye(ball: Ball) -> Bool { ball.kind.name.ends_with("byes") }
+fn is_leg_bye(ball: Ball) -> Bool { ball.kind.name.ends_with("leg_byes") }
+fn is_no_ball(ball: Ball) -> Bool { is_illegal(ball) and not is_wide(ball) }
+fn counts(ball: Ball) -> Bool { not is_illegal(ball) and not ball.is_uncounted }
 
 fn cost(ball: Ball) -> Int {
   ball.runs + if is_illegal(ball) { 1 } else { 0 }
@@ -39,13 +46,13 @@ fn off_bat(ball: Ball) -> Int {
 
 fn Model.striker(self) -> Name { @ends[@over % 2] }
 
+fn Model.stand(self) -> Int { @stands.size - 1 }
+
 fn Model.balls_in(self, over: Int) -> List<Ball> {
   @deliveries.filter(each => each.over == over).map(each => each.ball)
 }
 
-fn Model.counted(self) -> Int {
-  @balls_in(@over).count(ball => not is_illegal(ball) and not ball.is_uncounted)
-}
+fn Model.counted(self) -> Int { @balls_in(@over).count(counts) }
 
 fn Model.is_ended(self) -> Bool { @is_all_out or @setup.over_limit == @over }
 
@@ -77,6 +84,7 @@ fn Model.fits(self, event: Event) -> Bool {
 
 fn Model.leave(edit self, batter: Name, is_out: Bool, named: Name?) {
   if is_out { @out.push(batter) } else { @hurt.push(batter) }
+  if @counted() == 6 and @setup.over_limit == @over + 1 { return }  // That was the last ball.
   next = named else @setup.lineup.first_where(name => not @came_in.has(name)) else {
     @is_all_out = true
     return
@@ -85,22 +93,30 @@ fn Model.leave(edit self, batter: Name, is_out: Bool, named: Name?) {
   @ends = @ends.map(name => if name == batter { next } else { name })
   @hurt.retain(name => name != next)
   @came_in.push_unique(next)
+  @stands.push(@ends)
 }
 
 // Plays the entries up to the first that doesn't fit.
 fn play(setup: Setup, entries: [Entry]) -> Model {
   openers = copy setup.lineup[..2]
-  var model = Model { setup, ends: openers, came_in: openers }
+  var model = Model { setup, ends: openers, came_in: openers, stands: [openers] }
   for entry in entries {
     if not model.fits(entry.event) { return Model { ..model, first_misfit: entry.id } }
     match entry.event {
       :check(_) => {}
       :swap => model.ends.reverse()
       :short_over => model.over += 1
-      :penalty(runs) => model.penalties += runs
+      :penalty(runs) =>
+        model.penalties.push(Penalty { runs, over: model.over, stand: model.stand() })
       :retire(retirement) => model.leave(retirement.batter, retirement.is_out, retirement.next)
       :ball(ball) => {
-        model.deliveries.push(Delivery { ball, striker: model.striker(), over: model.over })
+        model.deliveries.push(Delivery {
+          ball,
+          striker: model.striker(),
+          over: model.over,
+          stand: model.stand(),
+        })
+
         for _ in 0..ball.runs { model.ends.reverse() }
         if ball.wicket is some(wicket) { model.leave(wicket.batter, true, wicket.next) }
         if model.counted() == 6 { model.over += 1 }
@@ -118,20 +134,73 @@ fn expect_same_figures(card: Card, model: Model) {
   expect card.lines.filter_map(line => line.faced) == model.deliveries.map(each => each.striker)
   expect card.score.striker() == if model.is_ended() { none } else { some(model.striker()) }
   expect card.score.bowling.balls() == 6 * model.over + model.counted()
-  expect batting.total == model.deliveries.sum(each => cost(each.ball)) + model.penalties
+  expect batting.total
+    == model.deliveries.sum(each => cost(each.ball)) + model.penalties.sum(each => each.runs)
   expect batting.extras.total() == batting.total - model.deliveries.sum(each => off_bat(each.ball))
   expect batting.wickets == model.out.size
 
+  expect_same_extras(batting, model)
+  expect_same_batters(batting, model)
+  expect_same_partnerships(batting, model)
+  expect_same_overs(card.score.bowling, model)
+  expect_same_bowlers(card.score.bowling, model)
+}
+
+fn expect_same_extras(batting: Batting, model: Model) {
+  extras = batting.extras
+  balls = model.deliveries.map(each => each.ball)
+  expect extras.wides == balls.filter(is_wide).sum(cost)
+  expect extras.no_balls == balls.count(is_no_ball)
+  expect extras.leg_byes == balls.filter(is_leg_bye).sum(ball => ball.runs)
+  expect extras.byes + extras.leg_byes == balls.filter(is_bye).sum(ball => ball.runs)
+  expect extras.penalties == model.penalties.sum(each => each.runs)
+}
+
+fn expect_same_batters(batting: Batting, model: Model) {
+  expect batting.batters.keys() == model.came_in
   for name, batter in batting.batters {
     faced = model.deliveries.filter(each => each.striker == name).map(each => each.ball)
     expect batter.runs == faced.sum(ball => off_bat(ball))
     expect batter.balls == faced.count(ball => not is_wide(ball))
     expect batter.standing.is_out() == model.out.has(name)
+    expect batter.fours == faced.count(ball => off_bat(ball) == 4 and not ball.is_all_run)
+    expect batter.sixes == faced.count(ball => off_bat(ball) == 6 and not ball.is_all_run)
   }
+}
 
+fn expect_same_partnerships(batting: Batting, model: Model) {
+  expect batting.partnerships.size == model.stands.size
+  for stand, partnership in batting.partnerships {
+    balls = model.deliveries.filter(each => each.stand == stand).map(each => each.ball)
+    penalties = model.penalties.filter(each => each.stand == stand)
+    expect Set.of([partnership.first, partnership.second]) == Set.of(model.stands[stand])
+    expect partnership.runs == balls.sum(cost) + penalties.sum(each => each.runs)
+    expect partnership.balls == balls.count(ball => not is_wide(ball))
+  }
+}
+
+fn expect_same_overs(bowling: Bowling, model: Model) {
+  for number, over in bowling.finished + [bowling.over] {
+    balls = model.balls_in(number)
+    penalties = model.penalties.filter(each => each.over == number)
+    var turns = balls.map(ball => ball.bowler)
+    turns.dedup()
+    expect over.bowlers == turns
+    expect over.balls == balls.count(counts)
+    expect over.runs == balls.sum(cost) + penalties.sum(each => each.runs)
+    expect over.wickets == balls.count(ball => ball.wicket is not none)
+  }
+}
+
+fn expect_same_bowlers(bowling: Bowling, model: Model) {
+  expect bowling.bowlers.keys() == Set.of(model.deliveries.map(each => each.ball.bowler)).keys()
   overs = List.filled_by(model.over, over => model.balls_in(over))
-  for name, bowler in card.score.bowling.bowlers {
+  for name, bowler in bowling.bowlers {
     bowled = model.deliveries.map(each => each.ball).filter(ball => ball.bowler == name)
+    ended = overs.filter(over => over.last()?.bowler == name)
+    expect bowler.balls == bowled.count(counts) + ended.sum(over => 6 - over.count(counts))
+    expect bowler.wides == bowled.filter(is_wide).sum(cost)
+    expect bowler.no_balls == bowled.count(is_no_ball)
     expect bowler.runs == bowled.sum(ball => charged(ball))
     expect bowler.wickets == bowled.count(
       ball => ball.wicket?.how is some(:bowled | :caught | :lbw | :stumped | :hit_wicket)
@@ -163,6 +232,7 @@ fn random_event(edit rng: random.Rng, model: Model) -> Event {
     bowler: if rng.below(10) == 0 { pick(edit rng, bowlers) } else { usual_bowler },
     runs: pick(edit rng, [0, 0, 0, 0, 1, 2, 3, 4, 6]),
     kind: if rng.below(4) == 0 { pick(edit rng, Kind.all) } else { :fair },
+    is_all_run: rng.below(5) == 0,
     is_uncounted: rng.below(30) == 0,
     is_relief: rng.below(5) == 0,
     faced: rare_batter(edit rng),

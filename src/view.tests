@@ -130,3 +130,18 @@ test "a preview shows what an early wide does to the batters, the overs and the 
   expect view.page(:flags, 1).lines()[1..]
     == ["misfit 8 at=0.6 : ball Lyon 4 : Starc's over isn't finished"]
 }
+
+test "the card says how a batter retired, and who is yet to bat" {
+  view = View.of_committed("eng", book_of(["retire Cook out"]))
+  expect view.page(:card, 1)
+    .contains("\nbatter Cook runs=0 balls=0 fours=0 sixes=0 status=retired_out\n")
+  expect view.page(:card, 1).contains("\nbatter Stokes status=yet_to_bat\n")
+
+  hurt = View.of_committed("eng", book_of(["retire Cook"]))
+  expect hurt.page(:card, 1).contains(" status=retired_hurt\nbatter Root ")
+}
+
+test "penalty runs between overs are shown in the over to come" {
+  view = View.of_committed("eng", book_of(["penalty 5"]))
+  expect view.page(:overs, 1).lines()[1..] == ["over 1 bowlers= balls=0 runs=5 wickets=0"]
+}
