@@ -262,6 +262,26 @@ test "whatever fails, a commit happens whole or stays open, and a confirmed one 
   })
 }
 
+test "whatever fails, a commit that moves entries between sheets is saved whole or not at all" {
+  with_server(() => {
+    score_innings(List.filled(33, "penalty 1"))
+    send_all("ann", ["BEGIN eng", "REMOVE eng 1"])
+    reply = simulate(() => send("ann", "COMMIT eng"))
+
+    is_committed = committed("reader").starts_with("revision=34 ")
+    expect is_committed or not reply.starts_with("OK")
+    first = if is_committed { 2 } else { 1 }
+    expect send("reader", "PAGE balls").cut('\n').1
+      == List
+        .filled_by(34 - first, i => "entry {first + i} at=0.0 score={i + 1}/0 : penalty 1")
+        .join("\n")
+
+    sign_in("later", "ann")
+    expect send("later", "COMMIT eng")
+      .starts_with(if is_committed { "ERR missing" } else { "OK revision=34 score=32/0" })
+  })
+}
+
 // ## What a reader can tell
 
 // The replies to every kind of request that a reader can make, without the innings' own name.
@@ -354,5 +374,41 @@ test "a scorer is still connected after lunch" {
   with_server(() => {
     wait(40m, jumps: 10)
     expect send("ann", "NEW eng Cook Root") == "OK"
+  })
+}
+
+test "a silent reader is dropped after ten minutes, and a silent scorer after two hours" {
+  (who, limit) = each(("reader", 10m), ("ann", 2h))
+  with_server(() => {
+    send_all(who, ["LIST"])
+    wait(limit - 30s, jumps: 10)
+    expect not write_bytes(who, "", 1s).is_closed()
+    expect write_bytes(who, "", 1m).is_closed()
+  })
+}
+
+test "the lines that were sent behind a change that can't be saved aren't run" {
+  with_server(() => {
+    score_innings([])
+    set_disk_fault(:full)
+    reply = write_bytes("ann", "ADD eng swap\nLIST\n", 10s)
+    expect reply.bytes() == "ERR down the change may or may not have been saved\n"
+    expect reply.is_closed()
+  })
+}
+
+test "a commit that was sent behind a refused edit goes ahead" {
+  with_server(() => {
+    score_innings(["ball Starc 0"])
+    send_all("ann", ["BEGIN eng", "AMEND eng 1 ball Starc 4"])
+    expect send("ann", "REMOVE eng 2\nCOMMIT eng").starts_with("ERR missing")
+    expect committed("reader").starts_with("revision=2 score=4/0")
+  })
+}
+
+test "a line may have 2,048 bytes, but may not be blank" {
+  with_server(() => {
+    expect send("reader", "LIST".pad_end(2_048)) == "OK lines=0 more=false"
+    expect write_bytes("reader", "\n", 1s).is_closed()
   })
 }
