@@ -16,6 +16,10 @@ pub fn run(edit state: State, scorer: Str, innings: Name, command: Command) -> T
     }
   }
 
+  claim if not (old state).has(innings) {
+    succeeds == (command is :create(_) and (old state).has_room())
+  }
+
   // **It does what it says to the saved book,** and touches no other.
   claim every was: Book {
     every now: Book {
