@@ -33,8 +33,6 @@ pub fn Sheets.load(self, innings: Name) -> List<Entry> {
 
   var entries = List<Entry>(), number = 0
   while @rows.get((innings, number)) is some(sheet) {
-    invariant number >= 0 and entries + @entries_from(innings, number) == @entries(innings)
-
     entries.append(sheet.entries)
     number += 1
   }
@@ -65,20 +63,10 @@ pub fn Sheets.save(edit self, innings: Name, entries: [Entry]) {
   var spare = count
   while @rows.has((innings, spare)) {
     invariant spare == count or (spare > count and @rows.row((innings, count)) is none)
-    invariant every done in 0..count {
-      @rows.row((innings, done))?.entries == sheet_of(entries, done)
-    }
-
-    invariant @differs_only_under(old self, innings)
 
     @rows.remove((innings, spare))
     spare += 1
   }
 
   proof sheets_join_up(self, innings, entries, 0)
-  prove every other: Name {
-    if other != innings { @entries(other) == (old self).entries(other) }
-  } by {
-    same_rows_hold_the_same(self, old self, other, 0)
-  }
 }

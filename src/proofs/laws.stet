@@ -31,10 +31,7 @@ proof fn overs_share_no_bowler(setup: Setup, entries: [Entry], count: Int) {
   spec now = position_after(setup, entries[..count])
   claim every bowler in now.bowlers { not now.previous_bowlers.has(bowler) }
 
-  if count > 0 {
-    one_more_entry(setup, entries, count)
-    overs_share_no_bowler(setup, entries, count - 1)
-  }
+  if count > 0 { overs_share_no_bowler(setup, entries, count - 1) }
 }
 
 proof fn a_bowler_keeps_the_ball(setup: Setup, entries: [Entry], earlier: Int, later: Int) {

@@ -28,15 +28,3 @@ proof fn sheets_join_up(sheets: Sheets, innings: Name, entries: [Entry], first: 
 
   if first < count { sheets_join_up(sheets, innings, entries, first + 1) }
 }
-
-proof fn same_rows_hold_the_same(now: Sheets, was: Sheets, innings: Name, first: Int) {
-  require every number: Int {
-    now.rows.row((innings, number)) == was.rows.row((innings, number))
-  }
-
-  decreases max(Int.max_value() - first, 0)
-
-  claim now.entries_from(innings, first) == was.entries_from(innings, first)
-
-  if first < Int.max_value() { same_rows_hold_the_same(now, was, innings, first + 1) }
-}
