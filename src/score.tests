@@ -77,6 +77,11 @@ test "a short over counts as a whole one" {
   expect score.objection("short_over") == "no over is in progress"
 }
 
+test "a short over's missing balls go to the bowler who ended it" {
+  bowlers = after(["ball Starc 0", "ball Lyon 0 relief", "short_over"]).bowling.bowlers
+  expect bowlers["Starc"].balls == 1 and bowlers["Lyon"].balls == 5
+}
+
 test "penalty runs are extras, and don't spoil a maiden or change the strike" {
   score = after(["ball Starc 0", "penalty 5"] + List.filled(5, "ball Starc 0"))
   expect score.batting.total == 5 and score.batting.extras.penalties == 5
