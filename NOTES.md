@@ -15,13 +15,17 @@
 
 ## Rules that must always hold
 1. The team's total is the batters' runs plus the extras.
-2. In a committed innings, a batter who is out never faces a later ball.
-3. A delivery that's added during a correction is kept, whether that's committed or abandoned,
-   unless the scorer removes or amends that very delivery.
+2. In a committed innings, every entry fits, and a batter who is out never faces a later ball.
+3. A delivery that's added during a correction is kept, once and in its place, whether that's
+   committed or abandoned, unless the scorer removes or amends that very delivery.
 4. A correction can't be committed while any entry in it doesn't fit.
-5. Readers see nothing of a correction until it's committed, and then they see all of it.
+5. Readers see nothing of a correction until it's committed, and then they see all of it. Its only
+   trace in a reply is the gap that an insertion leaves in the ids.
 6. The pages that a reader turns all belong to one card.
 7. What the server has confirmed survives a crash.
+8. An edit changes just the entry that it names. An id names one entry, and is never used again in
+   its innings, even if its correction is abandoned.
+9. A checkpoint is flagged exactly when it disagrees with the replay.
 
 ## Other rules that a user would notice
 - An innings ends when it reaches its limit of overs, or when nobody comes in. Only a checkpoint
@@ -41,7 +45,6 @@
 - In a preview, an entry that doesn't fit still counts as far as it can. One that comes after the
   innings has ended counts for nothing.
 - Each request stands alone, so a `COMMIT` sent behind an edit goes ahead even if that was refused.
-- An entry's id is never used again in its innings, even if its correction is abandoned.
 - A name is one word of up to 40 bytes, without `=`, `:` or `,`. Case matters, except in a
   command's first word.
 - The limits are 100,000 innings, 5,000 entries in each, 2 to 22 batters, 1,000 overs for `overs=`,

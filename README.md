@@ -100,25 +100,56 @@ a write may have been saved, so look before you send it again.
 
 ## What's proved
 
+**The replay** agrees with src/laws.stet, which states the rules of play without the replay's code.
+That's the file to read to judge whether they're the right rules.
+- Who faces each ball, its place in the over, the total, the wickets and each batter's runs are as
+  it says.
+- An entry fits exactly when it says so. Where every entry fits, nobody bowls in two overs running,
+  an over has one bowler unless a ball is marked `relief`, and a ball dismisses the non-striker only
+  by a run out or an obstruction. No innings goes past its limit of overs.
+- A checkpoint is flagged for each observation that disagrees, and for no other.
 - The total is the batters' runs plus the extras. It's also the sum of the partnerships, and the
   bowlers' runs plus the byes, leg byes and penalties.
-- Once an entry that fits has a batter out, that batter faces no later ball.
-- Every committed entry fits. That's checked on every `ADD` and `COMMIT`, by a replay, and the proof
-  is that no change to a book skips the check.
-- An entry that's added during a correction goes into both the committed innings and the
-  correction. It stays in both, unaltered, unless an edit names it.
-- A scorer's commit of their own correction succeeds exactly when every entry fits and there are no
-  more than 5,000.
-- The committed entries change only when one is added, or when a commit replaces them with the whole
-  correction. A refused change leaves the book as it was.
 
-Those are about the replay and a book in memory. These are only tested:
-- Who is on strike, each player's own figures, and the rest of what "fits" means. Most of that is
-  compared with a separate model, over random innings and corrections.
-- Checkpoints, parsing, the text of the pages, and signing in.
-- That each command reaches the right part of the book, so readers see only what's committed, and
-  that a reader's pages belong to one card.
-- That a book is saved whole and survives a crash, under simulated faults and races.
+**The saved data** keeps these rules through every change that the server makes.
+- Every committed entry fits. So on the card that `VIEW` opens, which is the replay of those
+  entries, no dismissed batter faces a later ball. `ADD` and `COMMIT` check that by a replay on
+  every call. The proof is that the check is right, that no change gets round it, and that a book
+  is loaded as it was saved.
+- No two entries of an innings, or of its correction, share an id, and none is handed out twice.
+- No innings is lost. Its committed entries change only when one is added at the end, or when a
+  commit replaces them with the whole correction.
+- An entry that's added during a correction goes in once at the end of that too.
+
+**A scorer's commands** each do just what they say to the saved innings, and touch no other.
+- An edit inserts, replaces or removes one entry at the place that it names, and leaves the rest as
+  they were, in order.
+- Each is accepted exactly when it should be. For `COMMIT`, that's when the correction is the
+  scorer's own, every entry fits and there are no more than 5,000. A correction has no say in `ADD`.
+- Only a client that has given a valid token can change anything.
+
+**Readers**
+- Beginning, editing, taking over or abandoning a correction changes no reply or refusal that a
+  reader gets to `VIEW`, `PAGE` or `PREVIEW`. An insertion uses up an id, so they may later see a
+  gap in the ids. They could also time a reply, since `VIEW` loads the correction with its book.
+- Every page comes from the card that's open, which stays as it is until that client opens another.
+
+### Where the proofs stop
+
+They begin at a parsed request, and end at a card's figures. They cover the calls that return, and
+don't rule out a panic. They take the store's tables and the check of a token on trust. The rules on
+saved data are proved from an empty server onward, and aren't checked when it's loaded, so they
+don't cover a folder that something else wrote.
+
+These are only tested:
+- Balls faced, boundaries, each kind of extra, and each bowler's, over's and partnership's own
+  figures. They're compared with a separate model, over random innings and corrections.
+- Parsing, and the text of replies and pages. That includes which lines are on a page, a preview's
+  card and its `changes`, the reason that's given for a misfit, and the replay's figure in a flag.
+- `LIST`, and that it doesn't depend on a correction.
+- That a connection hands the proved code its request, its scorer's name and the latest saved data,
+  and when it's closed.
+- That a change is saved whole and survives a crash, under simulated faults and races.
 
 ## The code
 
@@ -130,3 +161,4 @@ Those are about the replay and a book in memory. These are only tested:
 - **report** puts a card into words, and **view** divides it into pages.
 - **main**, **talk**, **protocol**, **client** and **commands** take a line from a socket to a book,
   and **rejection** has the errors.
+- **laws**, **privacy** and src/proofs/ are only for proofs, and none of their code runs.
