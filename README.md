@@ -107,6 +107,7 @@ That's the file to read to judge whether they're the right rules.
 - An entry fits exactly when it says so. Where every entry fits, nobody bowls in two overs running,
   an over has one bowler unless a ball is marked `relief`, and a ball dismisses the non-striker only
   by a run out or an obstruction. No innings goes past its limit of overs.
+- A dismissal can be recorded only off a kind of ball that the Laws allow it from.
 - A checkpoint is flagged for each observation that disagrees, and for no other.
 - The total is the batters' runs plus the extras. It's also the sum of the partnerships, and the
   bowlers' runs plus the byes, leg byes and penalties.
@@ -126,6 +127,7 @@ That's the file to read to judge whether they're the right rules.
   they were, in order.
 - Each is accepted exactly when it should be. For `COMMIT`, that's when the correction is the
   scorer's own, every entry fits and there are no more than 5,000. A correction has no say in `ADD`.
+- A refused change leaves the book as it was.
 - Only a client that has given a valid token can change anything.
 
 **Readers**
