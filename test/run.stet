@@ -7,8 +7,8 @@ import net
 import settings
 import tasks
 import server/listener { Connection }
+import ./harness { ask, read_line, start_server, token, with_connection }
 
-const token: Literal = "ann-0123456789abcdef"
 const entries = 5_000
 const readers = 50
 
@@ -76,27 +76,3 @@ fn read_all(edit reader: Connection) {
   last_score = if lines[0].ends_with("wide") { "score=5001/0" } else { "score=5000/0" }
   if not lines[entries - 1].contains(last_score) { panic("the pages are of different cards") }
 }
-
-fn start_server(program: Str, port: net.Port) -> exec.Child {
-  command = exec.any_program(program, ["--listen", "127.0.0.1:{port}"])
-  tokens = exec.EnvVar { name: "TOKENS", value: "ann:{token}" }
-  options = exec.Start { output: :pipe, error: :inherit, settings: [tokens] }
-  :started(server) = exec.start(command, options) else panic("the server didn't start")
-  if Exec.stream(server, :output)?.next() is none { panic("the server didn't start") }
-  server
-}
-
-fn with_connection<E>(port: net.Port, talk: fn(edit Connection) fails E) {
-  socket = net.connect("127.0.0.1", port)
-  var connection = listener.wrap_outgoing(socket.id(), 60s)
-  talk(edit connection)
-}
-
-// Panics unless the reply's first line begins with `expected`.
-fn ask(edit connection: Connection, request: Str, expected: Str) {
-  connection.send("{request}\n")
-  reply = read_line(edit connection)
-  if not reply.starts_with(expected) { panic("{request} got {reply}") }
-}
-
-fn read_line(edit connection: Connection) -> Text { connection.read_line(4_096).utf8_lossy() }
