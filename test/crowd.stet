@@ -8,13 +8,28 @@ import ./harness { ask, read_line, start_server, token, with_connection }
 
 const readers = 300
 
+// What a client sends before it settles down, and how the reply begins if it's due one.
+data Visit { sent: Text, reply: Text? }
+
+// Every way to stay connected without a token.
+const visits: List<Visit> = [
+  Visit { sent: "", reply: none },
+  Visit { sent: "VIEW e", reply: none },
+  Visit { sent: "VIEW eng\n", reply: "OK innings=eng " },
+  Visit { sent: "VIEW eng\nPAGE c", reply: "OK innings=eng " },
+  Visit { sent: "LIST\n", reply: "OK lines=" },
+  Visit { sent: "PAGE card\n", reply: "ERR missing" },
+  Visit { sent: "BEGIN eng\n", reply: "ERR denied" },
+  Visit { sent: "AUTH\n", reply: "ERR bad" },
+]
+
 fn main() {
   program = Env.get("PROGRAM") else panic("PROGRAM isn't set")
   port = settings.port("PORT") else panic("PORT isn't set")
   server = start_server(program, port, [exec.EnvVar { name: "STET_MEMORY", value: "256M" }])
 
   score(port, ["NEW eng Cook Root"])
-  with_crowd(port, "eng", () => score(port, ["ADD eng ball Starc 4"]))
+  for visit in visits { with_crowd(port, visit, () => score(port, ["ADD eng swap"])) }
 
   if exec.stop(server, :term, 10s) is not :exited(0) { panic("the server didn't stop cleanly") }
 }
@@ -27,19 +42,25 @@ fn score(port: net.Port, requests: [Text]) {
   })
 }
 
-// Runs `meanwhile` with as many readers looking at an innings as the server will take.
-fn with_crowd<E>(port: net.Port, innings: Str, meanwhile: fn() fails E) {
-  var admitted = List<net.Conn>()
+// Runs `meanwhile` with as many such visitors connected as the server will take.
+fn with_crowd<E>(port: net.Port, visit: Visit, meanwhile: fn() fails E) {
+  var staying = List<net.Conn>()
   for _ in 0..readers {
     socket = net.connect("127.0.0.1", port)
     var reader = listener.wrap_outgoing(socket.id(), 60s)
-    reader.send("VIEW {innings}\n")
-    reply = read_line(edit reader)
-    if reply == "ERR down the server is too busy" { continue }
-    if not reply.starts_with("OK innings={innings} ") { panic("a reader got {reply}") }
-    admitted.push(socket)
+    reader.send(visit.sent)
+    if visit.reply is some(expected) {
+      reply = read_line(edit reader)
+      if reply == "ERR down the server is too busy" { continue }
+      if not reply.starts_with(expected) { panic("{visit.sent} got {reply}") }
+    }
+
+    staying.push(socket)
   }
 
-  if not (0 < admitted.size < readers) { panic("{admitted.size} readers were let in") }
+  if visit.reply is not none and not (0 < staying.size < readers) {
+    panic("{staying.size} readers were let in")
+  }
+
   meanwhile()
 }
