@@ -12,6 +12,9 @@
   readers would see it. The correcting scorer can insert it, or commit first.
 - **May two corrections of one innings be open at once?** No, since merging them would be a guess.
 - **Who is a scorer?** Anyone who has a token, and for every innings. Readers need none.
+- **Does scoring have to survive a deliberate flood?** Here it doesn't. A client that's turned away
+  but keeps sending holds its connection for 8 seconds, so a stream of those can keep a scorer from
+  connecting. The alternative is a port for scorers alone.
 
 ## Rules that must always hold
 1. The team's total is the batters' runs plus the extras.
@@ -26,6 +29,7 @@
 8. An edit changes just the entry that it names. An id names one entry, and is never used again in
    its innings, even if its correction is abandoned.
 9. A checkpoint is flagged exactly when it disagrees with the replay.
+10. However many readers are being served, there are connections left for scorers.
 
 ## Other rules that a user would notice
 - An innings ends when it reaches its limit of overs, or when nobody comes in. Only a checkpoint
@@ -51,5 +55,7 @@
   99 runs in an event and 2,048 bytes in a line. A correction at the limit still takes in live
   entries, and has to shrink before it's committed.
 - The server closes a connection after a line that isn't a command (even a blank one), a line that's
-  too long, a wrong token or `ERR down`. It also closes a reader's after 10 silent minutes, or
-  sooner if it's full, and a scorer's after two hours.
+  too long, a wrong token or `ERR down`. It also closes a reader's after 10 silent minutes, or after
+  5 silent seconds if another client needs the room, and a scorer's after two hours.
+- Readers get three quarters of the connections that fit. After that, any first request but `AUTH`
+  gets `ERR down`.

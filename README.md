@@ -162,5 +162,5 @@ These are only tested:
 - **book** has an innings' committed entries and its **correction**. **state** and **sheets** save it.
 - **report** puts a card into words, and **view** divides it into pages.
 - **main**, **talk**, **protocol**, **client** and **commands** take a line from a socket to a book,
-  and **rejection** has the errors.
+  and **rejection** has the errors. **stand** limits the readers.
 - **laws**, **privacy** and src/proofs/ are only for proofs, and none of their code runs.

@@ -10,6 +10,7 @@ import server/listener
 import server/saved_state
 import ./client { Client }
 import ./privacy
+import ./stand { Seats, Stand }
 import ./state { database }
 import ./talk
 
@@ -23,21 +24,24 @@ data Options is cli.Cli {
 
 // The exit code is 2 for a bad setting, 3 if the data is in use, 4 if it's damaged, and 1 for any
 // other failure.
-fn main() {
+fn main() { run(talk.options) }
+
+fn run(limits: listener.Options) {
   system.private_file_modes()  // so that this machine's other users can't read what it saves
   options = cli.read<Options>("scorebook")
   tokens = config.tokens_from_env("TOKENS")
   folder: Path = options.data?.path() else "data"
-  with saved_state.Store = database.open_in(folder) {
-    database.upkeep().run(() => serve(options.listen, tokens))
+  seats = Stand(limits.effective_max_connections())
+  with saved_state.Store = database.open_in(folder), Seats = take seats {
+    database.upkeep().run(() => serve(options.listen, limits, tokens))
   }
 }
 
-fn serve(address: net.Address, tokens: config.Tokens) {
+fn serve(address: net.Address, limits: listener.Options, tokens: config.Tokens) {
   has_listened = listener.serve(
     address.host,
     address.port,
-    talk.options,
+    limits,
     port => Console.line("listening on {address.line_with_port(port)}"),
     connection => talk.handle_connection(edit connection, tokens),
     talk.send_goodbye,

@@ -1,6 +1,6 @@
 // These tests run the real main on a simulated network, disk and clock.
 import tasks
-import server/scenarios { power_loss, set_disk_fault, start, wait, write_bytes }
+import server/scenarios { close, power_loss, set_disk_fault, start, wait, write_bytes }
 
 with scenarios
 
@@ -410,5 +410,51 @@ test "a line may have 2,048 bytes, but may not be blank" {
   with_server(() => {
     expect send("reader", "LIST".pad_end(2_048)) == "OK lines=0 more=false"
     expect write_bytes("reader", "\n", 1s).is_closed()
+  })
+}
+
+// ## A full server
+
+const too_busy = "ERR down the server is too busy"
+
+// The server has room for eight connections, so six of them may be readers'.
+fn with_small_server(scenario: fn()) {
+  scenarios.run(small_main, settings: ["--listen", "127.0.0.1:8090", tokens], scenario)
+}
+
+fn small_main() -> u8 {
+  run(listener.Options { ..talk.options, max_connections: 8 }) catch _ { return 1 }
+  0
+}
+
+test "of the readers who come at once, as many are served as there are seats" {
+  with_small_server(() => {
+    replies = simulate(only: [], () => tasks.map_index(8, i => send("reader {i}", "LIST")))
+    expect replies.count(reply => reply.starts_with("OK")) == 6
+    expect replies.count(reply => reply == too_busy) == 2
+    sign_in("ann", "ann")
+  })
+}
+
+test "a reader who leaves or signs in frees a seat" {
+  with_small_server(() => {
+    for i in 0..6 { send_all("reader {i}", ["LIST"]) }
+    expect send("early", "LIST") == too_busy
+    if each(true, false) { close("reader 0") } else { sign_in("reader 0", "ann") }
+    wait(100ms)
+    send_all("late", ["LIST"])
+    expect send("last", "LIST") == too_busy
+  })
+}
+
+test "one silent reader gives way to a new one, and a silent scorer doesn't" {
+  with_small_server(() => {
+    sign_in("ann", "ann")
+    readers = List.filled_by(6, i => "reader {i}")
+    for reader in readers { send_all(reader, ["LIST"]) }
+    wait(5s)
+    send_all("late", ["LIST"])
+    expect readers.count(reader => write_bytes(reader, "", 100ms).is_closed()) == 1
+    send_all("ann", ["LIST"])
   })
 }

@@ -6,9 +6,11 @@ import server/listener
 import ./client { Client }
 import ./protocol
 import ./rejection { Rejection }
+import ./stand { Ticket }
 
 const max_line_size = 2_048
 const scorer_idle_timeout = 2h  // long enough for lunch, or a shower of rain
+const crowded_idle_timeout = 5s
 
 pub const options: listener.Options = listener.Options {
   idle_timeout: 10m,
@@ -16,14 +18,15 @@ pub const options: listener.Options = listener.Options {
   shutdown_timeout: 4s,
   files_per_connection: 0,
   memory_per_connection: 4 << 20,  // for a view of 5,000 deliveries with the longest names
-  evict_when_full: :any_idle,      // so that idle readers can't keep a scorer out
+  evict_when_full: :any_idle,      // so that silent clients can't keep a scorer out
 }
 
 pub fn handle_connection(edit connection: listener.Connection, tokens: config.Tokens) {
   var client = Client(connection.socket)
+  var ticket: Ticket? = Ticket(connection.socket)
   loop {
     connection.mark_idle()  // A shutdown doesn't wait for a connection that is between requests.
-    line = connection.read_line(max_line_size)
+    line = read_request(edit connection, ticket)
     reply = client.respond(protocol.parse(line), tokens) catch e {
       match e {
         Rejection(reason) => {
@@ -41,10 +44,23 @@ pub fn handle_connection(edit connection: listener.Connection, tokens: config.To
     if client.scorer is not none {
       connection.idle_timeout = scorer_idle_timeout
       connection.evict_when_full = :never
+      ticket = none
     }
+
+    if ticket is some(held) and not held.sit() { fail listener.EndReason.full }
 
     connection.send("{reply}\n")
   }
+}
+
+// A reader who has been silent for a while gives way to one who needs the seat.
+fn read_request(edit connection: listener.Connection, ticket: Ticket?) -> List<u8> {
+  silent_since = Clock.monotonic()
+  line = connection.read_line_or(max_line_size, stand.crowding, () => {
+    Clock.monotonic() - silent_since >= crowded_idle_timeout and ticket?.is_seat_wanted() == true
+  })
+
+  line else fail listener.EndReason.idle
 }
 
 pub fn send_goodbye(socket: net.Conn, reason: listener.EndReason) {
