@@ -282,6 +282,21 @@ test "whatever fails, a commit that moves entries between sheets is saved whole 
   })
 }
 
+// ## A reply that's lost
+
+test "a scorer who gave up on a slow insertion sees it, and so doesn't send it again" {
+  with_server(() => {
+    score_innings([])
+    send_all("ann", ["BEGIN eng"])
+    set_disk_fault(:slow(2s))
+    expect write_bytes("ann", "INSERT eng after=0 ball Starc 4\n", 200ms).bytes().is_empty()
+    close("ann")
+
+    sign_in("later", "ann")
+    expect send("later", "PREVIEW eng").contains(" score=4/0 ")
+  })
+}
+
 // ## What a reader can tell
 
 // The replies to every kind of request that a reader can make, without the innings' own name.
