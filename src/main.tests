@@ -297,6 +297,35 @@ test "a scorer who gave up on a slow insertion sees it, and so doesn't send it a
   })
 }
 
+// What a scorer finds on a new connection.
+fn look(connection: Str) -> List<Text> {
+  sign_in(connection, "bob")
+  ["LIST", "VIEW eng", "PREVIEW eng"].map(request => send(connection, request))
+}
+
+test "whatever fails, what a scorer then sees of a write is final" {
+  write = each(
+    "NEW aus Head Smith",
+    "ADD eng ball Starc 4",
+    "INSERT eng after=0 ball Starc 4",
+    "COMMIT eng",
+  )
+  with_server(() => {
+    score_innings([])
+    send_all("ann", ["BEGIN eng"])
+    if each(true, false) {
+      _ = simulate(() => send("ann", write))
+    } else {
+      set_disk_fault(:slow(2s))
+      _ = write_bytes("ann", "{write}\n", 200ms)
+    }
+
+    seen = look("soon")
+    wait(10s)
+    expect look("later") == seen
+  })
+}
+
 // ## What a reader can tell
 
 // The replies to every kind of request that a reader can make, without the innings' own name.
