@@ -25,7 +25,8 @@
 5. Readers see nothing of a correction until it's committed, and then they see all of it. Its only
    trace in a reply is the gap that an insertion leaves in the ids.
 6. The pages that a reader turns all belong to one card.
-7. What the server has confirmed survives a crash.
+7. What the server has confirmed survives a crash. A scorer who looks sees every write that the
+   server has begun to save, unless the save fails.
 8. An edit changes just the entry that it names. An id names one entry, and is never used again in
    its innings, even if its correction is abandoned.
 9. A checkpoint is flagged exactly when it disagrees with the replay.
@@ -59,3 +60,4 @@
   5 silent seconds if another client needs the room, and a scorer's after two hours.
 - Readers get three quarters of the connections that fit. After that, any first request but `AUTH`
   gets `ERR down`.
+- While a failing disk leaves a write in doubt, a scorer's reads get `ERR down` too.

@@ -96,7 +96,9 @@ A ball's details may come in any order:
 
 The words after `ERR` are `bad`, `denied`, `missing`, `exists`, `full`, `moved`, `misfit`, `busy`,
 `blocked`, `unknown` and `down`. A refused request changes nothing, but after `ERR down` or no reply
-a write may have been saved, so look before you send it again.
+a write may have been saved, so sign in and look before you send it again. A scorer's reads wait for
+the writes that are being saved. They can't wait for a line that the server has yet to read, so send
+one write at a time, or use `ADD` with `after`.
 
 ## What's proved
 

@@ -33,8 +33,17 @@ pub fn Client.respond(edit self, request: Request, tokens: config.Tokens) -> Tex
   match request {
     :sign_in(token) => @sign_in(token, tokens)
     :write(innings, command) => @write(innings, command)
-    :query(query) => @answer(query, database.state())
+    :query(query) => {
+      if @scorer is not none { wait_for_earlier_changes() }
+      @answer(query, database.state())
+    }
   }
+}
+
+// A scorer whose reply was lost looks before sending a write again, so mustn't miss one that's
+// still on its way to the disk. An empty change takes its turn behind those.
+fn wait_for_earlier_changes() {
+  database.change(rules.no_caller(), (_, _) => {})
 }
 
 // privacy.stet's proof covers what's in here, so put all that a reader can ask for in a Query.

@@ -252,9 +252,9 @@ test "whatever fails, a commit happens whole or stays open, and a confirmed one 
     send_all("ann", ["BEGIN eng", "AMEND eng 1 ball Starc 2", "AMEND eng 2 ball Starc 6"])
     reply = simulate(() => send("ann", "COMMIT eng"))
 
-    if committed("reader").starts_with("revision=2 score=0/0") {
+    sign_in("later", "ann")
+    if committed("later").starts_with("revision=2 score=0/0") {
       expect not reply.starts_with("OK")
-      sign_in("later", "ann")
       send_all("later", ["COMMIT eng"])
     }
 
@@ -268,7 +268,9 @@ test "whatever fails, a commit that moves entries between sheets is saved whole 
     send_all("ann", ["BEGIN eng", "REMOVE eng 1"])
     reply = simulate(() => send("ann", "COMMIT eng"))
 
-    is_committed = committed("reader").starts_with("revision=34 ")
+    sign_in("later", "ann")
+    is_committed = committed("later").starts_with("revision=34 ")
+    expect committed("reader") == committed("later")
     expect is_committed or not reply.starts_with("OK")
     first = if is_committed { 2 } else { 1 }
     expect send("reader", "PAGE balls").cut('\n').1
@@ -276,7 +278,6 @@ test "whatever fails, a commit that moves entries between sheets is saved whole 
         .filled_by(34 - first, i => "entry {first + i} at=0.0 score={i + 1}/0 : penalty 1")
         .join("\n")
 
-    sign_in("later", "ann")
     expect send("later", "COMMIT eng")
       .starts_with(if is_committed { "ERR missing" } else { "OK revision=34 score=32/0" })
   })
@@ -323,6 +324,15 @@ test "whatever fails, what a scorer then sees of a write is final" {
     seen = look("soon")
     wait(10s)
     expect look("later") == seen
+  })
+}
+
+test "a scorer can still look while the disk is full" {
+  with_server(() => {
+    score_innings([])
+    set_disk_fault(:full)
+    expect send("ann", "ADD eng swap").starts_with("ERR down")
+    expect committed("bob").starts_with("revision=0 ")
   })
 }
 
