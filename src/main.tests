@@ -451,6 +451,15 @@ test "the lines that were sent behind a change that can't be saved aren't run" {
   })
 }
 
+test "a ball is confirmed once it's saved, without waiting for those that were sent behind it" {
+  with_server(() => {
+    score_innings([])
+    set_disk_fault(:slow(1s))
+    reply = write_bytes("ann", "ADD eng ball Starc 0 wide\n".repeat(30), 10s)
+    expect reply.bytes().starts_with("OK id=1 ")
+  })
+}
+
 test "a commit that was sent behind a refused edit goes ahead" {
   with_server(() => {
     score_innings(["ball Starc 0"])
