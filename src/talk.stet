@@ -50,6 +50,7 @@ pub fn handle_connection(edit connection: listener.Connection, tokens: config.To
     if ticket is some(held) and not held.sit() { fail listener.EndReason.full }
 
     connection.send("{reply}\n")
+    if client.scorer is not none { connection.flush() }  // The next request may wait for the disk.
   }
 }
 
