@@ -31,7 +31,20 @@ fn main() {
   score(port, ["NEW eng Cook Root"])
   for visit in visits { with_crowd(port, visit, () => score(port, ["ADD eng swap"])) }
 
+  score(port, largest_innings())
+  with_crowd(port, Visit { sent: "VIEW big\n", reply: "OK innings=big " }, () => score(port, [
+    "BEGIN big", "REMOVE big 1", "COMMIT big",
+  ]))
+
   if exec.stop(server, :term, 10s) is not :exited(0) { panic("the server didn't stop cleanly") }
+}
+
+// No entry takes more words than a checkpoint that's wrong six times about the longest name.
+fn largest_innings() -> List<Text> {
+  name = "x".repeat(40)
+  check = "check" + " batter={name}:1000000".repeat(6)
+  insertions = List.filled_by(5_000, id => "INSERT big after={id} {check}")
+  ["NEW big {name} Root", "BEGIN big"] + insertions + ["COMMIT big"]
 }
 
 // Signs in on a new connection, and sends requests that all have to succeed.
