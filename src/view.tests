@@ -1,5 +1,8 @@
 import ./helpers { book_of, event }
-import ./replay { EntryId }
+import ./book { Cover }
+import ./replay { Entry, EntryId }
+import ./setup { Setup }
+import ./talk
 
 fn sample() -> View {
   View.of_committed("eng", book_of([
@@ -144,4 +147,20 @@ test "the card says how a batter retired, and who is yet to bat" {
 test "penalty runs between overs are shown in the over to come" {
   view = View.of_committed("eng", book_of(["penalty 5"]))
   expect view.page(:overs, 1).lines()[1..] == ["over 1 bowlers= balls=0 runs=5 wickets=0"]
+}
+
+// An innings of one kind of entry, in which "@" stands for the longest name.
+fn book_filled_with(text: Str, count: Size) -> Book {
+  name = "x".repeat(40)
+  filling = event(text.replace("@", name))
+  entries = List.filled_by(count, i => Entry { id: EntryId(i + 1), event: filling })
+  setup = Setup { lineup: [name, "Root"] }
+  Book.restore(Cover { setup, revision: count, ids_used: count, session: none }, entries, [])
+}
+
+test "no card holds more than the memory that's counted for it" {
+  text = each("swap", "penalty 99", "ball @ 98 wide faced=@", "check" + " batter=@:999".repeat(6))
+  view = View.of_committed("eng", book_filled_with(text, each(1, 5_000)))
+  held = view.sections.values().sum(lines => lines.join("\n").size)
+  expect held <= talk.options.memory_per_connection
 }
