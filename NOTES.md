@@ -58,6 +58,6 @@
 - The server closes a connection after a line that isn't a command (even a blank one), a line that's
   too long, a wrong token or `ERR down`. It also closes a reader's after 10 silent minutes, or after
   5 silent seconds if another client needs the room, and a scorer's after two hours.
-- Readers get three quarters of the connections that fit. After that, any first request but `AUTH`
-  gets `ERR down`.
+- Readers get three quarters of the connections that fit, and each 512 KB of text on an open card
+  counts as another. A request that would pass that limit gets `ERR down`, unless it signs in.
 - While a failing disk leaves a write in doubt, a scorer's reads get `ERR down` too.

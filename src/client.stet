@@ -17,6 +17,8 @@ pub type Client { socket: net.ConnId, pub readonly scorer: Text? = none, view: V
 
 pub fn Client.new(socket: net.ConnId) -> Client { Client { socket } }
 
+pub fn Client.memory(self) -> Size { @view?.memory else 0 }
+
 // Returns the reply, without its last newline.
 pub fn Client.respond(edit self, request: Request, tokens: config.Tokens) -> Text {
   // **Only a scorer can change anything,** and only a valid token makes a client one.

@@ -17,8 +17,8 @@ pub const options: listener.Options = listener.Options {
   request_read_timeout: 30s,
   shutdown_timeout: 4s,
   files_per_connection: 0,
-  memory_per_connection: 4 << 20,  // for a view of 5,000 deliveries with the longest names
-  evict_when_full: :any_idle,      // so that silent clients can't keep a scorer out
+  memory_per_connection: stand.bytes_per_seat,
+  evict_when_full: :any_idle,  // so that silent clients can't keep a scorer out
 }
 
 pub fn handle_connection(edit connection: listener.Connection, tokens: config.Tokens) {
@@ -47,7 +47,7 @@ pub fn handle_connection(edit connection: listener.Connection, tokens: config.To
       ticket = none
     }
 
-    if ticket is some(held) and not held.sit() { fail listener.EndReason.full }
+    if ticket is some(held) and not held.sit(client.memory()) { fail listener.EndReason.full }
 
     connection.send("{reply}\n")
     if client.scorer is not none { connection.flush() }  // The next request may wait for the disk.

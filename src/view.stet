@@ -14,6 +14,7 @@ pub type View {
   title: Text,  // which card this is
   summary: Text,
   sections: Map<Section, List<Text>>,
+  pub readonly memory: Size,  // about how many bytes it holds
 }
 
 pub fn View.of_committed(innings: Name, book: Book) -> View {
@@ -54,7 +55,9 @@ fn View.new(title: Text, card: Card, changes: List<Row>) -> View {
     sections[section] = rows.map(row => row.text())
   }
 
-  View { title, summary: report.summary(card), sections }
+  // Each line takes somewhat more than its text.
+  memory = 2 * Section.all.sum(section => sections[section].sum(line => line.size))
+  View { title, summary: report.summary(card), sections, memory }
 }
 
 pub fn View.heading(self) -> Text { "OK {@title} {@summary}" }

@@ -2,7 +2,6 @@ import ./helpers { book_of, event }
 import ./book { Cover }
 import ./replay { Entry, EntryId }
 import ./setup { Setup }
-import ./talk
 
 fn sample() -> View {
   View.of_committed("eng", book_of([
@@ -162,5 +161,5 @@ test "no card holds more than the memory that's counted for it" {
   text = each("swap", "penalty 99", "ball @ 98 wide faced=@", "check" + " batter=@:999".repeat(6))
   view = View.of_committed("eng", book_filled_with(text, each(1, 5_000)))
   held = view.sections.values().sum(lines => lines.join("\n").size)
-  expect held <= talk.options.memory_per_connection
+  expect held <= view.memory
 }

@@ -7,6 +7,7 @@ import server/listener
 import ./harness { ask, read_line, start_server, token, with_connection }
 
 const readers = 300
+const refusals = 50  // That many would fill the rest of the connections, if they kept them.
 
 // What a client sends before it settles down, and how the reply begins if it's due one.
 data Visit { sent: Text, reply: Text? }
@@ -58,7 +59,8 @@ fn score(port: net.Port, requests: [Text]) {
 // Runs `meanwhile` with as many such visitors connected as the server will take.
 fn with_crowd<E>(port: net.Port, visit: Visit, meanwhile: fn() fails E) {
   var staying = List<net.Conn>()
-  for _ in 0..readers {
+  for arrived in 0..readers {
+    if arrived - staying.size == refusals { break }
     socket = net.connect("127.0.0.1", port)
     var reader = listener.wrap_outgoing(socket.id(), 60s)
     reader.send(visit.sent)
