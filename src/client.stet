@@ -9,6 +9,7 @@ import ./commands
 import ./name { Name }
 import ./protocol { Command, Query, Request }
 import ./rejection { Rejection }
+import ./sheets { Sheets }
 import ./state { database, State }
 import ./view { lines_per_page, listing, View }
 
@@ -60,6 +61,9 @@ pub fn Client.answer(edit self, query: Query, state: State) -> Text {
   claim if succeeds and query is :page(section, number) {
     @view is some(open) and result == open.page(section, number)
   }
+
+  // Nothing is loaded for a reader but committed entries, so a correction doesn't slow a reply.
+  claim before Sheets.load(sheets, _) { old @scorer is not none or state.are_committed(sheets) }
 
   match query {
     :list(after) => list_innings(state, after)

@@ -34,6 +34,8 @@ pub spec fn State.holds(self, innings: Name, book: Book) -> Bool {
 
 pub spec fn State.has(self, innings: Name) -> Bool { @covers.row(innings) is not none }
 
+pub spec fn State.are_committed(self, sheets: Sheets) -> Bool { identical(sheets, @committed) }
+
 pub spec fn State.has_room(self) -> Bool { @covers.contents().size() < max_innings }
 
 // **In every saved book,** each committed entry fits, and no two entries share an id.
