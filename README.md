@@ -135,7 +135,7 @@ That's the file to read to judge whether they're the right rules.
 **Readers**
 - Beginning, editing, taking over or abandoning a correction changes no reply or refusal that a
   reader gets to `VIEW`, `PAGE` or `PREVIEW`. An insertion uses up an id, so they may later see a
-  gap in the ids. They could also time a reply, since `VIEW` loads the correction with its book.
+  gap in the ids. A correction's entries are never loaded for a reader.
 - Every page comes from the card that's open, which stays as it is until that client opens another.
 
 ### Where the proofs stop

@@ -67,7 +67,7 @@ pub fn Client.answer(edit self, query: Query, state: State) -> Text {
 
   match query {
     :list(after) => list_innings(state, after)
-    :view(innings) => @open(View.of_committed(innings, state.book(innings)))
+    :view(innings) => @open(View.of_committed(innings, state.committed_book(innings)))
     :preview(innings) => {
       _ = @signed_in_scorer()
       @open(View.of_correction(innings, state.book(innings)))

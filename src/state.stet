@@ -79,6 +79,22 @@ pub fn State.book(self, innings: Name) -> Book {
   Book.restore(cover, @committed.load(innings), @corrected.load(innings))
 }
 
+// The book without its correction, which isn't even loaded.
+pub fn State.committed_book(self, innings: Name) -> Book {
+  claim if @has(innings) { succeeds } else { fails :no_such_innings }
+  claim every book: Book {
+    if @holds(innings, book) {
+      succeeds
+        and result.setup == book.setup
+        and result.entries == book.entries
+        and result.revision == book.revision
+    }
+  }
+
+  cover = @covers.get(innings) else fail Rejection.no_such_innings
+  Book.restore(Cover { ..cover, session: none }, @committed.load(innings), [])
+}
+
 pub fn State.create(edit self, innings: Name, setup: Setup) {
   if @covers.has(innings) { fail Rejection.innings_exists }
   if @covers.size() >= max_innings { fail Rejection.too_many_innings }

@@ -26,6 +26,7 @@ test "a correction's entries add nothing to the work of a VIEW" (socket: net.Con
   var state = State {}
   state.create("eng", england)
   _ = commands.run(edit state, "ann", "eng", :begin)
+  _ = steps_to_view(socket, state)  // The first takes a few more steps than any repeat.
   without = steps_to_view(socket, state)
   _ = commands.run(edit state, "ann", "eng", :correct(:insert(start_of_innings, :swap)))
   expect steps_to_view(socket, state) == without
