@@ -129,6 +129,8 @@ That's the file to read to judge whether they're the right rules.
   they were, in order.
 - Each is accepted exactly when it should be. For `COMMIT`, that's when the correction is the
   scorer's own, every entry fits and there are no more than 5,000. A correction has no say in `ADD`.
+- Each runs as it was sent, in the name of the scorer who signed in.
+- `PREVIEW` opens the replay of the entries that `COMMIT` would save, for any scorer.
 - A refused change leaves the book as it was.
 - Only a client that has given a valid token can change anything.
 
@@ -149,10 +151,11 @@ These are only tested:
 - Balls faced, boundaries, each kind of extra, and each bowler's, over's and partnership's own
   figures. They're compared with a separate model, over random innings and corrections.
 - Parsing, and the text of replies and pages. That includes which lines are on a page, a preview's
-  card and its `changes`, the reason that's given for a misfit, and the replay's figure in a flag.
+  `changes`, the reason that's given for a misfit, and the replay's figure in a flag.
 - `LIST`, and that it doesn't depend on a correction.
-- That a connection hands the proved code its request, its scorer's name and the latest saved data,
-  and when it's closed.
+- That a connection hands the proved code its request and the latest saved data, that a scorer's
+  reads wait for earlier writes, and when a connection is closed.
+- That readers leave connections and memory for scorers.
 - That a change is saved whole and survives a crash, under simulated faults and races.
 
 ## The code

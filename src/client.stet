@@ -16,7 +16,11 @@ import ./view { lines_per_page, listing, View }
 // What the server remembers about a connection.
 pub type Client { socket: net.ConnId, pub readonly scorer: Text? = none, view: View? = none }
 
-pub fn Client.new(socket: net.ConnId) -> Client { Client { socket } }
+pub fn Client.new(socket: net.ConnId) -> Client {
+  claim result.scorer is none and result.view is none
+
+  Client { socket }
+}
 
 pub fn Client.memory(self) -> Size { @view?.memory else 0 }
 
@@ -28,6 +32,20 @@ pub fn Client.respond(edit self, request: Request, tokens: config.Tokens) -> Tex
     any auth_throttle.verify_token_text(_, given, _) returned verdict {
       request is :sign_in(token) and given == token and verdict is :valid(name) and @scorer == name
     }
+  }
+
+  // **A write is carried out as it was sent,** in this scorer's name, and gets that reply.
+  claim before commands.run(_, author, target, done) {
+    old @scorer == author and request == :write(target, done)
+  }
+
+  claim if succeeds and request is :write(_, _) {
+    any commands.run(_, _, _, _) returned reply { result == reply }
+  }
+
+  // A query gets `answer`'s reply, so what's proved of that is true of what's sent.
+  claim if succeeds and request is :query(asked) {
+    any Client.answer(_, answered, _) returned reply { answered == asked and result == reply }
   }
 
   // **A card stays open,** as it was, until this client opens another.
@@ -55,6 +73,14 @@ pub fn Client.answer(edit self, query: Query, state: State) -> Text {
   claim every book: Book {
     if query is :view(innings) and state.holds(innings, book) {
       succeeds and identical(@view, some(View.of_committed(innings, book)))
+    }
+  }
+
+  // PREVIEW opens the saved correction's, for any scorer.
+  claim every book: Book {
+    if query is :preview(innings) and state.holds(innings, book) {
+      succeeds == (old @scorer is not none and book.correction is not none)
+        and if succeeds { identical(@view, some(View.of_correction(innings, book))) }
     }
   }
 

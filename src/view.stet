@@ -33,6 +33,13 @@ pub fn View.of_committed(innings: Name, book: Book) -> View {
 
 // The card as it would be if the open correction were committed now.
 pub fn View.of_correction(innings: Name, book: Book) -> View {
+  // **The card that a scorer previews** is the replay of the entries that COMMIT would save.
+  claim before View.new(_, shown, _) {
+    book.correction is some(open) and identical(shown, replay(book.setup, open.entries))
+  }
+
+  claim if succeeds { last View.new returned view and identical(result, view) }
+
   correction = book.open_correction()
   committed = replay(book.setup, book.entries)
   corrected = replay(book.setup, correction.entries)
