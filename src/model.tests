@@ -8,6 +8,7 @@ import ./event { Ball, Dismissal, Event, Kind, Retirement, Wicket }
 import ./name { Name }
 import ./replay { Card, Entry, EntryId, replay }
 import ./setup { Setup }
+import ./view { Section, View }
 
 // ## The model
 
@@ -214,6 +215,20 @@ fn charged(ball: Ball) -> Int {
   cost(ball) - if is_bye(ball) { ball.runs } else { 0 }
 }
 
+// Adds up the runs on a page's lines that begin with a label.
+fn printed_runs(view: View, section: Section, label: Str) -> Int {
+  lines = view.page(section, 1).lines().filter(line => line.starts_with(label)).join(" ")
+  lines.words().filter_map(word => word.strip_prefix("runs=")?.to_int()).sum()
+}
+
+// The claims end at a card's figures, so this checks what's printed.
+fn expect_pages_add_up(view: View) {
+  total = printed_runs(view, :card, "batter ") + printed_runs(view, :card, "extras ")
+  expect view.page(:card, 1).contains("\ntotal score={total}/")
+  expect printed_runs(view, :card, "partnership ") == total
+  expect printed_runs(view, :overs, "over ") == total
+}
+
 // ## Random events
 
 const batters: List<Name> = ["Cook", "Root", "Pope", "Stokes", "Wood"]
@@ -317,7 +332,9 @@ test "a book agrees with the model" (seed: u64, has_limit: Bool) {
     }
 
     expect book.entries == lists.committed and book.correction?.entries == lists.draft
+    if lists.draft is not none { expect_pages_add_up(View.of_correction("eng", book)) }
   }
 
   expect_same_figures(replay(book.setup, book.entries), play(book.setup, lists.committed))
+  expect_pages_add_up(View.of_committed("eng", book))
 }
