@@ -1,4 +1,5 @@
 import ./notation { format_event }
+import ./replay { replay }
 import ./helpers { book_of, england, event, maiden }
 
 // Sets the entries directly, since adding each would replay the innings thousands of times.
@@ -79,6 +80,18 @@ test "an added ball that no longer fits blocks the commit until it's explained" 
   _ = book.correct("ann", :insert(EntryId(6), event(each("short_over", "ball Starc 0"))))
   book.commit("ann")
   expect book.entries.size == 8
+}
+
+test "a seventh ball fits once one of the first six is uncounted" {
+  var book = correcting(maiden("Starc"))
+  expect book.add(event("ball Starc 4 uncounted")) fails Rejection.misfit(:consecutive_overs(_))
+
+  book.amend(each(1..=6), "ball Starc 0 uncounted")
+  book.commit("ann")
+  _ = book.add(event("ball Starc 4 faced=Cook"))
+  _ = book.add(event("ball Lyon 0 faced=Root"))
+  starc = replay(england, book.entries).score.bowling.bowlers["Starc"]
+  expect starc.balls == 6 and starc.runs == 4 and starc.maidens == 0
 }
 
 test "a wicket can't be inserted before a ball that the same batter was seen to face" {

@@ -47,7 +47,7 @@ pub data Ball {
   runs: Runs,  // without the one that a wide or a no-ball costs
   kind: Kind = :fair,
   is_all_run: Bool = false,    // The 4 or 6 wasn't a boundary.
-  is_uncounted: Bool = false,  // The umpire miscounted, and this was one too many in its over.
+  is_uncounted: Bool = false,  // The umpire forgot to count it, so its over had a ball too many.
   is_relief: Bool = false,     // The bowler took over partway through an over.
   faced: Name? = none,         // who the scorer saw on strike
   wicket: Wicket? = none,
