@@ -9,7 +9,18 @@
   The next over's first ball then has the wrong bowler, and blocks the commit until the scorer
   supplies the missing ball, or records that the umpire called the over early.
 - **What if a live ball fits the correction, but not the committed innings?** It's refused, since
-  readers would see it. The correcting scorer can insert it, or commit first.
+  readers would see it. The correcting scorer can commit first, or insert it, in which case `ABORT`
+  discards it. The alternative is to keep it in the correction alone.
+- **Should a seventh ball be accepted live?** It isn't: one of the first six has to be corrected to
+  `uncounted` first. The alternative is to let `uncounted` reopen the over that has just ended.
+- **Should penalty runs fit after an innings has ended?** They don't, though the Laws add some to a
+  side's completed innings. The scorer has to insert them before the last ball.
+- **Should a retried `ADD` bring back a ball that a correction has since removed?** It does if
+  `after` names the last entry again. The alternative is to name a revision.
+- **May readers see the gap that an insertion leaves in the ids?** They do, even before the commit.
+  The alternative is a separate range of ids for insertions.
+- **May a scorer's name have a space?** TOKENS allows it, and replies then have
+  `correction=Ann Smith`, which isn't one word. The alternative is to refuse to start.
 - **May two corrections of one innings be open at once?** No, since merging them would be a guess.
 - **Who is a scorer?** Anyone who has a token, and for every innings. Readers need none.
 - **Does scoring have to survive a deliberate flood?** Here it doesn't. A client that's turned away
@@ -19,7 +30,7 @@
 ## Rules that must always hold
 1. The team's total is the batters' runs plus the extras.
 2. In a committed innings, every entry fits, and a batter who is out never faces a later ball.
-3. A delivery that's added during a correction is kept, once and in its place, whether that's
+3. A delivery that `ADD` accepts during a correction is kept, once and in its place, whether that's
    committed or abandoned, unless the scorer removes or amends that very delivery.
 4. A correction can't be committed while any entry in it doesn't fit.
 5. Readers see nothing of a correction until it's committed, and then they see all of it. Its only
@@ -45,6 +56,8 @@
 - A no-ball counts as a ball faced, and a wide doesn't. Byes off a no-ball aren't the bowler's.
 - A short over counts as six balls in the innings' overs, and the bowler who ended it is credited
   with the missing ones. A shared over is nobody's maiden.
+- A bowler's `wides` counts runs, and `no_balls` counts deliveries. A batter who retires out is a
+  wicket in the total, but in no over.
 - Penalty runs go to the current partnership and over, and to no bowler.
 - A checkpoint stays between its neighbors, and is compared with the score at that point.
 - In a preview, an entry that doesn't fit still counts as far as it can. One that comes after the

@@ -9,7 +9,8 @@ before readers do. Live scoring carries on meanwhile.
     TOKENS=ann:change-me-0123456789 tmp/main --listen 127.0.0.1:7000 --data data
 
 TOKENS is a list of `scorer:token` pairs, with commas between them. Make each token from 16 random
-bytes. Nothing is encrypted, so on a network that you don't trust, put a TLS proxy in front.
+bytes. Nothing is encrypted, so on a network that you don't trust, put a TLS proxy in front. Wrong
+tokens are only throttled if they're short and come from a public address, so don't rely on that.
 
 ## An example
 
@@ -68,7 +69,7 @@ A request is one line of words. The reply is `OK …`, or `ERR word explanation`
 | A scorer may send | |
 |-|-|
 | `NEW innings [overs=N] batter batter …` | Starts an innings. The first batter is on strike. |
-| `ADD innings [after=ID] event` | Commits the next event, if it fits. With `after`, that has to be the last entry (0 for none), which makes a retry safe. |
+| `ADD innings [after=ID] event` | Commits the next event, if it fits. With `after`, that has to be the last entry (0 for none), so a retry can't double it. |
 | `BEGIN innings` | Opens a correction. It's saved, so it outlasts the connection. |
 | `INSERT innings after=ID event` | Adds an entry to the correction. `after=0` is the start. |
 | `AMEND innings ID event`, `REMOVE innings ID` | Replaces or removes an entry in the correction. |
