@@ -73,4 +73,5 @@
   5 silent seconds if another client needs the room, and a scorer's after two hours.
 - Readers get three quarters of the connections that fit, and each 512 KB of text on an open card
   counts as another. A request that would pass that limit gets `ERR down`, unless it signs in.
+  A card is only counted once it's built, so a burst that runs the memory out gets resets instead.
 - While a failing disk leaves a write in doubt, a scorer's reads get `ERR down` too.

@@ -88,7 +88,7 @@ pub fn Client.answer(edit self, query: Query, state: State) -> Text {
     @view is some(open) and result == open.page(section, number)
   }
 
-  // Nothing is loaded for a reader but committed entries, so a correction doesn't slow a reply.
+  // A correction's entries aren't loaded for a reader, who could tell by timing the reply.
   claim before Sheets.load(sheets, _) { old @scorer is not none or state.are_committed(sheets) }
 
   match query {

@@ -1,5 +1,5 @@
 // The seats for readers. There are fewer of them than connections, so that a scorer can get in
-// however many readers come. A large card takes several, so that readers can't use up the memory.
+// however many readers come. A large card takes several, so that open cards can't fill the memory.
 must only panic explicitly
 
 import net
