@@ -1,35 +1,15 @@
 # Notes
 
 ## Open questions about the spec
-- **What does "no longer fit" mean?** Here an entry doesn't fit if the replay contradicts it: the
-  innings is over, a batter that it names isn't where it says, or its bowler can't be bowling.
-- **Does a checkpoint that disagrees block a commit?** The spec says only that it's flagged, and a
-  scoreboard can be wrong too. So it doesn't.
-- **Do later overs move when a ball turns out to be a wide?** They do, since an over is six balls.
-  The next over's first ball then has the wrong bowler, and blocks the commit until the scorer
-  supplies the missing ball, or records that the umpire called the over early.
-- **What if a live ball fits the correction, but not the committed innings?** It's refused, since
-  readers would see it. The correcting scorer can commit first, or insert it, in which case `ABORT`
-  discards it. The alternative is to keep it in the correction alone.
-- **Should a seventh ball be accepted live?** It isn't: one of the first six has to be corrected to
-  `uncounted` first. The alternative is to let `uncounted` reopen the over that has just ended.
-- **Should penalty runs fit after an innings has ended?** They don't, though the Laws add some to a
-  side's completed innings. The scorer has to insert them before the last ball.
-- **Should a retried `ADD` bring back a ball that a correction has since removed?** It does if
-  `after` names the last entry again. The alternative is to name a revision.
-- **May readers see the gap that an insertion leaves in the ids?** They do, even before the commit.
-  The alternative is a separate range of ids for insertions.
-- **May a scorer's name have a space?** TOKENS allows it, and replies then have
-  `correction=Ann Smith`, which isn't one word. The alternative is to refuse to start.
-- **May two corrections of one innings be open at once?** No, since merging them would be a guess.
-- **Who is a scorer?** Anyone who has a token, and for every innings. Readers need none.
-- **Does scoring have to survive a deliberate flood?** Here it doesn't. A client that's turned away
-  but keeps sending holds its connection for 8 seconds, so a stream of those can keep a scorer from
-  connecting. The alternative is a port for scorers alone.
+- **In a preview, does a seventh ball that doesn't fit count after a limited innings' last over?**
+  Here it counts as far as it can, since it belongs to that over. The alternative is that it counts
+  for nothing, like any other misfit after the end. It blocks the commit either way.
 
 ## Rules that must always hold
-1. The team's total is the batters' runs plus the extras.
-2. In a committed innings, every entry fits, and a batter who is out never faces a later ball.
+1. The team's total is the batters' runs plus the extras. It's also the partnerships plus the
+   penalty runs that came after the innings ended.
+2. In a committed innings, every entry fits, a batter who is out never faces a later ball, and
+   nobody bowls in two overs running, even in part.
 3. A delivery that `ADD` accepts during a correction is kept, once and in its place, whether that's
    committed or abandoned, unless the scorer removes or amends that very delivery.
 4. A correction can't be committed while any entry in it doesn't fit.
@@ -42,26 +22,42 @@
    its innings, even if its correction is abandoned.
 9. A checkpoint is flagged exactly when it disagrees with the replay.
 10. However many readers are being served, there are connections left for scorers.
+11. A fair seventh ball, accepted straight after the sixth, gives the same `card` and `overs` as
+    marking the sixth `uncounted` instead.
+12. An innings that an earlier version committed opens with the same card as it did then.
 
 ## Other rules that a user would notice
-- An innings ends when it reaches its limit of overs, or when nobody comes in. Only a checkpoint
-  fits after that. For a declaration or a finished chase, the scorer just stops.
+- An entry doesn't fit if the replay contradicts it: the innings is over, a batter that it names
+  isn't where it says, or its bowler can't be bowling. A checkpoint that disagrees blocks nothing.
+- When a ball turns out to be a wide, later overs move. The next over's first ball then blocks the
+  commit until the scorer supplies the missing ball, or records that the over was called early.
+- An innings has one correction open at a time. Anyone with a token is a scorer, for every innings.
+- An innings ends when it reaches its limit of overs, or when nobody comes in. Only a checkpoint,
+  penalty runs or the last over's seventh ball fits after that, and the innings stays ended. For a
+  declaration or a finished chase, the scorer just stops.
+- A seventh ball is one marked `uncounted`, after an over that reached six counted balls and before
+  any ball of the next, by whoever bowled that over's last. Other entries may come between, and so
+  may more seventh balls. It's refused once a batter has left and nobody has come in.
+- A seventh ball is faced by whoever would be on strike had the over not ended, and the ends change
+  once, after the over's last ball. Its runs and wicket are that over's, so it can spoil a maiden.
+  After a wicket off the last over's seventh ball, as off its sixth, nobody comes in.
 - An innings' lineup and limit can't be changed, and an innings can't be deleted.
 - A batter who retired hurt comes back only when named by `next=`, even if nobody else is left.
 - An odd number of runs changes the strike. A new batter takes the end that the completed runs left
   the dismissed one at, so a run out on which they crossed needs a `swap` after it.
 - A dismissal has to be one that the Laws allow off that ball. Runs count only with a run out or an
   obstruction, and only those can dismiss the non-striker.
-- Nobody bowls in two overs running, even in part.
 - A no-ball counts as a ball faced, and a wide doesn't. Byes off a no-ball aren't the bowler's.
 - A short over counts as six balls in the innings' overs, and the bowler who ended it is credited
   with the missing ones. A shared over is nobody's maiden.
 - A bowler's `wides` counts runs, and `no_balls` counts deliveries. A batter who retires out is a
   wicket in the total, but in no over.
-- Penalty runs go to the current partnership and over, and to no bowler.
+- Penalty runs go to the current partnership and over, and to no bowler. Between overs that's the
+  over to come, even if a seventh ball follows. After the innings has ended, they go only to the
+  total and the extras.
 - A checkpoint stays between its neighbors, and is compared with the score at that point.
 - In a preview, an entry that doesn't fit still counts as far as it can. One that comes after the
-  innings has ended counts for nothing.
+  innings has ended counts for nothing, unless it's a seventh ball.
 - Each request stands alone, so a `COMMIT` sent behind an edit goes ahead even if that was refused.
 - A name is one word of up to 40 bytes, without `=`, `:` or `,`. Case matters, except in a
   command's first word.

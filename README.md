@@ -102,6 +102,15 @@ a write may have been saved, so sign in and look before you send it again. A sco
 the writes that are being saved. They can't wait for a line that the server has yet to read, so send
 one write at a time, or use `ADD` with `after`.
 
+## Limits
+
+- A live ball that fits only the correction is refused, since readers would see it. The correcting
+  scorer can commit first, or `INSERT` it, but `ABORT` discards whatever was inserted.
+- A retried `ADD` can bring back a ball that a correction has removed meanwhile, since its `after`
+  then names the last entry again.
+- There's one port, for scorers and readers alike, so a deliberate flood of connections can keep a
+  scorer out. Surviving one is the job of a proxy in front.
+
 ## What's proved
 
 **The replay** agrees with src/laws.stet, which states the rules of play without the replay's code.
