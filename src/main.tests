@@ -521,3 +521,27 @@ test "one silent reader gives way to a new one, and a silent scorer doesn't" {
     send_all("ann", ["LIST"])
   })
 }
+
+// ## TOKENS
+
+// Starts the server with this TOKENS. Returns false if it refuses, which it has to do with exit
+// code 2, before it listens, and without showing the digits that these tests' tokens end in.
+fn starts_with_tokens(setting: Str) -> Bool {
+  before = scenarios.checkpoint()
+  start(["--listen", "127.0.0.1:8090", "TOKENS={setting}"])
+  if scenarios.program_is_running() { return true }
+
+  log = before.log_lines().join("\n")
+  expect before.exit_codes() == [2] and before.output().is_empty()
+  expect log.contains("TOKENS") and not log.contains("0123456789")
+  false
+}
+
+test "the server refuses to start if a scorer's name or token has a space" {
+  setting = each("Ann Smith:change-me-0123456789", "ann:change me 0123456789")
+  scenarios.run(main, autostart: false, () => {
+    expect not starts_with_tokens(setting)
+    expect starts_with_tokens("ann.smith:change-me-0123456789")
+    expect send("ann", "AUTH change-me-0123456789") == "OK scorer=ann.smith"
+  })
+}
