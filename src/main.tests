@@ -1,4 +1,5 @@
 // These tests run the real main on a simulated network, disk and clock.
+import json
 import tasks
 import server/scenarios { close, power_loss, set_disk_fault, start, wait, write_bytes }
 
@@ -543,5 +544,48 @@ test "the server refuses to start if a scorer's name or token has a space" {
     expect not starts_with_tokens(setting)
     expect starts_with_tokens("ann.smith:change-me-0123456789")
     expect send("ann", "AUTH change-me-0123456789") == "OK scorer=ann.smith"
+  })
+}
+
+// What's in the middle of a name or a token.
+table Joint      | text: Str  | is_white: Bool {
+  dot            | "."        | false
+  accent         | "é"        | false
+  space          | " "        | true
+  tab            | "\t"       | true
+  no_break_space | "\u{a0}"   | true
+  wide_space     | "\u{3000}" | true
+}
+
+// The library reads TOKENS as pairs or as JSON, where white space may be layout, or be escaped.
+type Form = pairs | object | escaped_object
+
+data Scorer { name: Text, token: Text }
+
+fn write_tokens(scorers: [Scorer], form: Form) -> Text {
+  if form is :pairs {
+    return scorers.map(scorer => "{scorer.name}:{scorer.token}").join(",")
+  }
+
+  members = scorers.map(scorer => "{json.quote(scorer.token)}: {json.quote(scorer.name)}")
+  if form is :object { return " \{ {members.join(",\n")} }" }
+  "\{{members.join(",").replace(": ", ":").replace(" ", `\u0020`)}}"
+}
+
+test "the server starts unless TOKENS has white space, and then every scorer can sign in" {
+  joint = each(Joint.all)
+  odd = each(
+    Scorer { name: "ann{joint.text}smith", token: "ann-secret-0123456789" },
+    Scorer { name: "ann", token: "ann{joint.text}secret-0123456789" },
+  )
+  plain = Scorer { name: "bob", token: "bob-secret-0123456789" }
+  scorers = each([odd, plain], [plain, odd])
+  setting = write_tokens(scorers, each(Form.all))
+  scenarios.run(main, autostart: false, () => {
+    expect starts_with_tokens(setting) == not joint.is_white
+    if joint.is_white { return }
+    for scorer in scorers {
+      expect send(scorer.token, "AUTH {scorer.token}") == "OK scorer={scorer.name}"
+    }
   })
 }
