@@ -8,7 +8,8 @@ before readers do. Live scoring carries on meanwhile.
     stet build
     TOKENS=ann:change-me-0123456789 tmp/main --listen 127.0.0.1:7000 --data data
 
-TOKENS is a list of `scorer:token` pairs, with commas between them. Make each token from 16 random
+TOKENS is a list of `scorer:token` pairs, with commas between them. If a name or a token has white
+space of any kind, the server refuses to start, with exit code 2. Make each token from 16 random
 bytes. Nothing is encrypted, so on a network that you don't trust, put a TLS proxy in front. Wrong
 tokens are only throttled if they're short and come from a public address, so don't rely on that.
 
@@ -166,6 +167,7 @@ These are only tested:
 - `LIST`, and that it doesn't depend on a correction.
 - That a connection hands the proved code its request and the latest saved data, that a scorer's
   reads wait for earlier writes, and when a connection is closed.
+- That white space in TOKENS is refused.
 - That readers leave connections and memory for scorers.
 - That a change is saved whole and survives a crash, under simulated faults and races.
 
@@ -178,5 +180,5 @@ These are only tested:
 - **book** has an innings' committed entries and its **correction**. **state** and **sheets** save it.
 - **report** puts a card into words, and **view** divides it into pages.
 - **main**, **talk**, **protocol**, **client** and **commands** take a line from a socket to a book,
-  and **rejection** has the errors. **stand** limits the readers.
+  and **rejection** has the errors. **scorers** reads TOKENS, and **stand** limits the readers.
 - **laws**, **privacy** and src/proofs/ are only for proofs, and none of their code runs.

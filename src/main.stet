@@ -10,6 +10,7 @@ import server/listener
 import server/saved_state
 import ./client { Client }
 import ./privacy
+import ./scorers
 import ./stand { Seats, Stand }
 import ./state { database }
 import ./talk
@@ -29,7 +30,7 @@ fn main() { run(talk.options) }
 fn run(limits: listener.Options) {
   system.private_file_modes()  // so that this machine's other users can't read what it saves
   options = cli.read<Options>("scorebook")
-  tokens = config.tokens_from_env("TOKENS")
+  tokens = scorers.read_tokens()
   folder: Path = options.data?.path() else "data"
   seats = Stand(limits.effective_max_connections())
   with saved_state.Store = database.open_in(folder), Seats = take seats {

@@ -31,3 +31,13 @@ test "a correction's entries add nothing to the work of a VIEW" (socket: net.Con
   _ = commands.run(edit state, "ann", "eng", :correct(:insert(start_of_innings, :swap)))
   expect steps_to_view(socket, state) == without
 }
+
+// TOKENS can't have such a name now, but saved data can.
+test "a correction that was saved under a name with a space can be taken over" {
+  var state = State {}
+  state.create("eng", england)
+  _ = commands.run(edit state, "Ann Smith", "eng", :begin)
+  _ = commands.run(edit state, "Ann Smith", "eng", :correct(:insert(start_of_innings, :penalty(5))))
+  _ = commands.run(edit state, "ann.smith", "eng", :take_over)
+  expect commands.run(edit state, "ann.smith", "eng", :commit).contains(" score=5/0 ")
+}
