@@ -84,7 +84,7 @@ A request is one line of words. The reply is `OK …`, or `ERR word explanation`
 | `check OBSERVATION …` | A checkpoint: up to six of `runs=54`, `wickets=2`, `overs=9.3`, `striker=Root` and `batter=Root:50`. It's flagged if the replay disagrees. |
 | `swap` | The batters are at the other ends from those that the runs suggest. |
 | `short_over` | The umpire called the over early. |
-| `penalty RUNS` | Penalty runs for the batting side. |
+| `penalty RUNS` | Penalty runs for the batting side. After the innings has ended, they go only to the total and the extras. |
 | `retire BATTER [out] [next=NAME]` | The batter retires hurt, or retires out. |
 
 A ball's details may come in any order:
@@ -123,8 +123,8 @@ That's the file to read to judge whether they're the right rules.
   by a run out or an obstruction. No innings goes past its limit of overs.
 - A dismissal can be recorded only off a kind of ball that the Laws allow it from.
 - A checkpoint is flagged for each observation that disagrees, and for no other.
-- The total is the batters' runs plus the extras. It's also the sum of the partnerships, and the
-  bowlers' runs plus the byes, leg byes and penalties.
+- The total is the batters' runs plus the extras. It's also the partnerships plus the penalty runs
+  that came after the innings ended, and the bowlers' runs plus the byes, leg byes and penalties.
 
 **The saved data** keeps these rules through every change that the server makes.
 - Every committed entry fits. So on the card that `VIEW` opens, which is the replay of those

@@ -35,6 +35,7 @@ pub type Batting {
   pub readonly total: Int = 0,
   pub readonly wickets: Int = 0,
   pub readonly extras: Extras = Extras {},
+  pub readonly late_penalties: Int = 0,          // the penalty runs since the innings ended
   pub readonly batters: Map<Name, Batter>,       // in the order that they came in
   pub readonly partnerships: List<Partnership>,  // The last is the current one.
   pub readonly crease: Crease?,                  // none once the innings is over
@@ -48,8 +49,8 @@ pub type Batting {
       + @extras.no_balls
       + @extras.penalties
 
-  // Each run belongs to one partnership.
-  claim @total == @partnerships.sum(partnership => partnership.runs)
+  // Each run belongs to one partnership, unless it was awarded after the innings had ended.
+  claim @total == @partnerships.sum(partnership => partnership.runs) + @late_penalties
 
   // Two different batters are at the crease, and neither is out.
   claim if @crease is some(crease) {
@@ -77,6 +78,7 @@ pub spec fn is_out(batters: Map<Name, Batter>, name: Name) -> Bool {
 pub spec fn Batting.shows(self, position: Position) -> Bool {
   @lineup == position.setup.lineup
     and @total == position.total
+    and @late_penalties == position.late_penalties
     and @wickets == position.wickets
     and (if @crease is some(crease) {
       crease.striker == position.striker and crease.non_striker == position.non_striker
@@ -164,6 +166,12 @@ pub fn Batting.add_penalty(edit self, runs: Runs) {
   @total += runs
   @extras.penalties += runs
   @partnerships[@partnerships.size - 1].runs += runs
+}
+
+pub fn Batting.add_late_penalty(edit self, runs: Runs) {
+  @total += runs
+  @extras.penalties += runs
+  @late_penalties += runs
 }
 
 pub fn Batting.swap_strike(edit self) {

@@ -22,6 +22,7 @@ pub spec data Position {
   bowlers: List<Name>,           // of each delivery in this over
   previous_bowlers: List<Name>,  // and in the one before
   total: Int,
+  late_penalties: Int,  // the penalty runs since the innings ended
   wickets: Int,
   hits: List<Hit>,
 }
@@ -49,6 +50,7 @@ pub spec fn opening(setup: Setup) -> Position {
     bowlers: [],
     previous_bowlers: [],
     total: 0,
+    late_penalties: 0,
     wickets: 0,
     hits: [],
   }
@@ -95,9 +97,9 @@ pub spec fn all_fit(setup: Setup, entries: [Entry]) -> Bool {
 
 pub spec fn Position.allows(self, event: Event) -> Bool {
   match event {
-    :check(_) => true
+    :penalty(_) | :check(_) => true
     _ if @has_ended() => false
-    :swap | :penalty(_) => true
+    :swap => true
     :short_over => not @bowlers.is_empty()
     :retire(retirement) => @can_replace(retirement.batter, retirement.next)
     :ball(ball) => @allows_batters(ball) and @allows_bowler(ball)
@@ -124,8 +126,13 @@ spec fn Position.can_replace(self, batter: Name, next: Name?) -> Bool {
 
 // One that doesn't fit counts as far as it can.
 pub spec fn Position.after(self, event: Event) -> Position {
-  if @has_ended() { return self }
   match event {
+    :penalty(runs) if @has_ended() => Position {
+      ..self,
+      total: @total + runs,
+      late_penalties: @late_penalties + runs,
+    }
+    _ if @has_ended() => self
     :ball(ball) => @after_ball(ball)
     :swap => @crossed()
     :short_over => if @bowlers.is_empty() { self } else { @in_next_over().crossed() }

@@ -284,6 +284,60 @@ test "whatever fails, a commit that moves entries between sheets is saved whole 
   })
 }
 
+// ## Penalty runs after the innings has ended
+
+// Starts "eng" with three batters, and `limit` is "overs=N" or empty.
+fn score_short_innings(limit: Str, events: List<Text>) {
+  send_all("ann", ["NEW eng {limit} Cook Root Pope"])
+  send_all("ann", events.map(event => "ADD eng {event}"))
+}
+
+fn score_live(event: Str) -> Text { send("ann", "ADD eng {event}") }
+
+fn dots(count: Size) -> List<Text> { List.filled(count, "ball Starc 0") }
+
+// Returns the lines on a section's first page, as it's committed now.
+fn shown(section: Str) -> List<Text> {
+  send_all("reader", ["VIEW eng"])
+  send("reader", "PAGE {section}").lines()[1..].map(line => "{line}")
+}
+
+test "penalty runs after the last over are in no partnership or over, or earlier checkpoint" {
+  with_server(() => {
+    score_short_innings("overs=1", dots(5) + ["ball Starc 1", "check runs=1"])
+    expect score_live("penalty 5") == "OK id=8 score=6/0 overs=1.0 ended"
+    expect score_live("check runs=6") == "OK id=9 score=6/0 overs=1.0 ended"
+    expect shown("flags").is_empty()
+    expect shown("card").has("extras runs=5 byes=0 leg_byes=0 wides=0 no_balls=0 penalties=5")
+    expect shown("card").has("partnership 1 batters=Cook,Root runs=1 balls=6")
+    expect shown("overs") == ["over 1 bowlers=Starc balls=6 runs=1 wickets=0"]
+    expect score_live("swap") == "ERR misfit the innings is over"
+  })
+}
+
+test "penalty runs after the last wicket aren't in the over that it cut short" {
+  with_server(() => {
+    score_short_innings("", ["ball Starc 0 bowled=Cook", "ball Starc 0 bowled=Pope"])
+    expect score_live("penalty 5") == "OK id=3 score=5/2 overs=0.2 ended"
+    expect shown("card").last_items(2) == [
+      "partnership 1 batters=Cook,Root runs=0 balls=1",
+      "partnership 2 batters=Root,Pope runs=0 balls=1",
+    ]
+    expect shown("overs") == ["over 1 bowlers=Starc balls=2 runs=0 wickets=2"]
+  })
+}
+
+test "penalty runs rejoin the partnership and the over if a correction reopens the innings" {
+  with_server(() => {
+    score_short_innings("overs=1", dots(6))
+    send_all("ann", ["BEGIN eng"])
+    expect send("ann", "INSERT eng after=6 penalty 5") == "OK id=7 score=5/0 overs=1.0 ended"
+    send_all("ann", ["REMOVE eng 1", "COMMIT eng"])
+    expect shown("card").has("partnership 1 batters=Cook,Root runs=5 balls=5")
+    expect shown("overs") == ["over 1 bowlers=Starc balls=5 runs=5 wickets=0"]
+  })
+}
+
 // ## A reply that's lost
 
 test "a scorer who gave up on a slow insertion sees it, and so doesn't send it again" {

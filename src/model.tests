@@ -13,7 +13,7 @@ import ./view { Section, View }
 // ## The model
 
 data Delivery { ball: Ball, striker: Name, over: Int, stand: Int }
-data Penalty { runs: Int, over: Int, stand: Int }
+data Penalty { runs: Int, over: Int?, stand: Int? }  // in neither, once the innings has ended
 
 // The batters stay at their ends after an over, and the bowling changes ends.
 data Model {
@@ -64,9 +64,9 @@ fn Model.can_leave(self, batter: Name, next: Name?) -> Bool {
 
 fn Model.fits(self, event: Event) -> Bool {
   match event {
-    :check(_) => true
+    :check(_) | :penalty(_) => true
     _ if @is_ended() => false
-    :swap | :penalty(_) => true
+    :swap => true
     :short_over => not @balls_in(@over).is_empty()
     :retire(retirement) => @can_leave(retirement.batter, retirement.next)
     :ball(ball) => {
@@ -107,6 +107,8 @@ fn play(setup: Setup, entries: [Entry]) -> Model {
       :check(_) => {}
       :swap => model.ends.reverse()
       :short_over => model.over += 1
+      :penalty(runs) if model.is_ended() =>
+        model.penalties.push(Penalty { runs, over: none, stand: none })
       :penalty(runs) =>
         model.penalties.push(Penalty { runs, over: model.over, stand: model.stand() })
       :retire(retirement) => model.leave(retirement.batter, retirement.is_out, retirement.next)
@@ -222,11 +224,17 @@ fn printed_runs(view: View, section: Section, label: Str) -> Int {
 }
 
 // The claims end at a card's figures, so this checks what's printed.
-fn expect_pages_add_up(view: View) {
+fn expect_pages_add_up(view: View, late_penalties: Int) {
   total = printed_runs(view, :card, "batter ") + printed_runs(view, :card, "extras ")
   expect view.page(:card, 1).contains("\ntotal score={total}/")
-  expect printed_runs(view, :card, "partnership ") == total
-  expect printed_runs(view, :overs, "over ") == total
+  expect printed_runs(view, :card, "partnership ") + late_penalties == total
+  expect printed_runs(view, :overs, "over ") + late_penalties == total
+}
+
+// A preview's entries needn't fit, so the model can't say where its innings ends.
+fn expect_preview_adds_up(book: Book, draft: [Entry]) {
+  late_penalties = replay(book.setup, draft).score.batting.late_penalties
+  expect_pages_add_up(View.of_correction("eng", book), late_penalties)
 }
 
 // ## Random events
@@ -332,9 +340,11 @@ test "a book agrees with the model" (seed: u64, has_limit: Bool) {
     }
 
     expect book.entries == lists.committed and book.correction?.entries == lists.draft
-    if lists.draft is not none { expect_pages_add_up(View.of_correction("eng", book)) }
+    if lists.draft is some(draft) { expect_preview_adds_up(book, draft) }
   }
 
-  expect_same_figures(replay(book.setup, book.entries), play(book.setup, lists.committed))
-  expect_pages_add_up(View.of_committed("eng", book))
+  model = play(book.setup, lists.committed)
+  late_penalties = model.penalties.filter(each => each.over is none).sum(each => each.runs)
+  expect_same_figures(replay(book.setup, book.entries), model)
+  expect_pages_add_up(View.of_committed("eng", book), late_penalties)
 }

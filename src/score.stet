@@ -2,7 +2,7 @@
 import ./batting { Batting, is_out, Standing }
 import ./bowling { Bowling }
 import ./checkpoint { Disagreement, Observation }
-import ./event { Ball, Event, Retirement }
+import ./event { Ball, Event, Retirement, Runs }
 import ./laws { opening, Position }
 import ./misfit { Misfit }
 import ./name { Name }
@@ -54,9 +54,9 @@ pub fn Score.misfit(self, event: Event) -> Misfit? {
     if @is_at(position) { (result is none) == position.allows(event) }
   }
 
-  // A checkpoint always fits. The scoreboard may be what's wrong, so a disagreement is only
-  // flagged.
-  if event is :check(_) { return none }
+  // Penalty runs always fit, and so does a checkpoint. The scoreboard may be what's wrong, so a
+  // disagreement is only flagged.
+  if event is :penalty(_) | :check(_) { return none }
   striker = @striker() else return :innings_over
   match event {
     :ball(ball) => @batter_misfit(ball, striker) else @bowler_misfit(ball)
@@ -141,21 +141,24 @@ pub fn Score.apply(edit self, event: Event) {
     if (old self).is_at(was) { @is_at(was.after(event)) }
   }
 
-  if @striker() is none { return }
   match event {
+    :penalty(runs) => @add_penalty(runs)
+    _ if @striker() is none => {}
     :ball(ball) => @bowl(ball)
     :swap => @batting.swap_strike()
     :short_over => if @bowling.current_bowler() is not none {
       @bowling.end_over_early()
       @end_over()
     }
-    :penalty(runs) => {
-      @batting.add_penalty(runs)
-      @bowling.add_penalty(runs)
-    }
     :retire(retirement) => @retire(retirement)
     :check(_) => {}
   }
+}
+
+fn Score.add_penalty(edit self, runs: Runs) {
+  if @striker() is none { return @batting.add_late_penalty(runs) }
+  @batting.add_penalty(runs)
+  @bowling.add_penalty(runs)
 }
 
 fn Score.bowl(edit self, ball: Ball) {
