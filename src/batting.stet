@@ -38,7 +38,7 @@ pub type Batting {
   pub readonly late_penalties: Int = 0,          // the penalty runs since the innings ended
   pub readonly batters: Map<Name, Batter>,       // in the order that they came in
   pub readonly partnerships: List<Partnership>,  // The last is the current one.
-  pub readonly crease: Crease?,                  // none once the innings is over
+  pub readonly crease: Crease?,                  // none once a batter has left and nobody came in
 }
   // **The total** is the batters' runs plus the extras.
   claim @total
@@ -129,7 +129,7 @@ pub fn Batting.face(edit self, ball: Ball) {
     if (old self).shows(was) { @shows(was.after_delivery(ball)) }
   }
 
-  crease = @crease else panic("the innings isn't over")
+  crease = @crease else panic("two batters are in")
   edit striker = @batters.get(crease.striker) else panic("the striker has come in")
   edit partnership = @partnerships[@partnerships.size - 1]
   @total += ball.total_runs()
@@ -208,5 +208,3 @@ pub fn Batting.leave(edit self, name: Name, standing: Standing, next: Name?) {
     Crease { striker: partner, non_striker: newcomer }
   }
 }
-
-pub fn Batting.close(edit self) { @crease = none }

@@ -13,7 +13,7 @@ pub fn Row.text(self) -> Text { "{@label} {@figures}" }
 // Where the innings stands.
 pub fn summary(card: Card) -> Text {
   batting = card.score.batting
-  at_crease = match batting.crease {
+  at_crease = match card.score.crease() {
     some(crease) => "striker={crease.striker} non_striker={crease.non_striker}"
     none => "ended"
   }

@@ -1,5 +1,5 @@
 // The state of an innings between two events: which events fit there, and what each one does.
-import ./batting { Batting, is_out, Standing }
+import ./batting { Batting, Crease, is_out, Standing }
 import ./bowling { Bowling }
 import ./checkpoint { Disagreement, Observation }
 import ./event { Ball, Event, Retirement, Runs }
@@ -29,12 +29,10 @@ pub type Score {
 
 // Whether this is the score that the Laws give for that position.
 pub spec fn Score.is_at(self, position: Position) -> Bool {
-  @shows(position) and (@batting.crease is none) == position.has_ended()
-}
-
-// The same, but leaving out whether the innings has ended, which is settled last.
-spec fn Score.shows(self, position: Position) -> Bool {
-  @over_limit == position.setup.over_limit and @batting.shows(position) and @bowling.shows(position)
+  @over_limit == position.setup.over_limit
+    and @batting.shows(position)
+    and @bowling.shows(position)
+    and (@batting.crease is none) == position.is_all_out
 }
 
 pub fn Score.new(setup: Setup) -> Score {
@@ -44,7 +42,11 @@ pub fn Score.new(setup: Setup) -> Score {
 }
 
 // Returns none once the innings is over.
-pub fn Score.striker(self) -> Name? { @batting.crease?.striker }
+pub fn Score.crease(self) -> Crease? {
+  if @is_out_of_overs() { none } else { @batting.crease }
+}
+
+pub fn Score.striker(self) -> Name? { @crease()?.striker }
 
 // ## What fits
 
@@ -148,7 +150,7 @@ pub fn Score.apply(edit self, event: Event) {
     :swap => @batting.swap_strike()
     :short_over => if @bowling.current_bowler() is not none {
       @bowling.end_over_early()
-      @end_over()
+      @batting.swap_strike()
     }
     :retire(retirement) => @retire(retirement)
     :check(_) => {}
@@ -177,7 +179,7 @@ fn Score.bowl(edit self, ball: Ball) {
     @replace_batter(wicket.batter, :out(wicket, ball.bowler), wicket.next)
   }
 
-  if ends_over { @end_over() }
+  if ends_over { @batting.swap_strike() }
 }
 
 fn Score.retire(edit self, retirement: Retirement) {
@@ -195,11 +197,7 @@ fn Score.replace_batter(edit self, leaving: Name, standing: Standing, named: Nam
   proved require standing is not :not_out
 
   claim every was: Position {
-    if (old self).shows(was) and not was.is_all_out {
-      @shows(was.after_leaving(leaving, standing.is_out(), named))
-        and (@batting.crease is none)
-          == was.after_leaving(leaving, standing.is_out(), named).is_all_out
-    }
+    if (old self).is_at(was) { @is_at(was.after_leaving(leaving, standing.is_out(), named)) }
   }
 
   next: Name? = if @is_out_of_overs() {
@@ -211,10 +209,6 @@ fn Score.replace_batter(edit self, leaving: Name, standing: Standing, named: Nam
   }
 
   @batting.leave(leaving, standing, next)
-}
-
-fn Score.end_over(edit self) {
-  if @is_out_of_overs() { @batting.close() } else { @batting.swap_strike() }
 }
 
 fn Score.is_out_of_overs(self) -> Bool {
