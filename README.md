@@ -94,8 +94,12 @@ A ball's details may come in any order:
   new batter isn't the next in the lineup.
 - `faced=NAME` if you saw who was on strike. The ball then fits only where that's so.
 - `all_run` for a 4 or a 6 that wasn't a boundary, `relief` if the bowler took over partway through
-  an over, and `uncounted` for a ball that the umpire forgot to count. An over ends at its sixth
-  counted ball, so to record a seventh, first correct one of those six to `uncounted`.
+  an over, and `uncounted` for a ball that the umpire forgot to count.
+
+An over ends at its sixth counted ball. To record a seventh, mark it `uncounted`, with the same
+bowler, before any ball of the next over. It goes in the over that has just ended, even the last of
+a limited innings, and shows as `at=0.7` in the first. It's refused once a batter has left and
+nobody has come in. Correcting one of the first six to `uncounted` works too.
 
 The words after `ERR` are `bad`, `denied`, `missing`, `exists`, `full`, `moved`, `misfit`, `busy`,
 `blocked`, `unknown` and `down`. A refused request changes nothing, but after `ERR down` or no reply

@@ -84,7 +84,7 @@ test "an added ball that no longer fits blocks the commit until it's explained" 
 
 test "a seventh ball fits once one of the first six is uncounted" {
   var book = correcting(maiden("Starc"))
-  expect book.add(event("ball Starc 4 uncounted")) fails Rejection.misfit(:consecutive_overs(_))
+  expect book.add(event("ball Starc 4")) fails Rejection.misfit(:consecutive_overs(_))
 
   book.amend(each(1..=6), "ball Starc 0 uncounted")
   book.commit("ann")

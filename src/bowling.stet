@@ -38,6 +38,8 @@ pub spec fn Bowling.shows(self, position: Position) -> Bool {
   @finished.size == position.overs
     and @over.balls == position.balls
     and @over.bowlers.last() == position.bowlers.last()
+    and @finished.last()?.bowlers.last() == position.previous_bowlers.last()
+    and (@finished.last()?.balls == 6) == position.was_full_over
     and every name: Name {
       @over.bowlers.has(name) == position.bowlers.has(name)
         and (@finished.last() is some(previous) and previous.bowlers.has(name))
@@ -57,26 +59,38 @@ pub fn Bowling.bowled_previous_over(self, bowler: Name) -> Bool {
   @finished.last() is some(previous) and previous.bowlers.has(bowler)
 }
 
-// Returns true if the ball finished the over.
+// Whether the ball belongs to the over that has just ended, because the umpire miscounted.
+pub fn Bowling.is_seventh_ball(self, ball: Ball) -> Bool {
+  ball.is_uncounted
+    and @current_bowler() is none
+    and @finished.last() is some(previous)
+    and previous.balls == balls_per_over
+    and previous.bowlers.last() == ball.bowler
+}
+
+// Returns true if the ball was the sixth to count in its over.
 pub fn Bowling.bowl(edit self, ball: Ball, took_wicket: Bool) -> Bool {
   // A wide or a no-ball doesn't count toward the over, and six balls that do count finish it.
   spec counts = ball.kind.call is :fair and not ball.is_uncounted
   claim @balls() == old @balls() + if counts { 1 } else { 0 }
   claim result == (counts and old @over.balls == 5)
   claim every was: Position {
-    if (old self).shows(was) { @shows(was.after_delivery(ball)) }
+    if (old self).shows(was) and not was.is_all_out { @shows(was.after_delivery(ball)) }
   }
 
-  if @current_bowler() != ball.bowler { @over.bowlers.push(ball.bowler) }
+  is_seventh = @is_seventh_ball(ball)
+  edit over = if is_seventh { @finished[@finished.size - 1] } else { @over }
+  if over.bowlers.last() != ball.bowler { over.bowlers.push(ball.bowler) }
   edit bowler = @bowlers.get_or_insert(ball.bowler, Bowler {})
 
   conceded = runs_conceded(ball)
+  if is_seventh and over.is_maiden() and conceded > 0 { bowler.maidens -= 1 }
   bowler.runs += conceded
-  @over.conceded += conceded
-  @over.runs += ball.total_runs()
+  over.conceded += conceded
+  over.runs += ball.total_runs()
 
   if took_wicket {
-    @over.wickets += 1
+    over.wickets += 1
     if ball.wicket is some(wicket) and wicket.how.is_bowlers { bowler.wickets += 1 }
   }
 
@@ -85,7 +99,7 @@ pub fn Bowling.bowl(edit self, ball: Ball, took_wicket: Bool) -> Bool {
     :no_ball => bowler.no_balls += 1
     :fair => if not ball.is_uncounted {
       bowler.balls += 1
-      @over.balls += 1
+      over.balls += 1
     }
   }
 

@@ -21,6 +21,7 @@ pub spec data Position {
   balls: Int,                    // those that count, in this over
   bowlers: List<Name>,           // of each delivery in this over
   previous_bowlers: List<Name>,  // and in the one before
+  was_full_over: Bool,           // That one reached six balls that count.
   total: Int,
   late_penalties: Int,  // the penalty runs since the innings ended
   wickets: Int,
@@ -49,6 +50,7 @@ pub spec fn opening(setup: Setup) -> Position {
     balls: 0,
     bowlers: [],
     previous_bowlers: [],
+    was_full_over: false,
     total: 0,
     late_penalties: 0,
     wickets: 0,
@@ -62,9 +64,23 @@ spec fn Position.is_out_of_overs(self) -> Bool {
   @setup.over_limit is some(limit) and @overs >= limit
 }
 
-// Who faces the next ball.
-pub spec fn Position.on_strike(self) -> Name? {
+// Who faces the next ball, unless it's a seventh.
+spec fn Position.on_strike(self) -> Name? {
   if @has_ended() { none } else { @striker }
+}
+
+// Whether the ball belongs to the over that has just ended.
+pub spec fn Position.is_seventh(self, ball: Ball) -> Bool {
+  ball.is_uncounted
+    and @was_full_over
+    and @previous_bowlers.last() == ball.bowler
+    and @bowlers.is_empty()
+    and not @is_all_out
+}
+
+// A seventh ball is faced by whoever would be on strike had the over not ended.
+pub spec fn Position.facing(self, ball: Ball) -> Name? {
+  if @is_seventh(ball) { @crossed().striker } else { @on_strike() }
 }
 
 spec fn Position.is_batting(self, name: Name) -> Bool { name == @striker or name == @non_striker }
@@ -98,6 +114,7 @@ pub spec fn all_fit(setup: Setup, entries: [Entry]) -> Bool {
 pub spec fn Position.allows(self, event: Event) -> Bool {
   match event {
     :penalty(_) | :check(_) => true
+    :ball(ball) if @is_seventh(ball) => @crossed().allows_batters(ball)
     _ if @has_ended() => false
     :swap => true
     :short_over => not @bowlers.is_empty()
@@ -132,6 +149,7 @@ pub spec fn Position.after(self, event: Event) -> Position {
       total: @total + runs,
       late_penalties: @late_penalties + runs,
     }
+    :ball(ball) if @is_seventh(ball) => @crossed().after_ball(ball).crossed()
     _ if @has_ended() => self
     :ball(ball) => @after_ball(ball)
     :swap => @crossed()
@@ -152,7 +170,13 @@ pub spec fn Position.after_ball(self, ball: Ball) -> Position {
 pub spec fn Position.after_delivery(self, ball: Ball) -> Position {
   is_fair = ball.kind is :fair | :byes | :leg_byes
   off_bat = if ball.kind is :fair | :no_ball { ball.runs } else { 0 }
-  var now = Position { ..self, bowlers: @bowlers + [ball.bowler] }
+  var now = self
+  if @is_seventh(ball) {
+    now.previous_bowlers = @previous_bowlers + [ball.bowler]
+  } else {
+    now.bowlers = @bowlers + [ball.bowler]
+  }
+
   now.total += ball.runs + if is_fair { 0 } else { 1 }
   now.hits = @hits + [Hit { batter: @striker, runs: off_bat }]
   if is_fair and not ball.is_uncounted { now.balls += 1 }
@@ -184,7 +208,14 @@ pub spec fn Position.crossed(self) -> Position {
 }
 
 spec fn Position.in_next_over(self) -> Position {
-  Position { ..self, overs: @overs + 1, balls: 0, bowlers: [], previous_bowlers: @bowlers }
+  Position {
+    ..self,
+    overs: @overs + 1,
+    balls: 0,
+    bowlers: [],
+    previous_bowlers: @bowlers,
+    was_full_over: @balls == 6,
+  }
 }
 
 // ## What can't happen in an innings whose entries all fit
@@ -196,11 +227,13 @@ spec fn ball_at(entries: [Entry], at: Int) -> Ball? {
   if entries.get(at)?.event is some(:ball(ball)) { ball } else { none }
 }
 
-// Which over the entry at an index is in, counting from 0.
+// Which over the ball at an index is in, counting from 0.
 spec fn over_at(setup: Setup, entries: [Entry], at: Int) -> Int {
   require 0 <= at <= entries.size
 
-  position_after(setup, entries[..at]).overs
+  position = position_after(setup, entries[..at])
+  is_seventh = ball_at(entries, at) is some(ball) and position.is_seventh(ball)
+  if is_seventh { position.overs - 1 } else { position.overs }
 }
 
 pub proof fn nobody_bowls_in_two_overs_running(

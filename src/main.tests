@@ -284,7 +284,7 @@ test "whatever fails, a commit that moves entries between sheets is saved whole 
   })
 }
 
-// ## Penalty runs after the innings has ended
+// ## A seventh ball
 
 // Starts "eng" with three batters, and `limit` is "overs=N" or empty.
 fn score_short_innings(limit: Str, events: List<Text>) {
@@ -301,6 +301,80 @@ fn shown(section: Str) -> List<Text> {
   send_all("reader", ["VIEW eng"])
   send("reader", "PAGE {section}").lines()[1..].map(line => "{line}")
 }
+
+test "a seventh ball goes in the over that has just ended, until the next has begun" {
+  with_server(() => {
+    score_short_innings("", dots(5) + ["ball Starc 1"])
+    expect score_live("ball Starc 4") == "ERR misfit Starc bowled in the previous over"
+    expect score_live("ball Starc 4 uncounted")
+      == "OK id=7 score=5/0 overs=1.0 striker=Cook non_striker=Root"
+    expect shown("balls").last() == "entry 7 at=0.7 striker=Root score=5/0 : ball Starc 4 uncounted"
+    expect shown("overs") == ["over 1 bowlers=Starc balls=6 runs=5 wickets=0"]
+
+    send_all("ann", ["ADD eng ball Lyon 0"])
+    expect score_live("ball Starc 0 uncounted") == "ERR misfit Lyon's over isn't finished"
+  })
+}
+
+test "more may follow a seventh ball, spoil the maiden and dismiss the batter who faced" {
+  with_server(() => {
+    score_short_innings("", dots(6) + ["check runs=0", "ball Starc 0 wide uncounted"])
+    expect score_live("ball Starc 0 uncounted bowled=Root")
+      == "ERR misfit Cook is on strike, not Root"
+    expect score_live("ball Starc 0 uncounted bowled=Cook")
+      == "OK id=9 score=1/1 overs=1.0 striker=Root non_striker=Pope"
+    expect shown("card").has("bowler Starc overs=1.0 maidens=0 runs=1 wickets=1 wides=1 no_balls=0")
+    expect shown("card").has("partnership 1 batters=Cook,Root runs=1 balls=7")
+    expect shown("balls").last_items(2) == [
+      "entry 8 at=0.7 striker=Cook score=1/0 : ball Starc 0 wide uncounted",
+      "entry 9 at=0.7 striker=Cook score=1/1 : ball Starc 0 uncounted bowled=Cook",
+    ]
+  })
+}
+
+test "a seventh ball fits after the last over, and nobody comes in after a wicket off it" {
+  with_server(() => {
+    score_short_innings("overs=1", dots(6))
+    expect score_live("ball Starc 6 uncounted") == "OK id=7 score=6/0 overs=1.0 ended"
+    expect shown("card").has("batter Cook runs=6 balls=7 fours=0 sixes=1 status=not_out")
+
+    expect score_live("ball Starc 0 uncounted lbw=Cook") == "OK id=8 score=6/1 overs=1.0 ended"
+    expect shown("card").has("batter Pope status=yet_to_bat")
+    expect score_live("ball Starc 0 uncounted") == "ERR misfit the innings is over"
+  })
+}
+
+test "a seventh ball is refused after a wicket off the last over's sixth" {
+  with_server(() => {
+    score_short_innings("overs=1", dots(5) + ["ball Starc 0 bowled=Cook"])
+    expect score_live("ball Starc 6 uncounted") == "ERR misfit the innings is over"
+  })
+}
+
+test "a short over has no seventh ball" {
+  with_server(() => {
+    score_short_innings("", dots(5) + ["short_over"])
+    expect score_live("ball Starc 0 uncounted") == "ERR misfit Starc bowled in the previous over"
+  })
+}
+
+test "a seventh ball is taken during another scorer's correction, and is checked again there" {
+  with_server(() => {
+    score_short_innings("", dots(6))
+    send_all("ann", ["BEGIN eng", "AMEND eng 3 ball Starc 0 wide"])
+    expect send("bob", "ADD eng ball Starc 1 uncounted")
+      == "OK id=7 score=1/0 overs=1.0 striker=Cook non_striker=Root"
+    expect send("bob", "ADD eng ball Lyon 0 bowled=Cook")
+      == "OK id=8 score=1/1 overs=1.1 striker=Pope non_striker=Root"
+    expect send("ann", "COMMIT eng")
+      == "ERR blocked entry 8 doesn't fit: Root is on strike, not Cook"
+    send_all("ann", ["AMEND eng 7 ball Starc 1"])
+    expect send("ann", "COMMIT eng")
+      == "OK revision=9 score=2/1 overs=1.1 striker=Pope non_striker=Root"
+  })
+}
+
+// ## Penalty runs after the innings has ended
 
 test "penalty runs after the last over are in no partnership or over, or earlier checkpoint" {
   with_server(() => {

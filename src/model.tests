@@ -57,6 +57,16 @@ fn Model.counted(self) -> Int { @balls_in(@over).count(counts) }
 
 fn Model.is_ended(self) -> Bool { @is_all_out or @setup.over_limit == @over }
 
+// Whether the ball goes in the over that has just ended.
+fn Model.is_seventh(self, ball: Ball) -> Bool {
+  ended = @balls_in(@over - 1)
+  ball.is_uncounted
+    and ended.count(counts) == 6
+    and ended.last()?.bowler == ball.bowler
+    and @balls_in(@over).is_empty()
+    and not @is_all_out
+}
+
 fn Model.can_leave(self, batter: Name, next: Name?) -> Bool {
   waiting = @hurt + @setup.lineup.filter(name => not @came_in.has(name))
   @ends.has(batter) and (next.map(name => waiting.has(name)) else true)
@@ -65,6 +75,7 @@ fn Model.can_leave(self, batter: Name, next: Name?) -> Bool {
 fn Model.fits(self, event: Event) -> Bool {
   match event {
     :check(_) | :penalty(_) => true
+    :ball(ball) if @is_seventh(ball) => Model { ..self, over: @over - 1 }.fits(event)
     _ if @is_ended() => false
     :swap => true
     :short_over => not @balls_in(@over).is_empty()
@@ -85,7 +96,11 @@ fn Model.fits(self, event: Event) -> Bool {
 
 fn Model.leave(edit self, batter: Name, is_out: Bool, named: Name?) {
   if is_out { @out.push(batter) } else { @hurt.push(batter) }
-  if @counted() == 6 and @setup.over_limit == @over + 1 { return }  // That was the last ball.
+  if @counted() == 6 and @setup.over_limit == @over + 1 {  // That was the last over.
+    @is_all_out = true
+    return
+  }
+
   next = named else @setup.lineup.first_where(name => not @came_in.has(name)) else {
     @is_all_out = true
     return
@@ -113,6 +128,7 @@ fn play(setup: Setup, entries: [Entry]) -> Model {
         model.penalties.push(Penalty { runs, over: model.over, stand: model.stand() })
       :retire(retirement) => model.leave(retirement.batter, retirement.is_out, retirement.next)
       :ball(ball) => {
+        if model.is_seventh(ball) { model.over -= 1 }
         model.deliveries.push(Delivery {
           ball,
           striker: model.striker(),
@@ -251,12 +267,20 @@ fn rare_batter(edit rng: random.Rng) -> Name? {
 // Most of these fit after `model`, so that an innings gets somewhere.
 fn random_event(edit rng: random.Rng, model: Model) -> Event {
   usual_bowler = model.balls_in(model.over).last()?.bowler else bowlers[model.over % 3]
+  last_bowler = model.deliveries.last()?.ball.bowler else usual_bowler
+  miscounts = model.balls_in(model.over).is_empty() and rng.below(3) == 0
   ball = Ball {
-    bowler: if rng.below(10) == 0 { pick(edit rng, bowlers) } else { usual_bowler },
+    bowler: if miscounts {
+      last_bowler
+    } else if rng.below(10) == 0 {
+      pick(edit rng, bowlers)
+    } else {
+      usual_bowler
+    },
     runs: pick(edit rng, [0, 0, 0, 0, 1, 2, 3, 4, 6]),
     kind: if rng.below(4) == 0 { pick(edit rng, Kind.all) } else { :fair },
     is_all_run: rng.below(5) == 0,
-    is_uncounted: rng.below(30) == 0,
+    is_uncounted: miscounts or rng.below(30) == 0,
     is_relief: rng.below(5) == 0,
     faced: rare_batter(edit rng),
   }

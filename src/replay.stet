@@ -17,6 +17,7 @@ pub data Entry { id: EntryId, event: Event }
 pub data Line {
   entry: Entry,
   balls_before: Int,  // how many balls that count came before it
+  is_seventh: Bool,   // It's a further ball of the over that those finished.
   faced: Name?,       // none unless it's a delivery within the innings
   total: Int,         // after it
   wickets: Int,       // after it
@@ -67,7 +68,8 @@ pub fn replay(setup: Setup, entries: [Entry]) -> Card {
 
 // Whether the line is right for an entry that's made in that position.
 spec fn Line.follows(self, position: Position) -> Bool {
-  @faced == (if @entry.event is :ball(_) { position.on_strike() } else { none })
+  @faced == (if @entry.event is :ball(ball) { position.facing(ball) } else { none })
+    and @is_seventh == (@entry.event is :ball(ball) and position.is_seventh(ball))
     and @balls_before == 6 * position.overs + position.balls
     and (@misfit is none) == position.allows(@entry.event)
     and @total == position.after(@entry.event).total
@@ -126,12 +128,14 @@ fn play(edit score: Score, entry: Entry) -> Line {
   claim has_its_striker(result)
 
   balls_before = score.bowling.balls()
-  faced = if entry.event is :ball(_) { score.striker() } else { none }
+  is_seventh = score.is_seventh_ball(entry.event)
+  faced = if entry.event is :ball(_) { score.striker_for(entry.event) } else { none }
   misfit = score.misfit(entry.event)
   score.apply(entry.event)
   Line {
     entry,
     balls_before,
+    is_seventh,
     faced,
     total: score.batting.total,
     wickets: score.batting.wickets,

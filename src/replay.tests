@@ -32,3 +32,10 @@ test "a ball after the innings is over is faced by nobody, and scores nothing" {
   card = replay(pair, entries(["ball Starc 0 lbw=Cook", "ball Starc 4"]))
   expect card.lines[1] is Line { faced: none, total: 0, misfit: some(:innings_over), .. }
 }
+
+test "a seventh ball that doesn't fit counts as far as it can, even after the last over" {
+  setup = Setup { ..england, over_limit: each(1, 2) }
+  card = replay(setup, entries(maiden("Starc") + ["ball Starc 4 uncounted faced=Root"]))
+  expect card.lines[6].misfit == Misfit.not_on_strike("Root", "Cook")
+  expect card.lines[6].is_seventh and card.score.batting.batters["Cook"].runs == 4
+}

@@ -121,9 +121,11 @@ pub fn entry_rows(card: Card) -> List<Row> {
 }
 
 // A delivery is numbered 0.1 to 0.6 in the first over, and a wide shares its number with the ball
-// that replaces it. Any other entry has the overs that were bowled before it.
+// that replaces it. Every ball after those is 0.7. Any other entry has the overs that were bowled
+// before it.
 fn position(line: Line) -> Text {
   if line.faced is none { return format_overs(line.balls_before) }
+  if line.is_seventh { return "{line.balls_before / balls_per_over - 1}.7" }
   "{line.balls_before / balls_per_over}.{line.balls_before % balls_per_over + 1}"
 }
 

@@ -48,6 +48,17 @@ pub fn Score.crease(self) -> Crease? {
 
 pub fn Score.striker(self) -> Name? { @crease()?.striker }
 
+// Whether the event is a ball of the over that has just ended, even if that was the innings' last.
+pub fn Score.is_seventh_ball(self, event: Event) -> Bool {
+  event is :ball(ball) and @batting.crease is not none and @bowling.is_seventh_ball(ball)
+}
+
+// Who is on strike for an event, or none if it comes too late. A seventh ball is bowled before the
+// change of ends.
+pub fn Score.striker_for(self, event: Event) -> Name? {
+  if @is_seventh_ball(event) { @batting.crease?.non_striker } else { @striker() }
+}
+
 // ## What fits
 
 // Returns none if the event can come next.
@@ -59,7 +70,7 @@ pub fn Score.misfit(self, event: Event) -> Misfit? {
   // Penalty runs always fit, and so does a checkpoint. The scoreboard may be what's wrong, so a
   // disagreement is only flagged.
   if event is :penalty(_) | :check(_) { return none }
-  striker = @striker() else return :innings_over
+  striker = @striker_for(event) else return :innings_over
   match event {
     :ball(ball) => @batter_misfit(ball, striker) else @bowler_misfit(ball)
     :short_over => if @bowling.current_bowler() is none { :between_overs } else { none }
@@ -87,6 +98,7 @@ fn Score.departure_misfit(self, leaving: Name, next: Name?) -> Misfit? {
 
 // A bowler is checked on taking the ball, so a wrong one is reported once and not six times.
 fn Score.bowler_misfit(self, ball: Ball) -> Misfit? {
+  if @bowling.is_seventh_ball(ball) { return none }
   if @bowling.current_bowler() is some(current) {
     if current == ball.bowler { return none }
     if not ball.is_relief { return :another_bowlers_over(current) }
@@ -145,6 +157,12 @@ pub fn Score.apply(edit self, event: Event) {
 
   match event {
     :penalty(runs) => @add_penalty(runs)
+    // The ends change once for an over, so this undoes that until after the ball.
+    :ball(ball) if @is_seventh_ball(event) => {
+      @batting.swap_strike()
+      @bowl(ball)
+      @batting.swap_strike()
+    }
     _ if @striker() is none => {}
     :ball(ball) => @bowl(ball)
     :swap => @batting.swap_strike()

@@ -99,3 +99,41 @@ test "a batter who retired out is a wicket, and can't come back" {
   expect score.objection("retire Root next=Cook") == "Cook isn't waiting to bat"
   expect score.objection("retire Cook") == "Cook isn't at the crease"
 }
+
+test "a swap or a retirement before a seventh ball counts as it would within the over" {
+  (between, facing) = each(("swap", "Root"), ("retire Cook", "Pope"), ("retire Root", "Cook"))
+  score = after(maiden("Starc") + ["{between}", "ball Starc 1 uncounted faced={facing}"])
+  expect score.batting.batters[facing].runs == 1 and score.striker() == facing
+}
+
+test "a seventh ball is the relief bowler's, who finished the over" {
+  shared_over: List<Text> = List.filled(5, "ball Starc 0") + ["ball Lyon 0 relief"]
+  expect after(shared_over).objection("ball Starc 0 uncounted relief")
+    == "Starc bowled in the previous over"
+
+  bowlers = after(shared_over + ["ball Lyon 2 uncounted"]).bowling.bowlers
+  expect bowlers["Lyon"] == bowling.Bowler { balls: 1, runs: 2 }
+}
+
+test "another bowler's uncounted ball begins the next over" {
+  score = after(maiden("Starc") + ["ball Lyon 0 uncounted faced=Root"])
+  expect score.objection("ball Starc 0 uncounted") == "Lyon's over isn't finished"
+}
+
+test "seventh balls spoil a maiden once, and only with the bowler's runs" {
+  with_byes = maiden("Starc") + ["ball Starc 4 byes uncounted"]
+  expect after(with_byes).bowling.bowlers["Starc"].maidens == 1
+  twice = with_byes + List.filled(2, "ball Starc 2 uncounted")
+  expect after(twice).bowling.bowlers["Starc"].maidens == 0
+}
+
+test "a penalty before a seventh ball stays where it was counted" {
+  events = maiden("Starc") + ["penalty 5", "ball Starc 2 uncounted"]
+  open = after(events)
+  expect open.bowling.finished[0].runs == 2 and open.bowling.over.runs == 5
+  expect open.batting.partnerships[0].runs == 7
+
+  ended = after(events, Setup { ..england, over_limit: 1 })
+  expect ended.bowling.finished[0].runs == 2 and ended.bowling.over.runs == 0
+  expect ended.batting.partnerships[0].runs == 2 and ended.batting.total == 7
+}
