@@ -78,6 +78,9 @@ pub fn Bowling.bowl(edit self, ball: Ball, took_wicket: Bool) -> Bool {
     if (old self).shows(was) and not was.is_all_out { @shows(was.after_delivery(ball)) }
   }
 
+  claim @bowlers.values().sum(each => each.runs)
+    == (old @bowlers).values().sum(each => each.runs) + runs_conceded(ball)
+
   is_seventh = @is_seventh_ball(ball)
   edit over = if is_seventh { @finished[@finished.size - 1] } else { @over }
   if over.bowlers.last() != ball.bowler { over.bowlers.push(ball.bowler) }

@@ -250,7 +250,6 @@ pub proof fn nobody_bowls_in_two_overs_running(
   }
 
   a_bowler_is_remembered(setup, entries, earlier, later)
-  overs_share_no_bowler(setup, entries, later)
 }
 
 pub proof fn an_over_has_one_bowler_unless_relieved(

@@ -11,27 +11,21 @@ proof fn one_more_entry(setup: Setup, entries: [Entry], count: Int) {
 }
 
 proof fn a_bowler_is_remembered(setup: Setup, entries: [Entry], earlier: Int, later: Int) {
-  require 0 <= earlier < later <= entries.size
+  require all_fit(setup, entries), 0 <= earlier < later <= entries.size
 
   spec now = position_after(setup, entries[..later])
   spec over = over_at(setup, entries, earlier)
-  claim if ball_at(entries, earlier) is some(ball) and not now.has_ended() {
+  claim if ball_at(entries, earlier) is some(ball) {
     now.overs >= over
       and (if now.overs == over { now.bowlers.has(ball.bowler) })
-      and if now.overs == over + 1 { now.previous_bowlers.has(ball.bowler) }
+      and (if now.overs == over + 1 {
+        now.previous_bowlers.has(ball.bowler) and not now.bowlers.has(ball.bowler)
+      })
+      and if now.overs == over + 2 { not now.previous_bowlers.has(ball.bowler) }
   }
 
   one_more_entry(setup, entries, later)
   if later > earlier + 1 { a_bowler_is_remembered(setup, entries, earlier, later - 1) }
-}
-
-proof fn overs_share_no_bowler(setup: Setup, entries: [Entry], count: Int) {
-  require all_fit(setup, entries), 0 <= count <= entries.size
-
-  spec now = position_after(setup, entries[..count])
-  claim every bowler in now.bowlers { not now.previous_bowlers.has(bowler) }
-
-  if count > 0 { overs_share_no_bowler(setup, entries, count - 1) }
 }
 
 proof fn a_bowler_keeps_the_ball(setup: Setup, entries: [Entry], earlier: Int, later: Int) {
@@ -41,7 +35,9 @@ proof fn a_bowler_keeps_the_ball(setup: Setup, entries: [Entry], earlier: Int, l
   spec now = position_after(setup, entries[..later])
   spec over = over_at(setup, entries, earlier)
   claim if ball_at(entries, earlier) is some(ball) {
-    now.overs > over or (now.overs == over and now.bowlers.last() == ball.bowler)
+    now.overs >= over
+      and (if now.overs == over { now.bowlers.last() == ball.bowler })
+      and if now.overs == over + 1 { now.previous_bowlers.last() == ball.bowler }
   }
 
   one_more_entry(setup, entries, later)
