@@ -125,6 +125,8 @@ That's the file to read to judge whether they're the right rules.
 - An entry fits exactly when it says so. Where every entry fits, nobody bowls in two overs running,
   an over has one bowler unless a ball is marked `relief`, and a ball dismisses the non-striker only
   by a run out or an obstruction. No innings goes past its limit of overs.
+- A fair seventh ball straight after the sixth leaves the strike, the total, the wickets and each
+  batter's runs as marking the sixth `uncounted` would. An innings that has ended stays ended.
 - A dismissal can be recorded only off a kind of ball that the Laws allow it from.
 - A checkpoint is flagged for each observation that disagrees, and for no other.
 - The total is the batters' runs plus the extras. It's also the partnerships plus the penalty runs
@@ -165,7 +167,9 @@ don't cover a folder that something else wrote.
 
 These are only tested:
 - Balls faced, boundaries, each kind of extra, and each bowler's, over's and partnership's own
-  figures. They're compared with a separate model, over random innings and corrections.
+  figures. They're compared with a separate model, over random innings and corrections. That
+  includes which over gets a seventh ball's runs, and that no over gets late penalty runs.
+- That the whole of `card` and `overs` is the same for a seventh ball as for an `uncounted` sixth.
 - Parsing, and the text of replies and pages. That includes which lines are on a page, a preview's
   `changes`, the reason that's given for a misfit, and the replay's figure in a flag.
 - `LIST`, and that it doesn't depend on a correction.

@@ -218,6 +218,33 @@ spec fn Position.in_next_over(self) -> Position {
   }
 }
 
+// ## What a miscount or a late entry can't change
+
+// It makes no difference whether the seventh ball or the sixth is the one that's marked.
+pub proof fn a_seventh_ball_is_like_an_uncounted_sixth(
+  start: Position,
+  sixth: Ball,
+  seventh: Ball,
+) {
+  require start.balls == 5, start.allows(:ball(sixth)), not sixth.is_uncounted
+  require sixth.kind is :fair | :byes | :leg_byes, seventh.kind is :fair | :byes | :leg_byes
+  require start.after(:ball(sixth)).is_seventh(seventh)
+
+  spec live = start.after(:ball(sixth))
+  spec corrected = start.after(:ball(Ball { ..sixth, is_uncounted: true }))
+  spec counted = Ball { ..seventh, is_uncounted: false }
+  claim live.allows(:ball(seventh)) == corrected.allows(:ball(counted))
+  claim identical(live.after(:ball(seventh)), corrected.after(:ball(counted)))
+}
+
+pub proof fn an_ended_innings_stays_ended(setup: Setup, entries: [Entry], event: Event) {
+  spec end = position_after(setup, entries)
+
+  require end.has_ended()
+
+  claim end.after(event).has_ended() and end.after(event).came_in == end.came_in
+}
+
 // ## What can't happen in an innings whose entries all fit
 //
 // These look at a whole innings, and would catch a slip in the rules above.

@@ -7,6 +7,7 @@ import ./bowling { Bowling }
 import ./event { Ball, Dismissal, Event, Kind, Retirement, Wicket }
 import ./name { Name }
 import ./replay { Card, Entry, EntryId, replay }
+import ./report { Row }
 import ./setup { Setup }
 import ./view { Section, View }
 
@@ -371,4 +372,39 @@ test "a book agrees with the model" (seed: u64, has_limit: Bool) {
   late_penalties = model.penalties.filter(each => each.over is none).sum(each => each.runs)
   expect_same_figures(replay(book.setup, book.entries), model)
   expect_pages_add_up(View.of_committed("eng", book), late_penalties)
+}
+
+// ## A seventh ball
+
+// Sets the entries directly, so that a misfit shows on the card.
+fn card_and_overs(setup: Setup, events: [Event]) -> List<Row> {
+  card =
+    replay(setup, List.filled_by(events.size, i => Entry { id: EntryId(i + 1), event: events[i] }))
+  report.card_rows(card) + report.over_rows(card)
+}
+
+test "a fair seventh ball gives the same card and overs as an uncounted sixth" (seed: u64) {
+  var rng = random.new(seed), lists = Lists {}
+  var book = Book(Setup { lineup: batters, over_limit: pick(edit rng, [1, 2, 20]) })
+  for _ in 0..30 {
+    add_at_random(edit rng, edit book, edit lists)
+    events = book.entries.map(entry => entry.event)
+    model = play(book.setup, book.entries)
+    if events.last() is not some(:ball(_)) or model.counted() > 0 { continue }
+    sixth = model.deliveries[model.deliveries.size - 1].ball
+    if not counts(sixth) { continue }
+
+    for _ in 0..10 {
+      :ball(drawn) = random_event(edit rng, model) else continue
+      seventh = Ball { ..drawn, bowler: sixth.bowler, is_uncounted: true }
+      if is_illegal(seventh) or not model.fits(:ball(seventh)) { continue }
+
+      corrected = events[..events.size - 1] + [
+        :ball(Ball { ..sixth, is_uncounted: true }),
+        :ball(Ball { ..seventh, is_uncounted: false }),
+      ]
+      expect card_and_overs(book.setup, events + [:ball(seventh)])
+        == card_and_overs(book.setup, corrected)
+    }
+  }
 }
