@@ -75,7 +75,7 @@ pub fn Bowling.bowl(edit self, ball: Ball, took_wicket: Bool) -> Bool {
   claim @balls() == old @balls() + if counts { 1 } else { 0 }
   claim result == (counts and old @over.balls == 5)
   claim every was: Position {
-    if (old self).shows(was) and not was.is_all_out { @shows(was.after_delivery(ball)) }
+    if (old self).shows(was) { @shows(was.after_delivery(ball)) }
   }
 
   claim @bowlers.values().sum(each => each.runs)

@@ -69,13 +69,16 @@ spec fn Position.on_strike(self) -> Name? {
   if @has_ended() { none } else { @striker }
 }
 
-// Whether the ball belongs to the over that has just ended.
+// Whether the ball belongs to the over that has just ended, and two batters are there for it.
 pub spec fn Position.is_seventh(self, ball: Ball) -> Bool {
+  @extends_previous_over(ball) and not @is_all_out
+}
+
+spec fn Position.extends_previous_over(self, ball: Ball) -> Bool {
   ball.is_uncounted
     and @was_full_over
     and @previous_bowlers.last() == ball.bowler
     and @bowlers.is_empty()
-    and not @is_all_out
 }
 
 // A seventh ball is faced by whoever would be on strike had the over not ended.
@@ -171,7 +174,7 @@ pub spec fn Position.after_delivery(self, ball: Ball) -> Position {
   is_fair = ball.kind is :fair | :byes | :leg_byes
   off_bat = if ball.kind is :fair | :no_ball { ball.runs } else { 0 }
   var now = self
-  if @is_seventh(ball) {
+  if @extends_previous_over(ball) {
     now.previous_bowlers = @previous_bowlers + [ball.bowler]
   } else {
     now.bowlers = @bowlers + [ball.bowler]
@@ -237,9 +240,8 @@ pub proof fn a_seventh_ball_is_like_an_uncounted_sixth(
   claim identical(live.after(:ball(seventh)), corrected.after(:ball(counted)))
 }
 
-pub proof fn an_ended_innings_stays_ended(setup: Setup, entries: [Entry], event: Event) {
-  spec end = position_after(setup, entries)
-
+// Nobody comes in after the end, either.
+pub proof fn an_ended_innings_stays_ended(end: Position, event: Event) {
   require end.has_ended()
 
   claim end.after(event).has_ended() and end.after(event).came_in == end.came_in

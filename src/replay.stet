@@ -17,7 +17,7 @@ pub data Entry { id: EntryId, event: Event }
 pub data Line {
   entry: Entry,
   balls_before: Int,  // how many balls that count came before it
-  is_seventh: Bool,   // It's a further ball of the over that those finished.
+  is_seventh: Bool,   // It's a ball of the over that had just ended.
   faced: Name?,       // none unless it's a delivery within the innings
   total: Int,         // after it
   wickets: Int,       // after it
