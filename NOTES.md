@@ -1,9 +1,9 @@
 # Notes
 
 ## Open questions about the spec
-- **In a preview, does a seventh ball that doesn't fit count after a limited innings' last over?**
-  Here it counts as far as it can, since it belongs to that over. The alternative is that it counts
-  for nothing, like any other misfit after the end. It blocks the commit either way.
+- **Should a reason be refused for a mark that changes the direction of text, or for Unicode's line
+  separator?** A name is. Here a reason isn't, since they aren't control characters and a reason in
+  Urdu may need such a mark. So a scorer can write one that a terminal shows out of order.
 
 ## Rules that must always hold
 1. The team's total is the batters' runs plus the extras. It's also the partnerships plus the
@@ -19,12 +19,20 @@
 7. What the server has confirmed survives a crash. A scorer who looks sees every write that the
    server has begun to save, unless the save fails.
 8. An edit changes just the entry that it names. An id names one entry, and is never used again in
-   its innings, even if its correction is abandoned.
+   its innings, even if its correction is abandoned. An entry that an undo brings back has its own.
 9. A checkpoint is flagged exactly when it disagrees with the replay.
 10. However many readers are being served, there are connections left for scorers.
 11. A fair seventh ball, accepted straight after the sixth, gives the same `card` and `overs` as
     marking the sixth `uncounted` instead.
 12. An innings that an earlier version committed opens with the same card as it did then.
+13. The past never changes. Revision N always shows the `card`, `overs`, `balls` and `flags` that
+    `VIEW` showed when it was the latest, and each commit has exactly one line of history, which is
+    never altered or lost. Earlier cards are replayed, so a new rule of play mustn't change them.
+14. Undoing the correction that made the latest revision, and committing straight away, gives
+    exactly the entries of the revision before it.
+15. An open or abandoned correction leaves no trace in the history or in any earlier card.
+16. There's no limit on corrections. Each one's record takes space in proportion to what it changed,
+    and a long history doesn't slow `ADD` or plain `VIEW`.
 
 ## Other rules that a user would notice
 - An entry doesn't fit if the replay contradicts it: the innings is over, a batter that it names
@@ -57,7 +65,17 @@
   total and the extras.
 - A checkpoint stays between its neighbors, and is compared with the score at that point.
 - In a preview, an entry that doesn't fit still counts as far as it can. One that comes after the
-  innings has ended counts for nothing, unless it's a seventh ball.
+  innings has ended counts for nothing, unless it's a seventh ball, which counts even after a
+  limited innings' last over.
+- A reason is measured and checked once its words are joined, so a tab between them is only a space.
+  A control character is one of Unicode's: U+0000 to U+001F, and U+007F to U+009F.
+- The history compares entries by id. One that's removed and typed in again counts as a removal and
+  an insertion, and one that an undo brings back counts as an insertion.
+- An innings that was saved before there was a history has the revision that it had then as its
+  earliest, for good.
+- A revision that's negative, or too large for 64 bits, gets `ERR bad`, as any such number does.
+- An undo is marked `undoes` however it's edited before its commit.
+- An undo opens even if its entries don't fit, or number over 5,000. Either blocks its commit.
 - Each request stands alone, so a `COMMIT` sent behind an edit goes ahead even if that was refused.
 - A name is one word of up to 40 bytes, without `=`, `:` or `,`. Case matters, except in a
   command's first word.
