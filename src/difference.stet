@@ -1,0 +1,38 @@
+// What a correction changed, with just enough to get the entries back as they were before it.
+import ./replay { Entry }
+
+// A difference is a list of these, from the start of the innings to its end. Each `at` is a
+// position in the entries as they were, so it's right once the changes before it are reverted.
+pub type Change = inserted(at: Size) | amended(at: Size, was: Entry) | removed(at: Size, was: Entry)
+
+// Compares the entries by id. No edit moves an entry, so those in both lists are in the same order.
+pub fn between(before: [Entry], after: [Entry]) -> List<Change> {
+  remaining = Set.of(after.map(entry => entry.id))
+  var changes = List<Change>(), at = 0, next = 0
+  while at < before.size or next < after.size {
+    if at < before.size and next < after.size and before[at].id == after[next].id {
+      if before[at] != after[next] { changes.push(:amended(at, before[at])) }
+      at += 1
+      next += 1
+    } else if next == after.size or (at < before.size and not remaining.has(before[at].id)) {
+      changes.push(:removed(at, before[at]))
+      at += 1
+    } else {
+      changes.push(:inserted(at))
+      next += 1
+    }
+  }
+
+  changes
+}
+
+// `entries` have to be just as the changes left them.
+pub fn revert(edit entries: List<Entry>, changes: [Change]) {
+  for change in changes {
+    match change {
+      :inserted(at) => _ = entries.remove(at)
+      :amended(at, was) => entries[at] = was
+      :removed(at, was) => entries.insert(at, was)
+    }
+  }
+}
