@@ -92,13 +92,14 @@ pub fn Client.answer(edit self, query: Query, state: State) -> Text {
   claim before Sheets.load(sheets, _) { old @scorer is not none or state.are_committed(sheets) }
 
   match query {
-    :list(after) => list_innings(state, after)
+    :list(after) => first_page(state.names_after(after, lines_per_page + 1))
     :view(innings) => @open(View.of_committed(innings, state.committed_book(innings)))
     :preview(innings) => {
       _ = @signed_in_scorer()
       @open(View.of_correction(innings, state.book(innings)))
     }
     :page(section, number) => (@view else fail Rejection.no_view).page(section, number)
+    :history(innings, after) => first_page(state.history_after(innings, after, lines_per_page + 1))
   }
 }
 
@@ -129,7 +130,6 @@ fn Client.write(self, innings: Name, command: Command) -> Text {
   )
 }
 
-fn list_innings(state: State, after: Name?) -> Text {
-  names = state.names_after(after, lines_per_page + 1)
-  listing("more={names.size > lines_per_page}", names.first_items(lines_per_page))
+fn first_page(lines: [Text]) -> Text {
+  listing("more={lines.size > lines_per_page}", lines.first_items(lines_per_page))
 }

@@ -50,10 +50,10 @@ pub fn run(edit state: State, scorer: Str, innings: Name, command: Command) -> T
       id = book.correct(scorer, change)
       "OK id={id} {corrected_summary(book)}"
     })
-    :commit => state.update(innings, book => {
-      book.commit(scorer)
+    :commit(reason) => {
+      book = state.commit(innings, scorer, reason)
       "OK revision={book.revision} {committed_summary(book)}"
-    })
+    }
     :abort => state.update(innings, book => {
       book.abort(scorer)
       "OK"
@@ -72,7 +72,7 @@ spec fn is_allowed(command: Command, scorer: Str, book: Book) -> Bool {
       and if after is some(id) { id == (book.entries.last()?.id else EntryId(0)) }
     :begin => book.correction is none
     :correct(change) => book.can_correct(scorer, change)
-    :commit => book.can_commit(scorer)
+    :commit(_) => book.can_commit(scorer)
     :abort => book.is_corrected_by(scorer)
     :take_over => book.correction is not none
   }
@@ -85,7 +85,7 @@ spec fn was_done(command: Command, scorer: Str, was: Book, now: Book) -> Bool {
     :add(event, _) => now.is_extended(was, Entry { id: new_id, event })
     :begin => now.is_corrected_by(scorer) and now.correction?.entries == was.entries
     :correct(change) => now.is_edited(was, change, change.target() else new_id)
-    :commit => was.correction?.entries == now.entries and now.correction is none
+    :commit(_) => was.correction?.entries == now.entries and now.correction is none
     :abort => now.correction is none
     :take_over => now.is_corrected_by(scorer) and now.correction?.entries == was.correction?.entries
   }
@@ -94,7 +94,7 @@ spec fn was_done(command: Command, scorer: Str, was: Book, now: Book) -> Bool {
   has_its_effect
     and now.setup == was.setup
     and now.ids_used == was.ids_used + (if uses_an_id { 1 } else { 0 })
-    and if command is :add(_, _) | :commit {
+    and if command is :add(_, _) | :commit(_) {
       now.revision == was.revision + 1
     } else {
       now.revision == was.revision and now.entries == was.entries

@@ -255,11 +255,13 @@ test "whatever fails, a commit happens whole or stays open, and a confirmed one 
 
     sign_in("later", "ann")
     if committed("later").starts_with("revision=2 score=0/0") {
-      expect not reply.starts_with("OK")
+      expect not reply.starts_with("OK") and history_after(0).is_empty()
       send_all("later", ["COMMIT eng"])
     }
 
     expect committed("reader").starts_with("revision=3 score=8/0")
+    expect history_after(0)
+      == ["correction revision=3 scorer=ann inserted=0 amended=2 removed=0 was=0/0 now=8/0"]
   })
 }
 
@@ -409,6 +411,83 @@ test "penalty runs rejoin the partnership and the over if a correction reopens t
     send_all("ann", ["REMOVE eng 1", "COMMIT eng"])
     expect shown("card").has("partnership 1 batters=Cook,Root runs=5 balls=5")
     expect shown("overs") == ["over 1 bowlers=Starc balls=5 runs=5 wickets=0"]
+  })
+}
+
+// ## The history
+
+const three_balls: List<Text> = ["ball Starc 4", "ball Starc 0", "ball Starc 2"]
+
+// Returns the lines of history after a revision, which have to be all that there are.
+fn history_after(revision: Int) -> List<Text> {
+  reply = send("reader", "HISTORY eng after={revision}")
+  lines = reply.lines().map(line => "{line}")
+  expect lines[0] == "OK lines={lines.size - 1} more=false"
+  copy lines[1..]
+}
+
+// Ann's correction makes the second of three balls a wide, and Bob adds a fourth meanwhile.
+fn begin_correcting_a_wide() {
+  score_short_innings("", three_balls)
+  send_all("ann", ["BEGIN eng", "AMEND eng 2 ball Starc 0 wide"])
+  send_all("bob", ["ADD eng ball Starc 1"])
+}
+
+test "a correction is in the history once it's committed, and after a power failure" {
+  with_server(() => {
+    begin_correcting_a_wide()
+    expect send("reader", "HISTORY eng") == "OK lines=0 more=false"
+    expect send("ann", "COMMIT eng umpire signalled wide")
+      == "OK revision=5 score=8/0 overs=0.3 striker=Root non_striker=Cook"
+
+    power_loss()
+    start([])
+    expect send("later", "HISTORY eng")
+      == "OK lines=1 more=false\n"
+        + "correction revision=5 scorer=ann inserted=0 amended=1 removed=0 was=7/0 now=8/0"
+        + " : umpire signalled wide"
+  })
+}
+
+test "the history leaves out an abandoned correction, and edits that cancel out" {
+  with_server(() => {
+    score_short_innings("", three_balls)
+    send_all("ann", ["BEGIN eng", "REMOVE eng 1", "ABORT eng"])
+    send_all("ann", ["BEGIN eng", "AMEND eng 1 ball Starc 6", "AMEND eng 1 ball Starc 4"])
+    send_all("ann", ["INSERT eng after=1 swap", "REMOVE eng 4"])
+    expect send("ann", "COMMIT eng {"x".repeat(201)}")
+      == "ERR bad a reason is at most 200 bytes, without control characters"
+
+    send_all("ann", ["COMMIT eng"])
+    expect history_after(0)
+      == ["correction revision=4 scorer=ann inserted=0 amended=0 removed=0 was=6/0 now=6/0"]
+  })
+}
+
+test "an innings' own history is listed oldest first, fifty at a time" {
+  with_server(() => {
+    score_short_innings("", [])
+    for other in ["en", "eng2"] {
+      send_all("bob", ["NEW {other} Head Smith", "BEGIN {other}", "COMMIT {other}"])
+    }
+
+    for _ in 0..51 { send_all("ann", ["BEGIN eng", "COMMIT eng"]) }
+    figures = "scorer=ann inserted=0 amended=0 removed=0 was=0/0 now=0/0"
+    lines = List.filled_by(51, i => "correction revision={i + 1} {figures}")
+    expect send("reader", "HISTORY eng") == "OK lines=50 more=true\n{lines[..50].join("\n")}"
+    expect history_after(1) == lines[1..]
+    expect history_after(99).is_empty() and history_after(Int.max_value()).is_empty()
+    expect send("reader", "HISTORY nope") == "ERR missing there's no such innings"
+  })
+}
+
+test "the history leaves an open card alone" {
+  with_server(() => {
+    begin_correcting_a_wide()
+    send_all("reader", ["VIEW eng"])
+    page = send("reader", "PAGE balls")
+    send_all("ann", ["COMMIT eng"])
+    expect history_after(0).size == 1 and send("reader", "PAGE balls") == page
   })
 }
 

@@ -3,6 +3,7 @@ import ./correction { Edit }
 import ./event { Event }
 import ./name { Name }
 import ./notation { parse_event, parse_id, parse_name, parse_number, parse_setup }
+import ./record { max_reason_size, Reason }
 import ./rejection { Rejection }
 import ./replay { EntryId }
 import ./setup { Setup }
@@ -15,13 +16,14 @@ pub type Query =
   | view(innings: Name)
   | preview(innings: Name)
   | page(section: Section, number: Int)
+  | history(innings: Name, after: Int)
 
 pub type Command =
   | create(Setup)
   | add(event: Event, after: EntryId?)
   | begin
   | correct(Edit)
-  | commit
+  | commit(reason: Reason?)
   | abort
   | take_over
 
@@ -33,13 +35,14 @@ table Verb | usage: Str {
   insert   | "INSERT innings after=ID event"
   amend    | "AMEND innings ID event"
   remove   | "REMOVE innings ID"
-  commit   | "COMMIT innings"
+  commit   | "COMMIT innings [reason]"
   abort    | "ABORT innings"
   takeover | "TAKEOVER innings"
   list     | "LIST [last innings seen]"
   view     | "VIEW innings"
   preview  | "PREVIEW innings"
   page     | "PAGE section [number]"
+  history  | "HISTORY innings [after=REVISION]"
 }
 
 pub fn parse(line: [u8]) -> Request {
@@ -55,6 +58,9 @@ pub fn parse(line: [u8]) -> Request {
     (:preview, [innings]) => :query(:preview(parse_name(innings)))
     (:page, [section]) => :query(:page(parse_section(section), 1))
     (:page, [section, number]) => :query(:page(parse_section(section), parse_number(number)))
+    (:history, [innings]) => :query(:history(parse_name(innings), 0))
+    (:history, [innings, option]) if option.strip_prefix("after=") is some(revision) =>
+      :query(:history(parse_name(innings), parse_number(revision)))
     (_, [innings, ..]) => :write(parse_name(innings), parse_command(verb, arguments[1..]))
     else => fail misuse(verb)
   }
@@ -78,11 +84,17 @@ fn parse_command(verb: Verb, words: [Str]) -> Command {
       :correct(:insert(parse_id(id), parse_event(words[1..])))
     (:amend, [id, ..]) => :correct(:amend(parse_id(id), parse_event(words[1..])))
     (:remove, [id]) => :correct(:remove(parse_id(id)))
-    (:commit, []) => :commit
+    (:commit, []) => :commit(none)
+    (:commit, _) => :commit(parse_reason(words))
     (:abort, []) => :abort
     (:takeover, []) => :take_over
     else => fail misuse(verb)
   }
+}
+
+fn parse_reason(words: [Str]) -> Reason {
+  hint = "a reason is at most {max_reason_size} bytes, without control characters"
+  Reason.of(words.join(" ")) else fail Rejection.bad_request(hint)
 }
 
 fn parse_section(word: Str) -> Section {

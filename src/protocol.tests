@@ -6,8 +6,30 @@ test "a line of another protocol isn't taken for a malformed command" {
 }
 
 test "a command with the wrong arguments gets its usage" {
-  line = each("AUTH", "VIEW", "VIEW a b", "PAGE", "ADD a", "INSERT a swap", "COMMIT a now")
+  line = each(
+    "AUTH",
+    "VIEW",
+    "VIEW a b",
+    "PAGE",
+    "ADD a",
+    "INSERT a swap",
+    "ABORT a now",
+    "HISTORY",
+    "HISTORY a 5",
+  )
   expect parse(line) fails Rejection.bad_request(hint) and hint.starts_with("usage: ")
+}
+
+test "a reason is measured in bytes, once its words are joined" {
+  word = "é".repeat(99)
+  expect parse("COMMIT eng  {word} \t x \r") == :write("eng", :commit("{word} x"))
+  expect parse("COMMIT eng {word} é") fails Rejection.bad_request(_)
+  expect parse("COMMIT eng  ") == :write("eng", :commit(none))
+}
+
+test "a reason can't have a control character" {
+  control = each("\u{0}", "\u{b}", "\u{1b}", "\u{7f}", "\u{85}", "\u{9b}")
+  expect parse("COMMIT eng one {control} short") fails Rejection.bad_request(_)
 }
 
 test "any words are read or rejected, without a panic" (

@@ -1,8 +1,11 @@
-// The saved data. A book is kept as its cover, and the sheets that hold its entries.
+// The saved data. A book is kept as its cover, and the sheets that hold its entries. Its history is
+// kept apart, and is read only when it's asked for.
 import server/saved_state
 import server/store
 import ./book { Book, Cover }
+import ./history { History }
 import ./name { Name }
+import ./record { Reason, Record }
 import ./rejection { Rejection }
 import ./setup { Setup }
 import ./sheets { Sheets }
@@ -13,6 +16,7 @@ pub type State {
   covers: store.Table<Name, Cover> = store.Table(max_rows: max_innings),
   committed: Sheets = Sheets(),
   corrected: Sheets = Sheets(),  // the entries of the open corrections
+  history: History = History(),
 }
 
 pub State is store.Tables
@@ -95,6 +99,11 @@ pub fn State.committed_book(self, innings: Name) -> Book {
   Book.restore(Cover { ..cover, session: none }, @committed.load(innings), [])
 }
 
+pub fn State.history_after(self, innings: Name, revision: Int, limit: Size) -> List<Text> {
+  if not @covers.has(innings) { fail Rejection.no_such_innings }
+  @history.lines_after(innings, revision, limit)
+}
+
 pub fn State.create(edit self, innings: Name, setup: Setup) {
   if @covers.has(innings) { fail Rejection.innings_exists }
   if @covers.size() >= max_innings { fail Rejection.too_many_innings }
@@ -111,6 +120,16 @@ pub fn State.update(
   reply = change(edit book)
   @save(innings, book)
   reply
+}
+
+// Commits a book's correction, and records it. Returns the book.
+pub fn State.commit(edit self, innings: Name, scorer: Str, reason: Reason?) -> Book {
+  was = @book(innings)
+  var book = copy was
+  book.commit(scorer)
+  @save(innings, book)
+  @history.add(innings, book.revision, Record(was, book, scorer, reason))
+  book
 }
 
 fn State.save(edit self, innings: Name, book: Book) {

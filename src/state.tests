@@ -39,5 +39,5 @@ test "a correction that was saved under a name with a space can be taken over" {
   _ = commands.run(edit state, "Ann Smith", "eng", :begin)
   _ = commands.run(edit state, "Ann Smith", "eng", :correct(:insert(start_of_innings, :penalty(5))))
   _ = commands.run(edit state, "ann.smith", "eng", :take_over)
-  expect commands.run(edit state, "ann.smith", "eng", :commit).contains(" score=5/0 ")
+  expect commands.run(edit state, "ann.smith", "eng", :commit(none)).contains(" score=5/0 ")
 }

@@ -1,0 +1,46 @@
+// What's kept of a correction once it's committed.
+import ./book { Book }
+import ./difference { Change }
+import ./replay { Entry, replay }
+import ./setup { Setup }
+
+pub const max_reason_size = 200
+
+pub type Reason = Text where 1 <= it.size <= max_reason_size and not it.has_controls()
+
+pub data Total { runs: Int, wickets: Int }
+
+pub data Record {
+  scorer: Text,  // who committed it
+  reason: Reason?,
+  was: Total,
+  now: Total,
+  changes: List<Change>,
+}
+
+// The record of the commit that made `now` from `was`.
+pub fn Record.new(was: Book, now: Book, scorer: Str, reason: Reason?) -> Record {
+  Record {
+    scorer,
+    reason,
+    was: total_of(was.setup, was.entries),
+    now: total_of(now.setup, now.entries),
+    changes: difference.between(was.entries, now.entries),
+  }
+}
+
+fn total_of(setup: Setup, entries: [Entry]) -> Total {
+  batting = replay(setup, entries).score.batting
+  Total { runs: batting.total, wickets: batting.wickets }
+}
+
+// Its line in the history.
+pub fn Record.line(self, revision: Int) -> Text {
+  var line = "correction revision={revision} scorer={@scorer}"
+    + " inserted={@changes.count(change => change is :inserted(_))}"
+    + " amended={@changes.count(change => change is :amended(_, _))}"
+    + " removed={@changes.count(change => change is :removed(_, _))}"
+    + " was={@was.runs}/{@was.wickets} now={@now.runs}/{@now.wickets}"
+  if @reason is some(reason) { line.add(" : {reason}") }
+  line
+}
