@@ -11,8 +11,9 @@ pub const max_entries = 5_000
 
 pub type Book {
   pub readonly setup: Setup,
-  pub readonly entries: List<Entry> = [],  // what's committed, which is all that readers see
-  pub readonly revision: Int = 0,          // counts each `add` and `commit`
+  pub readonly entries: List<Entry> = [],   // what's committed, which is all that readers see
+  pub readonly revision: Int = 0,           // counts each `add` and `commit`
+  pub readonly earlier_revisions: Int = 0,  // how many the history can go back
   pub readonly correction: Correction? = none,
   pub readonly ids_used: Int = 0,
 }
@@ -100,6 +101,9 @@ pub fn Book.new(setup: Setup) -> Book {
   Book { setup }
 }
 
+// This is 0, unless the innings was saved before there was a history.
+pub fn Book.earliest_revision(self) -> Int { @revision - @earlier_revisions }
+
 // ## Scoring live
 
 // Commits the next event of the innings. An open correction gets it too, and can't hold it up.
@@ -118,6 +122,7 @@ pub fn Book.add(edit self, event: Event) -> EntryId {
   @entries = entries
   if edit @correction is some(correction) { correction.keep(entry) }
   @revision += 1
+  @earlier_revisions += 1
   @ids_used += 1
   entry.id
 }
@@ -201,6 +206,7 @@ pub fn Book.commit(edit self, scorer: Str) {
   @entries = entries
   @correction = none
   @revision += 1
+  @earlier_revisions += 1
 }
 
 pub spec fn Book.can_commit(self, scorer: Str) -> Bool {
@@ -244,13 +250,25 @@ fn Book.correction_by(self, scorer: Str) -> Correction {
 // ## Saving
 
 // All of a book but its lists of entries, which are saved apart.
-pub data Cover { setup: Setup, revision: Int, ids_used: Int, session: Session? }
+pub data Cover {
+  setup: Setup,
+  revision: Int,
+  ids_used: Int,
+  session: Session?,
+  earlier_revisions: Int = 0,
+}
 
 pub data Session { scorer: Text, added: Int }
 
 pub fn Book.cover(self) -> Cover {
   session = @correction.map(open => Session { scorer: open.scorer, added: open.added })
-  Cover { setup: @setup, revision: @revision, ids_used: @ids_used, session }
+  Cover {
+    setup: @setup,
+    revision: @revision,
+    ids_used: @ids_used,
+    session,
+    earlier_revisions: @earlier_revisions,
+  }
 }
 
 pub fn Book.corrected_entries(self) -> List<Entry> { @correction?.entries else [] }
@@ -268,6 +286,7 @@ pub fn Book.restore(cover: Cover, take entries: List<Entry>, take corrected: Lis
     setup: cover.setup,
     entries,
     revision: cover.revision,
+    earlier_revisions: cover.earlier_revisions,
     correction,
     ids_used: cover.ids_used,
   }

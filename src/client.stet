@@ -49,7 +49,9 @@ pub fn Client.respond(edit self, request: Request, tokens: config.Tokens) -> Tex
   }
 
   // **A card stays open,** as it was, until this client opens another.
-  claim if fails or request is not :query(:view(_) | :preview(_)) { identical(@view, old @view) }
+  claim if fails or request is not :query(:view(_) | :view_revision(_, _) | :preview(_)) {
+    identical(@view, old @view)
+  }
 
   match request {
     :sign_in(token) => @sign_in(token, tokens)
@@ -94,6 +96,8 @@ pub fn Client.answer(edit self, query: Query, state: State) -> Text {
   match query {
     :list(after) => first_page(state.names_after(after, lines_per_page + 1))
     :view(innings) => @open(View.of_committed(innings, state.committed_book(innings)))
+    :view_revision(innings, number) =>
+      @open(View.of_revision(innings, state.revision(innings, number)))
     :preview(innings) => {
       _ = @signed_in_scorer()
       @open(View.of_correction(innings, state.book(innings)))

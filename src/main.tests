@@ -301,7 +301,7 @@ fn dots(count: Size) -> List<Text> { List.filled(count, "ball Starc 0") }
 // Returns the lines on a section's first page, as it's committed now.
 fn shown(section: Str) -> List<Text> {
   send_all("reader", ["VIEW eng"])
-  send("reader", "PAGE {section}").lines()[1..].map(line => "{line}")
+  open_lines("reader", section)
 }
 
 test "a seventh ball goes in the over that has just ended, until the next has begun" {
@@ -491,6 +491,37 @@ test "the history leaves an open card alone" {
   })
 }
 
+// ## Earlier cards
+
+// Returns the lines on a section's first page, from the card that a connection has open.
+fn open_lines(connection: Str, section: Str) -> List<Text> {
+  send(connection, "PAGE {section}").lines()[1..].map(line => "{line}")
+}
+
+test "an earlier card is as it stood then, and has the changes that made it" {
+  with_server(() => {
+    begin_correcting_a_wide()
+    send_all("ann", ["PREVIEW eng", "COMMIT eng umpire signalled wide"])
+    expect send("reader", "VIEW eng revision=4")
+      == "OK innings=eng revision=4 score=7/0 overs=0.4 striker=Root non_striker=Cook"
+    expect open_lines("reader", "changes").last()
+      == "+ entry 4 at=0.4 striker=Cook score=7/0 : ball Starc 1"
+
+    send_all("reader", ["VIEW eng revision=5"])
+    expect send("reader", "VIEW eng revision=6") == "ERR missing the revisions are 0 to 5"
+    expect send("reader", "VIEW nope revision=0") == "ERR missing there's no such innings"
+    changes = open_lines("reader", "changes")
+    expect changes.size == 18 and changes == open_lines("ann", "changes")
+    expect changes.has("- entry 2 at=0.2 striker=Cook score=4/0 : ball Starc 0")
+    expect changes.has("+ entry 2 at=0.2 striker=Cook score=5/0 : ball Starc 0 wide")
+
+    for (request, revision) in [("VIEW eng", 5), ("VIEW eng revision=0", 0)] {
+      send_all("reader", [request])
+      expect send("reader", "PAGE changes") == "OK lines=0 page=1/1 innings=eng revision={revision}"
+    }
+  })
+}
+
 // ## A reply that's lost
 
 test "a scorer who gave up on a slow insertion sees it, and so doesn't send it again" {
@@ -549,8 +580,13 @@ test "a scorer can still look while the disk is full" {
 // The replies to every kind of request that a reader can make, without the innings' own name.
 fn all_that_is_shown(innings: Str) -> Text {
   sections = ["card", "overs", "balls", "flags", "changes", "balls 2"]
-  requests: List<Text> = ["LIST", "LIST one", "PREVIEW {innings}", "VIEW {innings}"]
-  (requests + sections.map(section => "PAGE {section}"))
+  var requests: List<Text> = ["LIST", "LIST one", "PREVIEW {innings}", "HISTORY {innings}"]
+  for which in ["", "revision=2", "revision=5"] {
+    requests.push("VIEW {innings} {which}")
+    requests.append(sections.map(section => "PAGE {section}"))
+  }
+
+  requests
     .map(request => send("reader", request))
     .join("\n")
     .replace("innings={innings}", "innings=")

@@ -14,6 +14,7 @@ pub type Request = sign_in(token: Text) | write(innings: Name, command: Command)
 pub type Query =
   | list(after: Name?)
   | view(innings: Name)
+  | view_revision(innings: Name, number: Int)
   | preview(innings: Name)
   | page(section: Section, number: Int)
   | history(innings: Name, after: Int)
@@ -39,7 +40,7 @@ table Verb | usage: Str {
   abort    | "ABORT innings"
   takeover | "TAKEOVER innings"
   list     | "LIST [last innings seen]"
-  view     | "VIEW innings"
+  view     | "VIEW innings [revision=N]"
   preview  | "PREVIEW innings"
   page     | "PAGE section [number]"
   history  | "HISTORY innings [after=REVISION]"
@@ -55,6 +56,8 @@ pub fn parse(line: [u8]) -> Request {
     (:list, []) => :query(:list(none))
     (:list, [after]) => :query(:list(parse_name(after)))
     (:view, [innings]) => :query(:view(parse_name(innings)))
+    (:view, [innings, option]) if option.strip_prefix("revision=") is some(number) =>
+      :query(:view_revision(parse_name(innings), parse_number(number)))
     (:preview, [innings]) => :query(:preview(parse_name(innings)))
     (:page, [section]) => :query(:page(parse_section(section), 1))
     (:page, [section, number]) => :query(:page(parse_section(section), parse_number(number)))

@@ -20,6 +20,7 @@ pub type Rejection =
   | blocked(id: EntryId, misfit: Misfit)
   | no_view
   | no_such_page(pages: Int)
+  | no_such_revision(earliest: Int, latest: Int)
 
 // The line that the client gets: "ERR", a word for programs, and an explanation for people.
 pub fn Rejection.reply(self) -> Text {
@@ -41,6 +42,7 @@ pub fn Rejection.reply(self) -> Text {
     :blocked(id, misfit) => "ERR blocked entry {id} doesn't fit: {misfit.explain()}"
     :no_view => "ERR missing no card is open, so send VIEW first"
     :no_such_page(pages) => "ERR missing the pages are 1 to {pages}"
+    :no_such_revision(earliest, latest) => "ERR missing the revisions are {earliest} to {latest}"
   }
 }
 

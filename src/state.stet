@@ -7,6 +7,7 @@ import ./history { History }
 import ./name { Name }
 import ./record { Reason, Record }
 import ./rejection { Rejection }
+import ./revision { Revision }
 import ./setup { Setup }
 import ./sheets { Sheets }
 
@@ -102,6 +103,10 @@ pub fn State.committed_book(self, innings: Name) -> Book {
 pub fn State.history_after(self, innings: Name, revision: Int, limit: Size) -> List<Text> {
   if not @covers.has(innings) { fail Rejection.no_such_innings }
   @history.lines_after(innings, revision, limit)
+}
+
+pub fn State.revision(self, innings: Name, number: Int) -> Revision {
+  @history.revision(innings, @committed_book(innings), number)
 }
 
 pub fn State.create(edit self, innings: Name, setup: Setup) {

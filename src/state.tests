@@ -1,9 +1,11 @@
 import net
 import runtime
+import ./book { Session }
 import ./client { Client }
 import ./commands
 import ./correction { start_of_innings }
-import ./helpers { england }
+import ./helpers { book_of, england }
+import ./protocol
 
 test "the server holds 100,000 innings" {
   var state = State {}
@@ -40,4 +42,47 @@ test "a correction that was saved under a name with a space can be taken over" {
   _ = commands.run(edit state, "Ann Smith", "eng", :correct(:insert(start_of_innings, :penalty(5))))
   _ = commands.run(edit state, "ann.smith", "eng", :take_over)
   expect commands.run(edit state, "ann.smith", "eng", :commit(none)).contains(" score=5/0 ")
+}
+
+// ## The history
+
+// Carries out a line as Ann's, and returns the reply or the refusal.
+fn send(edit state: State, edit client: Client, line: Str) -> Text {
+  match protocol.parse(line) {
+    :write(innings, command) => commands.run(edit state, "ann", innings, command)
+    :query(query) => client.answer(query, state)
+    :sign_in(_) => panic("these tests have no tokens")
+  } catch rejection {
+    rejection.reply()
+  }
+}
+
+// Three balls, a correction that made the first a six, and Ann's open one that removes the third.
+// It has only the fields and tables that were saved before there was a history.
+fn saved_without_history() -> State {
+  entries = book_of(["ball Starc 6", "ball Starc 0", "ball Starc 2"]).entries
+  session = Session { scorer: "ann", added: 0 }
+  var state = State {}
+  state.covers.put("eng", Cover { setup: england, revision: 4, ids_used: 3, session })
+  state.committed.save("eng", entries)
+  state.corrected.save("eng", entries[..2])
+  state
+}
+
+test "an innings that was saved without a history has one from then on" (socket: net.ConnId) {
+  var state = saved_without_history(), client = Client(socket)
+  at_crease = "striker=Cook non_striker=Root"
+  line = "correction revision=5 scorer=ann inserted=0 amended=0 removed=1 was=8/0 now=6/0"
+  exchanges: List<(Text, Text)> = [
+    ("HISTORY eng", "OK lines=0 more=false"),
+    ("VIEW eng revision=3", "ERR missing the revisions are 4 to 4"),
+    ("VIEW eng revision=4", "OK innings=eng revision=4 score=8/0 overs=0.3 {at_crease}"),
+    ("PAGE changes", "OK lines=0 page=1/1 innings=eng revision=4"),
+    ("COMMIT eng", "OK revision=5 score=6/0 overs=0.2 {at_crease}"),
+    ("HISTORY eng", "OK lines=1 more=false\n{line}"),
+    ("VIEW eng revision=3", "ERR missing the revisions are 4 to 5"),
+    ("VIEW eng revision=4", "OK innings=eng revision=4 score=8/0 overs=0.3 {at_crease}"),
+  ]
+
+  for (request, reply) in exchanges { expect send(edit state, edit client, request) == reply }
 }

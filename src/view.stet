@@ -5,6 +5,7 @@ import ./name { Name }
 import ./rejection { Rejection }
 import ./replay { Card, replay }
 import ./report { Row }
+import ./revision { Revision }
 
 pub const lines_per_page = 50
 
@@ -29,6 +30,14 @@ pub fn View.of_committed(innings: Name, book: Book) -> View {
 
   card = replay(book.setup, book.entries)
   View("innings={innings} revision={book.revision}", card, changes: [])
+}
+
+// The card as it stood then, with what had changed since the revision before.
+pub fn View.of_revision(innings: Name, revision: Revision) -> View {
+  previous = replay(revision.setup, revision.previous)
+  card = replay(revision.setup, revision.entries)
+  title = "innings={innings} revision={revision.number}"
+  View(title, card, changes: report.changes(previous, card))
 }
 
 // The card as it would be if the open correction were committed now.
