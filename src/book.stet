@@ -4,6 +4,7 @@ import ./event { Event }
 import ./laws { all_fit, position_after }
 import ./rejection { Rejection }
 import ./replay { Entry, EntryId, first_misfit }
+import ./revision { Revision }
 import ./setup { Setup }
 
 // The longest first-class innings have had a little over 2,000 balls.
@@ -151,6 +152,14 @@ pub fn Book.begin(edit self, scorer: Str) {
   @correction = Correction { scorer, entries: @entries }
 }
 
+// Begins a correction that reverses an earlier one. `made` is the revision with that number, or
+// none if no recorded correction made it.
+pub fn Book.undo(edit self, scorer: Str, number: Int, made: Revision?) {
+  if @correction is some(open) { fail Rejection.being_corrected(open.scorer) }
+  revision = made else fail Rejection.no_such_record(number)
+  @correction = Correction { scorer, entries: revision.undone_in(@entries), undoes: number }
+}
+
 // Returns the id of the entry that was inserted, amended or removed.
 pub fn Book.correct(edit self, scorer: Str, change: Edit) -> EntryId {
   // **An edit does just what it says.**
@@ -258,10 +267,11 @@ pub data Cover {
   earlier_revisions: Int = 0,
 }
 
-pub data Session { scorer: Text, added: Int }
+pub data Session { scorer: Text, added: Int, undoes: Int? = none }
 
 pub fn Book.cover(self) -> Cover {
-  session = @correction.map(open => Session { scorer: open.scorer, added: open.added })
+  session =
+    @correction.map(open => Session { scorer: open.scorer, added: open.added, undoes: open.undoes })
   Cover {
     setup: @setup,
     revision: @revision,
@@ -276,8 +286,8 @@ pub fn Book.corrected_entries(self) -> List<Entry> { @correction?.entries else [
 // The parts aren't checked again. `State.rules` proves that those which are saved make a valid
 // book.
 pub fn Book.restore(cover: Cover, take entries: List<Entry>, take corrected: List<Entry>) -> Book {
-  correction: Correction? = if cover.session is some(Session { scorer, added }) {
-    Correction { scorer, entries: corrected, added }
+  correction: Correction? = if cover.session is some(Session { scorer, added, undoes }) {
+    Correction { scorer, entries: corrected, added, undoes }
   } else {
     none
   }

@@ -46,6 +46,7 @@ pub fn run(edit state: State, scorer: Str, innings: Name, command: Command) -> T
       book.begin(scorer)
       "OK {corrected_summary(book)}"
     })
+    :undo(revision) => "OK {corrected_summary(state.undo(innings, scorer, revision))}"
     :correct(change) => state.update(innings, book => {
       id = book.correct(scorer, change)
       "OK id={id} {corrected_summary(book)}"
@@ -70,7 +71,7 @@ spec fn is_allowed(command: Command, scorer: Str, book: Book) -> Bool {
     :create(_) => false
     :add(event, after) => book.can_add(event)
       and if after is some(id) { id == (book.entries.last()?.id else EntryId(0)) }
-    :begin => book.correction is none
+    :begin | :undo(_) => book.correction is none
     :correct(change) => book.can_correct(scorer, change)
     :commit(_) => book.can_commit(scorer)
     :abort => book.is_corrected_by(scorer)
@@ -84,6 +85,7 @@ spec fn was_done(command: Command, scorer: Str, was: Book, now: Book) -> Bool {
     :create(_) => false
     :add(event, _) => now.is_extended(was, Entry { id: new_id, event })
     :begin => now.is_corrected_by(scorer) and now.correction?.entries == was.entries
+    :undo(revision) => now.is_corrected_by(scorer) and now.correction?.undoes == revision
     :correct(change) => now.is_edited(was, change, change.target() else new_id)
     :commit(_) => was.correction?.entries == now.entries and now.correction is none
     :abort => now.correction is none

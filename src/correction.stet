@@ -45,7 +45,8 @@ pub spec fn Edit.turns(self, was: [Entry], now: [Entry], edited: EntryId) -> Boo
 pub data Correction {
   scorer: Text,
   entries: List<Entry>,
-  added: Int = 0,  // how many entries have been scored live while it was open
+  added: Int = 0,       // how many entries have been scored live while it was open
+  undoes: Int? = none,  // the revision that it began by reversing
 }
 
 // Takes in an entry that has just been scored live, whether or not it fits here.

@@ -19,6 +19,8 @@ pub fn History.add(edit self, innings: Name, revision: Int, take record: Record)
   @rows.insert((innings, revision), record)
 }
 
+pub fn History.has(self, innings: Name, revision: Int) -> Bool { @rows.has((innings, revision)) }
+
 // The lines of the corrections with later revisions, oldest first.
 pub fn History.lines_after(self, innings: Name, revision: Int, limit: Size) -> List<Text> {
   later = @rows.all().under(innings).after((innings, revision))

@@ -461,6 +461,7 @@ test "the history leaves out an abandoned correction, and edits that cancel out"
     send_all("ann", ["COMMIT eng"])
     expect history_after(0)
       == ["correction revision=4 scorer=ann inserted=0 amended=0 removed=0 was=6/0 now=6/0"]
+    expect send("ann", "UNDO eng 4") == "OK score=6/0 overs=0.3 striker=Cook non_striker=Root"
   })
 }
 
@@ -519,6 +520,97 @@ test "an earlier card is as it stood then, and has the changes that made it" {
       send_all("reader", [request])
       expect send("reader", "PAGE changes") == "OK lines=0 page=1/1 innings=eng revision={revision}"
     }
+  })
+}
+
+// ## Undoing
+
+test "an undo keeps what was scored since, and can be taken over and undone in turn" {
+  with_server(() => {
+    begin_correcting_a_wide()
+    send_all("ann", ["COMMIT eng umpire signalled wide", "ADD eng ball Starc 6"])
+    expect send("bob", "UNDO eng 5") == "OK score=13/0 overs=0.5 striker=Root non_striker=Cook"
+    expect committed("reader").starts_with("revision=6 score=14/0 ")
+    expect send("ann", "UNDO eng 6") == "ERR busy bob has a correction open"
+
+    power_loss()
+    start([])
+    close("reader")
+    sign_in("later", "ann")
+    send_all("later", ["TAKEOVER eng", "COMMIT eng"])
+    expect history_after(5) == [
+      "correction revision=7 scorer=ann inserted=0 amended=1 removed=0 was=14/0 now=13/0 undoes=5",
+    ]
+    expect send("later", "UNDO eng 5") == "ERR moved entry 2 has changed since"
+    expect send("later", "UNDO eng 6") == "ERR missing no recorded correction made revision 6"
+    expect send("later", "UNDO nope 5") == "ERR missing there's no such innings"
+
+    send_all("later", ["UNDO eng 7", "COMMIT eng", "UNDO eng 5"])
+    expect committed("reader").starts_with("revision=8 score=14/0 ")
+  })
+}
+
+test "removed entries come back with their ids, after the nearest that preceded them" {
+  with_server(() => {
+    score_short_innings("", three_balls + ["ball Starc 6"])
+    send_all("ann", ["BEGIN eng", "REMOVE eng 3", "REMOVE eng 4", "COMMIT eng"])
+    send_all("ann", ["BEGIN eng", "REMOVE eng 2", "INSERT eng after=1 penalty 5", "COMMIT eng"])
+    expect send("ann", "UNDO eng 5") == "OK score=17/0 overs=0.3 striker=Cook non_striker=Root"
+
+    send_all("ann", ["COMMIT eng"])
+    expect shown("balls").map(line => "{line[..7]}") == ["entry 1", "entry 3", "entry 4", "entry 5"]
+    expect history_after(6) == [
+      "correction revision=7 scorer=ann inserted=2 amended=0 removed=0 was=9/0 now=17/0 undoes=5",
+    ]
+    expect send("ann", "UNDO eng 5") == "ERR moved entry 3 has changed since"
+    expect score_live("ball Starc 0").starts_with("OK id=6 ")
+  })
+}
+
+test "a ball that's added during an undo can block it, until the scorer edits it" {
+  with_server(() => {
+    score_short_innings("", dots(1))
+    send_all("ann", ["BEGIN eng", "AMEND eng 1 ball Starc 1", "COMMIT eng", "UNDO eng 2"])
+    expect send("bob", "ADD eng ball Starc 0 bowled=Root")
+      == "OK id=2 score=1/1 overs=0.2 striker=Pope non_striker=Cook"
+    expect send("ann", "COMMIT eng first try")
+      == "ERR blocked entry 2 doesn't fit: Cook is on strike, not Root"
+
+    send_all("ann", ["INSERT eng after=1 swap", "COMMIT eng one short"])
+    expect history_after(2) == [
+      "correction revision=4 scorer=ann inserted=1 amended=1 removed=0 was=1/1 now=0/1 undoes=2"
+        + " : one short",
+    ]
+  })
+}
+
+test "an abandoned undo leaves no trace, and doesn't mark the next correction" {
+  with_server(() => {
+    begin_correcting_a_wide()
+    send_all("ann", ["COMMIT eng"])
+    before = all_that_is_shown("eng")
+    for request in ["UNDO eng 5", "REMOVE eng 1", "ABORT eng"] {
+      send_all("ann", [request])
+      expect all_that_is_shown("eng") == before
+    }
+
+    send_all("ann", ["BEGIN eng", "COMMIT eng"])
+    expect history_after(5)
+      == ["correction revision=6 scorer=ann inserted=0 amended=0 removed=0 was=8/0 now=8/0"]
+  })
+}
+
+test "of the scorers who undo a correction at once, one does" {
+  with_server(() => {
+    begin_correcting_a_wide()
+    send_all("ann", ["COMMIT eng"])
+    replies = simulate(only: [], () => tasks.map(["ann", "bob"], scorer => {
+      _ = send(scorer, "UNDO eng 5")
+      send(scorer, "COMMIT eng")
+    }))
+
+    expect replies.count(reply => reply.starts_with("OK revision=6 score=7/0 ")) == 1
+    expect history_after(5).size == 1
   })
 }
 
@@ -649,6 +741,7 @@ test "only a scorer may write, or see a correction" {
       "NEW aus Head Smith",
       "ADD eng swap",
       "BEGIN eng",
+      "UNDO eng 5",
       "INSERT eng after=0 swap",
       "AMEND eng 1 swap",
       "REMOVE eng 1",

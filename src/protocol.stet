@@ -23,6 +23,7 @@ pub type Command =
   | create(Setup)
   | add(event: Event, after: EntryId?)
   | begin
+  | undo(revision: Int)
   | correct(Edit)
   | commit(reason: Reason?)
   | abort
@@ -33,6 +34,7 @@ table Verb | usage: Str {
   new      | "NEW innings [overs=N] batter batter ..."
   add      | "ADD innings [after=ID] event"
   begin    | "BEGIN innings"
+  undo     | "UNDO innings REVISION"
   insert   | "INSERT innings after=ID event"
   amend    | "AMEND innings ID event"
   remove   | "REMOVE innings ID"
@@ -83,6 +85,7 @@ fn parse_command(verb: Verb, words: [Str]) -> Command {
       none => :add(parse_event(words), none)
     }
     (:begin, []) => :begin
+    (:undo, [revision]) => :undo(parse_number(revision))
     (:insert, [first, ..]) if first.strip_prefix("after=") is some(id) =>
       :correct(:insert(parse_id(id), parse_event(words[1..])))
     (:amend, [id, ..]) => :correct(:amend(parse_id(id), parse_event(words[1..])))

@@ -14,6 +14,8 @@ test "a command with the wrong arguments gets its usage" {
     "ADD a",
     "INSERT a swap",
     "ABORT a now",
+    "UNDO a",
+    "UNDO a 5 6",
     "HISTORY",
     "HISTORY a 5",
   )

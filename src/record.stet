@@ -13,6 +13,7 @@ pub data Total { runs: Int, wickets: Int }
 pub data Record {
   scorer: Text,  // who committed it
   reason: Reason?,
+  undoes: Int?,
   was: Total,
   now: Total,
   changes: List<Change>,
@@ -23,6 +24,7 @@ pub fn Record.new(was: Book, now: Book, scorer: Str, reason: Reason?) -> Record 
   Record {
     scorer,
     reason,
+    undoes: was.correction?.undoes,
     was: total_of(was.setup, was.entries),
     now: total_of(now.setup, now.entries),
     changes: difference.between(was.entries, now.entries),
@@ -41,6 +43,7 @@ pub fn Record.line(self, revision: Int) -> Text {
     + " amended={@changes.count(change => change is :amended(_, _))}"
     + " removed={@changes.count(change => change is :removed(_, _))}"
     + " was={@was.runs}/{@was.wickets} now={@now.runs}/{@now.wickets}"
+  if @undoes is some(undone) { line.add(" undoes={undone}") }
   if @reason is some(reason) { line.add(" : {reason}") }
   line
 }

@@ -21,6 +21,8 @@ pub type Rejection =
   | no_view
   | no_such_page(pages: Int)
   | no_such_revision(earliest: Int, latest: Int)
+  | no_such_record(revision: Int)
+  | changed_since(id: EntryId)
 
 // The line that the client gets: "ERR", a word for programs, and an explanation for people.
 pub fn Rejection.reply(self) -> Text {
@@ -43,6 +45,8 @@ pub fn Rejection.reply(self) -> Text {
     :no_view => "ERR missing no card is open, so send VIEW first"
     :no_such_page(pages) => "ERR missing the pages are 1 to {pages}"
     :no_such_revision(earliest, latest) => "ERR missing the revisions are {earliest} to {latest}"
+    :no_such_record(revision) => "ERR missing no recorded correction made revision {revision}"
+    :changed_since(id) => "ERR moved entry {id} has changed since"
   }
 }
 

@@ -1,5 +1,7 @@
-// An innings as it stood at one revision.
-import ./replay { Entry }
+// An innings as it stood at one revision, and how to undo the correction that made it.
+import ./event { Event }
+import ./rejection { Rejection }
+import ./replay { Entry, EntryId }
 import ./setup { Setup }
 
 pub data Revision {
@@ -7,4 +9,33 @@ pub data Revision {
   number: Int,
   entries: List<Entry>,
   previous: List<Entry>,  // those of the revision before, or the same again for the earliest
+}
+
+// Returns the latest entries with this revision's changes reversed, and all the others kept.
+pub fn Revision.undone_in(self, latest: [Entry]) -> List<Entry> {
+  before = events_by_id(@previous)
+  after = events_by_id(@entries)
+  now = events_by_id(latest)
+  changed = (before.keys() + after.keys()).filter(id => before.get(id) != after.get(id))
+  if changed.filter(id => now.get(id) != after.get(id)).min() is some(id) {
+    fail Rejection.changed_since(id)
+  }
+
+  var entries = latest.filter(entry => before.has(entry.id) or not after.has(entry.id))
+  var next = 0  // just after the nearest entry that preceded this one then, and is there now
+  for entry in @previous {
+    if entries.find_where(other => other.id == entry.id) is some(at) {
+      if after.get(entry.id) != entry.event { entries[at] = entry }
+      next = at + 1
+    } else if not after.has(entry.id) {
+      entries.insert(next, entry)
+      next += 1
+    }
+  }
+
+  entries
+}
+
+fn events_by_id(entries: [Entry]) -> Map<EntryId, Event> {
+  Map.of(entries, entry => (entry.id, entry.event))
 }

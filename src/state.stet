@@ -137,6 +137,20 @@ pub fn State.commit(edit self, innings: Name, scorer: Str, reason: Reason?) -> B
   book
 }
 
+// Begins a correction that reverses the one that made a revision. Returns the book.
+pub fn State.undo(edit self, innings: Name, scorer: Str, number: Int) -> Book {
+  var book = @book(innings)
+  made = if @history.has(innings, number) {
+    some(@history.revision(innings, book, number))
+  } else {
+    none
+  }
+
+  book.undo(scorer, number, made)
+  @save(innings, book)
+  book
+}
+
 fn State.save(edit self, innings: Name, book: Book) {
   claim every other: Book { @holds(innings, other) == identical(other, book) }
   claim @differs_only_at(old self, innings)

@@ -82,6 +82,8 @@ test "an innings that was saved without a history has one from then on" (socket:
     ("HISTORY eng", "OK lines=1 more=false\n{line}"),
     ("VIEW eng revision=3", "ERR missing the revisions are 4 to 5"),
     ("VIEW eng revision=4", "OK innings=eng revision=4 score=8/0 overs=0.3 {at_crease}"),
+    ("UNDO eng 4", "ERR missing no recorded correction made revision 4"),
+    ("UNDO eng 5", "OK score=8/0 overs=0.3 {at_crease}"),
   ]
 
   for (request, reply) in exchanges { expect send(edit state, edit client, request) == reply }
