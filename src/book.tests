@@ -127,3 +127,15 @@ test "an abandoned insertion's id isn't used again" {
   book.abort("ann")
   expect book.add(:swap) == EntryId(2)
 }
+
+test "an undo can bring back more than there's room for, and then has to shrink" {
+  var book = book_of_wides(5_000)
+  book.ids_used += 1
+  previous: List<Entry> = [Entry { id: EntryId(5_001), event: :swap }]
+  book.undo("ann", 2, Revision { setup: england, number: 2, entries: [], previous })
+  expect book.commit("ann") fails Rejection.too_many_entries(_)
+
+  _ = book.correct("ann", :remove(EntryId(1)))
+  book.commit("ann")
+  expect book.written()[..2] == ["5001 swap", "2 ball Starc 0 wide"]
+}

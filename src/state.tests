@@ -88,3 +88,24 @@ test "an innings that was saved without a history has one from then on" (socket:
 
   for (request, reply) in exchanges { expect send(edit state, edit client, request) == reply }
 }
+
+fn steps_to_add_and_view(socket: net.ConnId, corrections: Int) -> Int {
+  var state = State {}, client = Client(socket)
+  state.create("eng", england)
+  for _ in 0..corrections {
+    for line in ["BEGIN eng", "COMMIT eng"] { _ = send(edit state, edit client, line) }
+  }
+
+  before = steps_so_far()
+  for line in ["ADD eng swap", "VIEW eng"] {
+    expect send(edit state, edit client, line).starts_with("OK")
+  }
+
+  steps_so_far() - before
+}
+
+// The revisions have as many digits, so they're the same work to print.
+test "a long history adds nothing to the work of an ADD or a VIEW" (socket: net.ConnId) {
+  _ = steps_to_add_and_view(socket, 0)  // The first takes a few more steps than any repeat.
+  expect steps_to_add_and_view(socket, 90) == steps_to_add_and_view(socket, 10)
+}
