@@ -26,13 +26,18 @@ pub fn between(before: [Entry], after: [Entry]) -> List<Change> {
   changes
 }
 
+// An entry is large, so a list of them is boxed before thousands of changes shift it up and down.
+pub fn boxed(entries: [Entry]) -> List<Box<Entry>> { entries.map(entry => Box.of(entry)) }
+
+pub fn unboxed(entries: [Box<Entry>]) -> List<Entry> { entries.map(entry => entry.value) }
+
 // `entries` have to be just as the changes left them.
-pub fn revert(edit entries: List<Entry>, changes: [Change]) {
+pub fn revert(edit entries: List<Box<Entry>>, changes: [Change]) {
   for change in changes {
     match change {
       :inserted(at) => _ = entries.remove(at)
-      :amended(at, was) => entries[at] = was
-      :removed(at, was) => entries.insert(at, was)
+      :amended(at, was) => entries[at] = Box.of(was)
+      :removed(at, was) => entries.insert(at, Box.of(was))
     }
   }
 }

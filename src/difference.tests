@@ -25,8 +25,8 @@ test "reverting a difference gives back the entries" (
   now: List<(Small, Small)>,
 ) {
   before = was.map(((id, runs)) => penalty(id, runs))
-  var entries = now.map(((id, runs)) => penalty(id, runs))
-  changes = between(before, entries)
-  revert(edit entries, changes)
-  expect entries == before
+  after = now.map(((id, runs)) => penalty(id, runs))
+  var entries = boxed(after)
+  revert(edit entries, between(before, after))
+  expect unboxed(entries) == before
 }

@@ -2,7 +2,7 @@
 // revision added one entry at the end, so it needs no record.
 import server/store
 import ./book { Book }
-import ./difference
+import ./difference { boxed, unboxed }
 import ./name { Name }
 import ./record { Record }
 import ./rejection { Rejection }
@@ -34,18 +34,16 @@ pub fn History.revision(self, innings: Name, book: Book, number: Int) -> Revisio
     fail Rejection.no_such_revision(earliest, book.revision)
   }
 
-  var entries = copy book.entries
-  for earlier in reverse number..book.revision { @revert(innings, earlier + 1, edit entries) }
+  var past = boxed(book.entries)
+  for earlier in reverse number..book.revision { @revert(innings, earlier + 1, edit past) }
 
-  var previous = copy entries
-  if number > earliest { @revert(innings, number, edit previous) }
-  Revision { setup: book.setup, number, entries, previous }
+  entries = unboxed(past)
+  if number > earliest { @revert(innings, number, edit past) }
+  Revision { setup: book.setup, number, entries, previous: unboxed(past) }
 }
 
 // Turns a revision's entries into those of the one before.
-fn History.revert(self, innings: Name, revision: Int, edit entries: List<Entry>) {
-  match @rows.get((innings, revision)) {
-    some(record) => difference.revert(edit entries, record.changes)
-    none => _ = entries.remove(entries.size - 1)
-  }
+fn History.revert(self, innings: Name, revision: Int, edit entries: List<Box<Entry>>) {
+  found = @rows.read((innings, revision), record => difference.revert(edit entries, record.changes))
+  if found is none { _ = entries.remove(entries.size - 1) }
 }
