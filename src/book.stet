@@ -28,15 +28,15 @@ pub type Book {
     @entries == old @entries and @revision == old @revision
   }
 
-  // **No entry is lost,** or altered, except by an edit that names it (see `correct`).
-  claim every method except [correct] {
+  // **No entry is lost,** or altered, except by an edit that names it or an undo that reverses it.
+  claim every method except [correct, undo] {
     every entry in old @entries {
       if is_kept(old self, entry) { is_kept(self, entry) }
     }
   }
 
   // **No two entries share an id,** and an id is never handed out twice.
-  claim every method {
+  claim every method except [undo] {
     @ids_used >= old @ids_used and if (old self).has_unique_ids() { @has_unique_ids() }
   }
 
@@ -59,7 +59,7 @@ spec fn Book.has_unique_ids(self) -> Bool {
 }
 
 // Whether the entries' ids all differ, and have been handed out. So none is `start_of_innings`.
-spec fn are_unique(entries: [Entry], ids_used: Int) -> Bool {
+pub spec fn are_unique(entries: [Entry], ids_used: Int) -> Bool {
   every later in 0..entries.size {
     1 <= Int(entries[later].id) <= ids_used
       and every earlier in 0..later { entries[earlier].id != entries[later].id }
@@ -77,12 +77,18 @@ pub spec fn Book.follows(self, was: Book) -> Bool {
   is_commit = was.correction?.entries == @entries and @correction is none
   @setup == was.setup
     and @ids_used >= was.ids_used
+    and @revision - @earlier_revisions == was.revision - was.earlier_revisions
     and if @revision == was.revision {
       @entries == was.entries
     } else {
       @revision == was.revision + 1
         and (is_commit or (@entries.last() is some(entry) and @is_extended(was, entry)))
     }
+}
+
+// Whether it was a commit that made this book from `was`, given that it follows.
+pub spec fn Book.is_commit_of(self, was: Book) -> Bool {
+  @revision != was.revision and was.correction is not none and @correction is none
 }
 
 // Whether this is `was` with one more entry, at the end of both the innings and any correction.
@@ -104,6 +110,10 @@ pub fn Book.new(setup: Setup) -> Book {
 
 // This is 0, unless the innings was saved before there was a history.
 pub fn Book.earliest_revision(self) -> Int { @revision - @earlier_revisions }
+
+pub spec fn Book.has_revision(self, number: Int) -> Bool {
+  @revision - @earlier_revisions <= number <= @revision
+}
 
 // ## Scoring live
 
@@ -155,6 +165,11 @@ pub fn Book.begin(edit self, scorer: Str) {
 // Begins a correction that reverses an earlier one. `made` is the revision with that number, or
 // none if no recorded correction made it.
 pub fn Book.undo(edit self, scorer: Str, number: Int, made: Revision?) {
+  // The entries that come back have their own ids, which no others have.
+  claim if made is some(undone) and are_unique(undone.previous, @ids_used) {
+    if (old self).has_unique_ids() { @has_unique_ids() }
+  }
+
   if @correction is some(open) { fail Rejection.being_corrected(open.scorer) }
   revision = made else fail Rejection.no_such_record(number)
   @correction = Correction { scorer, entries: revision.undone_in(@entries), undoes: number }

@@ -9,6 +9,7 @@ import ./commands
 import ./name { Name }
 import ./protocol { Command, Query, Request }
 import ./rejection { Rejection }
+import ./revision { Revision }
 import ./sheets { Sheets }
 import ./state { database, State }
 import ./view { lines_per_page, listing, View }
@@ -75,6 +76,20 @@ pub fn Client.answer(edit self, query: Query, state: State) -> Text {
   claim every book: Book {
     if query is :view(innings) and state.holds(innings, book) {
       succeeds and identical(@view, some(View.of_committed(innings, book)))
+    }
+  }
+
+  // With a revision, it opens that one's, if the history has it.
+  claim every book: Book {
+    if query is :view_revision(innings, number) and state.holds(innings, book) {
+      succeeds == book.has_revision(number)
+        and if succeeds {
+          any shown: Revision {
+            shown.number == number
+              and state.history.gives(innings, book, shown)
+              and identical(@view, some(View.of_revision(innings, shown)))
+          }
+        }
     }
   }
 

@@ -11,7 +11,7 @@ import ./state { State }
 pub fn run(edit state: State, scorer: Str, innings: Name, command: Command) -> Text {
   // **A command is carried out exactly when it should be.**
   claim every was: Book {
-    if (old state).holds(innings, was) and was.is_valid() {
+    if (old state).holds(innings, was) and was.is_valid() and command is not :undo(_) {
       succeeds == is_allowed(command, scorer, was)
     }
   }
@@ -31,6 +31,11 @@ pub fn run(edit state: State, scorer: Str, innings: Name, command: Command) -> T
 
   claim if succeeds and command is :create(setup) { state.holds(innings, Book(setup)) }
   claim state.differs_only_at(old state, innings)
+
+  claim if command is not :commit(_) { identical(state.history, old state.history) }
+  claim if succeeds and (old state).is_valid() {
+    state.is_valid() and state.keeps_the_past(old state)
+  }
 
   match command {
     :create(setup) => {
@@ -95,6 +100,7 @@ spec fn was_done(command: Command, scorer: Str, was: Book, now: Book) -> Bool {
   uses_an_id = command is :add(_, _) | :correct(:insert(_, _))
   has_its_effect
     and now.setup == was.setup
+    and now.revision - now.earlier_revisions == was.revision - was.earlier_revisions
     and now.ids_used == was.ids_used + (if uses_an_id { 1 } else { 0 })
     and if command is :add(_, _) | :commit(_) {
       now.revision == was.revision + 1

@@ -1,8 +1,11 @@
 // Saves the record of each committed correction, under the revision that it made. Any other
 // revision added one entry at the end, so it needs no record.
+part proofs/history
+
 import server/store
-import ./book { Book }
-import ./difference { boxed, unboxed }
+import ./book { are_unique, Book }
+import ./difference { boxed, contents, reverted, unboxed }
+import ./laws { all_fit }
 import ./name { Name }
 import ./record { Record }
 import ./rejection { Rejection }
@@ -15,7 +18,78 @@ pub History is store.Tables
 
 pub fn History.new() -> History { History {} }
 
+pub spec fn History.record(self, innings: Name, revision: Int) -> Record? {
+  if Int.min_value() <= revision <= Int.max_value() { @rows.row((innings, revision)) } else { none }
+}
+
+// The entries of one of a book's revisions.
+pub spec fn History.entries_at(self, innings: Name, book: Book, number: Int) -> [Entry] {
+  @rewound(innings, book.entries, book.revision, number)
+}
+
+spec fn History.rewound(
+  self,
+  innings: Name,
+  entries: [Entry],
+  latest: Int,
+  number: Int,
+) -> [Entry] {
+  decreases max(latest - number, 0)
+
+  if latest <= number { return entries }
+  @rewound(innings, @entries_before(innings, latest, entries), latest - 1, number)
+}
+
+spec fn History.entries_before(self, innings: Name, revision: Int, entries: [Entry]) -> [Entry] {
+  match @record(innings, revision) {
+    some(record) => reverted(entries, record.changes)
+    none => entries[..max(entries.size - 1, 0)]
+  }
+}
+
+// **In every revision,** each entry fits, and no two share an id. Each record is of a revision that
+// has one before it.
+pub spec fn History.is_valid(self, innings: Name, book: Book) -> Bool {
+  book.has_revision(book.revision) and every number: Int {
+    entries = @entries_at(innings, book, number)
+    (if book.has_revision(number) {
+      all_fit(book.setup, entries) and are_unique(entries, book.ids_used)
+    })
+      and if @record(innings, number) is not none {
+        book.has_revision(number) and book.has_revision(number - 1)
+      }
+  }
+}
+
+// Whether this has all of the history `before`, now that a book has gone from `was` to `now`.
+pub spec fn History.extends(self, before: History, innings: Name, was: Book, now: Book) -> Bool {
+  every number: Int {
+    (if was.has_revision(number) {
+      now.has_revision(number)
+        and @entries_at(innings, now, number) == before.entries_at(innings, was, number)
+    })
+      and if now.is_commit_of(was) and number == now.revision {
+        before.record(innings, number) is none and @record(innings, number) is not none
+      } else {
+        @record(innings, number) == before.record(innings, number)
+      }
+  }
+}
+
 pub fn History.add(edit self, innings: Name, revision: Int, take record: Record) {
+  // A new record has no bearing on earlier revisions, or on other innings.
+  claim every other: Name {
+    every book: Book {
+      every number: Int {
+        if other != innings or book.revision < revision {
+          @entries_at(other, book, number) == (old self).entries_at(other, book, number)
+        }
+      }
+    }
+  } by {
+    later_records_are_ignored(old self, self, other, book.entries, book.revision, number)
+  }
+
   @rows.insert((innings, revision), record)
 }
 
@@ -29,21 +103,46 @@ pub fn History.lines_after(self, innings: Name, revision: Int, limit: Size) -> L
 
 // Works back from the book's committed entries.
 pub fn History.revision(self, innings: Name, book: Book, number: Int) -> Revision {
+  claim succeeds == book.has_revision(number)
+  claim if succeeds { @gives(innings, book, result) and result.number == number }
+
   earliest = book.earliest_revision()
   if not (earliest <= number <= book.revision) {
     fail Rejection.no_such_revision(earliest, book.revision)
   }
 
   var past = boxed(book.entries)
-  for earlier in reverse number..book.revision { @revert(innings, earlier + 1, edit past) }
+  for earlier in reverse number..book.revision {
+    invariant @rewound(innings, contents(past), earlier, number)
+      == @entries_at(innings, book, number)
+    invariant @rewound(innings, contents(past), earlier, number - 1)
+      == @entries_at(innings, book, number - 1)
+
+    @revert(innings, earlier + 1, edit past)
+  }
 
   entries = unboxed(past)
   if number > earliest { @revert(innings, number, edit past) }
   Revision { setup: book.setup, number, entries, previous: unboxed(past) }
 }
 
+// Whether this is the book's revision of that number.
+pub spec fn History.gives(self, innings: Name, book: Book, revision: Revision) -> Bool {
+  previous = if book.has_revision(revision.number - 1) {
+    revision.number - 1
+  } else {
+    revision.number
+  }
+
+  revision.setup == book.setup
+    and revision.entries == @entries_at(innings, book, revision.number)
+    and revision.previous == @entries_at(innings, book, previous)
+}
+
 // Turns a revision's entries into those of the one before.
 fn History.revert(self, innings: Name, revision: Int, edit entries: List<Box<Entry>>) {
+  claim contents(entries) == @entries_before(innings, revision, contents(old entries))
+
   found = @rows.read((innings, revision), record => difference.revert(edit entries, record.changes))
   if found is none { _ = entries.remove(entries.size - 1) }
 }

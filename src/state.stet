@@ -17,7 +17,7 @@ pub type State {
   covers: store.Table<Name, Cover> = store.Table(max_rows: max_innings),
   committed: Sheets = Sheets(),
   corrected: Sheets = Sheets(),  // the entries of the open corrections
-  history: History = History(),
+  pub readonly history: History = History(),
 }
 
 pub State is store.Tables
@@ -29,6 +29,7 @@ pub State is saved_state.Stored {
   fn rules(before: State, after: State, edit _tx: saved_state.Tx) {
     proved require if before.is_valid() { after.is_valid() }
     proved require after.follows(before)
+    proved require if before.is_valid() { after.keeps_the_past(before) }
   }
 }
 
@@ -48,9 +49,10 @@ pub spec fn State.has_room(self) -> Bool { @covers.contents().size() < max_innin
 // **In every saved book,** each committed entry fits, and no two entries share an id.
 pub spec fn State.is_valid(self) -> Bool {
   every innings: Name {
-    every book: Book {
-      if @holds(innings, book) { book.is_valid() }
-    }
+    (@has(innings) or every number: Int { @history.record(innings, number) is none })
+      and every book: Book {
+        if @holds(innings, book) { book.is_valid() and @history.is_valid(innings, book) }
+      }
   }
 }
 
@@ -63,6 +65,20 @@ spec fn State.follows(self, before: State) -> Bool {
       if before.holds(innings, was) {
         @has(innings) and every now: Book {
           if @holds(innings, now) { now.follows(was) }
+        }
+      }
+    }
+  }
+}
+
+// **The past never changes.** Each revision keeps its entries, and each record stays as it is. A
+// commit adds one, for the revision that it makes, and nothing else does.
+pub spec fn State.keeps_the_past(self, before: State) -> Bool {
+  every innings: Name {
+    every was: Book {
+      every now: Book {
+        if before.holds(innings, was) and @holds(innings, now) {
+          @history.extends(before.history, innings, was, now)
         }
       }
     }
@@ -95,6 +111,7 @@ pub fn State.committed_book(self, innings: Name) -> Book {
         and result.setup == book.setup
         and result.entries == book.entries
         and result.revision == book.revision
+        and result.earlier_revisions == book.earlier_revisions
     }
   }
 
@@ -108,10 +125,25 @@ pub fn State.history_after(self, innings: Name, revision: Int, limit: Size) -> L
 }
 
 pub fn State.revision(self, innings: Name, number: Int) -> Revision {
+  claim if not @has(innings) { fails :no_such_innings }
+  claim every book: Book {
+    if @holds(innings, book) {
+      if book.has_revision(number) {
+        succeeds and result.number == number and @history.gives(innings, book, result)
+      } else {
+        fails :no_such_revision(earliest, latest)
+          and earliest == book.revision - book.earlier_revisions
+          and latest == book.revision
+      }
+    }
+  }
+
   @history.revision(innings, @committed_book(innings), number)
 }
 
 pub fn State.create(edit self, innings: Name, setup: Setup) {
+  claim if succeeds and (old self).is_valid() { @is_valid() and @keeps_the_past(old self) }
+
   if @covers.has(innings) { fail Rejection.innings_exists }
   if @covers.size() >= max_innings { fail Rejection.too_many_innings }
   @save(innings, Book(setup))
@@ -131,16 +163,25 @@ pub fn State.update(
 
 // Commits a book's correction, and records it. Returns the book.
 pub fn State.commit(edit self, innings: Name, scorer: Str, reason: Reason?) -> Book {
+  claim if succeeds and (old self).is_valid() { @is_valid() and @keeps_the_past(old self) }
+
   was = @book(innings)
   var book = copy was
   book.commit(scorer)
   @save(innings, book)
   @history.add(innings, book.revision, Record(was, book, scorer, reason))
+  prove if (old self).is_valid() { @history.extends(old @history, innings, was, book) }
+  prove if (old self).is_valid() { @history.is_valid(innings, book) } by {
+    history.an_extension_is_valid(old @history, @history, innings, was, book)
+  }
+
   book
 }
 
 // Begins a correction that reverses the one that made a revision. Returns the book.
 pub fn State.undo(edit self, innings: Name, scorer: Str, number: Int) -> Book {
+  claim if succeeds and (old self).is_valid() { @is_valid() and @keeps_the_past(old self) }
+
   var book = @book(innings)
   made = if @history.has(innings, number) {
     some(@history.revision(innings, book, number))
@@ -156,6 +197,17 @@ pub fn State.undo(edit self, innings: Name, scorer: Str, number: Int) -> Book {
 fn State.save(edit self, innings: Name, book: Book) {
   claim every other: Book { @holds(innings, other) == identical(other, book) }
   claim @differs_only_at(old self, innings)
+  claim every was: Book {
+    if (old self).is_valid()
+        and (old self).holds(innings, was)
+        and book.is_valid()
+        and book.follows(was)
+        and not book.is_commit_of(was) {
+      @is_valid() and @keeps_the_past(old self)
+    }
+  } by {
+    history.a_change_extends_the_history(@history, innings, was, book)
+  }
 
   @covers.put(innings, book.cover())
   @committed.save(innings, book.entries)

@@ -34,6 +34,10 @@ pub fn View.of_committed(innings: Name, book: Book) -> View {
 
 // The card as it stood then, with what had changed since the revision before.
 pub fn View.of_revision(innings: Name, revision: Revision) -> View {
+  // **An earlier card** is the replay of that revision's entries, as it was when it was the latest.
+  claim before View.new(_, shown, _) { identical(shown, replay(revision.setup, revision.entries)) }
+  claim last View.new returned view and identical(result, view)
+
   previous = replay(revision.setup, revision.previous)
   card = replay(revision.setup, revision.entries)
   title = "innings={innings} revision={revision.number}"
