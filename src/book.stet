@@ -42,6 +42,11 @@ pub type Book {
 
   claim every method except [add, correct] { @ids_used == old @ids_used }
 
+  // A correction never moves an entry past another.
+  claim every method {
+    if (old self).has_unique_ids() and (old self).keeps_order() { @keeps_order() }
+  }
+
   // A change that's rejected leaves the book as it was.
   claim every method {
     if fails { identical(self, old self) }
@@ -66,9 +71,29 @@ pub spec fn are_unique(entries: [Entry], ids_used: Int) -> Bool {
   }
 }
 
+// Whether the entries that are in both lists come in the same order in each.
+pub spec fn agree_on_order(one: [Entry], other: [Entry]) -> Bool {
+  every later in 0..one.size {
+    every earlier in 0..later {
+      every second in 0..other.size {
+        every first in 0..second {
+          not (other[first].id == one[later].id and other[second].id == one[earlier].id)
+        }
+      }
+    }
+  }
+}
+
+spec fn Book.keeps_order(self) -> Bool {
+  if @correction is some(open) { agree_on_order(@entries, open.entries) }
+}
+
 // What's true of every saved book (see `State.rules`).
 pub spec fn Book.is_valid(self) -> Bool {
-  all_fit(@setup, @entries) and @entries.size <= max_entries and @has_unique_ids()
+  all_fit(@setup, @entries)
+    and @entries.size <= max_entries
+    and @has_unique_ids()
+    and @keeps_order()
 }
 
 // Whether one change could have made this book from `was` without losing a committed entry, or

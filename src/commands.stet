@@ -2,6 +2,7 @@
 import ./book { Book }
 import ./name { Name }
 import ./protocol { Command }
+import ./record { Reason }
 import ./rejection { Rejection }
 import ./replay { Entry, EntryId, replay }
 import ./report
@@ -13,6 +14,13 @@ pub fn run(edit state: State, scorer: Str, innings: Name, command: Command) -> T
   claim every was: Book {
     if (old state).holds(innings, was) and was.is_valid() and command is not :undo(_) {
       succeeds == is_allowed(command, scorer, was)
+    }
+  }
+
+  claim every was: Book {
+    if (old state).holds(innings, was) and (old state).is_valid() and command is :undo(number) {
+      succeeds
+        == (is_allowed(command, scorer, was) and (old state).history.can_undo(innings, was, number))
     }
   }
 
@@ -29,10 +37,20 @@ pub fn run(edit state: State, scorer: Str, innings: Name, command: Command) -> T
     }
   }
 
+  claim every was: Book {
+    every now: Book {
+      if succeeds and (old state).is_valid() and command is :undo(number) {
+        if (old state).holds(innings, was) and state.holds(innings, now) {
+          (old state).history.is_undone(innings, was, number, now)
+        }
+      }
+    }
+  }
+
   claim if succeeds and command is :create(setup) { state.holds(innings, Book(setup)) }
   claim state.differs_only_at(old state, innings)
 
-  claim if command is not :commit(_) { identical(state.history, old state.history) }
+  claim if command is not :create(_) | :add(_, _) | :commit(_) { state.looks_like(old state) }
   claim if succeeds and (old state).is_valid() {
     state.is_valid() and state.keeps_the_past(old state)
   }
@@ -107,6 +125,34 @@ spec fn was_done(command: Command, scorer: Str, was: Book, now: Book) -> Bool {
     } else {
       now.revision == was.revision and now.entries == was.entries
     }
+}
+
+// **Undoing the latest revision, and committing,** gives the entries of the one before it, and
+// neither is refused. Nothing calls this code.
+pub fn an_undo_restores_the_revision_before(
+  edit state: State,
+  scorer: Str,
+  innings: Name,
+  reason: Reason?,
+) -> ProofOnly<Bool> fails nothing {
+  claim if (old state).is_valid() { result }
+
+  was = state.book(innings) catch _ { return proof_only(true) }
+  if was.correction is not none or not state.history.has(innings, was.revision) {
+    return proof_only(true)
+  }
+
+  spec before = state.history.entries_at(innings, was, was.revision - 1)
+  now = {
+    _ = run(edit state, scorer, innings, :undo(was.revision))
+    _ = state.book(innings)  // What's claimed of each command is in terms of the book between them.
+    _ = run(edit state, scorer, innings, :commit(reason))
+    state.book(innings)
+  } catch _ {
+    return proof_only(false)
+  }
+
+  proof_only(now.entries == before)
 }
 
 // This stops a ball from being added twice, by a retry or by two scorers who both saw it.

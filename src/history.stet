@@ -3,14 +3,14 @@
 part proofs/history
 
 import server/store
-import ./book { are_unique, Book }
+import ./book { agree_on_order, are_unique, Book, max_entries }
 import ./difference { boxed, contents, reverted, unboxed }
 import ./laws { all_fit }
 import ./name { Name }
 import ./record { Record }
 import ./rejection { Rejection }
 import ./replay { Entry }
-import ./revision { Revision }
+import ./revision { is_reversed, Revision, still_stands }
 
 pub type History { rows: store.Table<(Name, Int), Record> = store.Table() }
 
@@ -50,13 +50,17 @@ spec fn History.entries_before(self, innings: Name, revision: Int, entries: [Ent
 // **In every revision,** each entry fits, and no two share an id. Each record is of a revision that
 // has one before it.
 pub spec fn History.is_valid(self, innings: Name, book: Book) -> Bool {
-  book.has_revision(book.revision) and every number: Int {
+  0 <= book.earlier_revisions <= book.revision and every number: Int {
     entries = @entries_at(innings, book, number)
     (if book.has_revision(number) {
-      all_fit(book.setup, entries) and are_unique(entries, book.ids_used)
+      all_fit(book.setup, entries)
+        and entries.size <= max_entries
+        and are_unique(entries, book.ids_used)
     })
       and if @record(innings, number) is not none {
-        book.has_revision(number) and book.has_revision(number - 1)
+        book.has_revision(number)
+          and book.has_revision(number - 1)
+          and agree_on_order(@entries_at(innings, book, number - 1), entries)
       }
   }
 }
@@ -137,6 +141,24 @@ pub spec fn History.gives(self, innings: Name, book: Book, revision: Revision) -
   revision.setup == book.setup
     and revision.entries == @entries_at(innings, book, revision.number)
     and revision.previous == @entries_at(innings, book, previous)
+}
+
+// Whether a recorded correction made that revision, and what it changed is still as it left it.
+pub spec fn History.can_undo(self, innings: Name, book: Book, number: Int) -> Bool {
+  @record(innings, number) is not none
+    and still_stands(
+      @entries_at(innings, book, number - 1),
+      @entries_at(innings, book, number),
+      book.entries,
+    )
+}
+
+// Whether `now` has a correction open that reverses the one that made that revision of `was`.
+pub spec fn History.is_undone(self, innings: Name, was: Book, number: Int, now: Book) -> Bool {
+  before = @entries_at(innings, was, number - 1)
+  now.correction is some(open)
+    and is_reversed(before, @entries_at(innings, was, number), was.entries, open.entries)
+    and if number == was.revision { open.entries == before }
 }
 
 // Turns a revision's entries into those of the one before.

@@ -85,6 +85,18 @@ pub spec fn State.keeps_the_past(self, before: State) -> Bool {
   }
 }
 
+// Whether the two are the same, but for their open corrections and the ids that those have used.
+pub spec fn State.looks_like(self, other: State) -> Bool {
+  identical(@history, other.history) and every innings: Name {
+    @committed.entries(innings) == other.committed.entries(innings)
+      and identical(@public_cover(innings), other.public_cover(innings))
+  }
+}
+
+spec fn State.public_cover(self, innings: Name) -> Cover? {
+  Cover { ..try @covers.row(innings), ids_used: 0, session: none }
+}
+
 pub const database = saved_state.Database<State>.new()
 
 pub fn State.names_after(self, after: Name?, limit: Size) -> List<Text> {
@@ -163,6 +175,15 @@ pub fn State.update(
 
 // Commits a book's correction, and records it. Returns the book.
 pub fn State.commit(edit self, innings: Name, scorer: Str, reason: Reason?) -> Book {
+  claim every was: Book {
+    if succeeds and (old self).holds(innings, was) {
+      @history.record(innings, was.revision + 1) is some(record)
+        and record.scorer == scorer
+        and record.reason == reason
+        and record.undoes == was.correction?.undoes
+    }
+  }
+
   claim if succeeds and (old self).is_valid() { @is_valid() and @keeps_the_past(old self) }
 
   was = @book(innings)
@@ -180,6 +201,14 @@ pub fn State.commit(edit self, innings: Name, scorer: Str, reason: Reason?) -> B
 
 // Begins a correction that reverses the one that made a revision. Returns the book.
 pub fn State.undo(edit self, innings: Name, scorer: Str, number: Int) -> Book {
+  claim every was: Book {
+    if (old self).is_valid() and (old self).holds(innings, was) {
+      succeeds == (was.correction is none and @history.can_undo(innings, was, number))
+        and if succeeds { @history.is_undone(innings, was, number, result) }
+    }
+  }
+
+  claim if succeeds { @holds(innings, result) }
   claim if succeeds and (old self).is_valid() { @is_valid() and @keeps_the_past(old self) }
 
   var book = @book(innings)
@@ -197,6 +226,12 @@ pub fn State.undo(edit self, innings: Name, scorer: Str, number: Int) -> Book {
 fn State.save(edit self, innings: Name, book: Book) {
   claim every other: Book { @holds(innings, other) == identical(other, book) }
   claim @differs_only_at(old self, innings)
+  claim every was: Book {
+    if (old self).holds(innings, was) and book.follows(was) and book.revision == was.revision {
+      @looks_like(old self)
+    }
+  }
+
   claim every was: Book {
     if (old self).is_valid()
         and (old self).holds(innings, was)

@@ -34,7 +34,7 @@ proof fn later_records_are_ignored(
 
 // Any change but a commit leaves the records alone.
 pub proof fn a_change_extends_the_history(history: History, innings: Name, was: Book, now: Book) {
-  require history.is_valid(innings, was)
+  require was.is_valid() and history.is_valid(innings, was)
   require now.is_valid() and now.follows(was) and not now.is_commit_of(was)
 
   claim history.extends(history, innings, was, now) and history.is_valid(innings, now)
@@ -56,7 +56,21 @@ pub proof fn an_extension_is_valid(
   now: Book,
 ) {
   require before.is_valid(innings, was) and after.extends(before, innings, was, now)
-  require now.is_valid() and now.follows(was)
+  require was.is_valid() and now.is_valid() and now.follows(was)
+  require if now.is_commit_of(was) { agree_on_order(was.entries, now.entries) }
 
   claim after.is_valid(innings, now)
+
+  prove after.entries_at(innings, now, was.revision) == was.entries
+  prove every number: Int {
+    if was.has_revision(number) {
+      after.entries_at(innings, now, number) == before.entries_at(innings, was, number)
+    }
+  }
+
+  prove every number: Int {
+    if before.record(innings, number) is not none {
+      after.entries_at(innings, now, number - 1) == before.entries_at(innings, was, number - 1)
+    }
+  }
 }
