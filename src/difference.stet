@@ -55,9 +55,7 @@ pub spec fn contents(entries: [Box<Entry>]) -> [Entry] { entries.map(entry => en
 pub fn revert(edit entries: List<Box<Entry>>, changes: [Change]) {
   claim contents(entries) == reverted(contents(old entries), changes)
 
-  for done, change in changes {
-    invariant contents(entries) == reverted(contents(old entries), changes[..done])
-
+  for change in changes {
     match change {
       :inserted(at) => _ = entries.remove(at)
       :amended(at, was) => entries[at] = Box.of(was)

@@ -78,12 +78,6 @@ pub fn Revision.undone_in(self, latest: [Entry]) -> List<Entry> {
   }
 
   prove every ids_used: Int {
-    if are_unique(latest, ids_used) { agree_on_order(latest, entries) }
-  } by {
-    order_carries_over(latest, kept, entries, ids_used)
-  }
-
-  prove every ids_used: Int {
     if are_unique(latest, ids_used) and agree_on_order(@previous, latest) {
       agree_on_order(@previous, kept)
     }

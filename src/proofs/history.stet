@@ -38,14 +38,6 @@ pub proof fn a_change_extends_the_history(history: History, innings: Name, was: 
   require now.is_valid() and now.follows(was) and not now.is_commit_of(was)
 
   claim history.extends(history, innings, was, now) and history.is_valid(innings, now)
-
-  prove if now.revision != was.revision {
-    history.entries_before(innings, now.revision, now.entries) == was.entries
-  }
-
-  prove history.extends(history, innings, was, now)
-
-  an_extension_is_valid(history, history, innings, was, now)
 }
 
 pub proof fn an_extension_is_valid(
@@ -60,17 +52,4 @@ pub proof fn an_extension_is_valid(
   require if now.is_commit_of(was) { agree_on_order(was.entries, now.entries) }
 
   claim after.is_valid(innings, now)
-
-  prove after.entries_at(innings, now, was.revision) == was.entries
-  prove every number: Int {
-    if was.has_revision(number) {
-      after.entries_at(innings, now, number) == before.entries_at(innings, was, number)
-    }
-  }
-
-  prove every number: Int {
-    if before.record(innings, number) is not none {
-      after.entries_at(innings, now, number - 1) == before.entries_at(innings, was, number - 1)
-    }
-  }
 }

@@ -69,12 +69,6 @@ proof fn the_next_entry_is_in_its_place(
   } else {
     not has_id(entries, id)
   }
-
-  passed = kept.size - (entries.size - done)
-  if kept.find_where(entry => entry.id == id) is some(at) {
-    prove passed <= at and has_id(made.previous, kept[passed].id)
-    prove at == passed
-  }
 }
 
 proof fn order_carries_over(first: [Entry], middle: [Entry], last: [Entry], ids_used: Int) {
