@@ -37,6 +37,10 @@ fn main() {
     "BEGIN big", "REMOVE big 1", "COMMIT big",
   ]))
 
+  // This card's `changes` have every entry and every flag again.
+  earlier = Visit { sent: "VIEW big revision=1\n", reply: "OK innings=big revision=1 " }
+  with_crowd(port, earlier, () => score(port, ["UNDO big 2", "COMMIT big"]))
+
   if exec.stop(server, :term, 10s) is not :exited(0) { panic("the server didn't stop cleanly") }
 }
 

@@ -1,5 +1,6 @@
 // Runs the built server on real sockets, with the longest innings that it allows. Many readers page
 // through that while a correction is committed, and then the server is killed and started again.
+// The correction is then found in the history, and undone.
 //
 // It starts in an empty folder, with the program's path in PROGRAM and a free port in PORT.
 import exec
@@ -25,6 +26,8 @@ fn main() {
     ask(edit reader, "VIEW eng", "OK innings=eng revision=5001 score=5001/0 overs=833.1")
     ask(edit reader, "LIST", "OK lines=1")
   })
+
+  look_back_and_undo(port)
 
   if exec.stop(second, :term, 10s) is not :exited(0) { panic("the server didn't stop cleanly") }
 }
@@ -59,6 +62,22 @@ fn score_and_correct(port: net.Port) {
       },
       () => tasks.map_index(readers, _ => with_connection(port, reader => read_all(edit reader))),
     )
+  })
+}
+
+fn look_back_and_undo(port: net.Port) {
+  with_connection(port, scorer => {
+    ask(edit scorer, "HISTORY eng", "OK lines=1 more=false")
+    line = read_line(edit scorer)
+    if not line.ends_with("inserted=1 amended=2 removed=1 was=5000/0 now=5001/0") {
+      panic("the history has {line}")
+    }
+
+    ask(edit scorer, "VIEW eng revision=1", "OK innings=eng revision=1 score=1/0")
+    ask(edit scorer, "VIEW eng revision=5000", "OK innings=eng revision=5000 score=5000/0")
+    ask(edit scorer, "AUTH {token}", "OK")
+    ask(edit scorer, "UNDO eng 5001", "OK score=5000/0 overs=833.2")
+    ask(edit scorer, "COMMIT eng", "OK revision=5002 score=5000/0 overs=833.2")
   })
 }
 
