@@ -3,7 +3,8 @@
 A ball-by-ball cricket server, with a line-based protocol over TCP. Scorers record what they see,
 and the server replays it to work out who faced each ball, the overs, the bowling figures and the
 partnerships. A scorer repairs earlier deliveries in a correction, and sees all that it changes
-before readers do. Live scoring carries on meanwhile.
+before readers do. Live scoring carries on meanwhile. Each committed correction is kept in a history,
+so anyone can see an earlier card, and a scorer can undo a mistake.
 
     stet build
     TOKENS=ann:change-me-0123456789 tmp/main --listen 127.0.0.1:7000 --data data
@@ -52,8 +53,11 @@ been a wide, so Starc's over is a ball short, and Lyon's first no longer fits.
     OK lines=2 page=1/1 innings=eng revision=8 correction=ann added=1
     over 1 bowlers=Starc balls=6 runs=8 wickets=1
     over 2 bowlers=Lyon balls=1 runs=6 wickets=0
-    > COMMIT eng
+    > COMMIT eng missed a wide
     OK revision=9 score=14/1 overs=1.1 striker=Cook non_striker=Pope
+    > HISTORY eng
+    OK lines=1 more=false
+    correction revision=9 scorer=ann inserted=1 amended=1 removed=0 was=13/1 now=14/1 : missed a wide
 
 ## The protocol
 
@@ -64,7 +68,9 @@ A request is one line of words. The reply is `OK …`, or `ERR word explanation`
 |-|-|
 | `LIST [last innings seen]` | Names the innings, 50 at a time. |
 | `VIEW innings` | Opens the committed card. It stays as it is until this connection opens another. |
+| `VIEW innings revision=N` | Opens the card as it stood then. Its `changes` are the lines that differ from the revision before. Revision 0 is the empty innings, and each `ADD` and `COMMIT` makes another. |
 | `PAGE section [number]` | Shows 50 lines of the open card. The sections are `card`, `overs`, `balls`, `flags` and `changes`. |
+| `HISTORY innings [after=REVISION]` | Lists the committed corrections with later revisions, oldest first, 50 at a time. |
 | `AUTH token` | Signs in as a scorer. |
 
 | A scorer may send | |
@@ -72,10 +78,11 @@ A request is one line of words. The reply is `OK …`, or `ERR word explanation`
 | `NEW innings [overs=N] batter batter …` | Starts an innings. The first batter is on strike. |
 | `ADD innings [after=ID] event` | Commits the next event, if it fits. With `after`, that has to be the last entry (0 for none), so a retry can't double it. |
 | `BEGIN innings` | Opens a correction. It's saved, so it outlasts the connection. |
+| `UNDO innings REVISION` | Opens a correction in which the one that made that revision is already reversed. |
 | `INSERT innings after=ID event` | Adds an entry to the correction. `after=0` is the start. |
 | `AMEND innings ID event`, `REMOVE innings ID` | Replaces or removes an entry in the correction. |
 | `PREVIEW innings` | Opens the corrected card, as `VIEW` does the committed one. Its `changes` are the lines that differ, and its `flags` include each entry that doesn't fit. |
-| `COMMIT innings`, `ABORT innings` | Ends the correction. A commit is refused while an entry doesn't fit. |
+| `COMMIT innings [reason]`, `ABORT innings` | Ends the correction. A commit is refused while an entry doesn't fit. The reason is the rest of the line, up to 200 bytes with no control character. |
 | `TAKEOVER innings` | Takes over another scorer's correction, with its edits. |
 
 | Event | |
@@ -101,6 +108,16 @@ bowler, before any ball of the next over. It goes in the over that has just ende
 a limited innings, and shows as `at=0.7` in the first. It's refused once a batter has left and
 nobody has come in. Correcting one of the first six to `uncounted` works too.
 
+A line of history says who committed, and compares that revision's entries and score with the one
+before. So edits that cancel out don't count, and nor do untouched balls that were added live. An
+undo's line also has `undoes=REVISION`.
+
+`UNDO` takes out the entries that a correction inserted, and gives those that it amended their former
+events. Those that it removed come back with their ids, each straight after the nearest entry that
+preceded it then and is there now, or else at the start. All else that has happened since stays. If
+one of those entries isn't as the correction left it, the reply is `ERR moved` with the lowest such
+id. Otherwise it's an ordinary correction from there, and its commit can be undone too.
+
 The words after `ERR` are `bad`, `denied`, `missing`, `exists`, `full`, `moved`, `misfit`, `busy`,
 `blocked`, `unknown` and `down`. A refused request changes nothing, but after `ERR down` or no reply
 a write may have been saved, so sign in and look before you send it again. A scorer's reads wait for
@@ -113,6 +130,11 @@ one write at a time, or use `ADD` with `after`.
   scorer can commit first, or `INSERT` it, but `ABORT` discards whatever was inserted.
 - A retried `ADD` can bring back a ball that a correction has removed meanwhile, since its `after`
   then names the last entry again.
+- An innings that an earlier version saved has history only from the revision that it had then. That
+  version can't open the data once this one has.
+- The history is kept in memory, like the innings. An earlier card or an undo works back through
+  every correction since, and other requests wait meanwhile. That takes about a millisecond for each
+  thousand small ones.
 - There's one port, for scorers and readers alike, so a deliberate flood of connections can keep a
   scorer out. Surviving one is the job of a proxy in front.
 
@@ -141,21 +163,29 @@ That's the file to read to judge whether they're the right rules.
 - No innings is lost. Its committed entries change only when one is added at the end, or when a
   commit replaces them with the whole correction.
 - An entry that's added during a correction goes in once at the end of that too.
+- The past never changes. Each revision in the history keeps the entries that it had as the latest,
+  and `VIEW` with that revision opens their replay.
+- Each commit adds one record, with its scorer, its reason and what it undoes. Nothing else adds one,
+  and none is altered or lost.
 
 **A scorer's commands** each do just what they say to the saved innings, and touch no other.
 - An edit inserts, replaces or removes one entry at the place that it names, and leaves the rest as
   they were, in order.
 - Each is accepted exactly when it should be. For `COMMIT`, that's when the correction is the
   scorer's own, every entry fits and there are no more than 5,000. A correction has no say in `ADD`.
+- `UNDO` is accepted exactly when no correction is open, a recorded one made that revision, and the
+  entries that it changed are as it left them. It puts those back as they were, and keeps the rest in
+  order. Undoing the latest revision and committing gives exactly the entries of the one before.
 - Each runs as it was sent, in the name of the scorer who signed in.
 - `PREVIEW` opens the replay of the entries that `COMMIT` would save, for any scorer.
 - A refused change leaves the book as it was.
 - Only a client that has given a valid token can change anything.
 
 **Readers**
-- Beginning, editing, taking over or abandoning a correction changes no reply or refusal that a
-  reader gets to `VIEW`, `PAGE` or `PREVIEW`. An insertion uses up an id, so they may later see a
-  gap in the ids. A correction's entries are never loaded for a reader.
+- Beginning, editing, taking over or abandoning a correction or an undo changes no reply or refusal
+  that a reader gets to `VIEW` (of any revision), `HISTORY`, `PAGE` or `PREVIEW`. An insertion uses
+  up an id, so they may later see a gap in the ids. An open correction's entries are never loaded for
+  a reader.
 - Every page comes from the card that's open, which stays as it is until that client opens another.
 
 ### Where the proofs stop
@@ -170,8 +200,12 @@ These are only tested:
   figures. They're compared with a separate model, over random innings and corrections. That
   includes which over gets a seventh ball's runs, and that no over gets late penalty runs.
 - That the whole of `card` and `overs` is the same for a seventh ball as for an `uncounted` sixth.
-- Parsing, and the text of replies and pages. That includes which lines are on a page, a preview's
+- Parsing, and the text of replies and pages. That includes which lines are on a page, a card's
   `changes`, the reason that's given for a misfit, and the replay's figure in a flag.
+- Which records `HISTORY` lists, and the counts and scores on their lines.
+- Where an undo puts an entry back if there have been later revisions, and which refusal it gives.
+- That an innings which was saved without a history has one from then on, that a record holds only
+  what changed, and that a long history adds no work to `ADD` or plain `VIEW`.
 - `LIST`, and that it doesn't depend on a correction.
 - That a connection hands the proved code its request and the latest saved data, that a scorer's
   reads wait for earlier writes, and when a connection is closed.
@@ -186,6 +220,8 @@ These are only tested:
 - **batting** and **bowling** are the two halves of a **score**, which also says what's a
   **misfit**. **replay** runs an innings through it.
 - **book** has an innings' committed entries and its **correction**. **state** and **sheets** save it.
+- **history** saves a **record** of each commit, with the **difference** that it made. From those it
+  works back to a **revision**, which can be shown or undone.
 - **report** puts a card into words, and **view** divides it into pages.
 - **main**, **talk**, **protocol**, **client** and **commands** take a line from a socket to a book,
   and **rejection** has the errors. **scorers** reads TOKENS, and **stand** limits the readers.

@@ -35,7 +35,7 @@ pub type Book {
     }
   }
 
-  // **No two entries share an id,** and an id is never handed out twice.
+  // **No two entries share an id,** and an id is never handed out twice. `undo` has its own claim.
   claim every method except [undo] {
     @ids_used >= old @ids_used and if (old self).has_unique_ids() { @has_unique_ids() }
   }

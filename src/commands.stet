@@ -50,6 +50,7 @@ pub fn run(edit state: State, scorer: Str, innings: Name, command: Command) -> T
   claim if succeeds and command is :create(setup) { state.holds(innings, Book(setup)) }
   claim state.differs_only_at(old state, innings)
 
+  // **An open correction leaves no trace,** and no command changes the past.
   claim if command is not :create(_) | :add(_, _) | :commit(_) { state.looks_like(old state) }
   claim if succeeds and (old state).is_valid() {
     state.is_valid() and state.keeps_the_past(old state)

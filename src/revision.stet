@@ -38,12 +38,14 @@ spec fn has_id(entries: [Entry], id: EntryId) -> Bool {
 
 // Returns the latest entries with this revision's changes reversed, and all the others kept.
 pub fn Revision.undone_in(self, latest: [Entry]) -> List<Entry> {
+  // The ids stay unique.
   claim every ids_used: Int {
     if succeeds and are_unique(@previous, ids_used) and are_unique(latest, ids_used) {
       are_unique(result, ids_used)
     }
   }
 
+  // **An undo is refused just when it would overwrite a later change,** and otherwise loses none.
   claim every ids_used: Int {
     if @has_unique_ids(ids_used) and are_unique(latest, ids_used) {
       succeeds == still_stands(@previous, @entries, latest)
@@ -60,6 +62,7 @@ pub fn Revision.undone_in(self, latest: [Entry]) -> List<Entry> {
     if succeeds and are_unique(latest, ids_used) { agree_on_order(latest, result) }
   }
 
+  // **If nothing has happened since,** it gives exactly the entries of the revision before.
   claim every ids_used: Int {
     if @has_unique_ids(ids_used) and agree_on_order(@previous, @entries) and latest == @entries {
       succeeds and result == @previous

@@ -46,7 +46,8 @@ pub spec fn State.are_committed(self, sheets: Sheets) -> Bool { identical(sheets
 
 pub spec fn State.has_room(self) -> Bool { @covers.contents().size() < max_innings }
 
-// **In every saved book,** each committed entry fits, and no two entries share an id.
+// **In every saved book,** each committed entry fits, and no two entries share an id. The same goes
+// for each revision in its history.
 pub spec fn State.is_valid(self) -> Bool {
   every innings: Name {
     (@has(innings) or every number: Int { @history.record(innings, number) is none })
