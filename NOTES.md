@@ -1,9 +1,9 @@
 # Notes
 
 ## Open questions about the spec
-- **Should a reason be refused for a mark that changes the direction of text, or for Unicode's line
-  separator?** A name is. Here a reason isn't, since they aren't control characters and a reason in
-  Urdu may need such a mark. So a scorer can write one that a terminal shows out of order.
+- **Should `UNDO` put back the names that a correction changed in the lineup?** The ticket on
+  `RENAME` doesn't say. Here it does, since the entries that it restores wouldn't fit otherwise. The
+  details are under the other rules.
 
 ## Rules that must always hold
 1. The team's total is the batters' runs plus the extras. It's also the partnerships plus the
@@ -11,15 +11,17 @@
 2. In a committed innings, every entry fits, a batter who is out never faces a later ball, and
    nobody bowls in two overs running, even in part.
 3. A delivery that `ADD` accepts during a correction is kept, once and in its place, whether that's
-   committed or abandoned, unless the scorer removes or amends that very delivery.
+   committed or abandoned, unless the scorer removes or amends that very delivery. A later `RENAME`
+   of a player in it amends it.
 4. A correction can't be committed while any entry in it doesn't fit.
 5. Readers see nothing of a correction until it's committed, and then they see all of it. Its only
    trace in a reply is the gap that an insertion leaves in the ids.
 6. The pages that a reader turns all belong to one card.
 7. What the server has confirmed survives a crash. A scorer who looks sees every write that the
    server has begun to save, unless the save fails.
-8. An edit changes just the entry that it names. An id names one entry, and is never used again in
-   its innings, even if its correction is abandoned. An entry that an undo brings back has its own.
+8. An edit changes just the entry that it names, or for `RENAME` just the name. An id names one
+   entry, and is never used again in its innings, even if its correction is abandoned. An entry that
+   an undo brings back has its own.
 9. A checkpoint is flagged exactly when it disagrees with the replay.
 10. However many readers are being served, there are connections left for scorers.
 11. A fair seventh ball, accepted straight after the sixth, gives the same `card` and `overs` as
@@ -29,10 +31,13 @@
     `VIEW` showed when it was the latest, and each commit has exactly one line of history, which is
     never altered or lost. Earlier cards are replayed, so a new rule of play mustn't change them.
 14. Undoing the correction that made the latest revision, and committing straight away, gives
-    exactly the entries of the revision before it.
+    exactly the entries and the lineup of the revision before it.
 15. An open or abandoned correction leaves no trace in the history or in any earlier card.
 16. There's no limit on corrections. Each one's record takes space in proportion to what it changed,
     and a long history doesn't slow `ADD` or plain `VIEW`.
+17. Renaming to a name that the correction doesn't yet use changes only that name. Every figure is
+    as before, and the same entries fit and are flagged.
+18. Straight after a rename, no player in the correction has the old name.
 
 ## Other rules that a user would notice
 - An entry doesn't fit if the replay contradicts it: the innings is over, a batter that it names
@@ -49,7 +54,9 @@
 - A seventh ball is faced by whoever would be on strike had the over not ended, and the ends change
   once, after the over's last ball. Its runs and wicket are that over's, so it can spoil a maiden.
   After a wicket off the last over's seventh ball, as off its sixth, nobody comes in.
-- An innings' lineup and limit can't be changed, and an innings can't be deleted.
+- An innings' limit can't be changed, and its lineup changes only in how the names are spelt. An
+  innings can't be deleted.
+- Until a rename is committed, `ADD` goes by the committed spellings. Earlier cards keep theirs.
 - A batter who retired hurt comes back only when named by `next=`, even if nobody else is left.
 - An odd number of runs changes the strike. A new batter takes the end that the completed runs left
   the dismissed one at, so a run out on which they crossed needs a `swap` after it.
@@ -69,12 +76,19 @@
   limited innings' last over.
 - A reason is measured and checked once its words are joined, so a tab between them is only a space.
   A control character is one of Unicode's: U+0000 to U+001F, and U+007F to U+009F.
+- `COMMIT` refuses U+2028 and U+2029 in a reason, in the same words as a control character. A reason
+  that was saved with one stays as it is. Marks of text direction are allowed.
 - The history compares entries by id. One that's removed and typed in again counts as a removal and
   an insertion, and one that an undo brings back counts as an insertion.
 - An innings that was saved before there was a history has the revision that it had then as its
   earliest, for good.
 - A revision that's negative, or too large for 64 bits, gets `ERR bad`, as any such number does.
 - An undo is marked `undoes` however it's edited before its commit.
+- An undo puts back the former name at each place in the lineup that the correction changed, and
+  leaves the other places alone. It gets `ERR moved the lineup has changed since` if such a place has
+  another name now, or if a name would be in the lineup twice. A changed entry is reported first.
+- An undo renames nobody in any other entry, or in one that it brings back. Those may then not fit,
+  until the scorer sends a `RENAME`.
 - An undo opens even if its entries don't fit, or number over 5,000. Either blocks its commit.
 - Each request stands alone, so a `COMMIT` sent behind an edit goes ahead even if that was refused.
 - A name is one word of up to 40 bytes, without `=`, `:` or `,`. Case matters, except in a
