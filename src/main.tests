@@ -465,6 +465,18 @@ test "the history leaves out an abandoned correction, and edits that cancel out"
   })
 }
 
+test "a reason may have a mark of text direction, but no line separator" {
+  with_server(() => {
+    score_short_innings("", dots(1))
+    send_all("ann", ["BEGIN eng"])
+    expect send("ann", "COMMIT eng a\u{2028}b")
+      == "ERR bad a reason is at most 200 bytes, without control characters"
+    expect send("ann", "COMMIT eng a\u{200f}b").starts_with("OK revision=2 ")
+    figures = "inserted=0 amended=0 removed=0 was=0/0 now=0/0"
+    expect history_after(0) == ["correction revision=2 scorer=ann {figures} : a\u{200f}b"]
+  })
+}
+
 test "an innings' own history is listed oldest first, fifty at a time" {
   with_server(() => {
     score_short_innings("", [])

@@ -100,7 +100,11 @@ fn parse_command(verb: Verb, words: [Str]) -> Command {
 
 fn parse_reason(words: [Str]) -> Reason {
   hint = "a reason is at most {max_reason_size} bytes, without control characters"
-  Reason.of(words.join(" ")) else fail Rejection.bad_request(hint)
+  reason = Reason.of(words.join(" ")) else fail Rejection.bad_request(hint)
+
+  // A Reason itself allows the line and paragraph separators, since one that's saved may have them.
+  if reason.contains("\u{2028}") or reason.contains("\u{2029}") { fail Rejection.bad_request(hint) }
+  reason
 }
 
 fn parse_section(word: Str) -> Section {

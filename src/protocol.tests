@@ -34,6 +34,12 @@ test "a reason can't have a control character" {
   expect parse("COMMIT eng one {control} short") fails Rejection.bad_request(_)
 }
 
+test "a reason can't have a line or paragraph separator" {
+  separator = each("\u{2028}", "\u{2029}")
+  reason = each("{separator}", "a{separator}b", "a {separator} b", "a{separator}")
+  expect parse("COMMIT eng {reason}") fails Rejection.bad_request(_)
+}
+
 test "any words are read or rejected, without a panic" (
   verb: Verb,
   words: List<Text>,

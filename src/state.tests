@@ -89,6 +89,15 @@ test "an innings that was saved without a history has one from then on" (socket:
   for (request, reply) in exchanges { expect send(edit state, edit client, request) == reply }
 }
 
+// COMMIT can't have such a reason now, but saved data can.
+test "a reason that was saved with a line separator stays in the history" {
+  var state = State {}
+  state.create("eng", england)
+  _ = commands.run(edit state, "ann", "eng", :begin)
+  _ = commands.run(edit state, "ann", "eng", :commit("a\u{2028}b"))
+  expect state.history_after("eng", 0, 1)[0].ends_with(" : a\u{2028}b")
+}
+
 fn steps_to_add_and_view(socket: net.ConnId, corrections: Int) -> Int {
   var state = State {}, client = Client(socket)
   state.create("eng", england)
