@@ -2,10 +2,12 @@
 import ./correction { Correction, Edit, start_of_innings }
 import ./event { Event }
 import ./laws { all_fit, position_after }
+import ./name { Name }
 import ./rejection { Rejection }
+import ./renaming { Renaming }
 import ./replay { Entry, EntryId, first_misfit }
 import ./revision { Revision }
-import ./setup { Setup }
+import ./setup { Lineup, Setup }
 
 // The longest first-class innings have had a little over 2,000 balls.
 pub const max_entries = 5_000
@@ -20,7 +22,7 @@ pub type Book {
 }
   // **Every committed entry fits.** A new book has none, and each method keeps it so.
   claim every method {
-    @setup == old @setup and if all_fit(@setup, old @entries) { all_fit(@setup, @entries) }
+    if all_fit(old @setup, old @entries) { all_fit(@setup, @entries) }
   }
 
   // **What readers see** changes only by live scoring, or by a whole correction at once.
@@ -28,8 +30,11 @@ pub type Book {
     @entries == old @entries and @revision == old @revision
   }
 
-  // **No entry is lost,** or altered, except by an edit that names it or an undo that reverses it.
-  claim every method except [correct, undo] {
+  claim every method except [commit] { @setup == old @setup }
+
+  // **No entry is lost,** or altered, except by an edit that names it or a player in it, or an undo
+  // that reverses it.
+  claim every method except [correct, rename, undo] {
     every entry in old @entries {
       if is_kept(old self, entry) { is_kept(self, entry) }
     }
@@ -99,17 +104,25 @@ pub spec fn Book.is_valid(self) -> Bool {
 // Whether one change could have made this book from `was` without losing a committed entry, or
 // showing part of a correction. Its revision moves whenever its entries do.
 pub spec fn Book.follows(self, was: Book) -> Bool {
-  is_commit = was.correction?.entries == @entries and @correction is none
-  @setup == was.setup
-    and @ids_used >= was.ids_used
+  @ids_used >= was.ids_used
     and @revision - @earlier_revisions == was.revision - was.earlier_revisions
     and if @revision == was.revision {
-      @entries == was.entries
+      @setup == was.setup and @entries == was.entries
     } else {
       @revision == was.revision + 1
-        and (is_commit or (@entries.last() is some(entry) and @is_extended(was, entry)))
+        and (@has_committed(was) or (@entries.last() is some(entry) and @is_extended(was, entry)))
     }
 }
+
+// Whether what's committed is just the correction that `was` had open.
+pub spec fn Book.has_committed(self, was: Book) -> Bool {
+  was.correction?.entries == @entries
+    and @setup.lineup == was.corrected_lineup()
+    and @setup.over_limit == was.setup.over_limit
+    and @correction is none
+}
+
+pub spec fn Book.corrected_lineup(self) -> Lineup { @correction?.lineup else @setup.lineup }
 
 // Whether it was a commit that made this book from `was`, given that it follows.
 pub spec fn Book.is_commit_of(self, was: Book) -> Bool {
@@ -118,9 +131,10 @@ pub spec fn Book.is_commit_of(self, was: Book) -> Bool {
 
 // Whether this is `was` with one more entry, at the end of both the innings and any correction.
 pub spec fn Book.is_extended(self, was: Book, entry: Entry) -> Bool {
-  @entries == was.entries + [entry] and match was.correction {
+  @setup == was.setup and @entries == was.entries + [entry] and match was.correction {
     some(open) => @correction is some(now)
       and now.scorer == open.scorer
+      and now.lineup == open.lineup
       and now.entries == open.entries + [entry]
     none => @correction is none
   }
@@ -243,15 +257,55 @@ pub spec fn Book.is_edited(self, was: Book, change: Edit, edited: EntryId) -> Bo
     and after.scorer == before.scorer
 }
 
+// Returns how many of the correction's entries it changed.
+pub fn Book.rename(edit self, scorer: Str, renaming: Renaming) -> Int {
+  // **A rename replaces that name,** and nothing else.
+  claim if succeeds { @is_renamed(old self, renaming) }
+  claim succeeds == (old self).can_rename(scorer, renaming)
+  claim every entry in old @entries {
+    if is_kept(old self, entry) and not entry.event.names(renaming.from) { is_kept(self, entry) }
+  }
+
+  var correction = @correction_by(scorer)
+  changed = correction.rename(renaming, @setup)
+  @correction = correction
+  changed
+}
+
+pub spec fn Book.can_rename(self, scorer: Str, renaming: Renaming) -> Bool {
+  lineup = @corrected_lineup()
+  @is_corrected_by(scorer)
+    and @correction_names(renaming.from)
+    and not (lineup.has(renaming.from) and lineup.has(renaming.to))
+}
+
+// Whether a player in the open correction has this name.
+pub spec fn Book.correction_names(self, name: Name) -> Bool {
+  @correction is some(open)
+    and (@corrected_lineup().has(name) or any entry in open.entries { entry.event.names(name) })
+}
+
+pub spec fn Book.is_renamed(self, was: Book, renaming: Renaming) -> Bool {
+  was.correction is some(before)
+    and @correction is some(after)
+    and renaming.lineup(was.corrected_lineup()) == @corrected_lineup()
+    and after.entries
+      == before.entries.map(entry => Entry { id: entry.id, event: renaming.event(entry.event) })
+    and after.scorer == before.scorer
+}
+
 pub fn Book.commit(edit self, scorer: Str) {
   // **A misfit blocks the commit,** and nothing else does but the limit on size, or whose it is.
   claim succeeds == (old self).can_commit(scorer)
   claim if succeeds { old @correction?.entries == @entries and @correction is none }
 
-  entries = @correction_by(scorer).entries
+  correction = @correction_by(scorer)
+  setup = correction.setup(@setup)
+  entries = correction.entries
   if entries.size > max_entries { fail Rejection.too_many_entries(max_entries) }
-  if first_misfit(@setup, entries) is some((id, misfit)) { fail Rejection.blocked(id, misfit) }
+  if first_misfit(setup, entries) is some((id, misfit)) { fail Rejection.blocked(id, misfit) }
 
+  @setup = setup
   @entries = entries
   @correction = none
   @revision += 1
@@ -262,7 +316,7 @@ pub spec fn Book.can_commit(self, scorer: Str) -> Bool {
   @correction is some(open)
     and open.scorer == scorer
     and open.entries.size <= max_entries
-    and all_fit(@setup, open.entries)
+    and all_fit(Setup { ..@setup, lineup: @corrected_lineup() }, open.entries)
 }
 
 pub fn Book.abort(edit self, scorer: Str) {
@@ -307,11 +361,16 @@ pub data Cover {
   earlier_revisions: Int = 0,
 }
 
-pub data Session { scorer: Text, added: Int, undoes: Int? = none }
+pub data Session { scorer: Text, added: Int, undoes: Int? = none, lineup: Lineup? = none }
 
 pub fn Book.cover(self) -> Cover {
-  session =
-    @correction.map(open => Session { scorer: open.scorer, added: open.added, undoes: open.undoes })
+  session = @correction.map(open => Session {
+    scorer: open.scorer,
+    added: open.added,
+    undoes: open.undoes,
+    lineup: open.lineup,
+  })
+
   Cover {
     setup: @setup,
     revision: @revision,
@@ -326,8 +385,8 @@ pub fn Book.corrected_entries(self) -> List<Entry> { @correction?.entries else [
 // The parts aren't checked again. `State.rules` proves that those which are saved make a valid
 // book.
 pub fn Book.restore(cover: Cover, take entries: List<Entry>, take corrected: List<Entry>) -> Book {
-  correction: Correction? = if cover.session is some(Session { scorer, added, undoes }) {
-    Correction { scorer, entries: corrected, added, undoes }
+  correction: Correction? = if cover.session is some(Session { scorer, added, undoes, lineup }) {
+    Correction { scorer, entries: corrected, added, undoes, lineup }
   } else {
     none
   }

@@ -75,6 +75,10 @@ pub fn run(edit state: State, scorer: Str, innings: Name, command: Command) -> T
       id = book.correct(scorer, change)
       "OK id={id} {corrected_summary(book)}"
     })
+    :rename(renaming) => state.update(innings, book => {
+      changed = book.rename(scorer, renaming)
+      "OK entries={changed} {corrected_summary(book)}"
+    })
     :commit(reason) => {
       book = state.commit(innings, scorer, reason)
       "OK revision={book.revision} {committed_summary(book)}"
@@ -97,6 +101,7 @@ spec fn is_allowed(command: Command, scorer: Str, book: Book) -> Bool {
       and if after is some(id) { id == (book.entries.last()?.id else EntryId(0)) }
     :begin | :undo(_) => book.correction is none
     :correct(change) => book.can_correct(scorer, change)
+    :rename(renaming) => book.can_rename(scorer, renaming)
     :commit(_) => book.can_commit(scorer)
     :abort => book.is_corrected_by(scorer)
     :take_over => book.correction is not none
@@ -111,14 +116,15 @@ spec fn was_done(command: Command, scorer: Str, was: Book, now: Book) -> Bool {
     :begin => now.is_corrected_by(scorer) and now.correction?.entries == was.entries
     :undo(revision) => now.is_corrected_by(scorer) and now.correction?.undoes == revision
     :correct(change) => now.is_edited(was, change, change.target() else new_id)
-    :commit(_) => was.correction?.entries == now.entries and now.correction is none
+    :rename(renaming) => now.is_renamed(was, renaming)
+    :commit(_) => now.has_committed(was)
     :abort => now.correction is none
     :take_over => now.is_corrected_by(scorer) and now.correction?.entries == was.correction?.entries
   }
 
   uses_an_id = command is :add(_, _) | :correct(:insert(_, _))
   has_its_effect
-    and now.setup == was.setup
+    and (command is :commit(_) or now.setup == was.setup)
     and now.revision - now.earlier_revisions == was.revision - was.earlier_revisions
     and now.ids_used == was.ids_used + (if uses_an_id { 1 } else { 0 })
     and if command is :add(_, _) | :commit(_) {
@@ -164,5 +170,6 @@ fn check_is_last(book: Book, id: EntryId) {
 fn committed_summary(book: Book) -> Text { report.summary(replay(book.setup, book.entries)) }
 
 fn corrected_summary(book: Book) -> Text {
-  report.summary(replay(book.setup, book.open_correction().entries))
+  correction = book.open_correction()
+  report.summary(replay(correction.setup(book.setup), correction.entries))
 }

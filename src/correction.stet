@@ -1,7 +1,9 @@
 // A scorer's working copy of an innings. Its entries needn't fit until it's committed.
 import ./event { Event }
 import ./rejection { Rejection }
+import ./renaming { Renaming }
 import ./replay { Entry, EntryId }
+import ./setup { Lineup, Setup }
 
 // An insertion after this id goes before the first entry.
 pub const start_of_innings = EntryId(0)
@@ -45,8 +47,14 @@ pub spec fn Edit.turns(self, was: [Entry], now: [Entry], edited: EntryId) -> Boo
 pub data Correction {
   scorer: Text,
   entries: List<Entry>,
-  added: Int = 0,       // how many entries have been scored live while it was open
-  undoes: Int? = none,  // the revision that it began by reversing
+  added: Int = 0,          // how many entries have been scored live while it was open
+  undoes: Int? = none,     // the revision that it began by reversing
+  lineup: Lineup? = none,  // none while it goes by the committed one
+}
+
+// What its entries are replayed from.
+pub fn Correction.setup(self, committed: Setup) -> Setup {
+  Setup { ..committed, lineup: @lineup else committed.lineup }
 }
 
 // Takes in an entry that has just been scored live, whether or not it fits here.
@@ -73,6 +81,18 @@ pub fn Correction.apply(edit self, change: Edit, new_id: EntryId) -> EntryId {
     }
     :remove(id) => @entries.remove(@index_of(id)).id
   }
+}
+
+// Returns how many entries it changed.
+pub fn Correction.rename(edit self, renaming: Renaming, committed: Setup) -> Int {
+  lineup = @setup(committed).lineup
+  changed = @entries.count(entry => renaming.event(entry.event) != entry.event)
+  if changed == 0 and not lineup.has(renaming.from) { fail Rejection.no_such_player(renaming.from) }
+  renamed = renaming.lineup(lineup) else fail Rejection.in_lineup(renaming.to)
+
+  @lineup = renamed
+  @entries = @entries.map(entry => Entry { ..entry, event: renaming.event(entry.event) })
+  changed
 }
 
 fn Correction.index_of(self, id: EntryId) -> Size {

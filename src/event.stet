@@ -69,6 +69,21 @@ pub type Event =
   | retire(Retirement)
   | check(Checkpoint)
 
+// Whether the event has this name for a batter, a bowler or a fielder.
+pub spec fn Event.names(self, player: Name) -> Bool {
+  match self {
+    :ball(ball) => ball.bowler == player
+      or ball.faced == player
+      or (ball.wicket is some(wicket)
+        and (wicket.batter == player or wicket.fielder == player or wicket.next == player))
+    :retire(retirement) => retirement.batter == player or retirement.next == player
+    :check(checkpoint) => any seen in checkpoint {
+      seen is :striker(name) | :batter(name, _) and name == player
+    }
+    :swap | :short_over | :penalty(_) => false
+  }
+}
+
 pub fn is_possible(wicket: Wicket?, kind: Kind, runs: Runs) -> Bool {
   how = wicket?.how else return true
   suits_call = match kind.call {

@@ -626,6 +626,160 @@ test "of the scorers who undo a correction at once, one does" {
   })
 }
 
+// ## Renaming
+
+fn begin_with_lineup(lineup: Str, events: List<Text>) {
+  send_all("ann", ["NEW eng {lineup}"] + events.map(event => "ADD eng {event}") + ["BEGIN eng"])
+}
+
+fn begin_with_root_misspelt() {
+  begin_with_lineup("Cook Rot Pope", [
+    "ball Starc 1",
+    "ball Starc 4 faced=Rot",
+    "check striker=Rot batter=Rot:4",
+    "ball Starc 0 caught=Rot by=Head",
+  ])
+}
+
+test "a batter is renamed in the lineup, the balls and the checkpoints" {
+  with_server(() => {
+    begin_with_root_misspelt()
+    expect send("ann", "RENAME eng Rot Root")
+      == "OK entries=3 score=5/1 overs=0.3 striker=Pope non_striker=Cook"
+
+    send_all("ann", ["COMMIT eng spelling"])
+    expect shown("card")
+      .has("batter Root runs=4 balls=2 fours=1 sixes=0 status=caught by=Head bowler=Starc")
+    expect shown("card").has("partnership 1 batters=Cook,Root runs=5 balls=3")
+    expect shown("flags").is_empty()
+    expect history_after(0) == [
+      "correction revision=5 scorer=ann inserted=0 amended=3 removed=0 was=5/1 now=5/1 : spelling",
+    ]
+  })
+}
+
+test "a rename in the lineup alone outlasts a power failure, and later entries go by it" {
+  with_server(() => {
+    begin_with_lineup("Cook Root Poep", dots(1))
+    expect send("ann", "RENAME eng Poep Pope")
+      == "OK entries=0 score=0/0 overs=0.1 striker=Cook non_striker=Root"
+
+    power_loss()
+    start([])
+    sign_in("later", "ann")
+    send_all("later", ["PREVIEW eng", "COMMIT eng"])
+    expect open_lines("later", "card").has("batter Pope status=yet_to_bat")
+    expect send("later", "ADD eng retire Cook next=Poep") == "ERR misfit Poep isn't waiting to bat"
+    expect send("later", "ADD eng retire Cook next=Pope")
+      == "OK id=2 score=0/0 overs=0.1 striker=Pope non_striker=Root"
+  })
+}
+
+test "two spellings of a bowler become one player" {
+  with_server(() => {
+    overs: List<Text> = List.filled(6, "ball Stark 0") + List.filled(5, "ball Lyon 0")
+    begin_with_lineup(
+      "Cook Root Pope",
+      overs + ["ball Lyon 0 caught=Root by=Stark", "ball Starc 4"],
+    )
+    expect send("ann", "RENAME eng Stark Starc")
+      == "OK entries=7 score=4/1 overs=2.1 striker=Cook non_striker=Pope"
+
+    send_all("ann", ["COMMIT eng"])
+    expect shown("card")
+      .has("batter Root runs=0 balls=6 fours=0 sixes=0 status=caught by=Starc bowler=Lyon")
+    expect shown("card").filter(line => line.starts_with("bowler ")) == [
+      "bowler Starc overs=1.1 maidens=1 runs=4 wickets=0 wides=0 no_balls=0",
+      "bowler Lyon overs=1.0 maidens=1 runs=0 wickets=1 wides=0 no_balls=0",
+    ]
+
+    send_all("ann", ["BEGIN eng", "RENAME eng Lyon Starc"])
+    expect send("ann", "COMMIT eng")
+      == "ERR blocked entry 7 doesn't fit: Starc bowled in the previous over"
+  })
+}
+
+test "a ball that arrives after a rename is kept as it was sent, until the next rename" {
+  with_server(() => {
+    begin_with_lineup("Cook Root Pope", ["ball Stark 0"])
+    send_all("ann", ["RENAME eng Stark Starc"])
+    summary = "score=2/0 overs=0.2 striker=Cook non_striker=Root"
+    expect send("bob", "ADD eng ball Stark 2") == "OK id=2 {summary}"
+    expect send("ann", "COMMIT eng")
+      == "ERR blocked entry 2 doesn't fit: Starc's over isn't finished"
+    expect send("ann", "RENAME eng Stark Starc") == "OK entries=1 {summary}"
+    expect send("ann", "COMMIT eng") == "OK revision=3 {summary}"
+  })
+}
+
+test "a rename leaves longer names and the words of the notation alone" {
+  with_server(() => {
+    begin_with_lineup("Cook Cooke Pope", ["ball wide 0 wide", "retire Cooke"])
+    expect send("ann", "RENAME eng Cook Crawley")
+      == "OK entries=0 score=1/0 overs=0.0 striker=Crawley non_striker=Pope"
+    send_all("ann", ["RENAME eng wide Wade", "PREVIEW eng"])
+    expect open_lines("ann", "balls") == [
+      "entry 1 at=0.1 striker=Crawley score=1/0 : ball Wade 0 wide",
+      "entry 2 at=0.0 score=1/0 : retire Cooke",
+    ]
+  })
+}
+
+test "a rename's refusals come in order" {
+  with_server(() => {
+    begin_with_lineup("Cook Root Pope", dots(1))
+    for (who, request, reply) in [
+      ("ann", "RENAME eng Root Root", "ERR bad the two names are the same"),
+      ("reader", "RENAME nope Root Root", "ERR bad the two names are the same"),
+      ("ann", "RENAME eng Root J:Root", "ERR bad a name is 1 to 40 bytes, without = : or ,"),
+      ("ann", "RENAME eng J:Root Root", "ERR bad a name is 1 to 40 bytes, without = : or ,"),
+      ("ann", "RENAME eng Root", "ERR bad usage: RENAME innings OLD NEW"),
+      ("reader", "RENAME eng Root Joe", "ERR denied only a scorer may do that, so send AUTH first"),
+      ("ann", "RENAME nope Root Joe", "ERR missing there's no such innings"),
+      ("bob", "RENAME eng Root Joe", "ERR busy ann has a correction open"),
+      ("bob", "RENAME eng root Joe", "ERR busy ann has a correction open"),
+      ("ann", "RENAME eng root Joe", "ERR missing nobody is called root"),
+      ("ann", "RENAME eng root Root", "ERR missing nobody is called root"),
+      ("ann", "RENAME eng Pope Root", "ERR exists Root is already in the lineup"),
+      ("ann", "ABORT eng", "OK"),
+      ("ann", "RENAME eng Root Joe", "ERR missing no correction is open"),
+    ] {
+      expect send(who, request) == reply
+    }
+  })
+}
+
+test "a renamed lineup is kept through a takeover, and is dropped with its correction" {
+  with_server(() => {
+    begin_with_lineup("Cook Rot Pope", [])
+    send_all("ann", ["RENAME eng Rot Root"])
+    expect score_live("retire Root") == "ERR misfit Root isn't at the crease"
+    expect send("bob", "TAKEOVER eng") == "OK score=0/0 overs=0.0 striker=Cook non_striker=Root"
+    send_all("bob", ["ABORT eng"])
+    expect send("bob", "BEGIN eng") == "OK score=0/0 overs=0.0 striker=Cook non_striker=Rot"
+  })
+}
+
+test "a wicket under the old name that races a rename is renamed, refused or blocks the commit" {
+  with_server(() => {
+    begin_with_lineup("Rot Cook Pope", [])
+    ((rename, commit), add) = simulate(
+      only: [],
+      () => tasks.all(
+        () => (send("ann", "RENAME eng Rot Root"), send("ann", "COMMIT eng")),
+        () => send("bob", "ADD eng ball Starc 0 lbw=Rot"),
+      ),
+    )
+    if rename.starts_with("OK entries=1 ") {
+      expect add.starts_with("OK") and commit.starts_with("OK revision=2 score=0/1 ")
+    } else if add.starts_with("OK") {
+      expect commit == "ERR blocked entry 1 doesn't fit: Root is on strike, not Rot"
+    } else {
+      expect add == "ERR misfit Root is on strike, not Rot" and commit.starts_with("OK revision=1 ")
+    }
+  })
+}
+
 // ## A reply that's lost
 
 test "a scorer who gave up on a slow insertion sees it, and so doesn't send it again" {
@@ -711,6 +865,7 @@ test "a correction that's abandoned leaves readers no trace but a gap in the ids
       ("ann", "COMMIT one", "ERR blocked"),
       ("bob", "TAKEOVER one", "OK"),
       ("bob", "REMOVE one 2", "OK"),
+      ("bob", "RENAME one Root Joe", "OK"),
       ("bob", "ABORT one", "OK"),
     ] {
       before = all_that_is_shown("one")
@@ -757,6 +912,7 @@ test "only a scorer may write, or see a correction" {
       "INSERT eng after=0 swap",
       "AMEND eng 1 swap",
       "REMOVE eng 1",
+      "RENAME eng Root Joe",
       "COMMIT eng",
       "ABORT eng",
       "TAKEOVER eng",

@@ -5,6 +5,7 @@ import ./name { Name }
 import ./notation { parse_event, parse_id, parse_name, parse_number, parse_setup }
 import ./record { max_reason_size, Reason }
 import ./rejection { Rejection }
+import ./renaming { Renaming }
 import ./replay { EntryId }
 import ./setup { Setup }
 import ./view { Section }
@@ -25,6 +26,7 @@ pub type Command =
   | begin
   | undo(revision: Int)
   | correct(Edit)
+  | rename(Renaming)
   | commit(reason: Reason?)
   | abort
   | take_over
@@ -38,6 +40,7 @@ table Verb | usage: Str {
   insert   | "INSERT innings after=ID event"
   amend    | "AMEND innings ID event"
   remove   | "REMOVE innings ID"
+  rename   | "RENAME innings OLD NEW"
   commit   | "COMMIT innings [reason]"
   abort    | "ABORT innings"
   takeover | "TAKEOVER innings"
@@ -90,12 +93,18 @@ fn parse_command(verb: Verb, words: [Str]) -> Command {
       :correct(:insert(parse_id(id), parse_event(words[1..])))
     (:amend, [id, ..]) => :correct(:amend(parse_id(id), parse_event(words[1..])))
     (:remove, [id]) => :correct(:remove(parse_id(id)))
+    (:rename, [from, to]) => :rename(parse_renaming(from, to))
     (:commit, []) => :commit(none)
     (:commit, _) => :commit(parse_reason(words))
     (:abort, []) => :abort
     (:takeover, []) => :take_over
     else => fail misuse(verb)
   }
+}
+
+fn parse_renaming(from: Str, to: Str) -> Renaming {
+  if from == to { fail Rejection.bad_request("the two names are the same") }
+  Renaming { from: parse_name(from), to: parse_name(to) }
 }
 
 fn parse_reason(words: [Str]) -> Reason {

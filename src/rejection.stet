@@ -1,5 +1,6 @@
 // Why a request was rejected. A rejected request changes nothing.
 import ./misfit { Misfit }
+import ./name { Name }
 import ./replay { EntryId }
 
 pub type Rejection =
@@ -17,6 +18,8 @@ pub type Rejection =
   | being_corrected(scorer: Text)
   | no_correction
   | no_such_entry
+  | no_such_player(Name)
+  | in_lineup(Name)
   | blocked(id: EntryId, misfit: Misfit)
   | no_view
   | no_such_page(pages: Int)
@@ -41,6 +44,8 @@ pub fn Rejection.reply(self) -> Text {
     :being_corrected(scorer) => "ERR busy {scorer} has a correction open"
     :no_correction => "ERR missing no correction is open"
     :no_such_entry => "ERR missing the correction has no such entry"
+    :no_such_player(name) => "ERR missing nobody is called {name}"
+    :in_lineup(name) => "ERR exists {name} is already in the lineup"
     :blocked(id, misfit) => "ERR blocked entry {id} doesn't fit: {misfit.explain()}"
     :no_view => "ERR missing no card is open, so send VIEW first"
     :no_such_page(pages) => "ERR missing the pages are 1 to {pages}"

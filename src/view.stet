@@ -46,16 +46,16 @@ pub fn View.of_revision(innings: Name, revision: Revision) -> View {
 
 // The card as it would be if the open correction were committed now.
 pub fn View.of_correction(innings: Name, book: Book) -> View {
-  // **The card that a scorer previews** is the replay of the entries that COMMIT would save.
+  // **The card that a scorer previews** is the replay of what COMMIT would save.
   claim before View.new(_, shown, _) {
-    book.correction is some(open) and identical(shown, replay(book.setup, open.entries))
+    book.correction is some(open) and identical(shown, replay(open.setup(book.setup), open.entries))
   }
 
   claim if succeeds { last View.new returned view and identical(result, view) }
 
   correction = book.open_correction()
   committed = replay(book.setup, book.entries)
-  corrected = replay(book.setup, correction.entries)
+  corrected = replay(correction.setup(book.setup), correction.entries)
   title = "innings={innings} revision={book.revision} correction={correction.scorer}"
     + " added={correction.added}"
   View(title, corrected, changes: report.changes(committed, corrected))
