@@ -132,7 +132,8 @@ test "an undo can bring back more than there's room for, and then has to shrink"
   var book = book_of_wides(5_000)
   book.ids_used += 1
   previous: List<Entry> = [Entry { id: EntryId(5_001), event: :swap }]
-  book.undo("ann", 2, Revision { setup: england, number: 2, entries: [], previous })
+  made = Revision { setup: england, number: 2, entries: [], previous, previous_setup: england }
+  book.undo("ann", 2, made)
   expect book.commit("ann") fails Rejection.too_many_entries(_)
 
   _ = book.correct("ann", :remove(EntryId(1)))

@@ -11,6 +11,7 @@ import ./record { Record }
 import ./rejection { Rejection }
 import ./replay { Entry }
 import ./revision { is_reversed, Revision, still_stands }
+import ./setup { Lineup, Setup }
 
 pub type History { rows: store.Table<(Name, Int), Record> = store.Table() }
 
@@ -47,13 +48,35 @@ spec fn History.entries_before(self, innings: Name, revision: Int, entries: [Ent
   }
 }
 
+// The lineup and the limit of one of a book's revisions.
+pub spec fn History.setup_at(self, innings: Name, book: Book, number: Int) -> Setup {
+  Setup { ..book.setup, lineup: @rewound_lineup(innings, book.setup.lineup, book.revision, number) }
+}
+
+spec fn History.rewound_lineup(
+  self,
+  innings: Name,
+  lineup: Lineup,
+  latest: Int,
+  number: Int,
+) -> Lineup {
+  decreases max(latest - number, 0)
+
+  if latest <= number { return lineup }
+  @rewound_lineup(innings, @lineup_before(innings, latest, lineup), latest - 1, number)
+}
+
+spec fn History.lineup_before(self, innings: Name, revision: Int, lineup: Lineup) -> Lineup {
+  @record(innings, revision)?.former_lineup else lineup
+}
+
 // **In every revision,** each entry fits, and no two share an id. Each record is of a revision that
 // has one before it.
 pub spec fn History.is_valid(self, innings: Name, book: Book) -> Bool {
   0 <= book.earlier_revisions <= book.revision and every number: Int {
     entries = @entries_at(innings, book, number)
     (if book.has_revision(number) {
-      all_fit(book.setup, entries)
+      all_fit(@setup_at(innings, book, number), entries)
         and entries.size <= max_entries
         and are_unique(entries, book.ids_used)
     })
@@ -71,6 +94,7 @@ pub spec fn History.extends(self, before: History, innings: Name, was: Book, now
     (if was.has_revision(number) {
       now.has_revision(number)
         and @entries_at(innings, now, number) == before.entries_at(innings, was, number)
+        and @setup_at(innings, now, number) == before.setup_at(innings, was, number)
     })
       and if now.is_commit_of(was) and number == now.revision {
         before.record(innings, number) is none and @record(innings, number) is not none
@@ -87,11 +111,13 @@ pub fn History.add(edit self, innings: Name, revision: Int, take record: Record)
       every number: Int {
         if other != innings or book.revision < revision {
           @entries_at(other, book, number) == (old self).entries_at(other, book, number)
+            and @setup_at(other, book, number) == (old self).setup_at(other, book, number)
         }
       }
     }
   } by {
     later_records_are_ignored(old self, self, other, book.entries, book.revision, number)
+    later_lineups_are_ignored(old self, self, other, book.setup.lineup, book.revision, number)
   }
 
   @rows.insert((innings, revision), record)
@@ -105,7 +131,7 @@ pub fn History.lines_after(self, innings: Name, revision: Int, limit: Size) -> L
   later.limit(limit).map(row => row.read(record => record.line(row.key().1)))
 }
 
-// Works back from the book's committed entries.
+// Works back from the book's committed lineup and entries.
 pub fn History.revision(self, innings: Name, book: Book, number: Int) -> Revision {
   claim succeeds == book.has_revision(number)
   claim if succeeds { @gives(innings, book, result) and result.number == number }
@@ -115,19 +141,25 @@ pub fn History.revision(self, innings: Name, book: Book, number: Int) -> Revisio
     fail Rejection.no_such_revision(earliest, book.revision)
   }
 
-  var past = boxed(book.entries)
+  var lineup: Lineup = book.setup.lineup, past = boxed(book.entries)
   for earlier in reverse number..book.revision {
     invariant @rewound(innings, contents(past), earlier, number)
       == @entries_at(innings, book, number)
     invariant @rewound(innings, contents(past), earlier, number - 1)
       == @entries_at(innings, book, number - 1)
+    invariant @rewound_lineup(innings, lineup, earlier, number)
+      == @setup_at(innings, book, number).lineup
+    invariant @rewound_lineup(innings, lineup, earlier, number - 1)
+      == @setup_at(innings, book, number - 1).lineup
 
-    @revert(innings, earlier + 1, edit past)
+    @revert(innings, earlier + 1, edit lineup, edit past)
   }
 
+  setup = Setup { ..book.setup, lineup }
   entries = unboxed(past)
-  if number > earliest { @revert(innings, number, edit past) }
-  Revision { setup: book.setup, number, entries, previous: unboxed(past) }
+  if number > earliest { @revert(innings, number, edit lineup, edit past) }
+  previous_setup = Setup { ..book.setup, lineup }
+  Revision { setup, number, entries, previous: unboxed(past), previous_setup }
 }
 
 // Whether this is the book's revision of that number.
@@ -138,9 +170,10 @@ pub spec fn History.gives(self, innings: Name, book: Book, revision: Revision) -
     revision.number
   }
 
-  revision.setup == book.setup
+  revision.setup == @setup_at(innings, book, revision.number)
     and revision.entries == @entries_at(innings, book, revision.number)
     and revision.previous == @entries_at(innings, book, previous)
+    and revision.previous_setup == @setup_at(innings, book, previous)
 }
 
 // Whether a recorded correction made that revision, and what it changed is still as it left it.
@@ -161,10 +194,21 @@ pub spec fn History.is_undone(self, innings: Name, was: Book, number: Int, now: 
     and if number == was.revision { open.entries == before }
 }
 
-// Turns a revision's entries into those of the one before.
-fn History.revert(self, innings: Name, revision: Int, edit entries: List<Box<Entry>>) {
+// Turns a revision's lineup and entries into those of the one before.
+fn History.revert(
+  self,
+  innings: Name,
+  revision: Int,
+  edit lineup: Lineup,
+  edit entries: List<Box<Entry>>,
+) {
   claim contents(entries) == @entries_before(innings, revision, contents(old entries))
+  claim lineup == @lineup_before(innings, revision, old lineup)
 
-  found = @rows.read((innings, revision), record => difference.revert(edit entries, record.changes))
+  found = @rows.read((innings, revision), record => {
+    if record.former_lineup is some(former) { lineup = former }
+    difference.revert(edit entries, record.changes)
+  })
+
   if found is none { _ = entries.remove(entries.size - 1) }
 }

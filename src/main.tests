@@ -760,6 +760,25 @@ test "a renamed lineup is kept through a takeover, and is dropped with its corre
   })
 }
 
+test "an earlier card keeps its spellings, and a rename's changes are those that were previewed" {
+  with_server(() => {
+    begin_with_root_misspelt()
+    send_all("bob", ["VIEW eng"])
+    send_all("ann", ["RENAME eng Rot Root", "PREVIEW eng", "COMMIT eng"])
+    send_all("ann", ["BEGIN eng", "RENAME eng Pope Brook", "COMMIT eng"])
+    send_all("reader", ["VIEW eng revision=4"])
+    for section in ["card", "overs", "balls", "flags"] {
+      expect open_lines("reader", section) == open_lines("bob", section)
+    }
+
+    send_all("reader", ["VIEW eng revision=5"])
+    changes = open_lines("reader", "changes")
+    expect changes == open_lines("ann", "changes")
+    expect changes.has("- partnership 1 batters=Cook,Rot runs=5 balls=3")
+    expect changes.has("+ partnership 1 batters=Cook,Root runs=5 balls=3")
+  })
+}
+
 test "a wicket under the old name that races a rename is renamed, refused or blocks the commit" {
   with_server(() => {
     begin_with_lineup("Rot Cook Pope", [])

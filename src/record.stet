@@ -2,7 +2,7 @@
 import ./book { Book }
 import ./difference { Change }
 import ./replay { Entry, replay }
-import ./setup { Setup }
+import ./setup { Lineup, Setup }
 
 pub const max_reason_size = 200
 
@@ -17,6 +17,7 @@ pub data Record {
   was: Total,
   now: Total,
   changes: List<Change>,
+  former_lineup: Lineup? = none,  // none unless it changed the lineup
 }
 
 // The record of the commit that made `now` from `was`.
@@ -28,6 +29,7 @@ pub fn Record.new(was: Book, now: Book, scorer: Str, reason: Reason?) -> Record 
     was: total_of(was.setup, was.entries),
     now: total_of(now.setup, now.entries),
     changes: difference.between(was.entries, now.entries),
+    former_lineup: if now.setup.lineup == was.setup.lineup { none } else { was.setup.lineup },
   }
 }
 

@@ -12,6 +12,7 @@ pub data Revision {
   number: Int,
   entries: List<Entry>,
   previous: List<Entry>,  // those of the revision before, or the same again for the earliest
+  previous_setup: Setup,  // likewise
 }
 
 // Whether each entry that a correction inserted, amended or removed is still as it left it.

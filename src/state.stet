@@ -72,8 +72,8 @@ spec fn State.follows(self, before: State) -> Bool {
   }
 }
 
-// **The past never changes.** Each revision keeps its entries, and each record stays as it is. A
-// commit adds one, for the revision that it makes, and nothing else does.
+// **The past never changes.** Each revision keeps its lineup and entries, and each record stays as
+// it is. A commit adds one, for the revision that it makes, and nothing else does.
 pub spec fn State.keeps_the_past(self, before: State) -> Bool {
   every innings: Name {
     every was: Book {

@@ -98,6 +98,17 @@ test "a reason that was saved with a line separator stays in the history" {
   expect state.history_after("eng", 0, 1)[0].ends_with(" : a\u{2028}b")
 }
 
+test "a record holds the lineup only if that changed" (socket: net.ConnId) {
+  var state = State {}, client = Client(socket)
+  state.create("eng", england)
+  for line in ["BEGIN eng", "RENAME eng Root Joe", "RENAME eng Joe Root"] {
+    expect send(edit state, edit client, line).starts_with("OK")
+  }
+
+  was = state.book("eng")
+  expect Record(was, state.commit("eng", "ann", none), "ann", none).former_lineup is none
+}
+
 fn steps_to_add_and_view(socket: net.ConnId, corrections: Int) -> Int {
   var state = State {}, client = Client(socket)
   state.create("eng", england)

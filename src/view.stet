@@ -38,7 +38,7 @@ pub fn View.of_revision(innings: Name, revision: Revision) -> View {
   claim before View.new(_, shown, _) { identical(shown, replay(revision.setup, revision.entries)) }
   claim last View.new returned view and identical(result, view)
 
-  previous = replay(revision.setup, revision.previous)
+  previous = replay(revision.previous_setup, revision.previous)
   card = replay(revision.setup, revision.entries)
   title = "innings={innings} revision={revision.number}"
   View(title, card, changes: report.changes(previous, card))

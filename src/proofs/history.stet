@@ -32,6 +32,31 @@ proof fn later_records_are_ignored(
   }
 }
 
+proof fn later_lineups_are_ignored(
+  was: History,
+  now: History,
+  innings: Name,
+  lineup: Lineup,
+  latest: Int,
+  number: Int,
+) {
+  require every revision: Int {
+    if revision <= latest {
+      now.record(innings, revision) == was.record(innings, revision)
+    }
+  }
+
+  decreases max(latest - number, 0)
+
+  claim now.rewound_lineup(innings, lineup, latest, number)
+    == was.rewound_lineup(innings, lineup, latest, number)
+
+  if latest > number {
+    spec former = was.lineup_before(innings, latest, lineup)
+    later_lineups_are_ignored(was, now, innings, former, latest - 1, number)
+  }
+}
+
 // Any change but a commit leaves the records alone.
 pub proof fn a_change_extends_the_history(history: History, innings: Name, was: Book, now: Book) {
   require was.is_valid() and history.is_valid(innings, was)
