@@ -211,7 +211,9 @@ pub fn Book.undo(edit self, scorer: Str, number: Int, made: Revision?) {
 
   if @correction is some(open) { fail Rejection.being_corrected(open.scorer) }
   revision = made else fail Rejection.no_such_record(number)
-  @correction = Correction { scorer, entries: revision.undone_in(@entries), undoes: number }
+  entries = revision.undone_in(@entries)
+  lineup = revision.lineup_undone_in(@setup.lineup)
+  @correction = Correction { scorer, entries, undoes: number, lineup }
 }
 
 // Returns the id of the entry that was inserted, amended or removed.

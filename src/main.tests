@@ -779,6 +779,60 @@ test "an earlier card keeps its spellings, and a rename's changes are those that
   })
 }
 
+test "undoing a rename gives the card before it, and that can be undone in turn" {
+  with_server(() => {
+    begin_with_root_misspelt()
+    misspelt = shown("card") + shown("balls")
+    send_all("ann", ["RENAME eng Rot Root", "COMMIT eng"])
+    renamed = shown("card") + shown("balls")
+    send_all("ann", ["UNDO eng 5", "COMMIT eng"])
+    expect shown("card") + shown("balls") == misspelt
+    expect send("ann", "UNDO eng 5") == "ERR moved entry 2 has changed since"
+    send_all("ann", ["UNDO eng 6", "COMMIT eng"])
+    expect shown("card") + shown("balls") == renamed
+  })
+}
+
+test "undoing a rename keeps a later one of another batter, and a later entry as it was sent" {
+  with_server(() => {
+    begin_with_lineup("Rot Cok Pope", [])
+    send_all("ann", ["RENAME eng Rot Root", "COMMIT eng", "ADD eng ball Starc 0 faced=Root"])
+    send_all("ann", ["BEGIN eng", "RENAME eng Cok Cook", "COMMIT eng"])
+    summary = "score=0/0 overs=0.1 striker=Rot non_striker=Cook"
+    expect send("ann", "UNDO eng 1") == "OK {summary} misfits=1"
+    expect send("ann", "RENAME eng Root Rot") == "OK entries=1 {summary}"
+    expect send("ann", "COMMIT eng") == "OK revision=4 {summary}"
+  })
+}
+
+test "a rename can't be undone once that batter has another name, or another has the former one" {
+  later = each("RENAME eng Root Joe", "RENAME eng Root Rot", "RENAME eng Pope Rot")
+  with_server(() => {
+    begin_with_lineup("Cook Rot Pope", [])
+    send_all("ann", ["RENAME eng Rot Root", "COMMIT eng", "BEGIN eng", later, "COMMIT eng"])
+    expect send("ann", "UNDO eng 1") == "ERR moved the lineup has changed since"
+    send_all("ann", ["UNDO eng 2", "COMMIT eng", "UNDO eng 1"])
+  })
+}
+
+test "whatever fails, a rename is committed with its lineup and its history, or stays open" {
+  with_server(() => {
+    begin_with_lineup("Rot Cook Pope", ["ball Starc 0 faced=Rot"])
+    send_all("ann", ["RENAME eng Rot Root"])
+    reply = simulate(() => send("ann", "COMMIT eng"))
+
+    sign_in("later", "ann")
+    misspelt = "revision=1 score=0/0 overs=0.1 striker=Rot non_striker=Cook"
+    if committed("later") == misspelt {
+      expect not reply.starts_with("OK")
+      send_all("later", ["COMMIT eng"])
+    }
+
+    expect committed("reader") == "revision=2 score=0/0 overs=0.1 striker=Root non_striker=Cook"
+    expect send("reader", "VIEW eng revision=1") == "OK innings=eng {misspelt}"
+  })
+}
+
 test "a wicket under the old name that races a rename is renamed, refused or blocks the commit" {
   with_server(() => {
     begin_with_lineup("Rot Cook Pope", [])

@@ -26,6 +26,7 @@ pub type Rejection =
   | no_such_revision(earliest: Int, latest: Int)
   | no_such_record(revision: Int)
   | changed_since(id: EntryId)
+  | lineup_changed_since
 
 // The line that the client gets: "ERR", a word for programs, and an explanation for people.
 pub fn Rejection.reply(self) -> Text {
@@ -52,6 +53,7 @@ pub fn Rejection.reply(self) -> Text {
     :no_such_revision(earliest, latest) => "ERR missing the revisions are {earliest} to {latest}"
     :no_such_record(revision) => "ERR missing no recorded correction made revision {revision}"
     :changed_since(id) => "ERR moved entry {id} has changed since"
+    :lineup_changed_since => "ERR moved the lineup has changed since"
   }
 }
 

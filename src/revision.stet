@@ -3,9 +3,10 @@ part proofs/revision
 
 import ./book { agree_on_order, are_unique }
 import ./event { Event }
+import ./name { Name }
 import ./rejection { Rejection }
 import ./replay { Entry, EntryId }
-import ./setup { Setup }
+import ./setup { Lineup, Setup }
 
 pub data Revision {
   setup: Setup,
@@ -206,4 +207,21 @@ fn events_by_id(entries: [Entry]) -> Map<EntryId, Event> {
   }
 
   Map.of(entries, entry => (entry.id, entry.event))
+}
+
+// ## The lineup
+
+// Returns the latest lineup, with the former name at each place that this revision changed.
+pub fn Revision.lineup_undone_in(self, latest: Lineup) -> Lineup {
+  require @previous_setup.lineup.size == latest.size and @setup.lineup.size == latest.size
+
+  var names = List<Name>()
+  for at, name in latest {
+    before = @previous_setup.lineup[at]
+    after = @setup.lineup[at]
+    if before != after and name != after { fail Rejection.lineup_changed_since }
+    names.push(if before != after { before } else { name })
+  }
+
+  Lineup.of(names) else fail Rejection.lineup_changed_since  // Another batter has a former name.
 }
