@@ -2,6 +2,7 @@
 import ./book { Book }
 import ./event { Event }
 import ./notation
+import ./replay { Entry }
 import ./setup { Setup }
 
 pub const england = Setup { lineup: ["Cook", "Root", "Pope", "Stokes"] }
@@ -16,4 +17,17 @@ pub fn book_of(events: List<Text>) -> Book {
   var book = Book(england)
   for text in events { _ = book.add(event(text)) }
   book
+}
+
+// The models' way to rename, which is on an event's text. So `from` can't be a word of the
+// notation.
+pub fn respelt(entries: [Entry], from: Str, to: Str) -> List<Entry> {
+  entries.map(entry => {
+    var text = "{notation.format_event(entry.event)} "
+    for (left, right) in [(" ", " "), ("=", " "), ("=", ":")] {
+      text = text.replace("{left}{from}{right}", "{left}{to}{right}")
+    }
+
+    Entry { ..entry, event: event(text) }
+  })
 }

@@ -3,8 +3,9 @@
 import random
 import ./commands
 import ./event { Event }
-import ./helpers { england }
+import ./helpers { england, respelt }
 import ./protocol { Command }
+import ./renaming { Renaming }
 import ./replay { EntryId }
 import ./state { State }
 import ./view { Section, View }
@@ -12,13 +13,15 @@ import ./view { Section, View }
 // ## The model
 
 // A revision as it was seen when it was the latest.
-data Snapshot { entries: List<Entry>, pages: List<Text>, line: Text? }
+data Snapshot { lineup: List<Name>, entries: List<Entry>, pages: List<Text>, line: Text? }
 
-data Draft { entries: List<Entry>, undoes: Int? }
+data Draft { lineup: List<Name>, entries: List<Entry>, undoes: Int? }
 
 data Model { past: List<Snapshot> = [], draft: Draft? = none, ids_used: Int = 0 }
 
 fn Model.committed(self) -> List<Entry> { @past[@past.size - 1].entries }
+
+fn Model.lineup(self) -> List<Name> { @past[@past.size - 1].lineup }
 
 fn event_of(entries: [Entry], id: EntryId) -> Event? {
   entries.first_where(entry => entry.id == id)?.event
@@ -60,6 +63,19 @@ fn Model.undone(self, revision: Int) -> List<Entry> {
   now
 }
 
+fn Model.undone_lineup(self, revision: Int) -> List<Name> {
+  var now = @lineup()
+  for place, given in @past[revision].lineup {
+    former = @past[revision - 1].lineup[place]
+    if former == given { continue }
+    if now[place] != given { fail Rejection.lineup_changed_since }
+    now[place] = former
+  }
+
+  if Set.of(now).size < now.size { fail Rejection.lineup_changed_since }
+  now
+}
+
 // ## Random commands
 
 fn pages(view: View) -> List<Text> {
@@ -79,7 +95,8 @@ fn run(edit state: State, command: Command) { _ = commands.run(edit state, "ann"
 
 // There are few enough that an entry is often amended back to what it was.
 fn random_event(edit rng: random.Rng) -> Event {
-  helpers.event(["ball Starc 0 wide", "ball Starc 1 no_ball", "check runs=3"][rng.below(3)])
+  texts = ["ball Starc 0 wide", "ball Starc 1 no_ball", "check runs=3", "check striker=Root"]
+  helpers.event(texts[rng.below(texts.size)])
 }
 
 fn add(edit state: State, edit model: Model, added: Event) {
@@ -88,15 +105,42 @@ fn add(edit state: State, edit model: Model, added: Event) {
   entry = Entry { id: EntryId(model.ids_used), event: added }
   if edit model.draft is some(draft) { draft.entries.push(entry) }
   entries = model.committed() + [entry]
-  model.past.push(Snapshot { entries, pages: latest_pages(state), line: none })
+  model.past.push(Snapshot {
+    lineup: model.lineup(),
+    entries,
+    pages: latest_pages(state),
+    line: none,
+  })
+}
+
+fn begin_unless_open(edit state: State, edit model: Model) {
+  if model.draft is not none { return }
+  run(edit state, :begin)
+  model.draft = Draft { lineup: model.lineup(), entries: model.committed(), undoes: none }
+}
+
+fn rename_at_random(edit rng: random.Rng, edit state: State, edit model: Model) {
+  begin_unless_open(edit state, edit model)
+  edit draft = model.draft else panic("it has just begun")
+  var names: List<Name> = ["Cook", "Root", "Rot", "Joe"]
+  rng.shuffle(edit names)
+  (from, to) = (names[0], names[1])
+  command = Command.rename(Renaming { from, to })
+  entries = respelt(draft.entries, from, to)
+  if entries == draft.entries and not draft.lineup.has(from) {
+    expect run(edit state, command) fails refusal and refusal == :no_such_player(from)
+  } else if draft.lineup.has(from) and draft.lineup.has(to) {
+    expect run(edit state, command) fails refusal and refusal == :in_lineup(to)
+  } else {
+    reply = commands.run(edit state, "ann", "eng", command)
+    expect reply.starts_with("OK entries={amended(draft.entries, entries).size} ")
+    draft.entries = entries
+    if draft.lineup.find(from) is some(place) { draft.lineup[place] = to }
+  }
 }
 
 fn correct_at_random(edit rng: random.Rng, edit state: State, edit model: Model) {
-  if model.draft is none {
-    run(edit state, :begin)
-    model.draft = Draft { entries: model.committed(), undoes: none }
-  }
-
+  begin_unless_open(edit state, edit model)
   edit draft = model.draft else panic("it has just begun")
   at = rng.below(draft.entries.size + 1)
   drawn = random_event(edit rng)
@@ -113,7 +157,7 @@ fn correct_at_random(edit rng: random.Rng, edit state: State, edit model: Model)
 }
 
 fn commit(edit state: State, edit model: Model) {
-  Draft { entries, undoes } = model.draft.take() else return
+  Draft { lineup, entries, undoes } = model.draft.take() else return
   before = model.committed()
   was = latest_score(state)
   run(edit state, :commit(none))
@@ -121,29 +165,31 @@ fn commit(edit state: State, edit model: Model) {
     + " inserted={only_in(entries, before).size} amended={amended(before, entries).size}"
     + " removed={only_in(before, entries).size} was={was} now={latest_score(state)}"
     + (undoes.map(revision => " undoes={revision}") else "")
-  model.past.push(Snapshot { entries, pages: latest_pages(state), line })
+  model.past.push(Snapshot { lineup, entries, pages: latest_pages(state), line })
 }
 
 fn undo(edit state: State, edit model: Model, revision: Int) {
-  entries = model.undone(revision) catch expected {
+  (entries, lineup) = (model.undone(revision), model.undone_lineup(revision)) catch expected {
     expect run(edit state, :undo(revision)) fails refusal and refusal == expected
     return
   }
 
   run(edit state, :undo(revision))
-  model.draft = Draft { entries, undoes: revision }
+  model.draft = Draft { lineup, entries, undoes: revision }
 }
 
 fn play_at_random(seed: u64) -> (State, Model) {
   var rng = random.new(seed), state = State()
   state.create("eng", england)
-  var model = Model { past: [Snapshot { entries: [], pages: latest_pages(state), line: none }] }
-  for _ in 0..80 {
-    match rng.below(12) {
+  empty = Snapshot { lineup: england.lineup, entries: [], pages: latest_pages(state), line: none }
+  var model = Model { past: [empty] }
+  for _ in 0..95 {
+    match rng.below(14) {
       0 | 1 => add(edit state, edit model, random_event(edit rng))
       2..=4 => correct_at_random(edit rng, edit state, edit model)
       5..=7 => commit(edit state, edit model)
       8 => if model.draft.take() is not none { run(edit state, :abort) }
+      9 | 10 => rename_at_random(edit rng, edit state, edit model)
       else => undo(edit state, edit model, rng.below(model.past.size + 1))
     }
 
@@ -160,6 +206,8 @@ test "every revision shows what it did as the latest, and each commit has its li
   expect state.history_after("eng", 0, 100) == model.past.filter_map(snapshot => snapshot.line)
   for number, snapshot in model.past {
     revision = state.revision("eng", number)
+    expect revision.setup.lineup == snapshot.lineup
+    expect revision.previous_setup.lineup == model.past[max(number - 1, 0)].lineup
     expect revision.entries == snapshot.entries
     expect revision.previous == model.past[max(number - 1, 0)].entries
     expect pages(View.of_revision("eng", revision)) == snapshot.pages
@@ -170,10 +218,13 @@ test "undoing the latest correction gives the entries of the revision before it"
   var (state, model) = play_at_random(seed)
   var rng = random.new(seed)
   before = model.committed()
+  lineup = model.lineup()
   for _ in 0..=rng.below(8) { correct_at_random(edit rng, edit state, edit model) }
+  for _ in 0..rng.below(5) { rename_at_random(edit rng, edit state, edit model) }
   commit(edit state, edit model)
 
   run(edit state, :undo(model.past.size - 1))
   run(edit state, :commit(none))
   expect state.book("eng").entries == before
+  expect state.book("eng").setup.lineup == lineup
 }

@@ -5,7 +5,9 @@ import ./batting { Batting }
 import ./book { Book }
 import ./bowling { Bowling }
 import ./event { Ball, Dismissal, Event, Kind, Retirement, Wicket }
+import ./helpers { respelt }
 import ./name { Name }
+import ./renaming { Renaming }
 import ./replay { Card, Entry, EntryId, replay }
 import ./report { Row }
 import ./setup { Setup }
@@ -406,5 +408,56 @@ test "a fair seventh ball gives the same card and overs as an uncounted sixth" (
       expect card_and_overs(book.setup, events + [:ball(seventh)])
         == card_and_overs(book.setup, corrected)
     }
+  }
+}
+
+// ## Renaming
+
+// Returns a book with a correction open, whose entries needn't fit.
+fn correcting_at_random(edit rng: random.Rng) -> Book {
+  var book = Book(Setup { lineup: batters, over_limit: pick(edit rng, [4, 20]) }), lists = Lists {}
+  for _ in 0..4 {
+    for _ in 0..10 { add_at_random(edit rng, edit book, edit lists) }
+    seen = Event.check([:striker(pick(edit rng, batters)), :batter(pick(edit rng, batters), 0)])
+    lists.committed.push(Entry { id: book.add(seen), event: seen })
+    lists.ids_used += 1
+  }
+
+  for _ in 0..=rng.below(3) { correct_at_random(edit rng, edit book, edit lists) }
+  book
+}
+
+fn previewed(book: Book) -> Text {
+  view = View.of_correction("eng", book)
+  sections: List<Section> = [:card, :overs, :balls, :flags]
+  sections.map(section => view.page(section, 1)).join("\n")
+}
+
+test "renaming to a name that isn't in use changes nothing else on any page" (seed: u64) {
+  var rng = random.new(seed)
+  var book = correcting_at_random(edit rng)
+  before = previewed(book)
+  from = pick(edit rng, (batters + bowlers).filter(name => before.contains(name)))
+  _ = book.rename("ann", Renaming { from, to: "Joe" })
+  expect previewed(book) == before.replace(from, "Joe")
+}
+
+test "a renamed book agrees with the model, even if two players have become one" (seed: u64) {
+  var rng = random.new(seed)
+  var book = correcting_at_random(edit rng)
+  before = previewed(book)
+  from = pick(edit rng, (batters + bowlers).filter(name => before.contains(name)))
+  to = pick(edit rng, bowlers.filter(name => name != from))
+  draft = respelt(book.corrected_entries(), from, to)
+  setup = Setup { ..book.setup, lineup: batters.map(name => if name == from { to } else { name }) }
+  _ = book.rename("ann", Renaming { from, to })
+  expect book.corrected_entries() == draft and not previewed(book).contains(from)
+
+  model = play(setup, draft)
+  if model.first_misfit is some(expected) {
+    expect book.commit("ann") fails :blocked(id, _) and id == expected
+  } else {
+    book.commit("ann")
+    expect_same_figures(replay(book.setup, book.entries), model)
   }
 }
