@@ -1,6 +1,6 @@
 // Runs the built server on real sockets, with the longest innings that it allows. Many readers page
 // through that while a correction is committed, and then the server is killed and started again.
-// The correction is then found in the history, and undone.
+// The correction is then found in the history, and undone. Last, a player is renamed throughout.
 //
 // It starts in an empty folder, with the program's path in PROGRAM and a free port in PORT.
 import exec
@@ -28,6 +28,7 @@ fn main() {
   })
 
   look_back_and_undo(port)
+  rename_and_undo(port)
 
   if exec.stop(second, :term, 10s) is not :exited(0) { panic("the server didn't stop cleanly") }
 }
@@ -78,6 +79,24 @@ fn look_back_and_undo(port: net.Port) {
     ask(edit scorer, "AUTH {token}", "OK")
     ask(edit scorer, "UNDO eng 5001", "OK score=5000/0 overs=833.2")
     ask(edit scorer, "COMMIT eng", "OK revision=5002 score=5000/0 overs=833.2")
+  })
+}
+
+fn rename_and_undo(port: net.Port) {
+  with_connection(port, scorer => {
+    before = "score=5000/0 overs=833.2 striker=Root non_striker=Cook"
+    after = before.replace("Root", "Joe")
+    ask(edit scorer, "AUTH {token}", "OK")
+    ask(edit scorer, "BEGIN eng", "OK {before}")
+    ask(edit scorer, "RENAME eng Root Joe", "OK entries=0 {after}")
+    ask(edit scorer, "RENAME eng Starc {"S".repeat(40)}", "OK entries=2502 {after}")
+    ask(edit scorer, "RENAME eng Lyon {"L".repeat(40)}", "OK entries=2498 {after}")
+    ask(edit scorer, "PREVIEW eng", "OK innings=eng revision=5002 correction=ann added=0 {after}")
+    ask(edit scorer, "COMMIT eng", "OK revision=5003 {after}")
+    ask(edit scorer, "VIEW eng revision=5002", "OK innings=eng revision=5002 {before}")
+    ask(edit scorer, "VIEW eng revision=5003", "OK innings=eng revision=5003 {after}")
+    ask(edit scorer, "UNDO eng 5003", "OK {before}")
+    ask(edit scorer, "COMMIT eng", "OK revision=5004 {before}")
   })
 }
 
