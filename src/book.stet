@@ -264,6 +264,10 @@ pub fn Book.rename(edit self, scorer: Str, renaming: Renaming) -> Int {
   // **A rename replaces that name,** and nothing else.
   claim if succeeds { @is_renamed(old self, renaming) }
   claim succeeds == (old self).can_rename(scorer, renaming)
+
+  // **Nobody in the correction has the old name** afterwards.
+  claim if succeeds { not @correction_names(renaming.from) }
+
   claim every entry in old @entries {
     if is_kept(old self, entry) and not entry.event.names(renaming.from) { is_kept(self, entry) }
   }

@@ -116,7 +116,7 @@ spec fn was_done(command: Command, scorer: Str, was: Book, now: Book) -> Bool {
     :begin => now.is_corrected_by(scorer) and now.correction?.entries == was.entries
     :undo(revision) => now.is_corrected_by(scorer) and now.correction?.undoes == revision
     :correct(change) => now.is_edited(was, change, change.target() else new_id)
-    :rename(renaming) => now.is_renamed(was, renaming)
+    :rename(renaming) => now.is_renamed(was, renaming) and not now.correction_names(renaming.from)
     :commit(_) => now.has_committed(was)
     :abort => now.correction is none
     :take_over => now.is_corrected_by(scorer) and now.correction?.entries == was.correction?.entries
@@ -125,6 +125,8 @@ spec fn was_done(command: Command, scorer: Str, was: Book, now: Book) -> Bool {
   uses_an_id = command is :add(_, _) | :correct(:insert(_, _))
   has_its_effect
     and (command is :commit(_) or now.setup == was.setup)
+    and (command is :undo(_) | :rename(_) | :abort
+      or now.corrected_lineup() == was.corrected_lineup())
     and now.revision - now.earlier_revisions == was.revision - was.earlier_revisions
     and now.ids_used == was.ids_used + (if uses_an_id { 1 } else { 0 })
     and if command is :add(_, _) | :commit(_) {
@@ -134,8 +136,8 @@ spec fn was_done(command: Command, scorer: Str, was: Book, now: Book) -> Bool {
     }
 }
 
-// **Undoing the latest revision, and committing,** gives the entries of the one before it, and
-// neither is refused. Nothing calls this code.
+// **Undoing the latest revision, and committing,** gives the lineup and entries of the one before
+// it, and neither is refused. Nothing calls this code.
 pub fn an_undo_restores_the_revision_before(
   edit state: State,
   scorer: Str,
@@ -150,6 +152,7 @@ pub fn an_undo_restores_the_revision_before(
   }
 
   spec before = state.history.entries_at(innings, was, was.revision - 1)
+  spec setup = state.history.setup_at(innings, was, was.revision - 1)
   now = {
     _ = run(edit state, scorer, innings, :undo(was.revision))
     _ = state.book(innings)  // What's claimed of each command is in terms of the book between them.
@@ -159,7 +162,7 @@ pub fn an_undo_restores_the_revision_before(
     return proof_only(false)
   }
 
-  proof_only(now.entries == before)
+  proof_only(now.entries == before and now.setup == setup)
 }
 
 // This stops a ball from being added twice, by a retry or by two scorers who both saw it.

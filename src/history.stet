@@ -10,7 +10,7 @@ import ./name { Name }
 import ./record { Record }
 import ./rejection { Rejection }
 import ./replay { Entry }
-import ./revision { is_reversed, Revision, still_stands }
+import ./revision { is_lineup_reversed, is_reversed, lineup_still_stands, Revision, still_stands }
 import ./setup { Lineup, Setup }
 
 pub type History { rows: store.Table<(Name, Int), Record> = store.Table() }
@@ -184,14 +184,22 @@ pub spec fn History.can_undo(self, innings: Name, book: Book, number: Int) -> Bo
       @entries_at(innings, book, number),
       book.entries,
     )
+    and lineup_still_stands(
+      @setup_at(innings, book, number - 1).lineup,
+      @setup_at(innings, book, number).lineup,
+      book.setup.lineup,
+    )
 }
 
 // Whether `now` has a correction open that reverses the one that made that revision of `was`.
 pub spec fn History.is_undone(self, innings: Name, was: Book, number: Int, now: Book) -> Bool {
   before = @entries_at(innings, was, number - 1)
+  former = @setup_at(innings, was, number - 1).lineup
+  given = @setup_at(innings, was, number).lineup
   now.correction is some(open)
     and is_reversed(before, @entries_at(innings, was, number), was.entries, open.entries)
-    and if number == was.revision { open.entries == before }
+    and is_lineup_reversed(former, given, was.setup.lineup, now.corrected_lineup())
+    and if number == was.revision { open.entries == before and now.corrected_lineup() == former }
 }
 
 // Turns a revision's lineup and entries into those of the one before.

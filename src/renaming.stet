@@ -8,10 +8,17 @@ pub data Renaming { from: Name, to: Name } where from != to
 
 // Returns none if both names are in it.
 pub fn Renaming.lineup(self, lineup: Lineup) -> Lineup? {
+  claim (result is none) == (lineup.has(@from) and lineup.has(@to))
+  claim if result is some(renamed) { not renamed.has(@from) }
+
   Lineup.of(lineup.map(name => @name(name)))
 }
 
 pub fn Renaming.event(self, event: Event) -> Event {
+  // **No mention of the old name is missed,** and an event without one is left alone.
+  claim not result.names(@from)
+  claim (result == event) == not event.names(@from)
+
   match event {
     :ball(ball) => :ball(@ball(ball))
     :retire(retirement) => :retire(@retirement(retirement))

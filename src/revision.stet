@@ -211,9 +211,41 @@ fn events_by_id(entries: [Entry]) -> Map<EntryId, Event> {
 
 // ## The lineup
 
+// Whether each name that a correction changed is still as it left it, and nobody else has the
+// former.
+pub spec fn lineup_still_stands(before: Lineup, after: Lineup, latest: Lineup) -> Bool {
+  every at, former in before {
+    if after.get(at) != former {
+      latest.get(at) == after.get(at) and every other, name in latest {
+        if before.get(other) == after.get(other) { name != former }
+      }
+    }
+  }
+}
+
+// Whether `undone` has the names that a correction changed as they were, and the rest as in
+// `latest`.
+pub spec fn is_lineup_reversed(
+  before: Lineup,
+  after: Lineup,
+  latest: Lineup,
+  undone: Lineup,
+) -> Bool {
+  undone.size == latest.size and every at, name in undone {
+    name == if before.get(at) != after.get(at) { before.get(at) } else { latest.get(at) }
+  }
+}
+
 // Returns the latest lineup, with the former name at each place that this revision changed.
 pub fn Revision.lineup_undone_in(self, latest: Lineup) -> Lineup {
   require @previous_setup.lineup.size == latest.size and @setup.lineup.size == latest.size
+
+  claim succeeds == lineup_still_stands(@previous_setup.lineup, @setup.lineup, latest)
+  claim if succeeds {
+    is_lineup_reversed(@previous_setup.lineup, @setup.lineup, latest, result)
+  }
+
+  claim if latest == @setup.lineup { succeeds and result == @previous_setup.lineup }
 
   var names = List<Name>()
   for at, name in latest {
