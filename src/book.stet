@@ -4,8 +4,8 @@ import ./event { Event }
 import ./laws { all_fit, position_after }
 import ./name { Name }
 import ./rejection { Rejection }
-import ./renaming { Renaming }
-import ./replay { Entry, EntryId, first_misfit }
+import ./renaming { a_card_is_mirrored, Renaming }
+import ./replay { Entry, EntryId, first_misfit, replay }
 import ./revision { Revision }
 import ./setup { Lineup, Setup }
 
@@ -294,10 +294,30 @@ pub spec fn Book.correction_names(self, name: Name) -> Bool {
 pub spec fn Book.is_renamed(self, was: Book, renaming: Renaming) -> Bool {
   was.correction is some(before)
     and @correction is some(after)
-    and renaming.lineup(was.corrected_lineup()) == @corrected_lineup()
-    and after.entries
-      == before.entries.map(entry => Entry { id: entry.id, event: renaming.event(entry.event) })
+    and renaming.turns(before.setup(was.setup), before.entries, after.setup(@setup), after.entries)
     and after.scorer == before.scorer
+}
+
+// **Renaming to a name that isn't in use** leaves the correction's card as it was, but for that
+// name. Nothing calls this code.
+pub fn a_new_name_changes_nothing_else(
+  edit book: Book,
+  scorer: Str,
+  renaming: Renaming,
+) -> ProofOnly<Bool> {
+  claim if succeeds and not (old book).correction_names(renaming.to) { result }
+
+  was = book.open_correction()
+  _ = book.rename(scorer, renaming)
+  now = book.open_correction()
+  (setup, new_setup) = (was.setup(book.setup), now.setup(book.setup))
+  before = replay(setup, was.entries)
+  after = replay(new_setup, now.entries)
+  prove if not (old book).correction_names(renaming.to) { renaming.keeps_card(before, after) } by {
+    a_card_is_mirrored(renaming, setup, was.entries, new_setup, now.entries, before, after)
+  }
+
+  proof_only(renaming.keeps_card(before, after))
 }
 
 pub fn Book.commit(edit self, scorer: Str) {

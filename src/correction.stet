@@ -85,6 +85,10 @@ pub fn Correction.apply(edit self, change: Edit, new_id: EntryId) -> EntryId {
 
 // Returns how many entries it changed.
 pub fn Correction.rename(edit self, renaming: Renaming, committed: Setup) -> Int {
+  claim if succeeds {
+    result == (old @entries).count(entry => entry.event.names(renaming.from))
+  }
+
   lineup = @setup(committed).lineup
   changed = @entries.count(entry => renaming.event(entry.event) != entry.event)
   if changed == 0 and not lineup.has(renaming.from) { fail Rejection.no_such_player(renaming.from) }

@@ -1,8 +1,13 @@
 // Puts one spelling of a player's name in place of another.
+part proofs/renaming
+
 import ./checkpoint { Observation }
 import ./event { Ball, Event, Retirement, Wicket }
+import ./laws { Position, position_after }
 import ./name { Name }
-import ./setup { Lineup }
+import ./replay { Card, Entry, Line }
+import ./score { Score }
+import ./setup { Lineup, Setup }
 
 pub data Renaming { from: Name, to: Name } where from != to
 
@@ -63,4 +68,49 @@ fn Renaming.observation(self, seen: Observation) -> Observation {
 
 fn Renaming.name(self, name: Name) -> Name {
   if name == @from { @to } else { name }
+}
+
+// ## A whole innings
+
+// Whether the second innings is the first renamed, with the same ids in the same order.
+pub spec fn Renaming.turns(
+  self,
+  setup: Setup,
+  entries: [Entry],
+  new_setup: Setup,
+  new_entries: [Entry],
+) -> Bool {
+  new_setup.lineup == setup.lineup.map(name => if name == @from { @to } else { name })
+    and new_setup.over_limit == setup.over_limit
+    and new_entries == entries.map(entry => Entry { id: entry.id, event: @event(entry.event) })
+}
+
+// Whether two cards have the same figures, as far as laws.stet gives them, and the same entries fit
+// and are flagged.
+pub spec fn Renaming.keeps_card(self, before: Card, after: Card) -> Bool {
+  @keeps_score(before.score, after.score)
+    and after.lines.size == before.lines.size
+    and every at, line in before.lines { @keeps_line(line, after.lines[at]) }
+}
+
+spec fn Renaming.keeps_score(self, before: Score, after: Score) -> Bool {
+  after.batting.total == before.batting.total
+    and after.batting.wickets == before.batting.wickets
+    and every name, batter in before.batting.batters {
+      after.batting.batters.get(@exchanged(name))?.runs == batter.runs
+    }
+}
+
+spec fn Renaming.keeps_line(self, before: Line, after: Line) -> Bool {
+  after.faced == before.faced.map(name => @exchanged(name))
+    and after.balls_before == before.balls_before
+    and after.is_seventh == before.is_seventh
+    and after.total == before.total
+    and after.wickets == before.wickets
+    and (after.misfit is none) == (before.misfit is none)
+    and after.disagreements.is_empty() == before.disagreements.is_empty()
+}
+
+spec fn Renaming.exchanged(self, name: Name) -> Name {
+  if name == @from { @to } else if name == @to { @from } else { name }
 }

@@ -67,7 +67,7 @@ pub fn replay(setup: Setup, entries: [Entry]) -> Card {
 }
 
 // Whether the line is right for an entry that's made in that position.
-spec fn Line.follows(self, position: Position) -> Bool {
+pub spec fn Line.follows(self, position: Position) -> Bool {
   @faced == (if @entry.event is :ball(ball) { position.facing(ball) } else { none })
     and @is_seventh == (@entry.event is :ball(ball) and position.is_seventh(ball))
     and @balls_before == 6 * position.overs + position.balls

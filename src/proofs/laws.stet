@@ -1,7 +1,7 @@
 // The inductions behind what laws.stet says of a whole innings.
 part of laws
 
-proof fn one_more_entry(setup: Setup, entries: [Entry], count: Int) {
+pub proof fn one_more_entry(setup: Setup, entries: [Entry], count: Int) {
   require 0 < count <= entries.size
 
   claim identical(

@@ -1,0 +1,192 @@
+// Why an innings goes the same way under a new name. Where the new name isn't in use, a renaming is
+// the same as exchanging the two, and that never makes two players one.
+part of renaming
+
+// Whether `now` is `was` with the two names exchanged.
+spec fn Renaming.mirrors(self, was: Position, now: Position) -> Bool {
+  now.setup.lineup == was.setup.lineup.map(name => @exchanged(name))
+    and now.setup.over_limit == was.setup.over_limit
+    and now.striker == @exchanged(was.striker)
+    and now.non_striker == @exchanged(was.non_striker)
+    and now.is_all_out == was.is_all_out
+    and now.overs == was.overs
+    and now.balls == was.balls
+    and now.bowlers == was.bowlers.map(name => @exchanged(name))
+    and now.previous_bowlers == was.previous_bowlers.map(name => @exchanged(name))
+    and now.was_full_over == was.was_full_over
+    and now.total == was.total
+    and now.late_penalties == was.late_penalties
+    and now.wickets == was.wickets
+    and every name: Name {
+      now.came_in.has(@exchanged(name)) == was.came_in.has(name)
+        and now.hurt.has(@exchanged(name)) == was.hurt.has(name)
+        and now.runs_of(@exchanged(name)) == was.runs_of(name)
+    }
+}
+
+proof fn a_delivery_is_mirrored(renaming: Renaming, was: Position, now: Position, ball: Ball) {
+  require renaming.mirrors(was, now), ball.bowler != renaming.to
+
+  claim renaming.mirrors(was.after_delivery(ball), now.after_delivery(renaming.ball(ball)))
+}
+
+proof fn a_departure_is_mirrored(
+  renaming: Renaming,
+  was: Position,
+  now: Position,
+  batter: Name,
+  is_out: Bool,
+  next: Name?,
+) {
+  require renaming.mirrors(was, now), batter != renaming.to, next != renaming.to
+
+  claim renaming.mirrors(
+    was.after_leaving(batter, is_out, next),
+    now.after_leaving(renaming.name(batter), is_out, next.map(name => renaming.name(name))),
+  )
+}
+
+proof fn a_ball_is_mirrored(renaming: Renaming, was: Position, now: Position, ball: Ball) {
+  require renaming.mirrors(was, now), not Event.ball(ball).names(renaming.to)
+
+  claim renaming.mirrors(was.after_ball(ball), now.after_ball(renaming.ball(ball)))
+
+  a_delivery_is_mirrored(renaming, was, now, ball)
+  if ball.wicket is some(wicket) {
+    a_departure_is_mirrored(
+      renaming,
+      was.after_delivery(ball),
+      now.after_delivery(renaming.ball(ball)),
+      wicket.batter,
+      true,
+      wicket.next,
+    )
+  }
+}
+
+proof fn an_event_is_mirrored(renaming: Renaming, was: Position, now: Position, event: Event) {
+  require renaming.mirrors(was, now), not event.names(renaming.to)
+
+  claim renaming.mirrors(was.after(event), now.after(renaming.event(event)))
+
+  if event is :ball(ball) {
+    a_ball_is_mirrored(renaming, was, now, ball)
+    a_ball_is_mirrored(renaming, was.crossed(), now.crossed(), ball)
+  } else if event is :retire(Retirement { batter, is_out, next }) {
+    a_departure_is_mirrored(renaming, was, now, batter, is_out, next)
+  }
+}
+
+proof fn the_same_events_fit(renaming: Renaming, was: Position, now: Position, event: Event) {
+  require renaming.mirrors(was, now), not event.names(renaming.to)
+
+  claim now.allows(renaming.event(event)) == was.allows(event)
+}
+
+proof fn the_same_checkpoints_agree(
+  renaming: Renaming,
+  was: Position,
+  now: Position,
+  event: Event,
+) {
+  require renaming.mirrors(was, now), not event.names(renaming.to)
+
+  claim if event is :check(before) and renaming.event(event) is :check(after) {
+    after.filter(seen => not now.bears_out(seen)).is_empty()
+      == before.filter(seen => not was.bears_out(seen)).is_empty()
+  }
+
+  if event is :check(checkpoint) {
+    prove every seen in checkpoint {
+      now.bears_out(renaming.observation(seen)) == was.bears_out(seen)
+    }
+  }
+}
+
+proof fn a_line_is_mirrored(
+  renaming: Renaming,
+  was: Position,
+  now: Position,
+  before: Line,
+  after: Line,
+) {
+  spec event = before.entry.event
+
+  require renaming.mirrors(was, now), before.follows(was), after.follows(now)
+  require not event.names(renaming.to), after.entry.event == renaming.event(event)
+
+  claim renaming.keeps_line(before, after)
+
+  an_event_is_mirrored(renaming, was, now, event)
+  the_same_events_fit(renaming, was, now, event)
+  the_same_checkpoints_agree(renaming, was, now, event)
+}
+
+spec fn Renaming.is_new_to(self, setup: Setup, entries: [Entry]) -> Bool {
+  not setup.lineup.has(@to) and every entry in entries { not entry.event.names(@to) }
+}
+
+proof fn an_innings_is_mirrored(
+  renaming: Renaming,
+  setup: Setup,
+  entries: [Entry],
+  new_setup: Setup,
+  new_entries: [Entry],
+  count: Int,
+) {
+  require renaming.is_new_to(setup, entries), renaming.turns(setup, entries, new_setup, new_entries)
+  require 0 <= count <= entries.size
+
+  claim renaming.mirrors(
+    position_after(setup, entries[..count]),
+    position_after(new_setup, new_entries[..count]),
+  )
+
+  if count > 0 {
+    an_innings_is_mirrored(renaming, setup, entries, new_setup, new_entries, count - 1)
+    laws.one_more_entry(setup, entries, count)
+    laws.one_more_entry(new_setup, new_entries, count)
+    an_event_is_mirrored(
+      renaming,
+      position_after(setup, entries[..count - 1]),
+      position_after(new_setup, new_entries[..count - 1]),
+      entries[count - 1].event,
+    )
+  }
+}
+
+// What `replay` claims of its card.
+spec fn is_card_of(card: Card, setup: Setup, entries: [Entry]) -> Bool {
+  card.score.is_at(position_after(setup, entries))
+    and card.lines.size == entries.size
+    and every at, line in card.lines {
+      line.entry == entries[at] and line.follows(position_after(setup, entries[..at]))
+    }
+}
+
+pub proof fn a_card_is_mirrored(
+  renaming: Renaming,
+  setup: Setup,
+  entries: [Entry],
+  new_setup: Setup,
+  new_entries: [Entry],
+  before: Card,
+  after: Card,
+) {
+  require renaming.is_new_to(setup, entries), renaming.turns(setup, entries, new_setup, new_entries)
+  require is_card_of(before, setup, entries), is_card_of(after, new_setup, new_entries)
+
+  claim renaming.keeps_card(before, after)
+
+  an_innings_is_mirrored(renaming, setup, entries, new_setup, new_entries, entries.size)
+  prove every at, line in before.lines { renaming.keeps_line(line, after.lines[at]) } by {
+    an_innings_is_mirrored(renaming, setup, entries, new_setup, new_entries, at)
+    a_line_is_mirrored(
+      renaming,
+      position_after(setup, entries[..at]),
+      position_after(new_setup, new_entries[..at]),
+      line,
+      after.lines[at],
+    )
+  }
+}
