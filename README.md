@@ -81,8 +81,9 @@ A request is one line of words. The reply is `OK …`, or `ERR word explanation`
 | `UNDO innings REVISION` | Opens a correction in which the one that made that revision is already reversed. |
 | `INSERT innings after=ID event` | Adds an entry to the correction. `after=0` is the start. |
 | `AMEND innings ID event`, `REMOVE innings ID` | Replaces or removes an entry in the correction. |
+| `RENAME innings OLD NEW` | Replaces a player's name throughout the correction. Its `entries=N` counts the entries that changed. |
 | `PREVIEW innings` | Opens the corrected card, as `VIEW` does the committed one. Its `changes` are the lines that differ, and its `flags` include each entry that doesn't fit. |
-| `COMMIT innings [reason]`, `ABORT innings` | Ends the correction. A commit is refused while an entry doesn't fit. The reason is the rest of the line, up to 200 bytes with no control character. |
+| `COMMIT innings [reason]`, `ABORT innings` | Ends the correction. A commit is refused while an entry doesn't fit. The reason is the rest of the line, up to 200 bytes with no control character, U+2028 or U+2029. |
 | `TAKEOVER innings` | Takes over another scorer's correction, with its edits. |
 
 | Event | |
@@ -108,6 +109,12 @@ bowler, before any ball of the next over. It goes in the over that has just ende
 a limited innings, and shows as `at=0.7` in the first. It's refused once a batter has left and
 nobody has come in. Correcting one of the first six to `uncounted` works too.
 
+`RENAME` replaces OLD wherever that's a player's whole name: in the lineup, and as a batter, a bowler
+or a fielder in any entry, checkpoints included. Those entries count as amended. If NEW is already in
+use, the two spellings become one player. It gets `ERR missing` if nobody in the correction is called
+OLD, and `ERR exists` if both names are in the lineup. An entry that arrives later is kept as it was
+sent, so rename again if it has the old spelling.
+
 A line of history says who committed, and compares that revision's entries and score with the one
 before. So edits that cancel out don't count, and nor do untouched balls that were added live. An
 undo's line also has `undoes=REVISION`.
@@ -116,7 +123,9 @@ undo's line also has `undoes=REVISION`.
 events. Those that it removed come back with their ids, each straight after the nearest entry that
 preceded it then and is there now, or else at the start. All else that has happened since stays. If
 one of those entries isn't as the correction left it, the reply is `ERR moved` with the lowest such
-id. Otherwise it's an ordinary correction from there, and its commit can be undone too.
+id. Batters whom it renamed in the lineup get their former names back, and it's `ERR moved` too if one
+has been renamed since, or another batter has taken that name. Otherwise it's an ordinary correction
+from there, and its commit can be undone too.
 
 The words after `ERR` are `bad`, `denied`, `missing`, `exists`, `full`, `moved`, `misfit`, `busy`,
 `blocked`, `unknown` and `down`. A refused request changes nothing, but after `ERR down` or no reply
@@ -130,8 +139,9 @@ one write at a time, or use `ADD` with `after`.
   scorer can commit first, or `INSERT` it, but `ABORT` discards whatever was inserted.
 - A retried `ADD` can bring back a ball that a correction has removed meanwhile, since its `after`
   then names the last entry again.
-- An innings that an earlier version saved has history only from the revision that it had then. That
-  version can't open the data once this one has.
+- Two players who share a spelling, such as a batter and a fielder, are both renamed by `RENAME`.
+- An innings that was saved before there was a history has one only from the revision that it had
+  then. An earlier version can't open the data once this one has.
 - The history is kept in memory, like the innings. An earlier card or an undo works back through
   every correction since, and other requests wait meanwhile. That takes about a millisecond for each
   thousand small ones.
@@ -151,6 +161,9 @@ That's the file to read to judge whether they're the right rules.
   batter's runs as marking the sixth `uncounted` would. An innings that has ended stays ended.
 - A dismissal can be recorded only off a kind of ball that the Laws allow it from.
 - A checkpoint is flagged for each observation that disagrees, and for no other.
+- Renaming to a name that the correction doesn't use leaves the total, the wickets, each batter's
+  runs, who faced each ball and its place in the over as they were. The same entries fit and are
+  flagged.
 - The total is the batters' runs plus the extras. It's also the partnerships plus the penalty runs
   that came after the innings ended, and the bowlers' runs plus the byes, leg byes and penalties.
 
@@ -161,23 +174,27 @@ That's the file to read to judge whether they're the right rules.
   is loaded as it was saved.
 - No two entries of an innings, or of its correction, share an id, and none is handed out twice.
 - No innings is lost. Its committed entries change only when one is added at the end, or when a
-  commit replaces them with the whole correction.
+  commit replaces them with the whole correction. Only a commit changes its lineup, and nothing
+  changes its limit.
 - An entry that's added during a correction goes in once at the end of that too.
-- The past never changes. Each revision in the history keeps the entries that it had as the latest,
-  and `VIEW` with that revision opens their replay.
+- The past never changes. Each revision in the history keeps the lineup and the entries that it had
+  as the latest, and `VIEW` with that revision opens their replay.
 - Each commit adds one record, with its scorer, its reason and what it undoes. Nothing else adds one,
   and none is altered or lost.
 
 **A scorer's commands** each do just what they say to the saved innings, and touch no other.
 - An edit inserts, replaces or removes one entry at the place that it names, and leaves the rest as
   they were, in order.
+- After `RENAME`, no player in the correction has the old name. The entries keep their ids and their
+  order, and those without that name are unchanged. In the lineup, the new name takes its place.
 - Each is accepted exactly when it should be. For `COMMIT`, that's when the correction is the
   scorer's own, every entry fits and there are no more than 5,000. A correction has no say in `ADD`.
 - `UNDO` is accepted exactly when no correction is open, a recorded one made that revision, and the
-  entries that it changed are as it left them. It puts those back as they were, and keeps the rest in
-  order. Undoing the latest revision and committing gives exactly the entries of the one before.
+  entries and the lineup's names that it changed are as it left them, with no former name taken by
+  another batter. It puts those back as they were, and keeps the rest in order. Undoing the latest
+  revision and committing gives exactly the lineup and the entries of the one before.
 - Each runs as it was sent, in the name of the scorer who signed in.
-- `PREVIEW` opens the replay of the entries that `COMMIT` would save, for any scorer.
+- `PREVIEW` opens the replay of the lineup and the entries that `COMMIT` would save, for any scorer.
 - A refused change leaves the book as it was.
 - Only a client that has given a valid token can change anything.
 
@@ -200,6 +217,8 @@ These are only tested:
   figures. They're compared with a separate model, over random innings and corrections. That
   includes which over gets a seventh ball's runs, and that no over gets late penalty runs.
 - That the whole of `card` and `overs` is the same for a seventh ball as for an `uncounted` sixth.
+- That a rename leaves the rest of each event that it changes alone, and that a name that isn't in
+  use leaves every other figure and word of a card as it was.
 - Parsing, and the text of replies and pages. That includes which lines are on a page, a card's
   `changes`, the reason that's given for a misfit, and the replay's figure in a flag.
 - Which records `HISTORY` lists, and the counts and scores on their lines.
@@ -220,6 +239,7 @@ These are only tested:
 - **batting** and **bowling** are the two halves of a **score**, which also says what's a
   **misfit**. **replay** runs an innings through it.
 - **book** has an innings' committed entries and its **correction**. **state** and **sheets** save it.
+  A **renaming** replaces a name in a correction's lineup and events.
 - **history** saves a **record** of each commit, with the **difference** that it made. From those it
   works back to a **revision**, which can be shown or undone.
 - **report** puts a card into words, and **view** divides it into pages.
