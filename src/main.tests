@@ -834,13 +834,17 @@ test "whatever fails, a rename is committed with its lineup and its history, or 
 }
 
 test "a wicket under the old name that races a rename is renamed, refused or blocks the commit" {
+  is_late = each(false, true)
   with_server(() => {
     begin_with_lineup("Rot Cook Pope", [])
     ((rename, commit), add) = simulate(
       only: [],
       () => tasks.all(
         () => (send("ann", "RENAME eng Rot Root"), send("ann", "COMMIT eng")),
-        () => send("bob", "ADD eng ball Starc 0 lbw=Rot"),
+        () => {
+          if is_late { _ = tasks.sleep(30s) }
+          send("bob", "ADD eng ball Starc 0 lbw=Rot")
+        },
       ),
     )
     if rename.starts_with("OK entries=1 ") {
