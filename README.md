@@ -157,8 +157,9 @@ That's the file to read to judge whether they're the right rules.
 - An entry fits exactly when it says so. Where every entry fits, nobody bowls in two overs running,
   an over has one bowler unless a ball is marked `relief`, and a ball dismisses the non-striker only
   by a run out or an obstruction. No innings goes past its limit of overs.
-- A fair seventh ball straight after the sixth leaves the strike, the total, the wickets and each
-  batter's runs as marking the sixth `uncounted` would. An innings that has ended stays ended.
+- A fair seventh ball that's accepted straight after the sixth leaves the strike, the total, the
+  wickets and each batter's runs as marking the sixth `uncounted` would.
+- An innings that has ended stays ended, whatever is added to it.
 - A dismissal can be recorded only off a kind of ball that the Laws allow it from.
 - A checkpoint is flagged for each observation that disagrees, and for no other.
 - Renaming to a name that the correction doesn't use leaves the total, the wickets, each batter's
@@ -170,8 +171,8 @@ That's the file to read to judge whether they're the right rules.
 **The saved data** keeps these rules through every change that the server makes.
 - Every committed entry fits. So on the card that `VIEW` opens, which is the replay of those
   entries, no dismissed batter faces a later ball. `ADD` and `COMMIT` check that by a replay on
-  every call. The proof is that the check is right, that no change gets round it, and that a book
-  is loaded as it was saved.
+  every call. The proof is that the check is right, that no change gets round it, and that an
+  innings is loaded as it was saved.
 - No two entries of an innings, or of its correction, share an id, and none is handed out twice.
 - No innings is lost. Its committed entries change only when one is added at the end, or when a
   commit replaces them with the whole correction. Only a commit changes its lineup, and nothing
@@ -179,23 +180,27 @@ That's the file to read to judge whether they're the right rules.
 - An entry that's added during a correction goes in once at the end of that too.
 - The past never changes. Each revision in the history keeps the lineup and the entries that it had
   as the latest, and `VIEW` with that revision opens their replay.
-- Each commit adds one record, with its scorer, its reason and what it undoes. Nothing else adds one,
-  and none is altered or lost.
+- Each commit adds one record to the history, with its scorer. Nothing else adds one, and none is
+  altered or lost. The record also has the commit's reason and what it undoes, but that's only tested.
 
 **A scorer's commands** each do just what they say to the saved innings, and touch no other.
 - An edit inserts, replaces or removes one entry at the place that it names, and leaves the rest as
   they were, in order.
 - After `RENAME`, no player in the correction has the old name. The entries keep their ids and their
-  order, and those without that name are unchanged. In the lineup, the new name takes its place.
-- Each is accepted exactly when it should be. For `COMMIT`, that's when the correction is the
-  scorer's own, every entry fits and there are no more than 5,000. A correction has no say in `ADD`.
-- `UNDO` is accepted exactly when no correction is open, a recorded one made that revision, and the
-  entries and the lineup's names that it changed are as it left them, with no former name taken by
-  another batter. It puts those back as they were, and keeps the rest in order. Undoing the latest
-  revision and committing gives exactly the lineup and the entries of the one before.
-- Each runs as it was sent, in the name of the scorer who signed in.
+  order, and those without that name are unchanged. In the lineup, the new name takes its place. It
+  does in the entries too, and nothing else in them changes, but that's only tested.
+- A command that reaches its innings is accepted exactly when it should be. For `COMMIT`, that's when
+  the correction is the scorer's own, every entry fits and there are no more than 5,000. An open
+  correction never causes an `ADD` to be refused.
+- `UNDO` is accepted exactly when no correction is open, the history has one that made that revision,
+  and all that it changed is still as it left it. If it renamed a batter, no other may have taken the
+  former name since.
+- An undo puts back the entries and the lineup's names that the correction changed, and keeps the
+  rest as they are, in order. If that correction made the latest revision, committing the undo gives
+  exactly the lineup and the entries of the one before.
+- A command runs as it was sent, in the name of the scorer who signed in.
 - `PREVIEW` opens the replay of the lineup and the entries that `COMMIT` would save, for any scorer.
-- A refused change leaves the book as it was.
+- A refused command leaves the innings as it was. After `ERR down`, though, it may have been saved.
 - Only a client that has given a valid token can change anything.
 
 **Readers**
@@ -212,13 +217,15 @@ don't rule out a panic. They take the store's tables and the check of a token on
 saved data are proved from an empty server onward, and aren't checked when it's loaded, so they
 don't cover a folder that something else wrote.
 
-These are only tested:
+They know a player only by spelling. A bowler who is entered as both Stark and Starc counts as two,
+and so can bowl two overs running.
+
+These are also only tested:
 - Balls faced, boundaries, each kind of extra, and each bowler's, over's and partnership's own
   figures. They're compared with a separate model, over random innings and corrections. That
   includes which over gets a seventh ball's runs, and that no over gets late penalty runs.
 - That the whole of `card` and `overs` is the same for a seventh ball as for an `uncounted` sixth.
-- That a rename leaves the rest of each event that it changes alone, and that a name that isn't in
-  use leaves every other figure and word of a card as it was.
+- That renaming to a name that isn't in use leaves every other figure and word of a card as it was.
 - Parsing, and the text of replies and pages. That includes which lines are on a page, a card's
   `changes`, the reason that's given for a misfit, and the replay's figure in a flag.
 - Which records `HISTORY` lists, and the counts and scores on their lines.
@@ -226,7 +233,7 @@ These are only tested:
 - That an innings which was saved without a history has one from then on, that a record holds only
   what changed, and that a long history adds no work to `ADD` or plain `VIEW`.
 - `LIST`, and that it doesn't depend on a correction.
-- That a connection hands the proved code its request and the latest saved data, that a scorer's
+- That a connection hands the proved code every request and the latest saved data, that a scorer's
   reads wait for earlier writes, and when a connection is closed.
 - That white space in TOKENS is refused.
 - That readers leave connections and memory for scorers.
