@@ -1,9 +1,7 @@
 # Notes
 
 ## Open questions about the spec
-- **Should `UNDO` put back the names that a correction changed in the lineup?** The ticket on
-  `RENAME` doesn't say. Here it does, since the entries that it restores wouldn't fit otherwise. The
-  details are under the other rules.
+None.
 
 ## Rules that must always hold
 1. The team's total is the batters' runs plus the extras. It's also the partnerships plus the
