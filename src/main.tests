@@ -414,6 +414,55 @@ test "penalty runs rejoin the partnership and the over if a correction reopens t
   })
 }
 
+// ## When nobody comes in
+
+test "after a declaration at a wicket, the next batter is yet to bat" {
+  with_server(() => {
+    score_short_innings("", ["ball Starc 4", "ball Starc 0 bowled=Cook"])
+    send_all("ann", ["BEGIN eng"])
+    expect send("ann", "AMEND eng 2 ball Starc 0 nobody_in bowled=Cook")
+      == "OK id=2 score=4/1 overs=0.2 ended"
+    expect send("ann", "COMMIT eng declared") == "OK revision=3 score=4/1 overs=0.2 ended"
+
+    power_loss()
+    start([])
+    expect shown("card").has("batter Pope status=yet_to_bat")
+    expect shown("card").count(line => line.starts_with("partnership ")) == 1
+    expect shown("balls").last()
+      == "entry 2 at=0.2 striker=Cook score=4/1 : ball Starc 0 bowled=Cook nobody_in"
+
+    send_all("reader", ["VIEW eng revision=2"])
+    expect open_lines("reader", "card")
+      .has("batter Pope runs=0 balls=0 fours=0 sixes=0 status=not_out")
+
+    sign_in("later", "ann")
+    expect send("later", "ADD eng ball Starc 0") == "ERR misfit the innings is over"
+    expect send("later", "ADD eng penalty 5") == "OK id=3 score=9/1 overs=0.2 ended"
+  })
+}
+
+test "nobody_in goes once on a wicket or a retirement, in place of next" {
+  with_server(() => {
+    score_short_innings("", [])
+    for event in [
+      "ball Starc 0 nobody_in",
+      "ball Starc 0 bowled=Cook next=Pope nobody_in",
+      "ball Starc 0 bowled=Cook nobody_in nobody_in",
+      "retire Cook nobody_in next=Pope",
+      "retire Cook nobody_in nobody_in",
+    ] {
+      expect score_live(event) == "ERR bad a detail is unknown, repeated or out of place"
+    }
+
+    expect score_live("retire Cook nobody_in") == "OK id=1 score=0/0 overs=0.0 ended"
+    expect shown("card").filter(line => line.starts_with("batter ")) == [
+      "batter Cook runs=0 balls=0 fours=0 sixes=0 status=retired_hurt",
+      "batter Root runs=0 balls=0 fours=0 sixes=0 status=not_out",
+      "batter Pope status=yet_to_bat",
+    ]
+  })
+}
+
 // ## The history
 
 const three_balls: List<Text> = ["ball Starc 4", "ball Starc 0", "ball Starc 2"]
