@@ -39,8 +39,9 @@ pub data Wicket {
   how: Dismissal,
   batter: Name,
   fielder: Name? = none,
-  next: Name? = none,  // who comes in, if it isn't the first in the lineup who is yet to bat
-}
+  next: Name? = none,       // who comes in, if it isn't the first who is yet to bat
+  nobody_in: Bool = false,  // The innings ends here, as at a declaration.
+} where not nobody_in or next is none
 
 pub data Ball {
   bowler: Name,
@@ -59,7 +60,12 @@ pub fn Ball.total_runs(self) -> Int {
 }
 
 // A batter who retires hurt isn't out, and may come back.
-pub data Retirement { batter: Name, is_out: Bool = false, next: Name? = none }
+pub data Retirement {
+  batter: Name,
+  is_out: Bool = false,
+  next: Name? = none,
+  nobody_in: Bool = false,
+} where not nobody_in or next is none
 
 pub type Event =
   | ball(Ball)

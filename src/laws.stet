@@ -157,7 +157,8 @@ pub spec fn Position.after(self, event: Event) -> Position {
     :ball(ball) => @after_ball(ball)
     :swap => @crossed()
     :short_over => if @bowlers.is_empty() { self } else { @in_next_over().crossed() }
-    :retire(retirement) => @after_leaving(retirement.batter, retirement.is_out, retirement.next)
+    :retire(retirement) =>
+      @after_leaving(retirement.batter, retirement.is_out, retirement.next, retirement.nobody_in)
     :penalty(runs) => Position { ..self, total: @total + runs }
     :check(_) => self
   }
@@ -166,7 +167,10 @@ pub spec fn Position.after(self, event: Event) -> Position {
 // The batters run, then a wicket falls, and then the bowling changes ends if the over is finished.
 pub spec fn Position.after_ball(self, ball: Ball) -> Position {
   var now = @after_delivery(ball)
-  if ball.wicket is some(wicket) { now = now.after_leaving(wicket.batter, true, wicket.next) }
+  if ball.wicket is some(wicket) {
+    now = now.after_leaving(wicket.batter, true, wicket.next, wicket.nobody_in)
+  }
+
   if now.overs > @overs { now.crossed() } else { now }
 }
 
@@ -188,20 +192,26 @@ pub spec fn Position.after_delivery(self, ball: Ball) -> Position {
 }
 
 // The new batter takes the same end. It's the one who is named, or else the first yet to bat.
-pub spec fn Position.after_leaving(self, batter: Name, is_out: Bool, named: Name?) -> Position {
+pub spec fn Position.after_leaving(
+  self,
+  batter: Name,
+  is_out: Bool,
+  named: Name?,
+  nobody_in: Bool,
+) -> Position {
   if not @is_batting(batter) { return self }
 
   var now = self
   if is_out { now.wickets += 1 } else { now.hurt = @hurt.with_key(batter) }
-  next = @next_batter(named) else return Position { ..now, is_all_out: true }
+  next = @next_batter(named, nobody_in) else return Position { ..now, is_all_out: true }
   now.came_in = @came_in.with_key(next)
   now.hurt = now.hurt.without(next)
   if batter == @striker { now.striker = next } else { now.non_striker = next }
   now
 }
 
-spec fn Position.next_batter(self, named: Name?) -> Name? {
-  if @is_out_of_overs() { return none }
+spec fn Position.next_batter(self, named: Name?, nobody_in: Bool) -> Name? {
+  if nobody_in or @is_out_of_overs() { return none }
   if named is some(name) and @is_waiting(name) { return name }
   @setup.lineup.first_where(each => not @came_in.has(each))
 }
@@ -245,6 +255,29 @@ pub proof fn an_ended_innings_stays_ended(end: Position, event: Event) {
   require end.has_ended()
 
   claim end.after(event).has_ended() and end.after(event).came_in == end.came_in
+}
+
+// ## A batter who never batted
+
+spec fn says_nobody_in(event: Event) -> Bool {
+  match event {
+    :ball(ball) => ball.wicket?.nobody_in == true
+    :retire(retirement) => retirement.nobody_in
+    :swap | :short_over | :penalty(_) | :check(_) => false
+  }
+}
+
+// The entries after it may be anything, and needn't fit.
+pub proof fn nobody_comes_in_after_nobody_in(setup: Setup, entries: [Entry], at: Int) {
+  require 0 <= at < entries.size, says_nobody_in(entries[at].event)
+  require position_after(setup, entries[..at]).allows(entries[at].event)
+
+  spec end = position_after(setup, entries)
+  claim end.has_ended() and end.came_in == position_after(setup, entries[..at]).came_in
+
+  if at < entries.size - 1 {
+    nobody_comes_in_after_nobody_in(setup, entries[..entries.size - 1], at)
+  }
 }
 
 // ## What can't happen in an innings whose entries all fit

@@ -97,9 +97,10 @@ fn Model.fits(self, event: Event) -> Bool {
   }
 }
 
-fn Model.leave(edit self, batter: Name, is_out: Bool, named: Name?) {
+fn Model.leave(edit self, batter: Name, is_out: Bool, named: Name?, nobody_in: Bool) {
   if is_out { @out.push(batter) } else { @hurt.push(batter) }
-  if @counted() == 6 and @setup.over_limit == @over + 1 {  // That was the last over.
+  was_last_over = @counted() == 6 and @setup.over_limit == @over + 1
+  if nobody_in or was_last_over {
     @is_all_out = true
     return
   }
@@ -129,7 +130,8 @@ fn play(setup: Setup, entries: [Entry]) -> Model {
         model.penalties.push(Penalty { runs, over: none, stand: none })
       :penalty(runs) =>
         model.penalties.push(Penalty { runs, over: model.over, stand: model.stand() })
-      :retire(retirement) => model.leave(retirement.batter, retirement.is_out, retirement.next)
+      :retire(retirement) =>
+        model.leave(retirement.batter, retirement.is_out, retirement.next, retirement.nobody_in)
       :ball(ball) => {
         if model.is_seventh(ball) { model.over -= 1 }
         model.deliveries.push(Delivery {
@@ -140,7 +142,10 @@ fn play(setup: Setup, entries: [Entry]) -> Model {
         })
 
         for _ in 0..ball.runs { model.ends.reverse() }
-        if ball.wicket is some(wicket) { model.leave(wicket.batter, true, wicket.next) }
+        if ball.wicket is some(wicket) {
+          model.leave(wicket.batter, true, wicket.next, wicket.nobody_in)
+        }
+
         if model.counted() == 6 { model.over += 1 }
       }
     }
@@ -374,6 +379,44 @@ test "a book agrees with the model" (seed: u64, has_limit: Bool) {
   late_penalties = model.penalties.filter(each => each.over is none).sum(each => each.runs)
   expect_same_figures(replay(book.setup, book.entries), model)
   expect_pages_add_up(View.of_committed("eng", book), late_penalties)
+}
+
+// ## When nobody comes in
+
+// Returns none unless a batter leaves, and nobody is named to come in.
+fn with_nobody_in(event: Event) -> Event? {
+  match event {
+    :ball(ball) if ball.wicket is some(wicket) and wicket.next is none =>
+      :ball(Ball { ..ball, wicket: Wicket { ..wicket, nobody_in: true } })
+    :retire(retirement) if retirement.next is none =>
+      :retire(Retirement { ..retirement, nobody_in: true })
+    else => none
+  }
+}
+
+// `random_event` never says that nobody comes in, which would cut the other tests' innings short.
+test "nobody_in fits wherever its event would, and nobody comes in after it" (seed: u64) {
+  var rng = random.new(seed), lists = Lists {}
+  var book = Book(Setup { lineup: batters, over_limit: pick(edit rng, [1, 2, 20]) })
+  for _ in 0..30 {
+    add_at_random(edit rng, edit book, edit lists)
+    model = play(book.setup, book.entries)
+    drawn = random_event(edit rng, model)
+    last = with_nobody_in(drawn) else continue
+    var ended = copy book
+    if not model.fits(drawn) {
+      expect ended.add(last) fails :misfit(_)
+      continue
+    }
+
+    _ = ended.add(last)
+    var ended_lists = Lists { committed: ended.entries, ids_used: ended.ids_used }
+    for _ in 0..5 { add_at_random(edit rng, edit ended, edit ended_lists) }
+    card = replay(ended.setup, ended.entries)
+    expect card.score.striker() is none and card.score.batting.batters.keys() == model.came_in
+    expect card.score.batting.partnerships.size == model.stands.size
+    expect_same_figures(card, play(ended.setup, ended.entries))
+  }
 }
 
 // ## A seventh ball

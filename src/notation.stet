@@ -173,7 +173,7 @@ pub fn format_event(event: Event) -> Text {
     :swap => "swap"
     :short_over => "short_over"
     :penalty(runs) => "penalty {runs}"
-    :retire(Retirement { batter, is_out, next }) =>
+    :retire(Retirement { batter, is_out, next, nobody_in: _ }) =>
       "retire {batter}{if is_out { " out" } else { "" }}{format_detail("next", next)}"
     :check(checkpoint) => "check " + checkpoint.map(seen => format_observation(seen)).join(" ")
   }

@@ -215,7 +215,9 @@ fn Score.replace_batter(edit self, leaving: Name, standing: Standing, named: Nam
   proved require standing is not :not_out
 
   claim every was: Position {
-    if (old self).is_at(was) { @is_at(was.after_leaving(leaving, standing.is_out(), named)) }
+    if (old self).is_at(was) {
+      @is_at(was.after_leaving(leaving, standing.is_out(), named, false))
+    }
   }
 
   next: Name? = if @is_out_of_overs() {

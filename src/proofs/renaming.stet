@@ -37,12 +37,18 @@ proof fn a_departure_is_mirrored(
   batter: Name,
   is_out: Bool,
   next: Name?,
+  nobody_in: Bool,
 ) {
   require renaming.mirrors(was, now), batter != renaming.to, next != renaming.to
 
   claim renaming.mirrors(
-    was.after_leaving(batter, is_out, next),
-    now.after_leaving(renaming.name(batter), is_out, next.map(name => renaming.name(name))),
+    was.after_leaving(batter, is_out, next, nobody_in),
+    now.after_leaving(
+      renaming.name(batter),
+      is_out,
+      next.map(name => renaming.name(name)),
+      nobody_in,
+    ),
   )
 }
 
@@ -60,6 +66,7 @@ proof fn a_ball_is_mirrored(renaming: Renaming, was: Position, now: Position, ba
       wicket.batter,
       true,
       wicket.next,
+      wicket.nobody_in,
     )
   }
 }
@@ -72,8 +79,8 @@ proof fn an_event_is_mirrored(renaming: Renaming, was: Position, now: Position, 
   if event is :ball(ball) {
     a_ball_is_mirrored(renaming, was, now, ball)
     a_ball_is_mirrored(renaming, was.crossed(), now.crossed(), ball)
-  } else if event is :retire(Retirement { batter, is_out, next }) {
-    a_departure_is_mirrored(renaming, was, now, batter, is_out, next)
+  } else if event is :retire(Retirement { batter, is_out, next, nobody_in }) {
+    a_departure_is_mirrored(renaming, was, now, batter, is_out, next, nobody_in)
   }
 }
 
