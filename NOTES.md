@@ -36,6 +36,7 @@ None.
 17. Renaming to a name that the correction doesn't yet use changes only that name. Every figure is
     as before, and the same entries fit and are flagged.
 18. Straight after a rename, no player in the correction has the old name.
+19. Nobody comes in after `nobody_in`.
 
 ## Other rules that a user would notice
 - An entry doesn't fit if the replay contradicts it: the innings is over, a batter that it names
@@ -45,7 +46,7 @@ None.
 - An innings has one correction open at a time. Anyone with a token is a scorer, for every innings.
 - An innings ends when it reaches its limit of overs, or when nobody comes in. Only a checkpoint,
   penalty runs or the last over's seventh ball fits after that, and the innings stays ended. For a
-  declaration or a finished chase, the scorer just stops.
+  declaration or a finished chase, the scorer just stops, with `nobody_in` if a batter has just left.
 - A seventh ball is one marked `uncounted`, after an over that reached six counted balls and before
   any ball of the next, by whoever bowled that over's last. Other entries may come between, and so
   may more seventh balls. It's refused once a batter has left and nobody has come in.
@@ -71,7 +72,8 @@ None.
 - A checkpoint stays between its neighbors, and is compared with the score at that point.
 - In a preview, an entry that doesn't fit still counts as far as it can. One that comes after the
   innings has ended counts for nothing, unless it's a seventh ball, which counts even after a
-  limited innings' last over.
+  limited innings' last over. If the batter who is to leave isn't at the crease, nobody leaves, and
+  so `nobody_in` ends nothing.
 - A reason is measured and checked once its words are joined, so a tab between them is only a space.
   A control character is one of Unicode's: U+0000 to U+001F, and U+007F to U+009F.
 - `COMMIT` refuses U+2028 and U+2029 in a reason, in the same words as a control character. A reason

@@ -93,7 +93,7 @@ A request is one line of words. The reply is `OK …`, or `ERR word explanation`
 | `swap` | The batters are at the other ends from those that the runs suggest. |
 | `short_over` | The umpire called the over early. |
 | `penalty RUNS` | Penalty runs for the batting side. After the innings has ended, they go only to the total and the extras. |
-| `retire BATTER [out] [next=NAME]` | The batter retires hurt, or retires out. |
+| `retire BATTER [out] [next=NAME or nobody_in]` | The batter retires hurt, or retires out. |
 
 A ball's details may come in any order:
 - One of `wide`, `no_ball`, `byes`, `leg_byes`, `no_ball_byes` and `no_ball_leg_byes`.
@@ -103,6 +103,9 @@ A ball's details may come in any order:
 - `faced=NAME` if you saw who was on strike. The ball then fits only where that's so.
 - `all_run` for a 4 or a 6 that wasn't a boundary, `relief` if the bowler took over partway through
   an over, and `uncounted` for a ball that the umpire forgot to count.
+
+If the innings stops at a wicket or a retirement, as at a declaration, write `nobody_in` in place of
+`next=NAME`. Nobody comes in, and the innings ends there, just as when the lineup runs out.
 
 An over ends at its sixth counted ball. To record a seventh, mark it `uncounted`, with the same
 bowler, before any ball of the next over. It goes in the over that has just ended, even the last of
@@ -160,6 +163,7 @@ That's the file to read to judge whether they're the right rules.
 - A fair seventh ball that's accepted straight after the sixth leaves the strike, the total, the
   wickets and each batter's runs as marking the sixth `uncounted` would.
 - An innings that has ended stays ended, whatever is added to it.
+- An entry with `nobody_in` that fits ends the innings, and nobody comes in then or later.
 - A dismissal can be recorded only off a kind of ball that the Laws allow it from.
 - A checkpoint is flagged for each observation that disagrees, and for no other.
 - Renaming to a name that the correction doesn't use leaves the total, the wickets, each batter's

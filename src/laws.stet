@@ -191,7 +191,7 @@ pub spec fn Position.after_delivery(self, ball: Ball) -> Position {
   if now.balls == 6 { now.in_next_over() } else { now }
 }
 
-// The new batter takes the same end. It's the one who is named, or else the first yet to bat.
+// Any new batter takes the same end. It's the one who is named, or else the first yet to bat.
 pub spec fn Position.after_leaving(
   self,
   batter: Name,

@@ -118,7 +118,8 @@ fn take_kind(edit details: Details) -> Kind {
 fn take_wicket(edit details: Details) -> Wicket? {
   for how in Dismissal.all {
     batter = details.take_name(how.name) else continue
-    return Wicket { how, batter, fielder: details.take_name("by"), next: details.take_name("next") }
+    (next, nobody_in) = take_next(edit details)
+    return Wicket { how, batter, fielder: details.take_name("by"), next, nobody_in }
   }
 
   none
@@ -127,9 +128,15 @@ fn take_wicket(edit details: Details) -> Wicket? {
 fn parse_retirement(batter: Str, words: [Str]) -> Retirement {
   var details = Details(words)
   is_out = details.take_flag("out")
-  next = details.take_name("next")
+  (next, nobody_in) = take_next(edit details)
   details.check_all_read()
-  Retirement { batter: parse_name(batter), is_out, next }
+  Retirement { batter: parse_name(batter), is_out, next, nobody_in }
+}
+
+// Reads "next=NAME", or else "nobody_in".
+fn take_next(edit details: Details) -> (Name?, Bool) {
+  next = details.take_name("next")
+  (next, next is none and details.take_flag("nobody_in"))
 }
 
 fn parse_checkpoint(words: [Str]) -> Checkpoint {
@@ -173,8 +180,8 @@ pub fn format_event(event: Event) -> Text {
     :swap => "swap"
     :short_over => "short_over"
     :penalty(runs) => "penalty {runs}"
-    :retire(Retirement { batter, is_out, next, nobody_in: _ }) =>
-      "retire {batter}{if is_out { " out" } else { "" }}{format_detail("next", next)}"
+    :retire(Retirement { batter, is_out, next, nobody_in }) =>
+      "retire {batter}{if is_out { " out" } else { "" }}{format_next(next, nobody_in)}"
     :check(checkpoint) => "check " + checkpoint.map(seen => format_observation(seen)).join(" ")
   }
 }
@@ -201,10 +208,14 @@ fn format_ball(ball: Ball) -> Text {
   text.add(format_detail("faced", ball.faced))
   if ball.wicket is some(wicket) {
     text.add(" {wicket.how.name}={wicket.batter}")
-    text.add(format_detail("by", wicket.fielder) + format_detail("next", wicket.next))
+    text.add(format_detail("by", wicket.fielder) + format_next(wicket.next, wicket.nobody_in))
   }
 
   text
+}
+
+fn format_next(next: Name?, nobody_in: Bool) -> Text {
+  if nobody_in { " nobody_in" } else { format_detail("next", next) }
 }
 
 // Returns " key=name", or nothing if there's no name.

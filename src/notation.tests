@@ -9,6 +9,12 @@ test "a ball's details may come in any order" {
   expect format_event(event) == "ball Starc 1 no_ball faced=Cook run_out=Root by=Head next=Pope"
 }
 
+test "nobody_in is written last" {
+  expect format_event(parse("retire Cook nobody_in out")) == "retire Cook out nobody_in"
+  expect format_event(parse("ball Starc 1 nobody_in by=Head run_out=Root wide"))
+    == "ball Starc 1 wide run_out=Root by=Head nobody_in"
+}
+
 test "a detail that's unknown, repeated or out of place is refused" {
   details = each("wid", "wide wide", "wide no_ball", "by=Head", "bowled=Root lbw=Root", "faced")
   expect parse("ball Starc 0 {details}") fails Rejection.bad_request(

@@ -6,7 +6,9 @@ test "a name is replaced wherever an event can have one, but only if it's the wh
   text = each(
     "ball # 1 no_ball relief uncounted faced=#",
     "ball Starc 4 all_run run_out=# by=# next=#",
+    "ball Starc 0 caught=# by=# nobody_in",
     "retire # out next=#",
+    "retire # nobody_in",
     "check runs=4 striker=# batter=#:4 batter=Cook:0",
     "penalty 5",
   )

@@ -194,7 +194,7 @@ fn Score.bowl(edit self, ball: Ball) {
   @batting.face(ball)
   ends_over = @bowling.bowl(ball, takes_wicket)
   if takes_wicket and ball.wicket is some(wicket) {
-    @replace_batter(wicket.batter, :out(wicket, ball.bowler), wicket.next)
+    @replace_batter(wicket.batter, :out(wicket, ball.bowler), wicket.next, wicket.nobody_in)
   }
 
   if ends_over { @batting.swap_strike() }
@@ -207,20 +207,26 @@ fn Score.retire(edit self, retirement: Retirement) {
 
   if not @batting.is_at_crease(retirement.batter) { return }
   standing: Standing = if retirement.is_out { :retired_out } else { :retired_hurt }
-  @replace_batter(retirement.batter, standing, retirement.next)
+  @replace_batter(retirement.batter, standing, retirement.next, retirement.nobody_in)
 }
 
-fn Score.replace_batter(edit self, leaving: Name, standing: Standing, named: Name?) {
+fn Score.replace_batter(
+  edit self,
+  leaving: Name,
+  standing: Standing,
+  named: Name?,
+  nobody_in: Bool,
+) {
   proved require @batting.is_at_crease(leaving)
   proved require standing is not :not_out
 
   claim every was: Position {
     if (old self).is_at(was) {
-      @is_at(was.after_leaving(leaving, standing.is_out(), named, false))
+      @is_at(was.after_leaving(leaving, standing.is_out(), named, nobody_in))
     }
   }
 
-  next: Name? = if @is_out_of_overs() {
+  next: Name? = if nobody_in or @is_out_of_overs() {
     none
   } else if named is some(newcomer) and @batting.can_come_in(newcomer) {
     newcomer

@@ -65,6 +65,14 @@ test "a ball whose batter isn't at the crease keeps its runs, and takes no wicke
   expect score.batting.total == 2 and score.batting.wickets == 0
 }
 
+test "nobody_in ends nothing if its batter isn't at the crease" {
+  var score = Score(england)
+  last = event(each("ball Starc 0 run_out=Stokes nobody_in", "retire Stokes nobody_in"))
+  expect score.misfit(last) == :not_at_crease("Stokes")
+  score.apply(last)
+  expect score.striker() == "Cook"
+}
+
 test "a swap puts the other batter on strike" {
   expect after(["ball Starc 1", "swap"]).striker() == "Cook"
 }
