@@ -1153,6 +1153,16 @@ test "one silent reader gives way to a new one, and a silent scorer doesn't" {
   })
 }
 
+test "two silent readers give way to two who come together" {
+  with_small_server(() => {
+    readers = List.filled_by(6, i => "reader {i}")
+    for reader in readers { send_all(reader, ["LIST"]) }
+    wait(8s)
+    expect tasks.map_index(2, i => send("late {i}", "LIST")).all(reply => reply.starts_with("OK"))
+    expect readers.count(reader => write_bytes(reader, "", 100ms).is_closed()) == 2
+  })
+}
+
 // ## TOKENS
 
 // Starts the server with this TOKENS. Returns false if it refuses, which it has to do with exit
