@@ -1,5 +1,6 @@
 // These tests run the real main on a simulated network, disk and clock.
 import json
+import sim
 import tasks
 import server/scenarios { close, power_loss, set_disk_fault, start, wait, write_bytes }
 
@@ -1116,8 +1117,10 @@ fn with_small_server(scenario: fn()) {
   scenarios.run(small_main, settings: ["--listen", "127.0.0.1:8090", tokens], scenario)
 }
 
-fn small_main() -> u8 {
-  run(listener.Options { ..talk.options, max_connections: 8 }) catch _ { return 1 }
+fn small_main() -> u8 { run_with_room(8) }
+
+fn run_with_room(max_connections: Int) -> u8 {
+  run(listener.Options { ..talk.options, max_connections }) catch _ { return 1 }
   0
 }
 
@@ -1144,22 +1147,52 @@ test "a reader who leaves or signs in frees a seat" {
 test "one silent reader gives way to a new one, and a silent scorer doesn't" {
   with_small_server(() => {
     sign_in("ann", "ann")
-    readers = List.filled_by(6, i => "reader {i}")
-    for reader in readers { send_all(reader, ["LIST"]) }
+    readers = seat_readers("reader", 6)
     wait(5s)
     send_all("late", ["LIST"])
-    expect readers.count(reader => write_bytes(reader, "", 100ms).is_closed()) == 1
+    expect count_closed(readers) == 1
     send_all("ann", ["LIST"])
   })
 }
 
 test "two silent readers give way to two who come together" {
   with_small_server(() => {
-    readers = List.filled_by(6, i => "reader {i}")
-    for reader in readers { send_all(reader, ["LIST"]) }
+    readers = seat_readers("reader", 6)
     wait(8s)
     expect tasks.map_index(2, i => send("late {i}", "LIST")).all(reply => reply.starts_with("OK"))
-    expect readers.count(reader => write_bytes(reader, "", 100ms).is_closed()) == 2
+    expect count_closed(readers) == 2
+  })
+}
+
+// Twelve of its connections may be readers', which leaves four to spare.
+fn medium_main() -> u8 { run_with_room(16) }
+
+fn seat_readers(group: Str, count: Size) -> List<Text> {
+  readers = List.filled_by(count, i => "{group} {i}")
+  for reader in readers { send_all(reader, ["LIST"]) }
+  readers
+}
+
+fn count_closed(readers: [Text]) -> Int {
+  readers.count(reader => write_bytes(reader, "", 100ms).is_closed())
+}
+
+test "newcomers get every seat that's free or silent, and nobody else is closed" {
+  (free, silent, coming) = (each(0..=2), each(0..=4), each(1..=4))
+  scenarios.run(medium_main, settings: ["--listen", "127.0.0.1:8090", tokens], () => {
+    sleepers = seat_readers("silent", silent)
+    wait(5s)
+    others = seat_readers("recent", 12 - free - silent)
+    replies = simulate(only: [], () => {
+      sim.set_max_delay(100ms)  // so that the recent readers haven't become silent ones
+      tasks.map_index(coming, i => send("late {i}", "LIST"))
+    })
+
+    served = min(coming, free + silent)
+    expect replies.count(reply => reply.starts_with("OK")) == served
+    expect replies.count(reply => reply == too_busy) == coming - served
+    expect count_closed(sleepers) == max(served - free, 0) and count_closed(others) == 0
+    sign_in("ann", "ann")
   })
 }
 
