@@ -104,4 +104,6 @@ None.
 - Readers get three quarters of the connections that fit, and each 512 KB of text on an open card
   counts as another. A request that would pass that limit gets `ERR down`, unless it signs in.
   A card is only counted once it's built, so a burst that runs the memory out gets resets instead.
+- Silent readers give way only if that makes enough room. Those whose cards count for most go first,
+  and then the longest silent. A reader's silence begins once its last reply has been sent.
 - While a failing disk leaves a write in doubt, a scorer's reads get `ERR down` too.

@@ -148,6 +148,10 @@ one write at a time, or use `ADD` with `after`.
 - The history is kept in memory, like the innings. An earlier card or an undo works back through
   every correction since, and other requests wait meanwhile. That takes about a millisecond for each
   thousand small ones.
+- Readers get three quarters of the connections, and those who have been silent for 5 seconds give
+  way to newcomers. The other quarter, which is 32 with `STET_MEMORY=256M`, is for scorers and for
+  clients that are arriving. A burst that outnumbers the spare connections may still have a newcomer
+  refused, even a scorer, who has to try again.
 - There's one port, for scorers and readers alike, so a deliberate flood of connections can keep a
   scorer out. Surviving one is the job of a proxy in front.
 
@@ -213,6 +217,9 @@ That's the file to read to judge whether they're the right rules.
   up an id, so they may later see a gap in the ids. An open correction's entries are never loaded for
   a reader.
 - Every page comes from the card that's open, which stays as it is until that client opens another.
+- Room is found for a reader exactly when enough is free, or is held by readers who have been silent
+  for 5 seconds. Only those lose their places, and none whose room wasn't needed. Noticing that a
+  reader is silent, and closing its connection, are only tested.
 
 ### Where the proofs stop
 

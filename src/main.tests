@@ -1196,6 +1196,54 @@ test "newcomers get every seat that's free or silent, and nobody else is closed"
   })
 }
 
+test "a reader who speaks again has to be silent for another five seconds" {
+  with_small_server(() => {
+    readers = seat_readers("reader", 6)
+    wait(8s)
+    for reader in readers { send_all(reader, ["LIST"]) }
+    wait(4s)
+    expect send("late", "LIST") == too_busy and count_closed(readers) == 0
+  })
+}
+
+// Its connection can't be closed yet, so a reader in its seat would take one of the scorers'.
+test "a reader keeps its seat while its replies are still being sent" {
+  requests = each(3_000, 5_000, 9_000)
+  with_small_server(() => {
+    _ = write_bytes("deaf", "LIST\n".repeat(requests) + "LI", 0s)
+    wait(8s)
+    _ = seat_readers("reader", 5)
+    expect send("late", "LIST") == too_busy
+  })
+}
+
+// Starts an innings whose card takes two seats.
+fn score_big_innings() {
+  name = "x".repeat(40)
+  check = "ADD big check" + " batter={name}:1000000".repeat(6)
+  sign_in("ann", "ann")
+  send_all("ann", ["NEW big {name} Root"] + List.filled(450, check))
+}
+
+test "as few readers as possible give way to a large card, or give one up" {
+  set_time_limit(120s)
+  scenarios.run(medium_main, settings: ["--listen", "127.0.0.1:8090", tokens], () => {
+    score_big_innings()
+    first = seat_readers("first", 1)
+    wait(5s)
+    readers = first + seat_readers("reader", 11)
+    expect send("early", "VIEW big") == too_busy and count_closed(readers) == 0
+
+    wait(5s)
+    send_all("large", ["VIEW big"])
+    expect count_closed(readers[..2]) == 2
+
+    wait(5s)
+    _ = seat_readers("late", 2)
+    expect count_closed(["large"]) == 1 and count_closed(readers[2..]) == 0
+  })
+}
+
 // ## TOKENS
 
 // Starts the server with this TOKENS. Returns false if it refuses, which it has to do with exit

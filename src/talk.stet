@@ -10,7 +10,6 @@ import ./stand { Ticket }
 
 const max_line_size = 2_048
 const scorer_idle_timeout = 2h  // long enough for lunch, or a shower of rain
-const crowded_idle_timeout = 5s
 
 pub const options: listener.Options = listener.Options {
   idle_timeout: 10m,
@@ -54,14 +53,16 @@ pub fn handle_connection(edit connection: listener.Connection, tokens: config.To
   }
 }
 
-// A reader who has been silent for a while gives way to one who needs the seat.
+// Fails if another reader takes this one's seats while it's silent.
 fn read_request(edit connection: listener.Connection, ticket: Ticket?) -> List<u8> {
-  silent_since = Clock.monotonic()
-  line = connection.read_line_or(max_line_size, stand.crowding, () => {
-    Clock.monotonic() - silent_since >= crowded_idle_timeout and ticket?.is_seat_wanted() == true
-  })
+  if ticket is some(held) and held.is_seated() and not connection.buffered().has('\n') {
+    connection.flush()  // While it waits to send, it wouldn't notice that its seats had gone.
+    held.begin_silence()
+    line = connection.read_line_or(max_line_size, stand.crowding, () => not held.is_seated())
+    return line else fail listener.EndReason.idle
+  }
 
-  line else fail listener.EndReason.idle
+  connection.read_line(max_line_size)
 }
 
 pub fn send_goodbye(socket: net.Conn, reason: listener.EndReason) {
