@@ -554,6 +554,49 @@ test "the history leaves an open card alone" {
   })
 }
 
+// ## Committing only what was previewed
+
+test "a commit with a revision is refused once a ball has been added, and stays open" {
+  with_server(() => {
+    score_short_innings("", dots(1))
+    send_all("ann", ["BEGIN eng", "AMEND eng 1 ball Starc 1"])
+    expect send("ann", "PREVIEW eng").starts_with("OK innings=eng revision=1 ")
+    send_all("bob", ["ADD eng ball Starc 6"])
+    for request in ["COMMIT eng revision=1 a single", "COMMIT eng revision=3"] {
+      expect send("ann", request) == "ERR moved the latest revision is 2"
+    }
+
+    expect committed("reader").starts_with("revision=2 score=6/0 ")
+    expect send("ann", "COMMIT eng revision=2 a single")
+      == "OK revision=3 score=7/0 overs=0.2 striker=Root non_striker=Cook"
+    expect history_after(0) == [
+      "correction revision=3 scorer=ann inserted=0 amended=1 removed=0 was=6/0 now=7/0 : a single",
+    ]
+  })
+}
+
+test "a commit's refusals come in order, and only its first word can be a revision" {
+  with_server(() => {
+    score_short_innings("", dots(2))
+    expect send("ann", "COMMIT eng revision=1") == "ERR missing no correction is open"
+    send_all("ann", ["BEGIN eng", "AMEND eng 2 ball Lyon 0"])
+    for (who, rest, reply) in [
+      ("ann", "eng revision=x", "ERR bad expected a whole number"),
+      ("reader", "eng revision=1", "ERR denied only a scorer may do that, so send AUTH first"),
+      ("ann", "nope revision=1", "ERR missing there's no such innings"),
+      ("bob", "eng revision=1", "ERR busy ann has a correction open"),
+      ("ann", "eng revision=1", "ERR moved the latest revision is 2"),
+      ("ann", "eng revision=2", "ERR blocked entry 2 doesn't fit: Starc's over isn't finished"),
+    ] {
+      expect send(who, "COMMIT {rest}") == reply
+    }
+
+    send_all("ann", ["REMOVE eng 2", "COMMIT eng see revision=1"])
+    figures = "inserted=0 amended=0 removed=1 was=0/0 now=0/0"
+    expect history_after(0) == ["correction revision=3 scorer=ann {figures} : see revision=1"]
+  })
+}
+
 // ## Earlier cards
 
 // Returns the lines on a section's first page, from the card that a connection has open.
