@@ -597,6 +597,41 @@ test "a commit's refusals come in order, and only its first word can be a revisi
   })
 }
 
+test "whatever is added meanwhile, a commit with a revision publishes its preview or nothing" {
+  change = each("AMEND eng 1 ball Starc 1", "INSERT eng after=1 ball Starc 4", "REMOVE eng 1")
+  live = each("ball Starc 4", "ball Starc 0 bowled=Cook", "check runs=0")
+  delay = each(0s, 500ms, 30s)
+  with_server(() => {
+    score_short_innings("", dots(1))
+    send_all("ann", ["BEGIN eng", change])
+    (commit, _) = simulate(only: [], () => tasks.all(preview_and_commit, () => {
+      _ = tasks.sleep(delay)
+      send("bob", "ADD eng {live}")
+    }))
+
+    if commit.starts_with("OK") {
+      send_all("reader", ["VIEW eng {revision_in(commit)}"])
+      for section in ["card", "balls"] {
+        expect open_lines("reader", section) == open_lines("ann", section)
+      }
+    } else if revision_in(send("ann", "PAGE card")) == "revision=1" {
+      expect commit == "ERR moved the latest revision is 2" and history_after(0).is_empty()
+    } else {
+      expect commit == "ERR blocked entry 2 doesn't fit: Root is on strike, not Cook"
+    }
+  })
+}
+
+fn preview_and_commit() -> Text {
+  preview = send("ann", "PREVIEW eng")
+  _ = tasks.sleep(1s)
+  send("ann", "COMMIT eng {revision_in(preview)}")
+}
+
+fn revision_in(reply: Str) -> Text {
+  reply.words().first_where(word => word.starts_with("revision=")) else panic("it has none")
+}
+
 // ## Earlier cards
 
 // Returns the lines on a section's first page, from the card that a connection has open.
