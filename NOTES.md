@@ -37,6 +37,7 @@ None.
     as before, and the same entries fit and are flagged.
 18. Straight after a rename, no player in the correction has the old name.
 19. Nobody comes in after `nobody_in`.
+20. A commit with `revision=N` never publishes an entry that was added live after revision N.
 
 ## Other rules that a user would notice
 - An entry doesn't fit if the replay contradicts it: the innings is over, a batter that it names

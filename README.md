@@ -53,7 +53,7 @@ been a wide, so Starc's over is a ball short, and Lyon's first no longer fits.
     OK lines=2 page=1/1 innings=eng revision=8 correction=ann added=1
     over 1 bowlers=Starc balls=6 runs=8 wickets=1
     over 2 bowlers=Lyon balls=1 runs=6 wickets=0
-    > COMMIT eng missed a wide
+    > COMMIT eng revision=8 missed a wide
     OK revision=9 score=14/1 overs=1.1 striker=Cook non_striker=Pope
     > HISTORY eng
     OK lines=1 more=false
@@ -83,7 +83,7 @@ A request is one line of words. The reply is `OK …`, or `ERR word explanation`
 | `AMEND innings ID event`, `REMOVE innings ID` | Replaces or removes an entry in the correction. |
 | `RENAME innings OLD NEW` | Replaces a player's name throughout the correction. Its `entries=N` counts the entries that changed. |
 | `PREVIEW innings` | Opens the corrected card, as `VIEW` does the committed one. Its `changes` are the lines that differ, and its `flags` include each entry that doesn't fit. |
-| `COMMIT innings [reason]`, `ABORT innings` | Ends the correction. A commit is refused while an entry doesn't fit. The reason is the rest of the line, up to 200 bytes with no control character, U+2028 or U+2029. |
+| `COMMIT innings [revision=N] [reason]`, `ABORT innings` | Ends the correction. A commit is refused while an entry doesn't fit, or if N isn't the latest revision. The reason is the rest of the line, up to 200 bytes with no control character, U+2028 or U+2029. |
 | `TAKEOVER innings` | Takes over another scorer's correction, with its edits. |
 
 | Event | |
@@ -118,6 +118,10 @@ use, the two spellings become one player. It gets `ERR missing` if nobody in the
 OLD, and `ERR exists` if both names are in the lineup. An entry that arrives later is kept as it was
 sent, so rename again if it has the old spelling.
 
+To commit only what you checked, give `COMMIT` the `revision=N` from your preview, straight after the
+innings. If an entry has been added live since, the reply is `ERR moved`, and the correction stays
+open for you to preview again. Without it, the commit takes in every live entry, previewed or not.
+
 A line of history says who committed, and compares that revision's entries and score with the one
 before. So edits that cancel out don't count, and nor do untouched balls that were added live. An
 undo's line also has `undoes=REVISION`.
@@ -142,6 +146,8 @@ one write at a time, or use `ADD` with `after`.
   scorer can commit first, or `INSERT` it, but `ABORT` discards whatever was inserted.
 - A retried `ADD` can bring back a ball that a correction has removed meanwhile, since its `after`
   then names the last entry again.
+- Edits to a correction make no revision. So `COMMIT` with `revision=N` doesn't notice those that
+  were made after the preview, even by a scorer who had taken the correction over.
 - Two players who share a spelling, such as a batter and a fielder, are both renamed by `RENAME`.
 - An innings that was saved before there was a history has one only from the revision that it had
   then. An earlier version can't open the data once this one has.
@@ -198,8 +204,10 @@ That's the file to read to judge whether they're the right rules.
   order, and those without that name are unchanged. In the lineup, the new name takes its place. It
   does in the entries too, and nothing else in them changes, but that's only tested.
 - A command that reaches its innings is accepted exactly when it should be. For `COMMIT`, that's when
-  the correction is the scorer's own, every entry fits and there are no more than 5,000. An open
-  correction never causes an `ADD` to be refused.
+  the correction is the scorer's own, every entry fits, there are no more than 5,000, and any
+  `revision=N` is the latest. An open correction never causes an `ADD` to be refused.
+- Whatever is added live after a preview, a commit with that preview's revision publishes just the
+  lineup and the entries that were previewed, or is refused.
 - `UNDO` is accepted exactly when no correction is open, the history has one that made that revision,
   and all that it changed is still as it left it. If it renamed a batter, no other may have taken the
   former name since.

@@ -320,15 +320,18 @@ pub fn a_new_name_changes_nothing_else(
   proof_only(renaming.keeps_card(before, after))
 }
 
-pub fn Book.commit(edit self, scorer: Str) {
-  // **A misfit blocks the commit,** and nothing else does but the limit on size, or whose it is.
-  claim succeeds == (old self).can_commit(scorer)
+// `previewed` is the revision at which the scorer checked the correction.
+pub fn Book.commit(edit self, scorer: Str, previewed: Int? = none) {
+  // **A misfit blocks the commit,** and nothing else does but the limit on size, whose it is, or a
+  // preview of a revision that isn't the latest.
+  claim succeeds == (old self).can_commit(scorer, previewed)
   claim if succeeds { old @correction?.entries == @entries and @correction is none }
 
   correction = @correction_by(scorer)
   setup = correction.setup(@setup)
   entries = correction.entries
   if entries.size > max_entries { fail Rejection.too_many_entries(max_entries) }
+  if previewed is some(number) and number != @revision { fail Rejection.not_latest(@revision) }
   if first_misfit(setup, entries) is some((id, misfit)) { fail Rejection.blocked(id, misfit) }
 
   @setup = setup
@@ -338,11 +341,27 @@ pub fn Book.commit(edit self, scorer: Str) {
   @earlier_revisions += 1
 }
 
-pub spec fn Book.can_commit(self, scorer: Str) -> Bool {
+pub spec fn Book.can_commit(self, scorer: Str, previewed: Int?) -> Bool {
   @correction is some(open)
     and open.scorer == scorer
     and open.entries.size <= max_entries
+    and (previewed is none or previewed == @revision)
     and all_fit(Setup { ..@setup, lineup: @corrected_lineup() }, open.entries)
+}
+
+// **A commit with its preview's revision publishes just what was previewed,** whatever is scored
+// live in between. Nothing calls this code.
+pub fn a_later_entry_is_never_published(edit book: Book, scorer: Str, live: [Event]) {
+  claim if succeeds { book.has_committed(old book) }
+
+  previewed = book.revision
+  for event in live {
+    invariant book.revision > previewed or identical(book, old book)
+
+    _ = book.add(event) catch _ {}
+  }
+
+  book.commit(scorer, previewed)
 }
 
 pub fn Book.abort(edit self, scorer: Str) {

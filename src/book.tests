@@ -23,6 +23,7 @@ test "a full correction doesn't stop live scoring, but has to shrink before it's
 
   _ = book.add(event("ball Starc 0"))
   expect book.commit("ann") fails Rejection.too_many_entries(_)
+  expect book.commit("ann", previewed: book.revision - 1) fails Rejection.too_many_entries(_)
   _ = book.correct("ann", :remove(EntryId(1)))
   book.commit("ann")
   expect book.entries.size == 5_000

@@ -51,7 +51,7 @@ pub fn run(edit state: State, scorer: Str, innings: Name, command: Command) -> T
   claim state.differs_only_at(old state, innings)
 
   // **An open correction leaves no trace,** and no command changes the past.
-  claim if command is not :create(_) | :add(_, _) | :commit(_) { state.looks_like(old state) }
+  claim if command is not :create(_) | :add(_, _) | :commit(_, _) { state.looks_like(old state) }
   claim if succeeds and (old state).is_valid() {
     state.is_valid() and state.keeps_the_past(old state)
   }
@@ -79,8 +79,8 @@ pub fn run(edit state: State, scorer: Str, innings: Name, command: Command) -> T
       changed = book.rename(scorer, renaming)
       "OK entries={changed} {corrected_summary(book)}"
     })
-    :commit(reason) => {
-      book = state.commit(innings, scorer, reason)
+    :commit(reason, previewed) => {
+      book = state.commit(innings, scorer, reason, previewed)
       "OK revision={book.revision} {committed_summary(book)}"
     }
     :abort => state.update(innings, book => {
@@ -102,7 +102,7 @@ spec fn is_allowed(command: Command, scorer: Str, book: Book) -> Bool {
     :begin | :undo(_) => book.correction is none
     :correct(change) => book.can_correct(scorer, change)
     :rename(renaming) => book.can_rename(scorer, renaming)
-    :commit(_) => book.can_commit(scorer)
+    :commit(_, previewed) => book.can_commit(scorer, previewed)
     :abort => book.is_corrected_by(scorer)
     :take_over => book.correction is not none
   }
@@ -117,19 +117,19 @@ spec fn was_done(command: Command, scorer: Str, was: Book, now: Book) -> Bool {
     :undo(revision) => now.is_corrected_by(scorer) and now.correction?.undoes == revision
     :correct(change) => now.is_edited(was, change, change.target() else new_id)
     :rename(renaming) => now.is_renamed(was, renaming) and not now.correction_names(renaming.from)
-    :commit(_) => now.has_committed(was)
+    :commit(_, _) => now.has_committed(was)
     :abort => now.correction is none
     :take_over => now.is_corrected_by(scorer) and now.correction?.entries == was.correction?.entries
   }
 
   uses_an_id = command is :add(_, _) | :correct(:insert(_, _))
   has_its_effect
-    and (command is :commit(_) or now.setup == was.setup)
+    and (command is :commit(_, _) or now.setup == was.setup)
     and (command is :undo(_) | :rename(_) | :abort
       or now.corrected_lineup() == was.corrected_lineup())
     and now.revision - now.earlier_revisions == was.revision - was.earlier_revisions
     and now.ids_used == was.ids_used + (if uses_an_id { 1 } else { 0 })
-    and if command is :add(_, _) | :commit(_) {
+    and if command is :add(_, _) | :commit(_, _) {
       now.revision == was.revision + 1
     } else {
       now.revision == was.revision and now.entries == was.entries
@@ -156,7 +156,7 @@ pub fn an_undo_restores_the_revision_before(
   now = {
     _ = run(edit state, scorer, innings, :undo(was.revision))
     _ = state.book(innings)  // What's claimed of each command is in terms of the book between them.
-    _ = run(edit state, scorer, innings, :commit(reason))
+    _ = run(edit state, scorer, innings, :commit(reason, none))
     state.book(innings)
   } catch _ {
     return proof_only(false)

@@ -160,7 +160,7 @@ fn commit(edit state: State, edit model: Model) {
   Draft { lineup, entries, undoes } = model.draft.take() else return
   before = model.committed()
   was = latest_score(state)
-  run(edit state, :commit(none))
+  run(edit state, :commit(none, none))
   line = "correction revision={model.past.size} scorer=ann"
     + " inserted={only_in(entries, before).size} amended={amended(before, entries).size}"
     + " removed={only_in(before, entries).size} was={was} now={latest_score(state)}"
@@ -224,7 +224,7 @@ test "undoing the latest correction gives the entries of the revision before it"
   commit(edit state, edit model)
 
   run(edit state, :undo(model.past.size - 1))
-  run(edit state, :commit(none))
+  run(edit state, :commit(none, none))
   expect state.book("eng").entries == before
   expect state.book("eng").setup.lineup == lineup
 }

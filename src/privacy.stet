@@ -40,7 +40,7 @@ pub fn a_correction_changes_no_reply(
 ) -> ProofOnly<Bool> fails nothing {
   claim result
 
-  is_public = command is :create(_) | :add(_, _) | :commit(_)
+  is_public = command is :create(_) | :add(_, _) | :commit(_, _)
   if is_public or reader.scorer is not none or query is :list(_) { return proof_only(true) }
 
   before = copy state

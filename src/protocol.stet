@@ -27,7 +27,7 @@ pub type Command =
   | undo(revision: Int)
   | correct(Edit)
   | rename(Renaming)
-  | commit(reason: Reason?)
+  | commit(reason: Reason?, previewed: Int?)
   | abort
   | take_over
 
@@ -41,7 +41,7 @@ table Verb | usage: Str {
   amend    | "AMEND innings ID event"
   remove   | "REMOVE innings ID"
   rename   | "RENAME innings OLD NEW"
-  commit   | "COMMIT innings [reason]"
+  commit   | "COMMIT innings [revision=N] [reason]"
   abort    | "ABORT innings"
   takeover | "TAKEOVER innings"
   list     | "LIST [last innings seen]"
@@ -94,8 +94,9 @@ fn parse_command(verb: Verb, words: [Str]) -> Command {
     (:amend, [id, ..]) => :correct(:amend(parse_id(id), parse_event(words[1..])))
     (:remove, [id]) => :correct(:remove(parse_id(id)))
     (:rename, [from, to]) => :rename(parse_renaming(from, to))
-    (:commit, []) => :commit(none)
-    (:commit, _) => :commit(parse_reason(words))
+    (:commit, [first, ..]) if first.strip_prefix("revision=") is some(number) =>
+      :commit(parse_reason(words[1..]), parse_number(number))
+    (:commit, _) => :commit(parse_reason(words), none)
     (:abort, []) => :abort
     (:takeover, []) => :take_over
     else => fail misuse(verb)
@@ -107,7 +108,8 @@ fn parse_renaming(from: Str, to: Str) -> Renaming {
   Renaming { from: parse_name(from), to: parse_name(to) }
 }
 
-fn parse_reason(words: [Str]) -> Reason {
+fn parse_reason(words: [Str]) -> Reason? {
+  if words.is_empty() { return none }
   hint = "a reason is at most {max_reason_size} bytes, without control characters"
   reason = Reason.of(words.join(" ")) else fail Rejection.bad_request(hint)
 

@@ -24,9 +24,20 @@ test "a command with the wrong arguments gets its usage" {
 
 test "a reason is measured in bytes, once its words are joined" {
   word = "é".repeat(99)
-  expect parse("COMMIT eng  {word} \t x \r") == :write("eng", :commit("{word} x"))
+  expect parse("COMMIT eng  {word} \t x \r") == :write("eng", :commit("{word} x", none))
   expect parse("COMMIT eng {word} é") fails Rejection.bad_request(_)
-  expect parse("COMMIT eng  ") == :write("eng", :commit(none))
+  expect parse("COMMIT eng  ") == :write("eng", :commit(none, none))
+}
+
+test "a commit's revision is no part of its reason" {
+  reason = each("x".repeat(200), "revision=x")
+  expect parse("COMMIT eng revision=7 {reason}") == :write("eng", :commit(reason, 7))
+  expect parse("COMMIT eng revision=0") == :write("eng", :commit(none, 0))
+}
+
+test "a revision has to be a whole number" {
+  line = "{each("VIEW", "COMMIT")} eng revision={each("", "x", "-1", "+1", "9223372036854775808")}"
+  expect parse(line) fails Rejection.bad_request("expected a whole number")
 }
 
 test "a reason can't have a control character" {

@@ -20,6 +20,7 @@ pub type Rejection =
   | no_such_entry
   | no_such_player(Name)
   | in_lineup(Name)
+  | not_latest(latest: Int)
   | blocked(id: EntryId, misfit: Misfit)
   | no_view
   | no_such_page(pages: Int)
@@ -47,6 +48,7 @@ pub fn Rejection.reply(self) -> Text {
     :no_such_entry => "ERR missing the correction has no such entry"
     :no_such_player(name) => "ERR missing nobody is called {name}"
     :in_lineup(name) => "ERR exists {name} is already in the lineup"
+    :not_latest(latest) => "ERR moved the latest revision is {latest}"
     :blocked(id, misfit) => "ERR blocked entry {id} doesn't fit: {misfit.explain()}"
     :no_view => "ERR missing no card is open, so send VIEW first"
     :no_such_page(pages) => "ERR missing the pages are 1 to {pages}"

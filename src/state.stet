@@ -175,7 +175,13 @@ pub fn State.update(
 }
 
 // Commits a book's correction, and records it. Returns the book.
-pub fn State.commit(edit self, innings: Name, scorer: Str, reason: Reason?) -> Book {
+pub fn State.commit(
+  edit self,
+  innings: Name,
+  scorer: Str,
+  reason: Reason?,
+  previewed: Int?,
+) -> Book {
   claim every was: Book {
     if succeeds and (old self).holds(innings, was) {
       @history.record(innings, was.revision + 1) is some(record)
@@ -189,7 +195,7 @@ pub fn State.commit(edit self, innings: Name, scorer: Str, reason: Reason?) -> B
 
   was = @book(innings)
   var book = copy was
-  book.commit(scorer)
+  book.commit(scorer, previewed)
   @save(innings, book)
   @history.add(innings, book.revision, Record(was, book, scorer, reason))
   prove if (old self).is_valid() { @history.extends(old @history, innings, was, book) }

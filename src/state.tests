@@ -41,7 +41,7 @@ test "a correction that was saved under a name with a space can be taken over" {
   _ = commands.run(edit state, "Ann Smith", "eng", :begin)
   _ = commands.run(edit state, "Ann Smith", "eng", :correct(:insert(start_of_innings, :penalty(5))))
   _ = commands.run(edit state, "ann.smith", "eng", :take_over)
-  expect commands.run(edit state, "ann.smith", "eng", :commit(none)).contains(" score=5/0 ")
+  expect commands.run(edit state, "ann.smith", "eng", :commit(none, none)).contains(" score=5/0 ")
 }
 
 // ## The history
@@ -94,7 +94,7 @@ test "a reason that was saved with a line separator stays in the history" {
   var state = State {}
   state.create("eng", england)
   _ = commands.run(edit state, "ann", "eng", :begin)
-  _ = commands.run(edit state, "ann", "eng", :commit("a\u{2028}b"))
+  _ = commands.run(edit state, "ann", "eng", :commit("a\u{2028}b", none))
   expect state.history_after("eng", 0, 1)[0].ends_with(" : a\u{2028}b")
 }
 
@@ -106,7 +106,7 @@ test "a record holds the lineup only if that changed" (socket: net.ConnId) {
   }
 
   was = state.book("eng")
-  expect Record(was, state.commit("eng", "ann", none), "ann", none).former_lineup is none
+  expect Record(was, state.commit("eng", "ann", none, none), "ann", none).former_lineup is none
 }
 
 fn steps_to_add_and_view(socket: net.ConnId, corrections: Int) -> Int {

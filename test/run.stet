@@ -44,6 +44,7 @@ fn score_and_correct(port: net.Port) {
     ask(edit scorer, "ADD eng {single(entries - 1)}", "OK id=5000")
     ask(edit scorer, "ADD eng swap", "ERR full")
     ask(edit scorer, "COMMIT eng", "ERR blocked entry 7 ")
+    ask(edit scorer, "COMMIT eng revision=4999", "ERR moved the latest revision is 5000")
     ask(edit scorer, "INSERT eng after=6 short_over", "ERR full")
 
     // The innings is full, so its last ball has to make room for the umpire's early call.
