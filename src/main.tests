@@ -354,6 +354,25 @@ test "a seventh ball is refused after a wicket off the last over's sixth" {
   })
 }
 
+test "a swap after the last over changes who faces its seventh ball" {
+  with_server(() => {
+    score_short_innings("overs=1", dots(5) + ["ball Starc 1"])
+    before = shown("card") + shown("overs")
+    expect score_live("swap") == "OK id=7 score=1/0 overs=1.0 ended"
+    expect shown("card") + shown("overs") == before
+    expect score_live("ball Starc 4 uncounted faced=Cook") == "OK id=8 score=5/0 overs=1.0 ended"
+    expect shown("card").has("batter Cook runs=5 balls=7 fours=1 sixes=0 status=not_out")
+  })
+}
+
+test "a swap is refused after a last over that can have no seventh ball" {
+  last = each("ball Starc 0 bowled=Cook", "short_over")
+  with_server(() => {
+    score_short_innings("overs=1", dots(5) + ["{last}"])
+    expect score_live("swap") == "ERR misfit the innings is over"
+  })
+}
+
 test "a short over has no seventh ball" {
   with_server(() => {
     score_short_innings("", dots(5) + ["short_over"])
