@@ -74,6 +74,10 @@ pub spec fn Position.is_seventh(self, ball: Ball) -> Bool {
   @extends_previous_over(ball) and not @is_all_out
 }
 
+spec fn Position.could_have_seventh(self) -> Bool {
+  @was_full_over and not @previous_bowlers.is_empty() and @bowlers.is_empty() and not @is_all_out
+}
+
 spec fn Position.extends_previous_over(self, ball: Ball) -> Bool {
   ball.is_uncounted
     and @was_full_over
@@ -118,6 +122,7 @@ pub spec fn Position.allows(self, event: Event) -> Bool {
   match event {
     :penalty(_) | :check(_) => true
     :ball(ball) if @is_seventh(ball) => @crossed().allows_batters(ball)
+    :swap if @could_have_seventh() => true
     _ if @has_ended() => false
     :swap => true
     :short_over => not @bowlers.is_empty()
@@ -153,6 +158,7 @@ pub spec fn Position.after(self, event: Event) -> Position {
       late_penalties: @late_penalties + runs,
     }
     :ball(ball) if @is_seventh(ball) => @crossed().after_ball(ball).crossed()
+    :swap if @could_have_seventh() => @crossed()
     _ if @has_ended() => self
     :ball(ball) => @after_ball(ball)
     :swap => @crossed()
@@ -248,6 +254,26 @@ pub proof fn a_seventh_ball_is_like_an_uncounted_sixth(
   spec counted = Ball { ..seventh, is_uncounted: false }
   claim live.allows(:ball(seventh)) == corrected.allows(:ball(counted))
   claim identical(live.after(:ball(seventh)), corrected.after(:ball(counted)))
+}
+
+// So a scorer can always give a ball to the batter who faced it, even after the last over.
+pub proof fn a_swap_fits_wherever_a_ball_does(start: Position, ball: Ball) {
+  require start.allows(:ball(ball)), start.striker != start.non_striker
+
+  claim start.allows(:swap)
+  claim start.after(:swap).facing(ball) is some(other) and start.facing(ball) != other
+}
+
+pub proof fn a_swap_after_the_end_is_only_for_a_seventh_ball(end: Position) {
+  require end.has_ended(), end.allows(:swap)
+
+  claim end.previous_bowlers.last() is some(bowler)
+    and end.allows(:ball(Ball { bowler, runs: 0, is_uncounted: true }))
+  claim identical(end.after(:swap), Position {
+    ..end,
+    striker: end.non_striker,
+    non_striker: end.striker,
+  })
 }
 
 // Nobody comes in after the end, either.

@@ -79,8 +79,9 @@ fn Model.fits(self, event: Event) -> Bool {
   match event {
     :check(_) | :penalty(_) => true
     :ball(ball) if @is_seventh(ball) => Model { ..self, over: @over - 1 }.fits(event)
+    :swap => not @is_ended()
+      or @deliveries.any(each => @is_seventh(Ball { ..each.ball, is_uncounted: true }))
     _ if @is_ended() => false
-    :swap => true
     :short_over => not @balls_in(@over).is_empty()
     :retire(retirement) => @can_leave(retirement.batter, retirement.next)
     :ball(ball) => {
@@ -452,6 +453,28 @@ test "a fair seventh ball gives the same card and overs as an uncounted sixth" (
         == card_and_overs(book.setup, corrected)
     }
   }
+}
+
+test "a swap fits exactly where a ball could follow, and gives that to the other batter" (
+  seed: u64,
+) {
+  var rng = random.new(seed), lists = Lists {}
+  var book = Book(Setup { lineup: batters, over_limit: pick(edit rng, [1, 2]) })
+  balls =
+    (bowlers + ["Green"]).map(bowler => Event.ball(Ball { bowler, runs: 4, is_uncounted: true }))
+  for _ in 0..30 {
+    add_at_random(edit rng, edit book, edit lists)
+    score = replay(book.setup, book.entries).score
+    next = balls.first_where(ball => score.misfit(ball) is none)
+    expect (score.misfit(:swap) is none) == (next is not none)
+
+    ball = next else continue
+    var swapped = copy score
+    swapped.apply(:swap)
+    expect swapped.striker_for(ball) is some(other) and score.striker_for(ball) != other
+  }
+
+  expect_same_figures(replay(book.setup, book.entries), play(book.setup, book.entries))
 }
 
 // ## Renaming
