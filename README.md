@@ -110,7 +110,8 @@ If the innings stops at a wicket or a retirement, as at a declaration, write `no
 An over ends at its sixth counted ball. To record a seventh, mark it `uncounted`, with the same
 bowler, before any ball of the next over. It goes in the over that has just ended, even the last of
 a limited innings, and shows as `at=0.7` in the first. It's refused once a batter has left and
-nobody has come in. Correcting one of the first six to `uncounted` works too.
+nobody has come in. Correcting one of the first six to `uncounted` works too. After a limited
+innings' last over, `swap` fits while a seventh ball could still follow, and changes who would face it.
 
 `RENAME` replaces OLD wherever that's a player's whole name: in the lineup, and as a batter, a bowler
 or a fielder in any entry, checkpoints included. Those entries count as amended. If NEW is already in
@@ -172,6 +173,8 @@ That's the file to read to judge whether they're the right rules.
   by a run out or an obstruction. No innings goes past its limit of overs.
 - A fair seventh ball that's accepted straight after the sixth leaves the strike, the total, the
   wickets and each batter's runs as marking the sixth `uncounted` would.
+- After the innings has ended, `swap` fits exactly when a seventh ball could follow, and only
+  exchanges the batters' ends.
 - An innings that has ended stays ended, whatever is added to it.
 - An entry with `nobody_in` that fits ends the innings, and nobody comes in then or later.
 - A dismissal can be recorded only off a kind of ball that the Laws allow it from.

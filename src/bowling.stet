@@ -61,11 +61,14 @@ pub fn Bowling.bowled_previous_over(self, bowler: Name) -> Bool {
 
 // Whether the ball belongs to the over that has just ended, because the umpire miscounted.
 pub fn Bowling.is_seventh_ball(self, ball: Ball) -> Bool {
-  ball.is_uncounted
-    and @current_bowler() is none
-    and @finished.last() is some(previous)
-    and previous.balls == balls_per_over
-    and previous.bowlers.last() == ball.bowler
+  ball.is_uncounted and @seventh_ball_bowler() == ball.bowler
+}
+
+// Returns none unless an over of six balls has just ended.
+pub fn Bowling.seventh_ball_bowler(self) -> Name? {
+  previous = try @finished.last()
+  if @current_bowler() is not none or previous.balls != balls_per_over { return none }
+  previous.bowlers.last()
 }
 
 // Returns true if the ball was the sixth to count in its over.

@@ -407,7 +407,8 @@ test "penalty runs after the last over are in no partnership or over, or earlier
     expect shown("card").has("extras runs=5 byes=0 leg_byes=0 wides=0 no_balls=0 penalties=5")
     expect shown("card").has("partnership 1 batters=Cook,Root runs=1 balls=6")
     expect shown("overs") == ["over 1 bowlers=Starc balls=6 runs=1 wickets=0"]
-    expect score_live("swap") == "ERR misfit the innings is over"
+    expect score_live("swap") == "OK id=10 score=6/0 overs=1.0 ended"
+    expect score_live("ball Lyon 0") == "ERR misfit the innings is over"
   })
 }
 

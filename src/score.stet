@@ -59,6 +59,12 @@ pub fn Score.striker_for(self, event: Event) -> Name? {
   if @is_seventh_ball(event) { @batting.crease?.non_striker } else { @striker() }
 }
 
+// Whether a ball could still be bowled, even if only the last over's seventh.
+fn Score.can_swap(self) -> Bool {
+  @batting.crease is not none
+    and (not @is_out_of_overs() or @bowling.seventh_ball_bowler() is not none)
+}
+
 // ## What fits
 
 // Returns none if the event can come next.
@@ -70,6 +76,7 @@ pub fn Score.misfit(self, event: Event) -> Misfit? {
   // Penalty runs always fit, and so does a checkpoint. The scoreboard may be what's wrong, so a
   // disagreement is only flagged.
   if event is :penalty(_) | :check(_) { return none }
+  if event is :swap and @can_swap() { return none }
   striker = @striker_for(event) else return :innings_over
   match event {
     :ball(ball) => @batter_misfit(ball, striker) else @bowler_misfit(ball)
@@ -163,9 +170,9 @@ pub fn Score.apply(edit self, event: Event) {
       @bowl(ball)
       @batting.swap_strike()
     }
+    :swap => if @can_swap() { @batting.swap_strike() }
     _ if @striker() is none => {}
     :ball(ball) => @bowl(ball)
-    :swap => @batting.swap_strike()
     :short_over => if @bowling.current_bowler() is not none {
       @bowling.end_over_early()
       @batting.swap_strike()
