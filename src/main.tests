@@ -1408,3 +1408,13 @@ test "the server starts unless TOKENS has white space, and then every scorer can
     }
   })
 }
+
+test "the server refuses to start if a name has = or a token is too long" {
+  setting = each("a=b:0123456789abcdef0123456789abcdef", "ann:{"0123456789".repeat(200)}x")
+  token = each("0123456789".repeat(200), "q83vEjRWeJCrze8SNFZ4kA==")
+  scenarios.run(main, autostart: false, () => {
+    expect not starts_with_tokens(setting)
+    expect starts_with_tokens("ann:{token}")
+    expect send("ann", "AUTH {token}") == "OK scorer=ann"
+  })
+}
