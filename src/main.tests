@@ -1370,13 +1370,15 @@ test "the server refuses to start if a scorer's name or token has a space" {
 table Joint      | text: Str  | is_white: Bool {
   dot            | "."        | false
   accent         | "é"        | false
+  equals         | "="        | false
   space          | " "        | true
   tab            | "\t"       | true
   no_break_space | "\u{a0}"   | true
   wide_space     | "\u{3000}" | true
 }
 
-// The library reads TOKENS as pairs or as JSON, where white space may be layout, or be escaped.
+// The library reads TOKENS as pairs or as JSON, where white space may be layout, and anything may
+// be escaped.
 type Form = pairs | object | escaped_object
 
 data Scorer { name: Text, token: Text }
@@ -1388,25 +1390,38 @@ fn write_tokens(scorers: [Scorer], form: Form) -> Text {
 
   members = scorers.map(scorer => "{json.quote(scorer.token)}: {json.quote(scorer.name)}")
   if form is :object { return " \{ {members.join(",\n")} }" }
-  "\{{members.join(",").replace(": ", ":").replace(" ", `\u0020`)}}"
+  object = "\{{members.join(",").replace(": ", ":")}}"
+  object.replace(" ", `\u0020`).replace("=", `\u003d`).replace("é", `\u00e9`)
 }
 
-test "the server starts unless TOKENS has white space, and then every scorer can sign in" {
+// Tries each way to write TOKENS with this scorer and another. If it starts, both can sign in.
+fn expect_start(odd: Scorer, should_start: Bool) {
+  plain = Scorer { name: "bob", token: "bob-secret-0123456789" }
+  scorers = each([odd, plain], [plain, odd])
+  setting = write_tokens(scorers, each(Form.all))
+  scenarios.run(main, autostart: false, () => {
+    expect starts_with_tokens(setting) == should_start
+    if not should_start { return }
+    for scorer in scorers {
+      expect send(scorer.name, "AUTH {scorer.token}") == "OK scorer={scorer.name}"
+    }
+  })
+}
+
+test "the server starts unless TOKENS has white space or a name has =, and then all can sign in" {
   joint = each(Joint.all)
   odd = each(
     Scorer { name: "ann{joint.text}smith", token: "ann-secret-0123456789" },
     Scorer { name: "ann", token: "ann{joint.text}secret-0123456789" },
   )
-  plain = Scorer { name: "bob", token: "bob-secret-0123456789" }
-  scorers = each([odd, plain], [plain, odd])
-  setting = write_tokens(scorers, each(Form.all))
-  scenarios.run(main, autostart: false, () => {
-    expect starts_with_tokens(setting) == not joint.is_white
-    if joint.is_white { return }
-    for scorer in scorers {
-      expect send(scorer.token, "AUTH {scorer.token}") == "OK scorer={scorer.name}"
-    }
-  })
+  expect_start(odd, should_start: not joint.is_white and not odd.name.has('='))
+}
+
+test "the server starts unless a token has over 2,000 bytes, and then all can sign in" {
+  size = each(1_999, 2_000, 2_001, 3_000, 20_000)
+  front = "0123456789" + each("x", "é", "=", ":").repeat(500)
+  token = front + "x".repeat(size - front.size)
+  expect_start(Scorer { name: "ann", token }, should_start: size <= 2_000)
 }
 
 test "the server refuses to start if a name has = or a token is too long" {
@@ -1416,5 +1431,11 @@ test "the server refuses to start if a name has = or a token is too long" {
     expect not starts_with_tokens(setting)
     expect starts_with_tokens("ann:{token}")
     expect send("ann", "AUTH {token}") == "OK scorer=ann"
+  })
+}
+
+test "a token that was written in the name's place isn't shown" {
+  scenarios.run(main, autostart: false, () => {
+    expect not starts_with_tokens("q83vEjRWeJCr0123456789==:ann")
   })
 }
