@@ -95,8 +95,8 @@ None.
 - Each request stands alone, so a `COMMIT` sent behind an edit goes ahead even if that was refused.
 - A name is one word of up to 40 bytes, without `=`, `:` or `,`. Case matters, except in a
   command's first word.
-- A correction that was saved under a scorer's name with white space keeps that name until it's
-  taken over.
+- A correction that was saved under a scorer's name with white space or `=` keeps that name until
+  it's taken over, and a line of history keeps it for good.
 - The limits are 100,000 innings, 5,000 entries in each, 2 to 22 batters, 1,000 overs for `overs=`,
   99 runs in an event and 2,048 bytes in a line. A correction at the limit still takes in live
   entries, and has to shrink before it's committed.

@@ -9,10 +9,13 @@ so anyone can see an earlier card, and a scorer can undo a mistake.
     stet build
     TOKENS=ann:change-me-0123456789 tmp/main --listen 127.0.0.1:7000 --data data
 
-TOKENS is a list of `scorer:token` pairs, with commas between them. If a name or a token has white
-space of any kind, the server refuses to start, with exit code 2. Make each token from 16 random
-bytes. Nothing is encrypted, so on a network that you don't trust, put a TLS proxy in front. Wrong
-tokens are only throttled if they're short and come from a public address, so don't rely on that.
+TOKENS is a list of `scorer:token` pairs, with commas between them. The server refuses to start, with
+exit code 2, if a name or a token has white space of any kind, if a name has `=`, or if a token has
+more than 2,000 bytes.
+
+Make each token from 16 random bytes. Nothing is encrypted, so on a network that you don't trust,
+put a TLS proxy in front. Wrong tokens are only throttled if they're short and come from a public
+address, so don't rely on that.
 
 ## An example
 
@@ -257,7 +260,7 @@ These are also only tested:
 - `LIST`, and that it doesn't depend on a correction.
 - That a connection hands the proved code every request and the latest saved data, that a scorer's
   reads wait for earlier writes, and when a connection is closed.
-- That white space in TOKENS is refused.
+- Which TOKENS are refused.
 - That readers leave connections and memory for scorers.
 - That a change is saved whole and survives a crash, under simulated faults and races.
 
