@@ -1256,6 +1256,8 @@ test "one silent reader gives way to a new one, and a silent scorer doesn't" {
 test "two silent readers give way to two who come together" {
   with_small_server(() => {
     readers = seat_readers("reader", 6)
+    unfinished_line = each("", "LI")
+    for reader in readers { _ = write_bytes(reader, unfinished_line, 100ms) }
     wait(8s)
     expect tasks.map_index(2, i => send("late {i}", "LIST")).all(reply => reply.starts_with("OK"))
     expect count_closed(readers) == 2
@@ -1276,6 +1278,7 @@ fn count_closed(readers: [Text]) -> Int {
 }
 
 test "newcomers get every seat that's free or silent, and nobody else is closed" {
+  set_time_limit(120s)
   (free, silent, coming) = (each(0..=2), each(0..=4), each(1..=4))
   scenarios.run(medium_main, settings: ["--listen", "127.0.0.1:8090", tokens], () => {
     sleepers = seat_readers("silent", silent)
