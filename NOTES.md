@@ -46,9 +46,9 @@ None.
   commit until the scorer supplies the missing ball, or records that the over was called early.
 - An innings has one correction open at a time. Anyone with a token is a scorer, for every innings.
 - An innings ends when it reaches its limit of overs, or when nobody comes in. Only a checkpoint,
-  penalty runs, the last over's seventh ball or a `swap` while one could still follow fits after that,
-  and the innings stays ended. For a declaration or a finished chase, the scorer just stops, with
-  `nobody_in` if a batter has just left.
+  penalty runs, the last over's seventh ball or a `swap` while one could still follow fits after
+  that, and the innings stays ended. For a declaration or a finished chase, the scorer just stops,
+  with `nobody_in` if a batter has just left.
 - A seventh ball is one marked `uncounted`, after an over that reached six counted balls and before
   any ball of the next, by whoever bowled that over's last. Other entries may come between, and so
   may more seventh balls. It's refused once a batter has left and nobody has come in.

@@ -9,9 +9,9 @@ so anyone can see an earlier card, and a scorer can undo a mistake.
     stet build
     TOKENS=ann:change-me-0123456789 tmp/main --listen 127.0.0.1:7000 --data data
 
-TOKENS is a list of `scorer:token` pairs, with commas between them. The server refuses to start, with
-exit code 2, if a name or a token has white space of any kind, if a name has `=`, or if a token has
-more than 2,000 bytes.
+TOKENS is a list of `scorer:token` pairs, with commas between them. The server refuses to start,
+with exit code 2, if a name or a token has white space of any kind, if a name has `=`, or if a token
+has more than 2,000 bytes.
 
 Make each token from 16 random bytes. Nothing is encrypted, so on a network that you don't trust,
 put a TLS proxy in front. Wrong tokens are only throttled if they're short and come from a public
@@ -114,7 +114,8 @@ An over ends at its sixth counted ball. To record a seventh, mark it `uncounted`
 bowler, before any ball of the next over. It goes in the over that has just ended, even the last of
 a limited innings, and shows as `at=0.7` in the first. It's refused once a batter has left and
 nobody has come in. Correcting one of the first six to `uncounted` works too. After a limited
-innings' last over, `swap` fits while a seventh ball could still follow, and changes who would face it.
+innings' last over, `swap` fits while a seventh ball could still follow, and changes who would face
+it.
 
 `RENAME` replaces OLD wherever that's a player's whole name: in the lineup, and as a batter, a bowler
 or a fielder in any entry, checkpoints included. Those entries count as amended. If NEW is already in
@@ -122,9 +123,10 @@ use, the two spellings become one player. It gets `ERR missing` if nobody in the
 OLD, and `ERR exists` if both names are in the lineup. An entry that arrives later is kept as it was
 sent, so rename again if it has the old spelling.
 
-To commit only what you checked, give `COMMIT` the `revision=N` from your preview, straight after the
-innings. If an entry has been added live since, the reply is `ERR moved`, and the correction stays
-open for you to preview again. Without it, the commit takes in every live entry, previewed or not.
+To commit only what you checked, give `COMMIT` the `revision=N` from your preview, straight after
+the innings. If an entry has been added live since, the reply is `ERR moved`, and the correction
+stays open for you to preview again. Without it, the commit takes in every live entry, previewed or
+not.
 
 A line of history says who committed, and compares that revision's entries and score with the one
 before. So edits that cancel out don't count, and nor do untouched balls that were added live. An
@@ -209,11 +211,11 @@ That's the file to read to judge whether they're the right rules.
 - After `RENAME`, no player in the correction has the old name. The entries keep their ids and their
   order, and those without that name are unchanged. In the lineup, the new name takes its place. It
   does in the entries too, and nothing else in them changes, but that's only tested.
-- A command that reaches its innings is accepted exactly when it should be. For `COMMIT`, that's when
-  the correction is the scorer's own, every entry fits, there are no more than 5,000, and any
+- A command that reaches its innings is accepted exactly when it should be. For `COMMIT`, that's
+  when the correction is the scorer's own, every entry fits, there are no more than 5,000, and any
   `revision=N` is the latest. An open correction never causes an `ADD` to be refused.
-- Whatever is added live after a preview, a commit with that preview's revision publishes just the
-  lineup and the entries that were previewed, or is refused.
+- If only live entries come between a preview and a commit with its revision, that commit publishes
+  just the lineup and the entries that were previewed, or is refused.
 - `UNDO` is accepted exactly when no correction is open, the history has one that made that revision,
   and all that it changed is still as it left it. If it renamed a batter, no other may have taken the
   former name since.
@@ -233,7 +235,7 @@ That's the file to read to judge whether they're the right rules.
 - Every page comes from the card that's open, which stays as it is until that client opens another.
 - Room is found for a reader exactly when enough is free, or is held by readers who have been silent
   for 5 seconds. Only those lose their places, and none whose room wasn't needed. Noticing that a
-  reader is silent, and closing its connection, are only tested.
+  reader is silent, closing its connection and seating the newcomer are only tested.
 
 ### Where the proofs stop
 
