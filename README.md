@@ -6,12 +6,15 @@ partnerships. A scorer repairs earlier deliveries in a correction, and sees all 
 before readers do. Live scoring carries on meanwhile. Each committed correction is kept in a history,
 so anyone can see an earlier card, and a scorer can undo a mistake.
 
+An entry *fits* unless the replay contradicts it: the innings is over, a batter that it names isn't
+where it says, or its bowler can't be bowling. A checkpoint that disagrees blocks nothing.
+
     stet build
     TOKENS=ann:change-me-0123456789 tmp/main --listen 127.0.0.1:7000 --data data
 
 TOKENS is a list of `scorer:token` pairs, with commas between them. The server refuses to start,
 with exit code 2, if a name or a token has white space of any kind, if a name has `=`, or if a token
-has more than 2,000 bytes.
+has more than 2,000 bytes. Anyone with a token is a scorer, for every innings.
 
 Make each token from 16 random bytes. Nothing is encrypted, so on a network that you don't trust,
 put a TLS proxy in front. Wrong tokens are only throttled if they're short and come from a public
@@ -20,7 +23,8 @@ address, so don't rely on that.
 ## An example
 
 Connect with `nc 127.0.0.1 7000`, and type the lines that begin with `>`. Ball 3 turns out to have
-been a wide, so Starc's over is a ball short, and Lyon's first no longer fits.
+been a wide, so Starc's over is a ball short, and Lyon's first no longer fits. That blocks the commit
+until the scorer supplies the missing ball, or records that the over was called early.
 
     > AUTH change-me-0123456789
     OK scorer=ann
