@@ -159,6 +159,13 @@ one write at a time, or use `ADD` with `after`.
 - Edits to a correction make no revision. So `COMMIT` with `revision=N` doesn't notice those that
   were made after the preview, even by a scorer who had taken the correction over.
 - Two players who share a spelling, such as a batter and a fielder, are both renamed by `RENAME`.
+- A non-striker who is run out before the delivery has to be recorded with a ball, as in
+  `ball Starc 0 uncounted run_out=Root`. That gives the striker a ball faced.
+- A batter who retired hurt can't be ruled out without coming back in.
+- The data folder mustn't be moved while the server runs. Later changes would be confirmed, but
+  would go to the moved folder, and so be missing after a restart.
+- A line that has been begun has to arrive within 30 seconds. Otherwise its connection is closed,
+  with no message.
 - An innings that was saved before there was a history has one only from the revision that it had
   then. An earlier version can't open the data once this one has.
 - The history is kept in memory, like the innings. An earlier card or an undo works back through
