@@ -6,19 +6,45 @@ import server/scenarios { close, power_loss, set_disk_fault, start, wait, write_
 
 with scenarios
 
-const tokens = "TOKENS=ann:ann-0123456789abcdef,bob:bob-0123456789abcdef"
+// ## Running the server
 
 // The connections "ann" and "bob" are signed in as those scorers, and any other is a reader's.
-fn with_server(scenario: fn()) {
-  scenarios.run(main, settings: ["--listen", "127.0.0.1:8090", tokens], () => {
-    for scorer in ["ann", "bob"] { sign_in(scorer, scorer) }
-    scenario()
+fn with_server(scene: fn()) {
+  with_stopped_server(() => {
+    start_server()
+    sign_in_scorers()
+    scene()
   })
 }
 
-fn sign_in(connection: Str, scorer: Str) {
-  expect send(connection, "AUTH {scorer}-0123456789abcdef") == "OK scorer={scorer}"
+// Nobody is connected yet. Three quarters of the connections may be readers'.
+fn with_small_server(max_connections: Int, scene: fn()) {
+  scenarios.run(() => run_with_room(max_connections), autostart: false, () => {
+    start_server()
+    scene()
+  })
 }
+
+fn run_with_room(max_connections: Int) -> u8 {
+  run(listener.Options { ..talk.options, max_connections }) catch _ { return 1 }
+  0
+}
+
+fn with_stopped_server(scene: fn()) { scenarios.run(main, autostart: false, scene) }
+
+fn start_server(tokens: Str = "ann:ann-0123456789abcdef,bob:bob-0123456789abcdef") {
+  start(["--listen", "127.0.0.1:8090", "TOKENS={tokens}"])
+}
+
+// Ann and Bob sign in again, on new connections.
+fn restart_after_power_loss() {
+  power_loss()
+  start_server()
+  for scorer in ["ann", "bob"] { close(scorer) }
+  sign_in_scorers()
+}
+
+// ## Talking to it
 
 // Sends a request on the named connection, which stays open. Returns the reply, which is empty if
 // there wasn't one.
@@ -26,15 +52,85 @@ fn send(connection: Str, request: Str) -> Text {
   write_bytes(connection, "{request}\n", 10s).bytes().utf8_lossy().trim_end()
 }
 
+// Sends requests that all have to succeed.
+fn send_all(connection: Str, requests: [Text]) {
+  for request in requests { expect send(connection, request).starts_with("OK") }
+}
+
+fn sign_in(connection: Str, scorer: Str) {
+  expect send(connection, "AUTH {scorer}-0123456789abcdef") == "OK scorer={scorer}"
+}
+
+fn sign_in_scorers() {
+  for scorer in ["ann", "bob"] { sign_in(scorer, scorer) }
+}
+
+// ## Scoring the innings "eng"
+
+// Ann starts it with these events, whose ids count from 1. `setup` is as NEW takes it.
+fn start_innings(events: List<Text>, setup: Str = "Cook Root Pope") {
+  send_all("ann", ["NEW eng {setup}"] + events.map(event => "ADD eng {event}"))
+}
+
+fn score_live(event: Str) -> Text { send("ann", "ADD eng {event}") }
+
+fn dots(count: Size) -> List<Text> { List.filled(count, "ball Starc 0") }
+
+const three_balls: List<Text> = ["ball Starc 4", "ball Starc 0", "ball Starc 2"]
+
+// Ann's correction makes the second of three balls a wide, and Bob adds a fourth meanwhile.
+fn begin_correcting_a_wide() {
+  start_innings(three_balls)
+  send_all("ann", ["BEGIN eng", "AMEND eng 2 ball Starc 0 wide"])
+  send_all("bob", ["ADD eng ball Starc 1"])
+}
+
+// ## Reading it
+
+// Returns what a new VIEW of "eng" says.
+fn committed(reader: Str) -> Text { send(reader, "VIEW eng").trim_prefix("OK innings=eng ") }
+
+// Returns the lines on a section's first page, from the card that a connection has open.
+fn open_lines(connection: Str, section: Str) -> List<Text> {
+  send(connection, "PAGE {section}").lines()[1..].map(line => "{line}")
+}
+
+// Returns the lines on a section's first page, as it's committed now.
+fn shown(section: Str) -> List<Text> {
+  send_all("reader", ["VIEW eng"])
+  open_lines("reader", section)
+}
+
+// Returns the lines of history after a revision, which have to be all that there are.
+fn history_after(revision: Int) -> List<Text> {
+  reply = send("reader", "HISTORY eng after={revision}")
+  lines = reply.lines().map(line => "{line}")
+  expect lines[0] == "OK lines={lines.size - 1} more=false"
+  copy lines[1..]
+}
+
+// The replies to every kind of request that a reader can make, without the innings' own name.
+fn all_that_is_shown(innings: Str) -> Text {
+  sections = ["card", "overs", "balls", "flags", "changes", "balls 2"]
+  var requests: List<Text> = ["LIST", "LIST one", "PREVIEW {innings}", "HISTORY {innings}"]
+  for which in ["", "revision=2", "revision=5"] {
+    requests.push("VIEW {innings} {which}")
+    requests.append(sections.map(section => "PAGE {section}"))
+  }
+
+  requests
+    .map(request => send("reader", request))
+    .join("\n")
+    .replace("innings={innings}", "innings=")
+}
+
 // ## Innings
 
 test "an innings keeps its name through a power failure" {
   with_server(() => {
     expect send("ann", "NEW eng overs=20 Cook Root Pope") == "OK"
-    power_loss()
-    start([])
-    sign_in("later", "bob")
-    expect send("later", "new eng Salt Brook") == "ERR exists an innings already has that name"
+    restart_after_power_loss()
+    expect send("bob", "new eng Salt Brook") == "ERR exists an innings already has that name"
   })
 }
 
@@ -57,20 +153,9 @@ test "of the scorers who start the same innings at once, one succeeds" {
 
 // ## Scoring
 
-// Sends requests that all have to succeed.
-fn send_all(connection: Str, requests: [Text]) {
-  for request in requests { expect send(connection, request).starts_with("OK") }
-}
-
-// Starts the innings "eng" with these events, whose ids count from 1.
-fn score_innings(events: List<Text>) {
-  send_all("ann", ["NEW eng Cook Root Pope Stokes"])
-  send_all("ann", events.map(event => "ADD eng {event}"))
-}
-
 test "each ball is answered with the score, and one that doesn't fit is refused" {
   with_server(() => {
-    score_innings([])
+    start_innings([])
     expect send("ann", "ADD eng ball Starc 1")
       == "OK id=1 score=1/0 overs=0.1 striker=Root non_striker=Cook"
     expect send("ann", "ADD eng ball Starc 0 lbw=Cook") == "ERR misfit Root is on strike, not Cook"
@@ -82,7 +167,7 @@ test "each ball is answered with the score, and one that doesn't fit is refused"
 
 test "when two scorers add the same ball at once, it's entered once" {
   with_server(() => {
-    score_innings(["ball Starc 1"])
+    start_innings(["ball Starc 1"])
     replies = simulate(only: [], () => {
       tasks.map(["ann", "bob"], scorer => send(scorer, "ADD eng after=1 ball Starc 4"))
     })
@@ -96,7 +181,7 @@ test "when two scorers add the same ball at once, it's entered once" {
 
 test "whatever fails, a confirmed ball is kept, and sending it again doesn't double it" {
   with_server(() => {
-    score_innings([])
+    start_innings([])
     first = simulate(() => send("ann", "ADD eng after=0 ball Starc 4"))
 
     sign_in("later", "ann")
@@ -110,7 +195,7 @@ test "whatever fails, a confirmed ball is kept, and sending it again doesn't dou
 
 test "a reader's pages stay as they were until the next VIEW" {
   with_server(() => {
-    score_innings(["ball Starc 4"])
+    start_innings(["ball Starc 4"])
     expect send("reader", "PAGE card") == "ERR missing no card is open, so send VIEW first"
     expect send("reader", "VIEW eng")
       == "OK innings=eng revision=1 score=4/0 overs=0.1 striker=Cook non_striker=Root"
@@ -126,7 +211,7 @@ test "a reader's pages stay as they were until the next VIEW" {
 
 test "a ball that can't be saved isn't shown to readers" {
   with_server(() => {
-    score_innings([])
+    start_innings([])
     set_disk_fault(:full)
     expect send("ann", "ADD eng ball Starc 4").starts_with("ERR down")
     expect send("reader", "VIEW eng").starts_with("OK innings=eng revision=0 score=0/0")
@@ -145,12 +230,9 @@ test "the innings are listed by name, fifty at a time" {
 
 // ## Correcting
 
-// Returns what a new VIEW of "eng" says.
-fn committed(reader: Str) -> Text { send(reader, "VIEW eng").trim_prefix("OK innings=eng ") }
-
 test "a scorer sees a correction's effect before readers do" {
   with_server(() => {
-    score_innings(List.filled(6, "ball Starc 1"))
+    start_innings(List.filled(6, "ball Starc 1"))
     expect send("ann", "BEGIN eng") == "OK score=6/0 overs=1.0 striker=Root non_striker=Cook"
     expect send("ann", "AMEND eng 2 ball Starc 0 wide")
       == "OK id=2 score=6/0 overs=0.5 striker=Root non_striker=Cook"
@@ -173,7 +255,7 @@ test "a scorer sees a correction's effect before readers do" {
 
 test "any scorer can preview a correction, while readers page through the committed card" {
   with_server(() => {
-    score_innings(["ball Starc 0"])
+    start_innings(["ball Starc 0"])
     expect send("bob", "PREVIEW eng") == "ERR missing no correction is open"
     send_all("ann", ["BEGIN eng", "AMEND eng 1 ball Starc 4"])
     expect send("bob", "PREVIEW eng")
@@ -188,22 +270,20 @@ test "any scorer can preview a correction, while readers page through the commit
 
 test "a correction outlasts its connection and a power failure, and can be taken over" {
   with_server(() => {
-    score_innings(["ball Starc 0"])
+    start_innings(["ball Starc 0"])
     send_all("ann", ["BEGIN eng", "AMEND eng 1 ball Starc 4"])
-    power_loss()
-    start([])
-    sign_in("later", "bob")
-    expect send("later", "BEGIN eng") == "ERR busy ann has a correction open"
-    expect send("later", "TAKEOVER eng").starts_with("OK score=4/0")
-    expect send("later", "ABORT eng") == "OK"
-    expect send("later", "COMMIT eng") == "ERR missing no correction is open"
+    restart_after_power_loss()
+    expect send("bob", "BEGIN eng") == "ERR busy ann has a correction open"
+    expect send("bob", "TAKEOVER eng").starts_with("OK score=4/0")
+    expect send("bob", "ABORT eng") == "OK"
+    expect send("bob", "COMMIT eng") == "ERR missing no correction is open"
     expect committed("reader").starts_with("revision=1 score=0/0")
   })
 }
 
 test "of the scorers who begin a correction at once, one succeeds" {
   with_server(() => {
-    score_innings([])
+    start_innings([])
     replies = simulate(only: [], () => tasks.map(["ann", "bob"], who => send(who, "BEGIN eng")))
     expect replies.count(reply => reply.starts_with("OK")) == 1
     expect replies.count(reply => reply.starts_with("ERR busy")) == 1
@@ -212,7 +292,7 @@ test "of the scorers who begin a correction at once, one succeeds" {
 
 test "a ball that races a commit is kept, and a reader sees all of the correction or none" {
   with_server(() => {
-    score_innings(["ball Starc 0", "ball Starc 0"])
+    start_innings(["ball Starc 0", "ball Starc 0"])
     send_all("ann", ["BEGIN eng", "AMEND eng 1 ball Starc 2", "AMEND eng 2 ball Starc 6"])
     (commit, add, seen) = simulate(
       only: [],
@@ -230,7 +310,7 @@ test "a ball that races a commit is kept, and a reader sees all of the correctio
 
 test "when a wicket races a commit that changes the strike, just one of them goes in" {
   with_server(() => {
-    score_innings(["ball Starc 0"])
+    start_innings(["ball Starc 0"])
     send_all("ann", ["BEGIN eng", "AMEND eng 1 ball Starc 1"])
     (commit, add) = simulate(
       only: [],
@@ -250,7 +330,7 @@ test "when a wicket races a commit that changes the strike, just one of them goe
 
 test "whatever fails, a commit happens whole or stays open, and a confirmed one is kept" {
   with_server(() => {
-    score_innings(["ball Starc 0", "ball Starc 0"])
+    start_innings(["ball Starc 0", "ball Starc 0"])
     send_all("ann", ["BEGIN eng", "AMEND eng 1 ball Starc 2", "AMEND eng 2 ball Starc 6"])
     reply = simulate(() => send("ann", "COMMIT eng"))
 
@@ -268,7 +348,7 @@ test "whatever fails, a commit happens whole or stays open, and a confirmed one 
 
 test "whatever fails, a commit that moves entries between sheets is saved whole or not at all" {
   with_server(() => {
-    score_innings(List.filled(33, "penalty 1"))
+    start_innings(List.filled(33, "penalty 1"))
     send_all("ann", ["BEGIN eng", "REMOVE eng 1"])
     reply = simulate(() => send("ann", "COMMIT eng"))
 
@@ -289,25 +369,11 @@ test "whatever fails, a commit that moves entries between sheets is saved whole 
 
 // ## A seventh ball
 
-// Starts "eng" with three batters, and `limit` is "overs=N" or empty.
-fn score_short_innings(limit: Str, events: List<Text>) {
-  send_all("ann", ["NEW eng {limit} Cook Root Pope"])
-  send_all("ann", events.map(event => "ADD eng {event}"))
-}
-
-fn score_live(event: Str) -> Text { send("ann", "ADD eng {event}") }
-
-fn dots(count: Size) -> List<Text> { List.filled(count, "ball Starc 0") }
-
-// Returns the lines on a section's first page, as it's committed now.
-fn shown(section: Str) -> List<Text> {
-  send_all("reader", ["VIEW eng"])
-  open_lines("reader", section)
-}
+const one_over = "overs=1 Cook Root Pope"
 
 test "a seventh ball goes in the over that has just ended, until the next has begun" {
   with_server(() => {
-    score_short_innings("", dots(5) + ["ball Starc 1"])
+    start_innings(dots(5) + ["ball Starc 1"])
     expect score_live("ball Starc 4") == "ERR misfit Starc bowled in the previous over"
     expect score_live("ball Starc 4 uncounted")
       == "OK id=7 score=5/0 overs=1.0 striker=Cook non_striker=Root"
@@ -321,7 +387,7 @@ test "a seventh ball goes in the over that has just ended, until the next has be
 
 test "more may follow a seventh ball, spoil the maiden and dismiss the batter who faced" {
   with_server(() => {
-    score_short_innings("", dots(6) + ["check runs=0", "ball Starc 0 wide uncounted"])
+    start_innings(dots(6) + ["check runs=0", "ball Starc 0 wide uncounted"])
     expect score_live("ball Starc 0 uncounted bowled=Root")
       == "ERR misfit Cook is on strike, not Root"
     expect score_live("ball Starc 0 uncounted bowled=Cook")
@@ -337,7 +403,7 @@ test "more may follow a seventh ball, spoil the maiden and dismiss the batter wh
 
 test "a seventh ball fits after the last over, and nobody comes in after a wicket off it" {
   with_server(() => {
-    score_short_innings("overs=1", dots(6))
+    start_innings(dots(6), setup: one_over)
     expect score_live("ball Starc 6 uncounted") == "OK id=7 score=6/0 overs=1.0 ended"
     expect shown("card").has("batter Cook runs=6 balls=7 fours=0 sixes=1 status=not_out")
 
@@ -349,14 +415,14 @@ test "a seventh ball fits after the last over, and nobody comes in after a wicke
 
 test "a seventh ball is refused after a wicket off the last over's sixth" {
   with_server(() => {
-    score_short_innings("overs=1", dots(5) + ["ball Starc 0 bowled=Cook"])
+    start_innings(dots(5) + ["ball Starc 0 bowled=Cook"], setup: one_over)
     expect score_live("ball Starc 6 uncounted") == "ERR misfit the innings is over"
   })
 }
 
 test "a swap after the last over changes who faces its seventh ball" {
   with_server(() => {
-    score_short_innings("overs=1", dots(5) + ["ball Starc 1"])
+    start_innings(dots(5) + ["ball Starc 1"], setup: one_over)
     before = shown("card") + shown("overs")
     expect score_live("swap") == "OK id=7 score=1/0 overs=1.0 ended"
     expect shown("card") + shown("overs") == before
@@ -368,21 +434,21 @@ test "a swap after the last over changes who faces its seventh ball" {
 test "a swap is refused after a last over that can have no seventh ball" {
   last = each("ball Starc 0 bowled=Cook", "short_over")
   with_server(() => {
-    score_short_innings("overs=1", dots(5) + ["{last}"])
+    start_innings(dots(5) + ["{last}"], setup: one_over)
     expect score_live("swap") == "ERR misfit the innings is over"
   })
 }
 
 test "a short over has no seventh ball" {
   with_server(() => {
-    score_short_innings("", dots(5) + ["short_over"])
+    start_innings(dots(5) + ["short_over"])
     expect score_live("ball Starc 0 uncounted") == "ERR misfit Starc bowled in the previous over"
   })
 }
 
 test "a seventh ball is taken during another scorer's correction, and is checked again there" {
   with_server(() => {
-    score_short_innings("", dots(6))
+    start_innings(dots(6))
     send_all("ann", ["BEGIN eng", "AMEND eng 3 ball Starc 0 wide"])
     expect send("bob", "ADD eng ball Starc 1 uncounted")
       == "OK id=7 score=1/0 overs=1.0 striker=Cook non_striker=Root"
@@ -400,7 +466,7 @@ test "a seventh ball is taken during another scorer's correction, and is checked
 
 test "penalty runs after the last over are in no partnership or over, or earlier checkpoint" {
   with_server(() => {
-    score_short_innings("overs=1", dots(5) + ["ball Starc 1", "check runs=1"])
+    start_innings(dots(5) + ["ball Starc 1", "check runs=1"], setup: one_over)
     expect score_live("penalty 5") == "OK id=8 score=6/0 overs=1.0 ended"
     expect score_live("check runs=6") == "OK id=9 score=6/0 overs=1.0 ended"
     expect shown("flags").is_empty()
@@ -414,7 +480,7 @@ test "penalty runs after the last over are in no partnership or over, or earlier
 
 test "penalty runs after the last wicket aren't in the over that it cut short" {
   with_server(() => {
-    score_short_innings("", ["ball Starc 0 bowled=Cook", "ball Starc 0 bowled=Pope"])
+    start_innings(["ball Starc 0 bowled=Cook", "ball Starc 0 bowled=Pope"])
     expect score_live("penalty 5") == "OK id=3 score=5/2 overs=0.2 ended"
     expect shown("card").last_items(2) == [
       "partnership 1 batters=Cook,Root runs=0 balls=1",
@@ -426,7 +492,7 @@ test "penalty runs after the last wicket aren't in the over that it cut short" {
 
 test "penalty runs rejoin the partnership and the over if a correction reopens the innings" {
   with_server(() => {
-    score_short_innings("overs=1", dots(6))
+    start_innings(dots(6), setup: one_over)
     send_all("ann", ["BEGIN eng"])
     expect send("ann", "INSERT eng after=6 penalty 5") == "OK id=7 score=5/0 overs=1.0 ended"
     send_all("ann", ["REMOVE eng 1", "COMMIT eng"])
@@ -439,14 +505,13 @@ test "penalty runs rejoin the partnership and the over if a correction reopens t
 
 test "after a declaration at a wicket, the next batter is yet to bat" {
   with_server(() => {
-    score_short_innings("", ["ball Starc 4", "ball Starc 0 bowled=Cook"])
+    start_innings(["ball Starc 4", "ball Starc 0 bowled=Cook"])
     send_all("ann", ["BEGIN eng"])
     expect send("ann", "AMEND eng 2 ball Starc 0 nobody_in bowled=Cook")
       == "OK id=2 score=4/1 overs=0.2 ended"
     expect send("ann", "COMMIT eng declared") == "OK revision=3 score=4/1 overs=0.2 ended"
 
-    power_loss()
-    start([])
+    restart_after_power_loss()
     expect shown("card").has("batter Pope status=yet_to_bat")
     expect shown("card").count(line => line.starts_with("partnership ")) == 1
     expect shown("balls").last()
@@ -456,15 +521,14 @@ test "after a declaration at a wicket, the next batter is yet to bat" {
     expect open_lines("reader", "card")
       .has("batter Pope runs=0 balls=0 fours=0 sixes=0 status=not_out")
 
-    sign_in("later", "ann")
-    expect send("later", "ADD eng ball Starc 0") == "ERR misfit the innings is over"
-    expect send("later", "ADD eng penalty 5") == "OK id=3 score=9/1 overs=0.2 ended"
+    expect send("ann", "ADD eng ball Starc 0") == "ERR misfit the innings is over"
+    expect send("ann", "ADD eng penalty 5") == "OK id=3 score=9/1 overs=0.2 ended"
   })
 }
 
 test "nobody_in goes once on a wicket or a retirement, in place of next" {
   with_server(() => {
-    score_short_innings("", [])
+    start_innings([])
     for event in [
       "ball Starc 0 nobody_in",
       "ball Starc 0 bowled=Cook next=Pope nobody_in",
@@ -486,23 +550,6 @@ test "nobody_in goes once on a wicket or a retirement, in place of next" {
 
 // ## The history
 
-const three_balls: List<Text> = ["ball Starc 4", "ball Starc 0", "ball Starc 2"]
-
-// Returns the lines of history after a revision, which have to be all that there are.
-fn history_after(revision: Int) -> List<Text> {
-  reply = send("reader", "HISTORY eng after={revision}")
-  lines = reply.lines().map(line => "{line}")
-  expect lines[0] == "OK lines={lines.size - 1} more=false"
-  copy lines[1..]
-}
-
-// Ann's correction makes the second of three balls a wide, and Bob adds a fourth meanwhile.
-fn begin_correcting_a_wide() {
-  score_short_innings("", three_balls)
-  send_all("ann", ["BEGIN eng", "AMEND eng 2 ball Starc 0 wide"])
-  send_all("bob", ["ADD eng ball Starc 1"])
-}
-
 test "a correction is in the history once it's committed, and after a power failure" {
   with_server(() => {
     begin_correcting_a_wide()
@@ -510,8 +557,7 @@ test "a correction is in the history once it's committed, and after a power fail
     expect send("ann", "COMMIT eng umpire signalled wide")
       == "OK revision=5 score=8/0 overs=0.3 striker=Root non_striker=Cook"
 
-    power_loss()
-    start([])
+    restart_after_power_loss()
     expect send("later", "HISTORY eng")
       == "OK lines=1 more=false\n"
         + "correction revision=5 scorer=ann inserted=0 amended=1 removed=0 was=7/0 now=8/0"
@@ -521,7 +567,7 @@ test "a correction is in the history once it's committed, and after a power fail
 
 test "the history leaves out an abandoned correction, and edits that cancel out" {
   with_server(() => {
-    score_short_innings("", three_balls)
+    start_innings(three_balls)
     send_all("ann", ["BEGIN eng", "REMOVE eng 1", "ABORT eng"])
     send_all("ann", ["BEGIN eng", "AMEND eng 1 ball Starc 6", "AMEND eng 1 ball Starc 4"])
     send_all("ann", ["INSERT eng after=1 swap", "REMOVE eng 4"])
@@ -537,7 +583,7 @@ test "the history leaves out an abandoned correction, and edits that cancel out"
 
 test "a reason may have a mark of text direction, but no line separator" {
   with_server(() => {
-    score_short_innings("", dots(1))
+    start_innings(dots(1))
     send_all("ann", ["BEGIN eng"])
     expect send("ann", "COMMIT eng a\u{2028}b")
       == "ERR bad a reason is at most 200 bytes, without control characters"
@@ -549,7 +595,7 @@ test "a reason may have a mark of text direction, but no line separator" {
 
 test "an innings' own history is listed oldest first, fifty at a time" {
   with_server(() => {
-    score_short_innings("", [])
+    start_innings([])
     for other in ["en", "eng2"] {
       send_all("bob", ["NEW {other} Head Smith", "BEGIN {other}", "COMMIT {other}"])
     }
@@ -578,7 +624,7 @@ test "the history leaves an open card alone" {
 
 test "a commit with a revision is refused once a ball has been added, and stays open" {
   with_server(() => {
-    score_short_innings("", dots(1))
+    start_innings(dots(1))
     send_all("ann", ["BEGIN eng", "AMEND eng 1 ball Starc 1"])
     expect send("ann", "PREVIEW eng").starts_with("OK innings=eng revision=1 ")
     send_all("bob", ["ADD eng ball Starc 6"])
@@ -597,7 +643,7 @@ test "a commit with a revision is refused once a ball has been added, and stays 
 
 test "a commit's refusals come in order, and only its first word can be a revision" {
   with_server(() => {
-    score_short_innings("", dots(2))
+    start_innings(dots(2))
     expect send("ann", "COMMIT eng revision=1") == "ERR missing no correction is open"
     send_all("ann", ["BEGIN eng", "AMEND eng 2 ball Lyon 0"])
     for (who, rest, reply) in [
@@ -622,7 +668,7 @@ test "whatever is added meanwhile, a commit with a revision publishes its previe
   live = each("ball Starc 4", "ball Starc 0 bowled=Cook", "check runs=0")
   delay = each(0s, 500ms, 30s)
   with_server(() => {
-    score_short_innings("", dots(1))
+    start_innings(dots(1))
     send_all("ann", ["BEGIN eng", change])
     (commit, _) = simulate(only: [], () => tasks.all(preview_and_commit, () => {
       _ = tasks.sleep(delay)
@@ -653,11 +699,6 @@ fn revision_in(reply: Str) -> Text {
 }
 
 // ## Earlier cards
-
-// Returns the lines on a section's first page, from the card that a connection has open.
-fn open_lines(connection: Str, section: Str) -> List<Text> {
-  send(connection, "PAGE {section}").lines()[1..].map(line => "{line}")
-}
 
 test "an earlier card is as it stood then, and has the changes that made it" {
   with_server(() => {
@@ -693,26 +734,24 @@ test "an undo keeps what was scored since, and can be taken over and undone in t
     expect committed("reader").starts_with("revision=6 score=14/0 ")
     expect send("ann", "UNDO eng 6") == "ERR busy bob has a correction open"
 
-    power_loss()
-    start([])
     close("reader")
-    sign_in("later", "ann")
-    send_all("later", ["TAKEOVER eng", "COMMIT eng"])
+    restart_after_power_loss()
+    send_all("ann", ["TAKEOVER eng", "COMMIT eng"])
     expect history_after(5) == [
       "correction revision=7 scorer=ann inserted=0 amended=1 removed=0 was=14/0 now=13/0 undoes=5",
     ]
-    expect send("later", "UNDO eng 5") == "ERR moved entry 2 has changed since"
-    expect send("later", "UNDO eng 6") == "ERR missing no recorded correction made revision 6"
-    expect send("later", "UNDO nope 5") == "ERR missing there's no such innings"
+    expect send("ann", "UNDO eng 5") == "ERR moved entry 2 has changed since"
+    expect send("ann", "UNDO eng 6") == "ERR missing no recorded correction made revision 6"
+    expect send("ann", "UNDO nope 5") == "ERR missing there's no such innings"
 
-    send_all("later", ["UNDO eng 7", "COMMIT eng", "UNDO eng 5"])
+    send_all("ann", ["UNDO eng 7", "COMMIT eng", "UNDO eng 5"])
     expect committed("reader").starts_with("revision=8 score=14/0 ")
   })
 }
 
 test "removed entries come back with their ids, after the nearest that preceded them" {
   with_server(() => {
-    score_short_innings("", three_balls + ["ball Starc 6"])
+    start_innings(three_balls + ["ball Starc 6"])
     send_all("ann", ["BEGIN eng", "REMOVE eng 3", "REMOVE eng 4", "COMMIT eng"])
     send_all("ann", ["BEGIN eng", "REMOVE eng 2", "INSERT eng after=1 penalty 5", "COMMIT eng"])
     expect send("ann", "UNDO eng 5") == "OK score=17/0 overs=0.3 striker=Cook non_striker=Root"
@@ -729,7 +768,7 @@ test "removed entries come back with their ids, after the nearest that preceded 
 
 test "a ball that's added during an undo can block it, until the scorer edits it" {
   with_server(() => {
-    score_short_innings("", dots(1))
+    start_innings(dots(1))
     send_all("ann", ["BEGIN eng", "AMEND eng 1 ball Starc 1", "COMMIT eng", "UNDO eng 2"])
     expect send("bob", "ADD eng ball Starc 0 bowled=Root")
       == "OK id=2 score=1/1 overs=0.2 striker=Pope non_striker=Cook"
@@ -776,17 +815,15 @@ test "of the scorers who undo a correction at once, one does" {
 
 // ## Renaming
 
-fn begin_with_lineup(lineup: Str, events: List<Text>) {
-  send_all("ann", ["NEW eng {lineup}"] + events.map(event => "ADD eng {event}") + ["BEGIN eng"])
-}
-
 fn begin_with_root_misspelt() {
-  begin_with_lineup("Cook Rot Pope", [
+  events: List<Text> = [
     "ball Starc 1",
     "ball Starc 4 faced=Rot",
     "check striker=Rot batter=Rot:4",
     "ball Starc 0 caught=Rot by=Head",
-  ])
+  ]
+  start_innings(events, setup: "Cook Rot Pope")
+  send_all("ann", ["BEGIN eng"])
 }
 
 test "a batter is renamed in the lineup, the balls and the checkpoints" {
@@ -808,17 +845,16 @@ test "a batter is renamed in the lineup, the balls and the checkpoints" {
 
 test "a rename in the lineup alone outlasts a power failure, and later entries go by it" {
   with_server(() => {
-    begin_with_lineup("Cook Root Poep", dots(1))
+    start_innings(dots(1), setup: "Cook Root Poep")
+    send_all("ann", ["BEGIN eng"])
     expect send("ann", "RENAME eng Poep Pope")
       == "OK entries=0 score=0/0 overs=0.1 striker=Cook non_striker=Root"
 
-    power_loss()
-    start([])
-    sign_in("later", "ann")
-    send_all("later", ["PREVIEW eng", "COMMIT eng"])
-    expect open_lines("later", "card").has("batter Pope status=yet_to_bat")
-    expect send("later", "ADD eng retire Cook next=Poep") == "ERR misfit Poep isn't waiting to bat"
-    expect send("later", "ADD eng retire Cook next=Pope")
+    restart_after_power_loss()
+    send_all("ann", ["PREVIEW eng", "COMMIT eng"])
+    expect open_lines("ann", "card").has("batter Pope status=yet_to_bat")
+    expect send("ann", "ADD eng retire Cook next=Poep") == "ERR misfit Poep isn't waiting to bat"
+    expect send("ann", "ADD eng retire Cook next=Pope")
       == "OK id=2 score=0/0 overs=0.1 striker=Pope non_striker=Root"
   })
 }
@@ -826,10 +862,8 @@ test "a rename in the lineup alone outlasts a power failure, and later entries g
 test "two spellings of a bowler become one player" {
   with_server(() => {
     overs: List<Text> = List.filled(6, "ball Stark 0") + List.filled(5, "ball Lyon 0")
-    begin_with_lineup(
-      "Cook Root Pope",
-      overs + ["ball Lyon 0 caught=Root by=Stark", "ball Starc 4"],
-    )
+    start_innings(overs + ["ball Lyon 0 caught=Root by=Stark", "ball Starc 4"])
+    send_all("ann", ["BEGIN eng"])
     expect send("ann", "RENAME eng Stark Starc")
       == "OK entries=7 score=4/1 overs=2.1 striker=Cook non_striker=Pope"
 
@@ -849,8 +883,8 @@ test "two spellings of a bowler become one player" {
 
 test "a ball that arrives after a rename is kept as it was sent, until the next rename" {
   with_server(() => {
-    begin_with_lineup("Cook Root Pope", ["ball Stark 0"])
-    send_all("ann", ["RENAME eng Stark Starc"])
+    start_innings(["ball Stark 0"])
+    send_all("ann", ["BEGIN eng", "RENAME eng Stark Starc"])
     summary = "score=2/0 overs=0.2 striker=Cook non_striker=Root"
     expect send("bob", "ADD eng ball Stark 2") == "OK id=2 {summary}"
     expect send("ann", "COMMIT eng")
@@ -862,7 +896,8 @@ test "a ball that arrives after a rename is kept as it was sent, until the next 
 
 test "a rename leaves longer names and the words of the notation alone" {
   with_server(() => {
-    begin_with_lineup("Cook Cooke Pope", ["ball wide 0 wide", "retire Cooke"])
+    start_innings(["ball wide 0 wide", "retire Cooke"], setup: "Cook Cooke Pope")
+    send_all("ann", ["BEGIN eng"])
     expect send("ann", "RENAME eng Cook Crawley")
       == "OK entries=0 score=1/0 overs=0.0 striker=Crawley non_striker=Pope"
     send_all("ann", ["RENAME eng wide Wade", "PREVIEW eng"])
@@ -875,7 +910,8 @@ test "a rename leaves longer names and the words of the notation alone" {
 
 test "a rename's refusals come in order" {
   with_server(() => {
-    begin_with_lineup("Cook Root Pope", dots(1))
+    start_innings(dots(1))
+    send_all("ann", ["BEGIN eng"])
     for (who, request, reply) in [
       ("ann", "RENAME eng Root Root", "ERR bad the two names are the same"),
       ("reader", "RENAME nope Root Root", "ERR bad the two names are the same"),
@@ -899,8 +935,8 @@ test "a rename's refusals come in order" {
 
 test "a renamed lineup is kept through a takeover, and is dropped with its correction" {
   with_server(() => {
-    begin_with_lineup("Cook Rot Pope", [])
-    send_all("ann", ["RENAME eng Rot Root"])
+    start_innings([], setup: "Cook Rot Pope")
+    send_all("ann", ["BEGIN eng", "RENAME eng Rot Root"])
     expect score_live("retire Root") == "ERR misfit Root isn't at the crease"
     expect send("bob", "TAKEOVER eng") == "OK score=0/0 overs=0.0 striker=Cook non_striker=Root"
     send_all("bob", ["ABORT eng"])
@@ -943,8 +979,13 @@ test "undoing a rename gives the card before it, and that can be undone in turn"
 
 test "undoing a rename keeps a later one of another batter, and a later entry as it was sent" {
   with_server(() => {
-    begin_with_lineup("Rot Cok Pope", [])
-    send_all("ann", ["RENAME eng Rot Root", "COMMIT eng", "ADD eng ball Starc 0 faced=Root"])
+    start_innings([], setup: "Rot Cok Pope")
+    send_all("ann", [
+      "BEGIN eng",
+      "RENAME eng Rot Root",
+      "COMMIT eng",
+      "ADD eng ball Starc 0 faced=Root",
+    ])
     send_all("ann", ["BEGIN eng", "RENAME eng Cok Cook", "COMMIT eng"])
     summary = "score=0/0 overs=0.1 striker=Rot non_striker=Cook"
     expect send("ann", "UNDO eng 1") == "OK {summary} misfits=1"
@@ -956,8 +997,15 @@ test "undoing a rename keeps a later one of another batter, and a later entry as
 test "a rename can't be undone once that batter has another name, or another has the former one" {
   later = each("RENAME eng Root Joe", "RENAME eng Root Rot", "RENAME eng Pope Rot")
   with_server(() => {
-    begin_with_lineup("Cook Rot Pope", [])
-    send_all("ann", ["RENAME eng Rot Root", "COMMIT eng", "BEGIN eng", later, "COMMIT eng"])
+    start_innings([], setup: "Cook Rot Pope")
+    send_all("ann", [
+      "BEGIN eng",
+      "RENAME eng Rot Root",
+      "COMMIT eng",
+      "BEGIN eng",
+      later,
+      "COMMIT eng",
+    ])
     expect send("ann", "UNDO eng 1") == "ERR moved the lineup has changed since"
     send_all("ann", ["UNDO eng 2", "COMMIT eng", "UNDO eng 1"])
   })
@@ -965,8 +1013,8 @@ test "a rename can't be undone once that batter has another name, or another has
 
 test "whatever fails, a rename is committed with its lineup and its history, or stays open" {
   with_server(() => {
-    begin_with_lineup("Rot Cook Pope", ["ball Starc 0 faced=Rot"])
-    send_all("ann", ["RENAME eng Rot Root"])
+    start_innings(["ball Starc 0 faced=Rot"], setup: "Rot Cook Pope")
+    send_all("ann", ["BEGIN eng", "RENAME eng Rot Root"])
     reply = simulate(() => send("ann", "COMMIT eng"))
 
     sign_in("later", "ann")
@@ -984,7 +1032,8 @@ test "whatever fails, a rename is committed with its lineup and its history, or 
 test "a wicket under the old name that races a rename is renamed, refused or blocks the commit" {
   is_late = each(false, true)
   with_server(() => {
-    begin_with_lineup("Rot Cook Pope", [])
+    start_innings([], setup: "Rot Cook Pope")
+    send_all("ann", ["BEGIN eng"])
     ((rename, commit), add) = simulate(
       only: [],
       () => tasks.all(
@@ -1009,7 +1058,7 @@ test "a wicket under the old name that races a rename is renamed, refused or blo
 
 test "a scorer who gave up on a slow insertion sees it, and so doesn't send it again" {
   with_server(() => {
-    score_innings([])
+    start_innings([])
     send_all("ann", ["BEGIN eng"])
     set_disk_fault(:slow(2s))
     expect write_bytes("ann", "INSERT eng after=0 ball Starc 4\n", 200ms).bytes().is_empty()
@@ -1034,7 +1083,7 @@ test "whatever fails, what a scorer then sees of a write is final" {
     "COMMIT eng",
   )
   with_server(() => {
-    score_innings([])
+    start_innings([])
     send_all("ann", ["BEGIN eng"])
     if each(true, false) {
       _ = simulate(() => send("ann", write))
@@ -1051,7 +1100,7 @@ test "whatever fails, what a scorer then sees of a write is final" {
 
 test "a scorer can still look while the disk is full" {
   with_server(() => {
-    score_innings([])
+    start_innings([])
     set_disk_fault(:full)
     expect send("ann", "ADD eng swap").starts_with("ERR down")
     expect committed("bob").starts_with("revision=0 ")
@@ -1059,21 +1108,6 @@ test "a scorer can still look while the disk is full" {
 }
 
 // ## What a reader can tell
-
-// The replies to every kind of request that a reader can make, without the innings' own name.
-fn all_that_is_shown(innings: Str) -> Text {
-  sections = ["card", "overs", "balls", "flags", "changes", "balls 2"]
-  var requests: List<Text> = ["LIST", "LIST one", "PREVIEW {innings}", "HISTORY {innings}"]
-  for which in ["", "revision=2", "revision=5"] {
-    requests.push("VIEW {innings} {which}")
-    requests.append(sections.map(section => "PAGE {section}"))
-  }
-
-  requests
-    .map(request => send("reader", request))
-    .join("\n")
-    .replace("innings={innings}", "innings=")
-}
 
 test "a correction that's abandoned leaves readers no trace but a gap in the ids" {
   with_server(() => {
@@ -1127,7 +1161,7 @@ test "a line that's too long closes the connection" {
 
 test "only a scorer may write, or see a correction" {
   with_server(() => {
-    score_innings(["ball Starc 0"])
+    start_innings(["ball Starc 0"])
     send_all("ann", ["BEGIN eng"])
     request = each(
       "NEW aus Head Smith",
@@ -1173,7 +1207,7 @@ test "a silent reader is dropped after ten minutes, and a silent scorer after tw
 
 test "the lines that were sent behind a change that can't be saved aren't run" {
   with_server(() => {
-    score_innings([])
+    start_innings([])
     set_disk_fault(:full)
     reply = write_bytes("ann", "ADD eng swap\nLIST\n", 10s)
     expect reply.bytes() == "ERR down the change may or may not have been saved\n"
@@ -1183,7 +1217,7 @@ test "the lines that were sent behind a change that can't be saved aren't run" {
 
 test "a ball is confirmed once it's saved, without waiting for those that were sent behind it" {
   with_server(() => {
-    score_innings([])
+    start_innings([])
     set_disk_fault(:slow(1s))
     reply = write_bytes("ann", "ADD eng ball Starc 0 wide\n".repeat(30), 10s)
     expect reply.bytes().starts_with("OK id=1 ")
@@ -1192,7 +1226,7 @@ test "a ball is confirmed once it's saved, without waiting for those that were s
 
 test "a commit that was sent behind a refused edit goes ahead" {
   with_server(() => {
-    score_innings(["ball Starc 0"])
+    start_innings(["ball Starc 0"])
     send_all("ann", ["BEGIN eng", "AMEND eng 1 ball Starc 4"])
     expect send("ann", "REMOVE eng 2\nCOMMIT eng").starts_with("ERR missing")
     expect committed("reader").starts_with("revision=2 score=4/0")
@@ -1210,20 +1244,8 @@ test "a line may have 2,048 bytes, but may not be blank" {
 
 const too_busy = "ERR down the server is too busy"
 
-// The server has room for eight connections, so six of them may be readers'.
-fn with_small_server(scenario: fn()) {
-  scenarios.run(small_main, settings: ["--listen", "127.0.0.1:8090", tokens], scenario)
-}
-
-fn small_main() -> u8 { run_with_room(8) }
-
-fn run_with_room(max_connections: Int) -> u8 {
-  run(listener.Options { ..talk.options, max_connections }) catch _ { return 1 }
-  0
-}
-
 test "of the readers who come at once, as many are served as there are seats" {
-  with_small_server(() => {
+  with_small_server(max_connections: 8, () => {
     replies = simulate(only: [], () => tasks.map_index(8, i => send("reader {i}", "LIST")))
     expect replies.count(reply => reply.starts_with("OK")) == 6
     expect replies.count(reply => reply == too_busy) == 2
@@ -1232,7 +1254,7 @@ test "of the readers who come at once, as many are served as there are seats" {
 }
 
 test "a reader who leaves or signs in frees a seat" {
-  with_small_server(() => {
+  with_small_server(max_connections: 8, () => {
     for i in 0..6 { send_all("reader {i}", ["LIST"]) }
     expect send("early", "LIST") == too_busy
     if each(true, false) { close("reader 0") } else { sign_in("reader 0", "ann") }
@@ -1243,7 +1265,7 @@ test "a reader who leaves or signs in frees a seat" {
 }
 
 test "one silent reader gives way to a new one, and a silent scorer doesn't" {
-  with_small_server(() => {
+  with_small_server(max_connections: 8, () => {
     sign_in("ann", "ann")
     readers = seat_readers("reader", 6)
     wait(5s)
@@ -1254,7 +1276,7 @@ test "one silent reader gives way to a new one, and a silent scorer doesn't" {
 }
 
 test "two silent readers give way to two who come together" {
-  with_small_server(() => {
+  with_small_server(max_connections: 8, () => {
     readers = seat_readers("reader", 6)
     unfinished_line = each("", "LI")
     for reader in readers { _ = write_bytes(reader, unfinished_line, 100ms) }
@@ -1263,9 +1285,6 @@ test "two silent readers give way to two who come together" {
     expect count_closed(readers) == 2
   })
 }
-
-// Twelve of its connections may be readers', which leaves four to spare.
-fn medium_main() -> u8 { run_with_room(16) }
 
 fn seat_readers(group: Str, count: Size) -> List<Text> {
   readers = List.filled_by(count, i => "{group} {i}")
@@ -1280,7 +1299,7 @@ fn count_closed(readers: [Text]) -> Int {
 test "newcomers get every seat that's free or silent, and nobody else is closed" {
   set_time_limit(120s)
   (free, silent, coming) = (each(0..=2), each(0..=4), each(1..=4))
-  scenarios.run(medium_main, settings: ["--listen", "127.0.0.1:8090", tokens], () => {
+  with_small_server(max_connections: 16, () => {
     sleepers = seat_readers("silent", silent)
     wait(5s)
     others = seat_readers("recent", 12 - free - silent)
@@ -1298,7 +1317,7 @@ test "newcomers get every seat that's free or silent, and nobody else is closed"
 }
 
 test "a reader who speaks again has to be silent for another five seconds" {
-  with_small_server(() => {
+  with_small_server(max_connections: 8, () => {
     readers = seat_readers("reader", 6)
     wait(8s)
     for reader in readers { send_all(reader, ["LIST"]) }
@@ -1310,7 +1329,7 @@ test "a reader who speaks again has to be silent for another five seconds" {
 // Its connection can't be closed yet, so a reader in its seat would take one of the scorers'.
 test "a reader keeps its seat while its replies are still being sent" {
   requests = each(3_000, 5_000, 9_000)
-  with_small_server(() => {
+  with_small_server(max_connections: 8, () => {
     _ = write_bytes("deaf", "LIST\n".repeat(requests) + "LI", 0s)
     wait(8s)
     _ = seat_readers("reader", 5)
@@ -1328,7 +1347,7 @@ fn score_big_innings() {
 
 test "as few readers as possible give way to a large card, or give one up" {
   set_time_limit(120s)
-  scenarios.run(medium_main, settings: ["--listen", "127.0.0.1:8090", tokens], () => {
+  with_small_server(max_connections: 16, () => {
     score_big_innings()
     first = seat_readers("first", 1)
     wait(5s)
@@ -1351,7 +1370,7 @@ test "as few readers as possible give way to a large card, or give one up" {
 // code 2, before it listens, and without showing the digits that these tests' tokens end in.
 fn starts_with_tokens(setting: Str) -> Bool {
   before = scenarios.checkpoint()
-  start(["--listen", "127.0.0.1:8090", "TOKENS={setting}"])
+  start_server(tokens: setting)
   if scenarios.program_is_running() { return true }
 
   log = before.log_lines().join("\n")
@@ -1362,7 +1381,7 @@ fn starts_with_tokens(setting: Str) -> Bool {
 
 test "the server refuses to start if a scorer's name or token has a space" {
   setting = each("Ann Smith:change-me-0123456789", "ann:change me 0123456789")
-  scenarios.run(main, autostart: false, () => {
+  with_stopped_server(() => {
     expect not starts_with_tokens(setting)
     expect starts_with_tokens("ann.smith:change-me-0123456789")
     expect send("ann", "AUTH change-me-0123456789") == "OK scorer=ann.smith"
@@ -1402,7 +1421,7 @@ fn expect_start(odd: Scorer, should_start: Bool) {
   plain = Scorer { name: "bob", token: "bob-secret-0123456789" }
   scorers = each([odd, plain], [plain, odd])
   setting = write_tokens(scorers, each(Form.all))
-  scenarios.run(main, autostart: false, () => {
+  with_stopped_server(() => {
     expect starts_with_tokens(setting) == should_start
     if not should_start { return }
     for scorer in scorers {
@@ -1430,7 +1449,7 @@ test "the server starts unless a token has over 2,000 bytes, and then all can si
 test "the server refuses to start if a name has = or a token is too long" {
   setting = each("a=b:0123456789abcdef0123456789abcdef", "ann:{"0123456789".repeat(200)}x")
   token = each("0123456789".repeat(200), "q83vEjRWeJCrze8SNFZ4kA==")
-  scenarios.run(main, autostart: false, () => {
+  with_stopped_server(() => {
     expect not starts_with_tokens(setting)
     expect starts_with_tokens("ann:{token}")
     expect send("ann", "AUTH {token}") == "OK scorer=ann"
@@ -1438,7 +1457,7 @@ test "the server refuses to start if a name has = or a token is too long" {
 }
 
 test "a token that was written in the name's place isn't shown" {
-  scenarios.run(main, autostart: false, () => {
+  with_stopped_server(() => {
     expect not starts_with_tokens("q83vEjRWeJCr0123456789==:ann")
   })
 }
