@@ -1,6 +1,4 @@
 // These tests run the real main on a simulated network, disk and clock.
-import json
-import sim
 import tasks
 import server/scenarios { close, set_disk_fault, wait, write_bytes }
 import ./scenes/steps {
@@ -14,7 +12,7 @@ with scenarios
 // ## Running the server
 
 // The connections "ann" and "bob" are signed in as those scorers, and any other is a reader's.
-fn with_server(scene: fn()) {
+pub fn with_server(scene: fn()) {
   with_stopped_server(() => {
     start_server()
     sign_in_scorers()
@@ -23,7 +21,7 @@ fn with_server(scene: fn()) {
 }
 
 // Nobody is connected yet. Three quarters of the connections may be readers'.
-fn with_small_server(max_connections: Int, scene: fn()) {
+pub fn with_small_server(max_connections: Int, scene: fn()) {
   scenarios.run(() => run_with_room(max_connections), autostart: false, () => {
     start_server()
     scene()
@@ -35,7 +33,7 @@ fn run_with_room(max_connections: Int) -> u8 {
   0
 }
 
-fn with_stopped_server(scene: fn()) { scenarios.run(main, autostart: false, scene) }
+pub fn with_stopped_server(scene: fn()) { scenarios.run(main, autostart: false, scene) }
 
 // ## Innings
 
@@ -1054,323 +1052,4 @@ test "a correction that's abandoned leaves readers no trace but a gap in the ids
 fn skipping_id(skipped: Int, take replies: Text) -> Text {
   for id in reverse skipped..20 { replies = replies.replace("entry {id} ", "entry {id + 1} ") }
   replies
-}
-
-// ## Connections
-
-test "a line that isn't a command closes the connection, and the lines after it aren't run" {
-  with_server(() => {
-    reply = write_bytes("ann", "HELLO\nNEW eng Cook Root\n", 1s)
-    expect reply.bytes() == "ERR unknown there's no such command\n" and reply.is_closed()
-    expect send("bob", "NEW eng Cook Root") == "OK"
-  })
-}
-
-test "a line that's too long closes the connection" {
-  with_server(() => {
-    expect send("ann", "x".repeat(2_049)) == "ERR bad a line is at most 2048 bytes"
-  })
-}
-
-test "only a scorer may write, or see a correction" {
-  with_server(() => {
-    start_innings(["ball Starc 0"])
-    send_all("ann", ["BEGIN eng"])
-    request = each(
-      "NEW aus Head Smith",
-      "ADD eng swap",
-      "BEGIN eng",
-      "UNDO eng 5",
-      "INSERT eng after=0 swap",
-      "AMEND eng 1 swap",
-      "REMOVE eng 1",
-      "RENAME eng Root Joe",
-      "COMMIT eng",
-      "ABORT eng",
-      "TAKEOVER eng",
-      "PREVIEW eng",
-    )
-    expect send("reader", request) == "ERR denied only a scorer may do that, so send AUTH first"
-  })
-}
-
-test "a wrong token closes the connection" {
-  with_server(() => {
-    reply = write_bytes("reader", "AUTH ann-0123456789abcdeg\nNEW eng Cook Root\n", 10s)
-    expect reply.bytes() == "ERR denied that's not a scorer's token\n" and reply.is_closed()
-  })
-}
-
-test "a scorer is still connected after lunch" {
-  with_server(() => {
-    wait(40m, jumps: 10)
-    expect send("ann", "NEW eng Cook Root") == "OK"
-  })
-}
-
-test "a silent reader is dropped after ten minutes, and a silent scorer after two hours" {
-  (who, limit) = each(("reader", 10m), ("ann", 2h))
-  with_server(() => {
-    send_all(who, ["LIST"])
-    wait(limit - 30s, jumps: 10)
-    expect not write_bytes(who, "", 1s).is_closed()
-    expect write_bytes(who, "", 1m).is_closed()
-  })
-}
-
-test "the lines that were sent behind a change that can't be saved aren't run" {
-  with_server(() => {
-    start_innings([])
-    set_disk_fault(:full)
-    reply = write_bytes("ann", "ADD eng swap\nLIST\n", 10s)
-    expect reply.bytes() == "ERR down the change may or may not have been saved\n"
-    expect reply.is_closed()
-  })
-}
-
-test "a ball is confirmed once it's saved, without waiting for those that were sent behind it" {
-  with_server(() => {
-    start_innings([])
-    set_disk_fault(:slow(1s))
-    reply = write_bytes("ann", "ADD eng ball Starc 0 wide\n".repeat(30), 10s)
-    expect reply.bytes().starts_with("OK id=1 ")
-  })
-}
-
-test "a commit that was sent behind a refused edit goes ahead" {
-  with_server(() => {
-    start_innings(["ball Starc 0"])
-    send_all("ann", ["BEGIN eng", "AMEND eng 1 ball Starc 4"])
-    expect send("ann", "REMOVE eng 2\nCOMMIT eng").starts_with("ERR missing")
-    expect committed("reader").starts_with("revision=2 score=4/0")
-  })
-}
-
-test "a line may have 2,048 bytes, but may not be blank" {
-  with_server(() => {
-    expect send("reader", "LIST".pad_end(2_048)) == "OK lines=0 more=false"
-    expect write_bytes("reader", "\n", 1s).is_closed()
-  })
-}
-
-// ## A full server
-
-const too_busy = "ERR down the server is too busy"
-
-test "of the readers who come at once, as many are served as there are seats" {
-  with_small_server(max_connections: 8, () => {
-    replies = simulate(only: [], () => tasks.map_index(8, i => send("reader {i}", "LIST")))
-    expect replies.count(reply => reply.starts_with("OK")) == 6
-    expect replies.count(reply => reply == too_busy) == 2
-    sign_in("ann", "ann")
-  })
-}
-
-test "a reader who leaves or signs in frees a seat" {
-  with_small_server(max_connections: 8, () => {
-    for i in 0..6 { send_all("reader {i}", ["LIST"]) }
-    expect send("early", "LIST") == too_busy
-    if each(true, false) { close("reader 0") } else { sign_in("reader 0", "ann") }
-    wait(100ms)
-    send_all("late", ["LIST"])
-    expect send("last", "LIST") == too_busy
-  })
-}
-
-test "one silent reader gives way to a new one, and a silent scorer doesn't" {
-  with_small_server(max_connections: 8, () => {
-    sign_in("ann", "ann")
-    readers = seat_readers("reader", 6)
-    wait(5s)
-    send_all("late", ["LIST"])
-    expect count_closed(readers) == 1
-    send_all("ann", ["LIST"])
-  })
-}
-
-test "two silent readers give way to two who come together" {
-  with_small_server(max_connections: 8, () => {
-    readers = seat_readers("reader", 6)
-    unfinished_line = each("", "LI")
-    for reader in readers { _ = write_bytes(reader, unfinished_line, 100ms) }
-    wait(8s)
-    expect tasks.map_index(2, i => send("late {i}", "LIST")).all(reply => reply.starts_with("OK"))
-    expect count_closed(readers) == 2
-  })
-}
-
-fn seat_readers(group: Str, count: Size) -> List<Text> {
-  readers = List.filled_by(count, i => "{group} {i}")
-  for reader in readers { send_all(reader, ["LIST"]) }
-  readers
-}
-
-fn count_closed(readers: [Text]) -> Int {
-  readers.count(reader => write_bytes(reader, "", 100ms).is_closed())
-}
-
-test "newcomers get every seat that's free or silent, and nobody else is closed" {
-  set_time_limit(120s)
-  (free, silent, coming) = (each(0..=2), each(0..=4), each(1..=4))
-  with_small_server(max_connections: 16, () => {
-    sleepers = seat_readers("silent", silent)
-    wait(5s)
-    others = seat_readers("recent", 12 - free - silent)
-    replies = simulate(only: [], () => {
-      sim.set_max_delay(100ms)  // so that the recent readers haven't become silent ones
-      tasks.map_index(coming, i => send("late {i}", "LIST"))
-    })
-
-    served = min(coming, free + silent)
-    expect replies.count(reply => reply.starts_with("OK")) == served
-    expect replies.count(reply => reply == too_busy) == coming - served
-    expect count_closed(sleepers) == max(served - free, 0) and count_closed(others) == 0
-    sign_in("ann", "ann")
-  })
-}
-
-test "a reader who speaks again has to be silent for another five seconds" {
-  with_small_server(max_connections: 8, () => {
-    readers = seat_readers("reader", 6)
-    wait(8s)
-    for reader in readers { send_all(reader, ["LIST"]) }
-    wait(4s)
-    expect send("late", "LIST") == too_busy and count_closed(readers) == 0
-  })
-}
-
-// Its connection can't be closed yet, so a reader in its seat would take one of the scorers'.
-test "a reader keeps its seat while its replies are still being sent" {
-  requests = each(3_000, 5_000, 9_000)
-  with_small_server(max_connections: 8, () => {
-    _ = write_bytes("deaf", "LIST\n".repeat(requests) + "LI", 0s)
-    wait(8s)
-    _ = seat_readers("reader", 5)
-    expect send("late", "LIST") == too_busy
-  })
-}
-
-// Starts an innings whose card takes two seats.
-fn score_big_innings() {
-  name = "x".repeat(40)
-  check = "ADD big check" + " batter={name}:1000000".repeat(6)
-  sign_in("ann", "ann")
-  send_all("ann", ["NEW big {name} Root"] + List.filled(450, check))
-}
-
-test "as few readers as possible give way to a large card, or give one up" {
-  set_time_limit(120s)
-  with_small_server(max_connections: 16, () => {
-    score_big_innings()
-    first = seat_readers("first", 1)
-    wait(5s)
-    readers = first + seat_readers("reader", 11)
-    expect send("early", "VIEW big") == too_busy and count_closed(readers) == 0
-
-    wait(5s)
-    send_all("large", ["VIEW big"])
-    expect count_closed(readers[..2]) == 2
-
-    wait(5s)
-    _ = seat_readers("late", 2)
-    expect count_closed(["large"]) == 1 and count_closed(readers[2..]) == 0
-  })
-}
-
-// ## TOKENS
-
-// Starts the server with this TOKENS. Returns false if it refuses, which it has to do with exit
-// code 2, before it listens, and without showing the digits that these tests' tokens end in.
-fn starts_with_tokens(setting: Str) -> Bool {
-  before = scenarios.checkpoint()
-  start_server(tokens: setting)
-  if scenarios.program_is_running() { return true }
-
-  log = before.log_lines().join("\n")
-  expect before.exit_codes() == [2] and before.output().is_empty()
-  expect log.contains("TOKENS") and not log.contains("0123456789")
-  false
-}
-
-test "the server refuses to start if a scorer's name or token has a space" {
-  setting = each("Ann Smith:change-me-0123456789", "ann:change me 0123456789")
-  with_stopped_server(() => {
-    expect not starts_with_tokens(setting)
-    expect starts_with_tokens("ann.smith:change-me-0123456789")
-    expect send("ann", "AUTH change-me-0123456789") == "OK scorer=ann.smith"
-  })
-}
-
-// What's in the middle of a name or a token.
-table Joint      | text: Str  | is_white: Bool {
-  dot            | "."        | false
-  accent         | "é"        | false
-  equals         | "="        | false
-  space          | " "        | true
-  tab            | "\t"       | true
-  no_break_space | "\u{a0}"   | true
-  wide_space     | "\u{3000}" | true
-}
-
-// The library reads TOKENS as pairs or as JSON, where white space may be layout, and anything may
-// be escaped.
-type Form = pairs | object | escaped_object
-
-data Scorer { name: Text, token: Text }
-
-fn write_tokens(scorers: [Scorer], form: Form) -> Text {
-  if form is :pairs {
-    return scorers.map(scorer => "{scorer.name}:{scorer.token}").join(",")
-  }
-
-  members = scorers.map(scorer => "{json.quote(scorer.token)}: {json.quote(scorer.name)}")
-  if form is :object { return " \{ {members.join(",\n")} }" }
-  object = "\{{members.join(",").replace(": ", ":")}}"
-  object.replace(" ", `\u0020`).replace("=", `\u003d`).replace("é", `\u00e9`)
-}
-
-// Tries each way to write TOKENS with this scorer and another. If it starts, both can sign in.
-fn expect_start(odd: Scorer, should_start: Bool) {
-  plain = Scorer { name: "bob", token: "bob-secret-0123456789" }
-  scorers = each([odd, plain], [plain, odd])
-  setting = write_tokens(scorers, each(Form.all))
-  with_stopped_server(() => {
-    expect starts_with_tokens(setting) == should_start
-    if not should_start { return }
-    for scorer in scorers {
-      expect send(scorer.name, "AUTH {scorer.token}") == "OK scorer={scorer.name}"
-    }
-  })
-}
-
-test "the server starts unless TOKENS has white space or a name has =, and then all can sign in" {
-  joint = each(Joint.all)
-  odd = each(
-    Scorer { name: "ann{joint.text}smith", token: "ann-secret-0123456789" },
-    Scorer { name: "ann", token: "ann{joint.text}secret-0123456789" },
-  )
-  expect_start(odd, should_start: not joint.is_white and not odd.name.has('='))
-}
-
-test "the server starts unless a token has over 2,000 bytes, and then all can sign in" {
-  size = each(1_999, 2_000, 2_001, 3_000, 20_000)
-  front = "0123456789" + each("x", "é", "=", ":").repeat(500)
-  token = front + "x".repeat(size - front.size)
-  expect_start(Scorer { name: "ann", token }, should_start: size <= 2_000)
-}
-
-test "the server refuses to start if a name has = or a token is too long" {
-  setting = each("a=b:0123456789abcdef0123456789abcdef", "ann:{"0123456789".repeat(200)}x")
-  token = each("0123456789".repeat(200), "q83vEjRWeJCrze8SNFZ4kA==")
-  with_stopped_server(() => {
-    expect not starts_with_tokens(setting)
-    expect starts_with_tokens("ann:{token}")
-    expect send("ann", "AUTH {token}") == "OK scorer=ann"
-  })
-}
-
-test "a token that was written in the name's place isn't shown" {
-  with_stopped_server(() => {
-    expect not starts_with_tokens("q83vEjRWeJCr0123456789==:ann")
-  })
 }
