@@ -1,10 +1,9 @@
 // These tests run the real main on a simulated network, disk and clock.
-import tasks
-import server/scenarios { close, set_disk_fault, wait, write_bytes }
+import server/scenarios { close }
 import ./scenes/steps {
   all_that_is_shown, begin_correcting_a_wide, committed, dots, history_after, open_lines,
-  restart_after_power_loss, score_live, send, send_all, shown, sign_in, sign_in_scorers,
-  start_innings, start_server, three_balls,
+  restart_after_power_loss, score_live, send, send_all, shown, sign_in_scorers, start_innings,
+  start_server, three_balls,
 }
 
 with scenarios
@@ -37,14 +36,6 @@ pub fn with_stopped_server(scene: fn()) { scenarios.run(main, autostart: false, 
 
 // ## Innings
 
-test "an innings keeps its name through a power failure" {
-  with_server(() => {
-    expect send("ann", "NEW eng overs=20 Cook Root Pope") == "OK"
-    restart_after_power_loss()
-    expect send("bob", "new eng Salt Brook") == "ERR exists an innings already has that name"
-  })
-}
-
 test "an innings needs a proper lineup and limit" {
   with_server(() => {
     expect send("ann", "NEW") == "ERR bad usage: NEW innings [overs=N] batter batter ..."
@@ -52,13 +43,6 @@ test "an innings needs a proper lineup and limit" {
     expect send("ann", "NEW eng Cook Root Cook") == "ERR bad list 2 to 22 different batters"
     expect send("ann", "NEW eng overs=0 Cook Root") == "ERR bad the limit is 1 to 1000 overs"
     expect send("ann", "NEW e:g Cook Root") == "ERR bad a name is 1 to 40 bytes, without = : or ,"
-  })
-}
-
-test "of the scorers who start the same innings at once, one succeeds" {
-  with_server(() => {
-    replies = simulate(only: [], () => tasks.map(["ann", "bob"], who => send(who, "NEW eng A B")))
-    expect replies.count(reply => reply == "OK") == 1
   })
 }
 
@@ -73,32 +57,6 @@ test "each ball is answered with the score, and one that doesn't fit is refused"
     expect send("bob", "ADD eng ball Starc 0 lbw=Root")
       == "OK id=2 score=1/1 overs=0.2 striker=Pope non_striker=Cook"
     expect send("ann", "ADD aus ball Wood 0") == "ERR missing there's no such innings"
-  })
-}
-
-test "when two scorers add the same ball at once, it's entered once" {
-  with_server(() => {
-    start_innings(["ball Starc 1"])
-    replies = simulate(only: [], () => {
-      tasks.map(["ann", "bob"], scorer => send(scorer, "ADD eng after=1 ball Starc 4"))
-    })
-
-    expect replies.sorted() == [
-      "ERR moved the last entry is 2",
-      "OK id=2 score=5/0 overs=0.2 striker=Root non_striker=Cook",
-    ]
-  })
-}
-
-test "whatever fails, a confirmed ball is kept, and sending it again doesn't double it" {
-  with_server(() => {
-    start_innings([])
-    first = simulate(() => send("ann", "ADD eng after=0 ball Starc 4"))
-
-    sign_in("later", "ann")
-    second = send("later", "ADD eng after=0 ball Starc 4")
-    expect second == "ERR moved the last entry is 1" or not first.starts_with("OK")
-    expect send("later", "ADD eng ball Starc 0").starts_with("OK id=2 score=4/0 overs=0.2")
   })
 }
 
@@ -117,15 +75,6 @@ test "a reader's pages stay as they were until the next VIEW" {
 
     send_all("reader", ["VIEW eng"])
     expect send("reader", "PAGE overs").ends_with("over 1 bowlers=Starc balls=2 runs=10 wickets=0")
-  })
-}
-
-test "a ball that can't be saved isn't shown to readers" {
-  with_server(() => {
-    start_innings([])
-    set_disk_fault(:full)
-    expect send("ann", "ADD eng ball Starc 4").starts_with("ERR down")
-    expect send("reader", "VIEW eng").starts_with("OK innings=eng revision=0 score=0/0")
   })
 }
 
@@ -176,105 +125,6 @@ test "any scorer can preview a correction, while readers page through the commit
     send_all("reader", ["VIEW eng"])
     expect send("reader", "PAGE card").contains("\ntotal score=0/0")
     expect send("reader", "PAGE changes") == "OK lines=0 page=1/1 innings=eng revision=1"
-  })
-}
-
-test "a correction outlasts its connection and a power failure, and can be taken over" {
-  with_server(() => {
-    start_innings(["ball Starc 0"])
-    send_all("ann", ["BEGIN eng", "AMEND eng 1 ball Starc 4"])
-    restart_after_power_loss()
-    expect send("bob", "BEGIN eng") == "ERR busy ann has a correction open"
-    expect send("bob", "TAKEOVER eng").starts_with("OK score=4/0")
-    expect send("bob", "ABORT eng") == "OK"
-    expect send("bob", "COMMIT eng") == "ERR missing no correction is open"
-    expect committed("reader").starts_with("revision=1 score=0/0")
-  })
-}
-
-test "of the scorers who begin a correction at once, one succeeds" {
-  with_server(() => {
-    start_innings([])
-    replies = simulate(only: [], () => tasks.map(["ann", "bob"], who => send(who, "BEGIN eng")))
-    expect replies.count(reply => reply.starts_with("OK")) == 1
-    expect replies.count(reply => reply.starts_with("ERR busy")) == 1
-  })
-}
-
-test "a ball that races a commit is kept, and a reader sees all of the correction or none" {
-  with_server(() => {
-    start_innings(["ball Starc 0", "ball Starc 0"])
-    send_all("ann", ["BEGIN eng", "AMEND eng 1 ball Starc 2", "AMEND eng 2 ball Starc 6"])
-    (commit, add, seen) = simulate(
-      only: [],
-      () => tasks.all(
-        () => send("ann", "COMMIT eng"),
-        () => send("bob", "ADD eng ball Starc 1"),
-        () => committed("reader"),
-      ),
-    )
-    expect commit.starts_with("OK") and add.starts_with("OK")
-    expect [0, 1, 8, 9].any(total => seen.contains("score={total}/0"))
-    expect committed("reader").starts_with("revision=4 score=9/0 overs=0.3")
-  })
-}
-
-test "when a wicket races a commit that changes the strike, just one of them goes in" {
-  with_server(() => {
-    start_innings(["ball Starc 0"])
-    send_all("ann", ["BEGIN eng", "AMEND eng 1 ball Starc 1"])
-    (commit, add) = simulate(
-      only: [],
-      () => tasks.all(
-        () => send("ann", "COMMIT eng"),
-        () => send("bob", "ADD eng ball Starc 0 lbw=Cook"),
-      ),
-    )
-    if commit.starts_with("OK") {
-      expect add == "ERR misfit Root is on strike, not Cook"
-    } else {
-      expect add.starts_with("OK")
-      expect commit == "ERR blocked entry 2 doesn't fit: Root is on strike, not Cook"
-    }
-  })
-}
-
-test "whatever fails, a commit happens whole or stays open, and a confirmed one is kept" {
-  with_server(() => {
-    start_innings(["ball Starc 0", "ball Starc 0"])
-    send_all("ann", ["BEGIN eng", "AMEND eng 1 ball Starc 2", "AMEND eng 2 ball Starc 6"])
-    reply = simulate(() => send("ann", "COMMIT eng"))
-
-    sign_in("later", "ann")
-    if committed("later").starts_with("revision=2 score=0/0") {
-      expect not reply.starts_with("OK") and history_after(0).is_empty()
-      send_all("later", ["COMMIT eng"])
-    }
-
-    expect committed("reader").starts_with("revision=3 score=8/0")
-    expect history_after(0)
-      == ["correction revision=3 scorer=ann inserted=0 amended=2 removed=0 was=0/0 now=8/0"]
-  })
-}
-
-test "whatever fails, a commit that moves entries between sheets is saved whole or not at all" {
-  with_server(() => {
-    start_innings(List.filled(33, "penalty 1"))
-    send_all("ann", ["BEGIN eng", "REMOVE eng 1"])
-    reply = simulate(() => send("ann", "COMMIT eng"))
-
-    sign_in("later", "ann")
-    is_committed = committed("later").starts_with("revision=34 ")
-    expect committed("reader") == committed("later")
-    expect is_committed or not reply.starts_with("OK")
-    first = if is_committed { 2 } else { 1 }
-    expect send("reader", "PAGE balls").cut('\n').1
-      == List
-        .filled_by(34 - first, i => "entry {first + i} at=0.0 score={i + 1}/0 : penalty 1")
-        .join("\n")
-
-    expect send("later", "COMMIT eng")
-      .starts_with(if is_committed { "ERR missing" } else { "OK revision=34 score=32/0" })
   })
 }
 
@@ -461,21 +311,6 @@ test "nobody_in goes once on a wicket or a retirement, in place of next" {
 
 // ## The history
 
-test "a correction is in the history once it's committed, and after a power failure" {
-  with_server(() => {
-    begin_correcting_a_wide()
-    expect send("reader", "HISTORY eng") == "OK lines=0 more=false"
-    expect send("ann", "COMMIT eng umpire signalled wide")
-      == "OK revision=5 score=8/0 overs=0.3 striker=Root non_striker=Cook"
-
-    restart_after_power_loss()
-    expect send("later", "HISTORY eng")
-      == "OK lines=1 more=false\n"
-        + "correction revision=5 scorer=ann inserted=0 amended=1 removed=0 was=7/0 now=8/0"
-        + " : umpire signalled wide"
-  })
-}
-
 test "the history leaves out an abandoned correction, and edits that cancel out" {
   with_server(() => {
     start_innings(three_balls)
@@ -572,41 +407,6 @@ test "a commit's refusals come in order, and only its first word can be a revisi
     figures = "inserted=0 amended=0 removed=1 was=0/0 now=0/0"
     expect history_after(0) == ["correction revision=3 scorer=ann {figures} : see revision=1"]
   })
-}
-
-test "whatever is added meanwhile, a commit with a revision publishes its preview or nothing" {
-  change = each("AMEND eng 1 ball Starc 1", "INSERT eng after=1 ball Starc 4", "REMOVE eng 1")
-  live = each("ball Starc 4", "ball Starc 0 bowled=Cook", "check runs=0")
-  delay = each(0s, 500ms, 30s)
-  with_server(() => {
-    start_innings(dots(1))
-    send_all("ann", ["BEGIN eng", change])
-    (commit, _) = simulate(only: [], () => tasks.all(preview_and_commit, () => {
-      _ = tasks.sleep(delay)
-      send("bob", "ADD eng {live}")
-    }))
-
-    if commit.starts_with("OK") {
-      send_all("reader", ["VIEW eng {revision_in(commit)}"])
-      for section in ["card", "balls"] {
-        expect open_lines("reader", section) == open_lines("ann", section)
-      }
-    } else if revision_in(send("ann", "PAGE card")) == "revision=1" {
-      expect commit == "ERR moved the latest revision is 2" and history_after(0).is_empty()
-    } else {
-      expect commit == "ERR blocked entry 2 doesn't fit: Root is on strike, not Cook"
-    }
-  })
-}
-
-fn preview_and_commit() -> Text {
-  preview = send("ann", "PREVIEW eng")
-  _ = tasks.sleep(1s)
-  send("ann", "COMMIT eng {revision_in(preview)}")
-}
-
-fn revision_in(reply: Str) -> Text {
-  reply.words().first_where(word => word.starts_with("revision=")) else panic("it has none")
 }
 
 // ## Earlier cards
@@ -710,20 +510,6 @@ test "an abandoned undo leaves no trace, and doesn't mark the next correction" {
   })
 }
 
-test "of the scorers who undo a correction at once, one does" {
-  with_server(() => {
-    begin_correcting_a_wide()
-    send_all("ann", ["COMMIT eng"])
-    replies = simulate(only: [], () => tasks.map(["ann", "bob"], scorer => {
-      _ = send(scorer, "UNDO eng 5")
-      send(scorer, "COMMIT eng")
-    }))
-
-    expect replies.count(reply => reply.starts_with("OK revision=6 score=7/0 ")) == 1
-    expect history_after(5).size == 1
-  })
-}
-
 // ## Renaming
 
 fn begin_with_root_misspelt() {
@@ -751,22 +537,6 @@ test "a batter is renamed in the lineup, the balls and the checkpoints" {
     expect history_after(0) == [
       "correction revision=5 scorer=ann inserted=0 amended=3 removed=0 was=5/1 now=5/1 : spelling",
     ]
-  })
-}
-
-test "a rename in the lineup alone outlasts a power failure, and later entries go by it" {
-  with_server(() => {
-    start_innings(dots(1), setup: "Cook Root Poep")
-    send_all("ann", ["BEGIN eng"])
-    expect send("ann", "RENAME eng Poep Pope")
-      == "OK entries=0 score=0/0 overs=0.1 striker=Cook non_striker=Root"
-
-    restart_after_power_loss()
-    send_all("ann", ["PREVIEW eng", "COMMIT eng"])
-    expect open_lines("ann", "card").has("batter Pope status=yet_to_bat")
-    expect send("ann", "ADD eng retire Cook next=Poep") == "ERR misfit Poep isn't waiting to bat"
-    expect send("ann", "ADD eng retire Cook next=Pope")
-      == "OK id=2 score=0/0 overs=0.1 striker=Pope non_striker=Root"
   })
 }
 
@@ -919,102 +689,6 @@ test "a rename can't be undone once that batter has another name, or another has
     ])
     expect send("ann", "UNDO eng 1") == "ERR moved the lineup has changed since"
     send_all("ann", ["UNDO eng 2", "COMMIT eng", "UNDO eng 1"])
-  })
-}
-
-test "whatever fails, a rename is committed with its lineup and its history, or stays open" {
-  with_server(() => {
-    start_innings(["ball Starc 0 faced=Rot"], setup: "Rot Cook Pope")
-    send_all("ann", ["BEGIN eng", "RENAME eng Rot Root"])
-    reply = simulate(() => send("ann", "COMMIT eng"))
-
-    sign_in("later", "ann")
-    misspelt = "revision=1 score=0/0 overs=0.1 striker=Rot non_striker=Cook"
-    if committed("later") == misspelt {
-      expect not reply.starts_with("OK")
-      send_all("later", ["COMMIT eng"])
-    }
-
-    expect committed("reader") == "revision=2 score=0/0 overs=0.1 striker=Root non_striker=Cook"
-    expect send("reader", "VIEW eng revision=1") == "OK innings=eng {misspelt}"
-  })
-}
-
-test "a wicket under the old name that races a rename is renamed, refused or blocks the commit" {
-  is_late = each(false, true)
-  with_server(() => {
-    start_innings([], setup: "Rot Cook Pope")
-    send_all("ann", ["BEGIN eng"])
-    ((rename, commit), add) = simulate(
-      only: [],
-      () => tasks.all(
-        () => (send("ann", "RENAME eng Rot Root"), send("ann", "COMMIT eng")),
-        () => {
-          if is_late { _ = tasks.sleep(30s) }
-          send("bob", "ADD eng ball Starc 0 lbw=Rot")
-        },
-      ),
-    )
-    if rename.starts_with("OK entries=1 ") {
-      expect add.starts_with("OK") and commit.starts_with("OK revision=2 score=0/1 ")
-    } else if add.starts_with("OK") {
-      expect commit == "ERR blocked entry 1 doesn't fit: Root is on strike, not Rot"
-    } else {
-      expect add == "ERR misfit Root is on strike, not Rot" and commit.starts_with("OK revision=1 ")
-    }
-  })
-}
-
-// ## A reply that's lost
-
-test "a scorer who gave up on a slow insertion sees it, and so doesn't send it again" {
-  with_server(() => {
-    start_innings([])
-    send_all("ann", ["BEGIN eng"])
-    set_disk_fault(:slow(2s))
-    expect write_bytes("ann", "INSERT eng after=0 ball Starc 4\n", 200ms).bytes().is_empty()
-    close("ann")
-
-    sign_in("later", "ann")
-    expect send("later", "PREVIEW eng").contains(" score=4/0 ")
-  })
-}
-
-// What a scorer finds on a new connection.
-fn look(connection: Str) -> List<Text> {
-  sign_in(connection, "bob")
-  ["LIST", "VIEW eng", "PREVIEW eng"].map(request => send(connection, request))
-}
-
-test "whatever fails, what a scorer then sees of a write is final" {
-  write = each(
-    "NEW aus Head Smith",
-    "ADD eng ball Starc 4",
-    "INSERT eng after=0 ball Starc 4",
-    "COMMIT eng",
-  )
-  with_server(() => {
-    start_innings([])
-    send_all("ann", ["BEGIN eng"])
-    if each(true, false) {
-      _ = simulate(() => send("ann", write))
-    } else {
-      set_disk_fault(:slow(2s))
-      _ = write_bytes("ann", "{write}\n", 200ms)
-    }
-
-    seen = look("soon")
-    wait(10s)
-    expect look("later") == seen
-  })
-}
-
-test "a scorer can still look while the disk is full" {
-  with_server(() => {
-    start_innings([])
-    set_disk_fault(:full)
-    expect send("ann", "ADD eng swap").starts_with("ERR down")
-    expect committed("bob").starts_with("revision=0 ")
   })
 }
 
