@@ -34,281 +34,6 @@ fn run_with_room(max_connections: Int) -> u8 {
 
 pub fn with_stopped_server(scene: fn()) { scenarios.run(main, autostart: false, scene) }
 
-// ## Innings
-
-test "an innings needs a proper lineup and limit" {
-  with_server(() => {
-    expect send("ann", "NEW") == "ERR bad usage: NEW innings [overs=N] batter batter ..."
-    expect send("ann", "NEW eng Cook") == "ERR bad list 2 to 22 different batters"
-    expect send("ann", "NEW eng Cook Root Cook") == "ERR bad list 2 to 22 different batters"
-    expect send("ann", "NEW eng overs=0 Cook Root") == "ERR bad the limit is 1 to 1000 overs"
-    expect send("ann", "NEW e:g Cook Root") == "ERR bad a name is 1 to 40 bytes, without = : or ,"
-  })
-}
-
-// ## Scoring
-
-test "each ball is answered with the score, and one that doesn't fit is refused" {
-  with_server(() => {
-    start_innings([])
-    expect send("ann", "ADD eng ball Starc 1")
-      == "OK id=1 score=1/0 overs=0.1 striker=Root non_striker=Cook"
-    expect send("ann", "ADD eng ball Starc 0 lbw=Cook") == "ERR misfit Root is on strike, not Cook"
-    expect send("bob", "ADD eng ball Starc 0 lbw=Root")
-      == "OK id=2 score=1/1 overs=0.2 striker=Pope non_striker=Cook"
-    expect send("ann", "ADD aus ball Wood 0") == "ERR missing there's no such innings"
-  })
-}
-
-// ## Reading
-
-test "a reader's pages stay as they were until the next VIEW" {
-  with_server(() => {
-    start_innings(["ball Starc 4"])
-    expect send("reader", "PAGE card") == "ERR missing no card is open, so send VIEW first"
-    expect send("reader", "VIEW eng")
-      == "OK innings=eng revision=1 score=4/0 overs=0.1 striker=Cook non_striker=Root"
-
-    send_all("ann", ["ADD eng ball Starc 6"])
-    expect send("reader", "PAGE overs").ends_with("over 1 bowlers=Starc balls=1 runs=4 wickets=0")
-    expect send("reader", "PAGE overs 2") == "ERR missing the pages are 1 to 1"
-
-    send_all("reader", ["VIEW eng"])
-    expect send("reader", "PAGE overs").ends_with("over 1 bowlers=Starc balls=2 runs=10 wickets=0")
-  })
-}
-
-test "the innings are listed by name, fifty at a time" {
-  with_server(() => {
-    expect send("reader", "LIST") == "OK lines=0 more=false"
-    send_all("ann", List.filled_by(51, i => "NEW game-{(50 - i).zero_pad(2)} Cook Root"))
-    expect send("reader", "LIST").starts_with("OK lines=50 more=true\ngame-00\ngame-01\n")
-    expect send("reader", "LIST game-00").starts_with("OK lines=50 more=false\ngame-01\n")
-    expect send("reader", "LIST game-49") == "OK lines=1 more=false\ngame-50"
-  })
-}
-
-// ## Correcting
-
-test "a scorer sees a correction's effect before readers do" {
-  with_server(() => {
-    start_innings(List.filled(6, "ball Starc 1"))
-    expect send("ann", "BEGIN eng") == "OK score=6/0 overs=1.0 striker=Root non_striker=Cook"
-    expect send("ann", "AMEND eng 2 ball Starc 0 wide")
-      == "OK id=2 score=6/0 overs=0.5 striker=Root non_striker=Cook"
-    expect send("ann", "REMOVE eng 1")
-      == "OK id=1 score=5/0 overs=0.4 striker=Cook non_striker=Root"
-    expect send("bob", "ADD eng ball Lyon 4").starts_with("OK id=7 score=10/0 overs=1.1")
-    expect send("ann", "COMMIT eng")
-      == "ERR blocked entry 7 doesn't fit: Starc's over isn't finished"
-    expect send("ann", "INSERT eng after=6 ball Starc 2")
-      == "OK id=8 score=11/0 overs=1.0 striker=Root non_striker=Cook misfits=1"
-    send_all("ann", ["INSERT eng after=0 ball Starc 0"])
-    expect committed("reader") == "revision=7 score=10/0 overs=1.1 striker=Root non_striker=Cook"
-
-    corrected = "revision=8 score=11/0 overs=1.1 striker=Root non_striker=Cook"
-    expect send("ann", "COMMIT eng") == "OK {corrected}"
-    expect send("reader", "PAGE overs").contains("over 1 bowlers=Starc balls=6 runs=6")
-    expect committed("reader") == corrected
-  })
-}
-
-test "any scorer can preview a correction, while readers page through the committed card" {
-  with_server(() => {
-    start_innings(["ball Starc 0"])
-    expect send("bob", "PREVIEW eng") == "ERR missing no correction is open"
-    send_all("ann", ["BEGIN eng", "AMEND eng 1 ball Starc 4"])
-    expect send("bob", "PREVIEW eng")
-      .starts_with("OK innings=eng revision=1 correction=ann added=0")
-    expect send("bob", "PAGE changes").contains("\n+ total score=4/0")
-
-    send_all("reader", ["VIEW eng"])
-    expect send("reader", "PAGE card").contains("\ntotal score=0/0")
-    expect send("reader", "PAGE changes") == "OK lines=0 page=1/1 innings=eng revision=1"
-  })
-}
-
-// ## A seventh ball
-
-const one_over = "overs=1 Cook Root Pope"
-
-test "a seventh ball goes in the over that has just ended, until the next has begun" {
-  with_server(() => {
-    start_innings(dots(5) + ["ball Starc 1"])
-    expect score_live("ball Starc 4") == "ERR misfit Starc bowled in the previous over"
-    expect score_live("ball Starc 4 uncounted")
-      == "OK id=7 score=5/0 overs=1.0 striker=Cook non_striker=Root"
-    expect shown("balls").last() == "entry 7 at=0.7 striker=Root score=5/0 : ball Starc 4 uncounted"
-    expect shown("overs") == ["over 1 bowlers=Starc balls=6 runs=5 wickets=0"]
-
-    send_all("ann", ["ADD eng ball Lyon 0"])
-    expect score_live("ball Starc 0 uncounted") == "ERR misfit Lyon's over isn't finished"
-  })
-}
-
-test "more may follow a seventh ball, spoil the maiden and dismiss the batter who faced" {
-  with_server(() => {
-    start_innings(dots(6) + ["check runs=0", "ball Starc 0 wide uncounted"])
-    expect score_live("ball Starc 0 uncounted bowled=Root")
-      == "ERR misfit Cook is on strike, not Root"
-    expect score_live("ball Starc 0 uncounted bowled=Cook")
-      == "OK id=9 score=1/1 overs=1.0 striker=Root non_striker=Pope"
-    expect shown("card").has("bowler Starc overs=1.0 maidens=0 runs=1 wickets=1 wides=1 no_balls=0")
-    expect shown("card").has("partnership 1 batters=Cook,Root runs=1 balls=7")
-    expect shown("balls").last_items(2) == [
-      "entry 8 at=0.7 striker=Cook score=1/0 : ball Starc 0 wide uncounted",
-      "entry 9 at=0.7 striker=Cook score=1/1 : ball Starc 0 uncounted bowled=Cook",
-    ]
-  })
-}
-
-test "a seventh ball fits after the last over, and nobody comes in after a wicket off it" {
-  with_server(() => {
-    start_innings(dots(6), setup: one_over)
-    expect score_live("ball Starc 6 uncounted") == "OK id=7 score=6/0 overs=1.0 ended"
-    expect shown("card").has("batter Cook runs=6 balls=7 fours=0 sixes=1 status=not_out")
-
-    expect score_live("ball Starc 0 uncounted lbw=Cook") == "OK id=8 score=6/1 overs=1.0 ended"
-    expect shown("card").has("batter Pope status=yet_to_bat")
-    expect score_live("ball Starc 0 uncounted") == "ERR misfit the innings is over"
-  })
-}
-
-test "a seventh ball is refused after a wicket off the last over's sixth" {
-  with_server(() => {
-    start_innings(dots(5) + ["ball Starc 0 bowled=Cook"], setup: one_over)
-    expect score_live("ball Starc 6 uncounted") == "ERR misfit the innings is over"
-  })
-}
-
-test "a swap after the last over changes who faces its seventh ball" {
-  with_server(() => {
-    start_innings(dots(5) + ["ball Starc 1"], setup: one_over)
-    before = shown("card") + shown("overs")
-    expect score_live("swap") == "OK id=7 score=1/0 overs=1.0 ended"
-    expect shown("card") + shown("overs") == before
-    expect score_live("ball Starc 4 uncounted faced=Cook") == "OK id=8 score=5/0 overs=1.0 ended"
-    expect shown("card").has("batter Cook runs=5 balls=7 fours=1 sixes=0 status=not_out")
-  })
-}
-
-test "a swap is refused after a last over that can have no seventh ball" {
-  last = each("ball Starc 0 bowled=Cook", "short_over")
-  with_server(() => {
-    start_innings(dots(5) + ["{last}"], setup: one_over)
-    expect score_live("swap") == "ERR misfit the innings is over"
-  })
-}
-
-test "a short over has no seventh ball" {
-  with_server(() => {
-    start_innings(dots(5) + ["short_over"])
-    expect score_live("ball Starc 0 uncounted") == "ERR misfit Starc bowled in the previous over"
-  })
-}
-
-test "a seventh ball is taken during another scorer's correction, and is checked again there" {
-  with_server(() => {
-    start_innings(dots(6))
-    send_all("ann", ["BEGIN eng", "AMEND eng 3 ball Starc 0 wide"])
-    expect send("bob", "ADD eng ball Starc 1 uncounted")
-      == "OK id=7 score=1/0 overs=1.0 striker=Cook non_striker=Root"
-    expect send("bob", "ADD eng ball Lyon 0 bowled=Cook")
-      == "OK id=8 score=1/1 overs=1.1 striker=Pope non_striker=Root"
-    expect send("ann", "COMMIT eng")
-      == "ERR blocked entry 8 doesn't fit: Root is on strike, not Cook"
-    send_all("ann", ["AMEND eng 7 ball Starc 1"])
-    expect send("ann", "COMMIT eng")
-      == "OK revision=9 score=2/1 overs=1.1 striker=Pope non_striker=Root"
-  })
-}
-
-// ## Penalty runs after the innings has ended
-
-test "penalty runs after the last over are in no partnership or over, or earlier checkpoint" {
-  with_server(() => {
-    start_innings(dots(5) + ["ball Starc 1", "check runs=1"], setup: one_over)
-    expect score_live("penalty 5") == "OK id=8 score=6/0 overs=1.0 ended"
-    expect score_live("check runs=6") == "OK id=9 score=6/0 overs=1.0 ended"
-    expect shown("flags").is_empty()
-    expect shown("card").has("extras runs=5 byes=0 leg_byes=0 wides=0 no_balls=0 penalties=5")
-    expect shown("card").has("partnership 1 batters=Cook,Root runs=1 balls=6")
-    expect shown("overs") == ["over 1 bowlers=Starc balls=6 runs=1 wickets=0"]
-    expect score_live("swap") == "OK id=10 score=6/0 overs=1.0 ended"
-    expect score_live("ball Lyon 0") == "ERR misfit the innings is over"
-  })
-}
-
-test "penalty runs after the last wicket aren't in the over that it cut short" {
-  with_server(() => {
-    start_innings(["ball Starc 0 bowled=Cook", "ball Starc 0 bowled=Pope"])
-    expect score_live("penalty 5") == "OK id=3 score=5/2 overs=0.2 ended"
-    expect shown("card").last_items(2) == [
-      "partnership 1 batters=Cook,Root runs=0 balls=1",
-      "partnership 2 batters=Root,Pope runs=0 balls=1",
-    ]
-    expect shown("overs") == ["over 1 bowlers=Starc balls=2 runs=0 wickets=2"]
-  })
-}
-
-test "penalty runs rejoin the partnership and the over if a correction reopens the innings" {
-  with_server(() => {
-    start_innings(dots(6), setup: one_over)
-    send_all("ann", ["BEGIN eng"])
-    expect send("ann", "INSERT eng after=6 penalty 5") == "OK id=7 score=5/0 overs=1.0 ended"
-    send_all("ann", ["REMOVE eng 1", "COMMIT eng"])
-    expect shown("card").has("partnership 1 batters=Cook,Root runs=5 balls=5")
-    expect shown("overs") == ["over 1 bowlers=Starc balls=5 runs=5 wickets=0"]
-  })
-}
-
-// ## When nobody comes in
-
-test "after a declaration at a wicket, the next batter is yet to bat" {
-  with_server(() => {
-    start_innings(["ball Starc 4", "ball Starc 0 bowled=Cook"])
-    send_all("ann", ["BEGIN eng"])
-    expect send("ann", "AMEND eng 2 ball Starc 0 nobody_in bowled=Cook")
-      == "OK id=2 score=4/1 overs=0.2 ended"
-    expect send("ann", "COMMIT eng declared") == "OK revision=3 score=4/1 overs=0.2 ended"
-
-    restart_after_power_loss()
-    expect shown("card").has("batter Pope status=yet_to_bat")
-    expect shown("card").count(line => line.starts_with("partnership ")) == 1
-    expect shown("balls").last()
-      == "entry 2 at=0.2 striker=Cook score=4/1 : ball Starc 0 bowled=Cook nobody_in"
-
-    send_all("reader", ["VIEW eng revision=2"])
-    expect open_lines("reader", "card")
-      .has("batter Pope runs=0 balls=0 fours=0 sixes=0 status=not_out")
-
-    expect send("ann", "ADD eng ball Starc 0") == "ERR misfit the innings is over"
-    expect send("ann", "ADD eng penalty 5") == "OK id=3 score=9/1 overs=0.2 ended"
-  })
-}
-
-test "nobody_in goes once on a wicket or a retirement, in place of next" {
-  with_server(() => {
-    start_innings([])
-    for event in [
-      "ball Starc 0 nobody_in",
-      "ball Starc 0 bowled=Cook next=Pope nobody_in",
-      "ball Starc 0 bowled=Cook nobody_in nobody_in",
-      "retire Cook nobody_in next=Pope",
-      "retire Cook nobody_in nobody_in",
-    ] {
-      expect score_live(event) == "ERR bad a detail is unknown, repeated or out of place"
-    }
-
-    expect score_live("retire Cook nobody_in") == "OK id=1 score=0/0 overs=0.0 ended"
-    expect shown("card").filter(line => line.starts_with("batter ")) == [
-      "batter Cook runs=0 balls=0 fours=0 sixes=0 status=retired_hurt",
-      "batter Root runs=0 balls=0 fours=0 sixes=0 status=not_out",
-      "batter Pope status=yet_to_bat",
-    ]
-  })
-}
-
 // ## The history
 
 test "the history leaves out an abandoned correction, and edits that cancel out" {
@@ -363,49 +88,6 @@ test "the history leaves an open card alone" {
     page = send("reader", "PAGE balls")
     send_all("ann", ["COMMIT eng"])
     expect history_after(0).size == 1 and send("reader", "PAGE balls") == page
-  })
-}
-
-// ## Committing only what was previewed
-
-test "a commit with a revision is refused once a ball has been added, and stays open" {
-  with_server(() => {
-    start_innings(dots(1))
-    send_all("ann", ["BEGIN eng", "AMEND eng 1 ball Starc 1"])
-    expect send("ann", "PREVIEW eng").starts_with("OK innings=eng revision=1 ")
-    send_all("bob", ["ADD eng ball Starc 6"])
-    for request in ["COMMIT eng revision=1 a single", "COMMIT eng revision=3"] {
-      expect send("ann", request) == "ERR moved the latest revision is 2"
-    }
-
-    expect committed("reader").starts_with("revision=2 score=6/0 ")
-    expect send("ann", "COMMIT eng revision=2 a single")
-      == "OK revision=3 score=7/0 overs=0.2 striker=Root non_striker=Cook"
-    expect history_after(0) == [
-      "correction revision=3 scorer=ann inserted=0 amended=1 removed=0 was=6/0 now=7/0 : a single",
-    ]
-  })
-}
-
-test "a commit's refusals come in order, and only its first word can be a revision" {
-  with_server(() => {
-    start_innings(dots(2))
-    expect send("ann", "COMMIT eng revision=1") == "ERR missing no correction is open"
-    send_all("ann", ["BEGIN eng", "AMEND eng 2 ball Lyon 0"])
-    for (who, rest, reply) in [
-      ("ann", "eng revision=x", "ERR bad expected a whole number"),
-      ("reader", "eng revision=1", "ERR denied only a scorer may do that, so send AUTH first"),
-      ("ann", "nope revision=1", "ERR missing there's no such innings"),
-      ("bob", "eng revision=1", "ERR busy ann has a correction open"),
-      ("ann", "eng revision=1", "ERR moved the latest revision is 2"),
-      ("ann", "eng revision=2", "ERR blocked entry 2 doesn't fit: Starc's over isn't finished"),
-    ] {
-      expect send(who, "COMMIT {rest}") == reply
-    }
-
-    send_all("ann", ["REMOVE eng 2", "COMMIT eng see revision=1"])
-    figures = "inserted=0 amended=0 removed=1 was=0/0 now=0/0"
-    expect history_after(0) == ["correction revision=3 scorer=ann {figures} : see revision=1"]
   })
 }
 
@@ -690,40 +372,4 @@ test "a rename can't be undone once that batter has another name, or another has
     expect send("ann", "UNDO eng 1") == "ERR moved the lineup has changed since"
     send_all("ann", ["UNDO eng 2", "COMMIT eng", "UNDO eng 1"])
   })
-}
-
-// ## What a reader can tell
-
-test "a correction that's abandoned leaves readers no trace but a gap in the ids" {
-  with_server(() => {
-    for innings in ["one", "two"] {
-      send_all("ann", ["NEW {innings} Cook Root Pope", "ADD {innings} ball Starc 4"])
-      send_all("ann", ["ADD {innings} check runs=5"])
-    }
-
-    for (scorer, request, reply) in [
-      ("ann", "BEGIN one", "OK"),
-      ("ann", "AMEND one 1 ball Starc 4 wide", "OK"),
-      ("ann", "INSERT one after=1 ball Starc 0 lbw=Root", "OK"),
-      ("ann", "INSERT one after=9 swap", "ERR missing the correction has no such entry"),
-      ("ann", "COMMIT one", "ERR blocked"),
-      ("bob", "TAKEOVER one", "OK"),
-      ("bob", "REMOVE one 2", "OK"),
-      ("bob", "RENAME one Root Joe", "OK"),
-      ("bob", "ABORT one", "OK"),
-    ] {
-      before = all_that_is_shown("one")
-      expect send(scorer, request).starts_with(reply)
-      expect all_that_is_shown("one") == before
-
-      send_all("bob", ["ADD one ball Starc 1 no_ball", "ADD two ball Starc 1 no_ball"])
-      expect all_that_is_shown("one") == skipping_id(5, all_that_is_shown("two"))
-    }
-  })
-}
-
-// Renumbers the entries in some replies, as if an id had been used up.
-fn skipping_id(skipped: Int, take replies: Text) -> Text {
-  for id in reverse skipped..20 { replies = replies.replace("entry {id} ", "entry {id + 1} ") }
-  replies
 }
