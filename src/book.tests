@@ -1,11 +1,10 @@
 import ./notation { format_event }
 import ./replay { replay }
-import ./helpers { book_of, england, event, maiden }
+import ./helpers { book_of, england, event, maiden, numbered }
 
 // Sets the entries directly, since adding each would replay the innings thousands of times.
 fn book_of_wides(count: Size) -> Book {
-  wide = event("ball Starc 0 wide")
-  entries = List.filled_by(count, i => Entry { id: EntryId(i + 1), event: wide })
+  entries = numbered(List.filled(count, event("ball Starc 0 wide")))
   Book { setup: england, entries, ids_used: count }
 }
 

@@ -2,7 +2,7 @@
 import ./book { Book }
 import ./event { Event }
 import ./notation
-import ./replay { Entry }
+import ./replay { Entry, EntryId }
 import ./setup { Setup }
 
 pub const england = Setup { lineup: ["Cook", "Root", "Pope", "Stokes"] }
@@ -11,6 +11,11 @@ pub fn event(text: Str) -> Event { notation.parse_event(text.words().list()) }
 
 // Six balls with no run.
 pub fn maiden(bowler: Str) -> List<Text> { List.filled(6, "ball {bowler} 0") }
+
+// Gives the events their ids, without checking that they fit.
+pub fn numbered(events: [Event], first_id: Int = 1) -> List<Entry> {
+  List.filled_by(events.size, i => Entry { id: EntryId(first_id + i), event: events[i] })
+}
 
 // Scores these events live, so their ids count from 1.
 pub fn book_of(events: List<Text>) -> Book {

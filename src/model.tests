@@ -5,7 +5,7 @@ import ./batting { Batting }
 import ./book { Book }
 import ./bowling { Bowling }
 import ./event { Ball, Dismissal, Event, Kind, Retirement, Wicket }
-import ./helpers { respelt }
+import ./helpers { numbered, respelt }
 import ./name { Name }
 import ./renaming { Renaming }
 import ./replay { Card, Entry, EntryId, replay }
@@ -424,8 +424,7 @@ test "nobody_in fits wherever its event would, and nobody comes in after it" (se
 
 // Sets the entries directly, so that a misfit shows on the card.
 fn card_and_overs(setup: Setup, events: [Event]) -> List<Row> {
-  card =
-    replay(setup, List.filled_by(events.size, i => Entry { id: EntryId(i + 1), event: events[i] }))
+  card = replay(setup, numbered(events))
   report.card_rows(card) + report.over_rows(card)
 }
 

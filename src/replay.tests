@@ -1,9 +1,6 @@
-import ./helpers { england, event, maiden }
+import ./helpers { england, event, maiden, numbered }
 
-// Numbers the events from 1.
-fn entries(events: List<Text>) -> List<Entry> {
-  List.filled_by(events.size, i => Entry { id: EntryId(i + 1), event: event(events[i]) })
-}
+fn entries(events: List<Text>) -> List<Entry> { numbered(events.map(text => event(text))) }
 
 test "each line has who faced the ball, and the score after it" {
   events: List<Text> = [

@@ -1,6 +1,6 @@
-import ./helpers { book_of, event }
+import ./helpers { book_of, event, numbered }
 import ./book { Cover }
-import ./replay { Entry, EntryId }
+import ./replay { EntryId }
 import ./setup { Setup }
 
 fn sample() -> View {
@@ -151,8 +151,7 @@ test "penalty runs between overs are shown in the over to come" {
 // An innings of one kind of entry, in which "@" stands for the longest name.
 fn book_filled_with(text: Str, count: Size) -> Book {
   name = "x".repeat(40)
-  filling = event(text.replace("@", name))
-  entries = List.filled_by(count, i => Entry { id: EntryId(i + 1), event: filling })
+  entries = numbered(List.filled(count, event(text.replace("@", name))))
   setup = Setup { lineup: [name, "Root"] }
   Book.restore(Cover { setup, revision: count, ids_used: count, session: none }, entries, [])
 }
