@@ -1,7 +1,7 @@
 // Who may send what on a connection, and when it's closed.
 import server/scenarios { set_disk_fault, wait, write_bytes }
 import ../main { with_server }
-import ./steps { committed, send, send_all, start_innings }
+import ./steps { committed, send, send_all, sign_in, start_innings }
 
 with scenarios
 
@@ -36,6 +36,17 @@ test "a wrong token closes the connection" {
   })
 }
 
+test "a second AUTH changes the scorer, and leaves the card open" {
+  with_server(() => {
+    start_innings([])
+    send_all("ann", ["BEGIN eng", "PREVIEW eng"])
+    sign_in("ann", scorer: "bob")
+    expect send("ann", "COMMIT eng") == "ERR busy ann has a correction open"
+    expect send("ann", "PAGE balls")
+      == "OK lines=0 page=1/1 innings=eng revision=0 correction=ann added=0"
+  })
+}
+
 // ## Lines
 
 test "a line that isn't a command closes the connection, and the lines after it aren't run" {
@@ -56,6 +67,24 @@ test "a line may have 2,048 bytes, but may not be blank" {
   with_server(() => {
     expect send("reader", "LIST".pad_end(2_048)) == "OK lines=0 more=false"
     expect write_bytes("reader", "\n", 1s).is_closed()
+  })
+}
+
+test "a line that has been begun may be finished 25 seconds later" {
+  with_server(() => {
+    start_innings([])
+    expect write_bytes("ann", "LI", 25s).bytes().is_empty()
+    expect send("ann", "ST") == "OK lines=1 more=false\neng"
+  })
+}
+
+test "a line that's unfinished after 30 seconds closes the connection, with no message" {
+  with_server(() => {
+    start_innings([])
+    early = write_bytes("ann", "LI", 29s)
+    expect early.bytes().is_empty() and not early.is_closed()
+    late = write_bytes("ann", "", 2s)
+    expect late.bytes().is_empty() and late.is_closed()
   })
 }
 

@@ -1,7 +1,7 @@
 // Editing, previewing and committing a correction.
 import server/scenarios
 import ../main { with_server }
-import ./steps { committed, dots, history_after, send, send_all, start_innings }
+import ./steps { committed, dots, history_after, open_lines, send, send_all, start_innings }
 
 with scenarios
 
@@ -40,6 +40,18 @@ test "any scorer can preview a correction, while readers page through the commit
     send_all("reader", ["VIEW eng"])
     expect send("reader", "PAGE card").contains("\ntotal score=0/0")
     expect send("reader", "PAGE changes") == "OK lines=0 page=1/1 innings=eng revision=1"
+  })
+}
+
+test "a retried ball comes back once its removal has been committed" {
+  add = "ADD eng after=0 ball Starc 4"
+  with_server(() => {
+    start_innings([])
+    send_all("ann", [add, "BEGIN eng", "REMOVE eng 1"])
+    expect send("ann", add) == "ERR moved the last entry is 1"
+
+    send_all("ann", ["COMMIT eng"])
+    expect send("ann", add) == "OK id=2 score=4/0 overs=0.1 striker=Cook non_striker=Root"
   })
 }
 
@@ -83,5 +95,17 @@ test "a commit's refusals come in order, and only its first word can be a revisi
     send_all("ann", ["REMOVE eng 2", "COMMIT eng see revision=1"])
     figures = "inserted=0 amended=0 removed=1 was=0/0 now=0/0"
     expect history_after(0) == ["correction revision=3 scorer=ann {figures} : see revision=1"]
+  })
+}
+
+test "a commit with a revision doesn't notice an edit that was made after the preview" {
+  with_server(() => {
+    start_innings(dots(1))
+    send_all("ann", ["BEGIN eng", "PREVIEW eng"])
+    send_all("bob", ["TAKEOVER eng", "AMEND eng 1 ball Starc 4"])
+    send_all("ann", ["TAKEOVER eng"])
+    expect send("ann", "COMMIT eng revision=1")
+      == "OK revision=2 score=4/0 overs=0.1 striker=Cook non_striker=Root"
+    expect open_lines("ann", "balls") == ["entry 1 at=0.1 striker=Cook score=0/0 : ball Starc 0"]
   })
 }

@@ -165,3 +165,17 @@ test "an abandoned undo leaves no trace, and doesn't mark the next correction" {
       == ["correction revision=6 scorer=ann inserted=0 amended=0 removed=0 was=8/0 now=8/0"]
   })
 }
+
+test "undoing a declaration brings the next batter in again, and clears a checkpoint's flag" {
+  with_server(() => {
+    start_innings(["ball Starc 4", "ball Starc 0 bowled=Cook", "check striker=Pope"])
+    send_all("ann", ["BEGIN eng", "AMEND eng 2 ball Starc 0 bowled=Cook nobody_in"])
+    expect send("ann", "COMMIT eng") == "OK revision=4 score=4/1 overs=0.2 ended disagreements=1"
+    expect shown("flags") == ["disagreement 3 at=0.2 : saw striker=Pope but the replay has none"]
+
+    send_all("ann", ["UNDO eng 4"])
+    expect send("ann", "COMMIT eng revision=3") == "ERR moved the latest revision is 4"
+    expect send("ann", "COMMIT eng revision=4")
+      == "OK revision=5 score=4/1 overs=0.2 striker=Pope non_striker=Root"
+  })
+}

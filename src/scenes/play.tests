@@ -19,6 +19,20 @@ test "an innings needs a proper lineup and limit" {
   })
 }
 
+test "the overs, the batters and a checkpoint's observations and figures have limits" {
+  batters = List.filled_by(23, i => "batter-{i}")
+  most = batters[..22].join(" ")
+  with_server(() => {
+    start_innings([])
+    expect send("ann", "NEW big overs=1001 {most}") == "ERR bad the limit is 1 to 1000 overs"
+    expect send("ann", "NEW big overs=1000 {batters.join(" ")}")
+      == "ERR bad list 2 to 22 different batters"
+    expect send("ann", "NEW big overs=1000 {most}") == "OK"
+    expect score_live("check" + " runs=0".repeat(7)) == "ERR bad a check has 1 to 6 observations"
+    expect score_live("check runs=1000001") == "ERR bad a figure is at most 1000000"
+  })
+}
+
 test "each ball is answered with the score, and one that doesn't fit is refused" {
   with_server(() => {
     start_innings([])
@@ -28,6 +42,16 @@ test "each ball is answered with the score, and one that doesn't fit is refused"
     expect send("bob", "ADD eng ball Starc 0 lbw=Root")
       == "OK id=2 score=1/1 overs=0.2 striker=Pope non_striker=Cook"
     expect send("ann", "ADD aus ball Wood 0") == "ERR missing there's no such innings"
+  })
+}
+
+test "a non-striker's run out before the delivery gives the striker a ball faced" {
+  with_server(() => {
+    start_innings([])
+    expect score_live("ball Starc 0 uncounted run_out=Root")
+      == "OK id=1 score=0/1 overs=0.0 striker=Cook non_striker=Pope"
+    expect shown("card").has("batter Cook runs=0 balls=1 fours=0 sixes=0 status=not_out")
+    expect shown("card").has("bowler Starc overs=0.0 maidens=0 runs=0 wickets=0 wides=0 no_balls=0")
   })
 }
 
@@ -207,5 +231,17 @@ test "nobody_in goes once on a wicket or a retirement, in place of next" {
       "batter Root runs=0 balls=0 fours=0 sixes=0 status=not_out",
       "batter Pope status=yet_to_bat",
     ]
+  })
+}
+
+test "a batter who retired hurt can't be ruled out, and comes back only when named" {
+  with_server(() => {
+    start_innings(["retire Cook"])
+    expect score_live("retire Cook out") == "ERR misfit Cook isn't at the crease"
+    expect score_live("ball Starc 0 bowled=Pope") == "OK id=2 score=0/1 overs=0.1 ended"
+
+    send_all("ann", ["BEGIN eng"])
+    expect send("ann", "AMEND eng 2 ball Starc 0 bowled=Pope next=Cook")
+      == "OK id=2 score=0/1 overs=0.1 striker=Cook non_striker=Root"
   })
 }
