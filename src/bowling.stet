@@ -84,13 +84,46 @@ pub fn Bowling.bowl(edit self, ball: Ball, took_wicket: Bool) -> Bool {
   claim @bowlers.values().sum(each => each.runs)
     == (old @bowlers).values().sum(each => each.runs) + runs_conceded(ball)
 
-  is_seventh = @is_seventh_ball(ball)
-  edit over = if is_seventh { @finished[@finished.size - 1] } else { @over }
-  if over.bowlers.last() != ball.bowler { over.bowlers.push(ball.bowler) }
-  edit bowler = @bowlers.get_or_insert(ball.bowler, Bowler {})
+  if @is_seventh_ball(ball) {
+    @bowl_seventh(ball, took_wicket)
+    return false
+  }
 
+  edit bowler = @bowlers.get_or_insert(ball.bowler, Bowler {})
+  enter_ball(edit @over, edit bowler, ball, took_wicket)
+  if @over.balls < balls_per_over { return false }
+  end_over(edit @over, edit bowler, edit @finished)
+  true
+}
+
+// The ball goes in the over that has just ended, and leaves the one to come alone.
+fn Bowling.bowl_seventh(edit self, ball: Ball, took_wicket: Bool) {
+  proved require @is_seventh_ball(ball)
+
+  edit previous = @finished[@finished.size - 1]
+  edit bowler = @bowlers.get_or_insert(ball.bowler, Bowler {})
+  was_maiden = previous.is_maiden()
+  enter_ball(edit previous, edit bowler, ball, took_wicket)
+
+  // A maiden was credited when the over ended, so it's taken back if this ball has spoiled it.
+  if was_maiden and not previous.is_maiden() { bowler.maidens -= 1 }
+}
+
+// An over that was called early counts as a whole one, for the innings and for whoever ended it.
+pub fn Bowling.end_over_early(edit self) {
+  name = @current_bowler() else panic("an over is in progress")
+  edit bowler = @bowlers.get(name) else panic("the current bowler has figures")
+  bowler.balls += balls_per_over - @over.balls
+  end_over(edit @over, edit bowler, edit @finished)
+}
+
+// Penalty runs aren't any bowler's. Between overs, they go in the one to come.
+pub fn Bowling.add_penalty(edit self, runs: Runs) { @over.runs += runs }
+
+// Adds a delivery to its over's figures and its bowler's.
+fn enter_ball(edit over: Over, edit bowler: Bowler, ball: Ball, took_wicket: Bool) {
+  if over.bowlers.last() != ball.bowler { over.bowlers.push(ball.bowler) }
   conceded = runs_conceded(ball)
-  if is_seventh and over.is_maiden() and conceded > 0 { bowler.maidens -= 1 }
   bowler.runs += conceded
   over.conceded += conceded
   over.runs += ball.total_runs()
@@ -108,24 +141,13 @@ pub fn Bowling.bowl(edit self, ball: Ball, took_wicket: Bool) -> Bool {
       over.balls += 1
     }
   }
-
-  if @over.balls < balls_per_over { return false }
-  if @over.is_maiden() { bowler.maidens += 1 }
-  @finished.push(replace(edit @over, Over {}))
-  true
 }
 
-// An over that was called early counts as a whole one, for the innings and for whoever ended it.
-pub fn Bowling.end_over_early(edit self) {
-  name = @current_bowler() else panic("an over is in progress")
-  edit bowler = @bowlers.get(name) else panic("the current bowler has figures")
-  bowler.balls += balls_per_over - @over.balls
-  if @over.is_maiden() { bowler.maidens += 1 }
-  @finished.push(replace(edit @over, Over {}))
+// Moves the over in progress to those that are finished, and begins another.
+fn end_over(edit over: Over, edit last_bowler: Bowler, edit finished: List<Over>) {
+  if over.is_maiden() { last_bowler.maidens += 1 }
+  finished.push(replace(edit over, Over {}))
 }
-
-// Penalty runs aren't any bowler's. Between overs, they go in the one to come.
-pub fn Bowling.add_penalty(edit self, runs: Runs) { @over.runs += runs }
 
 fn Over.is_maiden(self) -> Bool { @conceded == 0 and @bowlers.size == 1 }
 
