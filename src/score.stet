@@ -59,10 +59,22 @@ pub fn Score.striker_for(self, event: Event) -> Name? {
   if @is_seventh_ball(event) { @batting.crease?.non_striker } else { @striker() }
 }
 
-// Whether a ball could still be bowled, even if only the last over's seventh.
-fn Score.can_swap(self) -> Bool {
-  @batting.crease is not none
-    and (not @is_out_of_overs() or @bowling.seventh_ball_bowler() is not none)
+// Whether the innings is over for this event, which then doesn't fit and counts for nothing.
+fn Score.is_too_late(self, event: Event) -> Bool {
+  @has_ended() and not @counts_after_the_end(event)
+}
+
+fn Score.counts_after_the_end(self, event: Event) -> Bool {
+  match event {
+    :penalty(_) | :check(_) => true
+    :ball(_) => @is_seventh_ball(event)
+    :swap => @could_have_seventh_ball()  // It changes who would face that.
+    :short_over | :retire(_) => false
+  }
+}
+
+fn Score.could_have_seventh_ball(self) -> Bool {
+  @batting.crease is not none and @bowling.seventh_ball_bowler() is not none
 }
 
 // ## What fits
@@ -73,16 +85,16 @@ pub fn Score.misfit(self, event: Event) -> Misfit? {
     if @is_at(position) { (result is none) == position.allows(event) }
   }
 
-  // Penalty runs always fit, and so does a checkpoint. The scoreboard may be what's wrong, so a
-  // disagreement is only flagged.
-  if event is :penalty(_) | :check(_) { return none }
-  if event is :swap and @can_swap() { return none }
-  striker = @striker_for(event) else return :innings_over
+  if @is_too_late(event) { return :innings_over }
   match event {
-    :ball(ball) => @batter_misfit(ball, striker) else @bowler_misfit(ball)
+    :ball(ball) => {
+      striker = @striker_for(event) else panic("somebody faces a ball that isn't too late")
+      @batter_misfit(ball, striker) else @bowler_misfit(ball)
+    }
     :short_over => if @bowling.current_bowler() is none { :between_overs } else { none }
     :retire(retirement) => @departure_misfit(retirement.batter, retirement.next)
-    :swap | :penalty(_) | :check(_) => none
+    :swap | :penalty(_) => none
+    :check(_) => none  // The scoreboard may be what's wrong, so a disagreement is only flagged.
   }
 }
 
@@ -162,17 +174,11 @@ pub fn Score.apply(edit self, event: Event) {
     if (old self).is_at(was) { @is_at(was.after(event)) }
   }
 
+  if @is_too_late(event) { return }
   match event {
+    :ball(ball) => if @is_seventh_ball(event) { @bowl_seventh(ball) } else { @bowl(ball) }
+    :swap => @batting.swap_strike()
     :penalty(runs) => @add_penalty(runs)
-    // The ends change once for an over, so this undoes that until after the ball.
-    :ball(ball) if @is_seventh_ball(event) => {
-      @batting.swap_strike()
-      @bowl(ball)
-      @batting.swap_strike()
-    }
-    :swap => if @can_swap() { @batting.swap_strike() }
-    _ if @striker() is none => {}
-    :ball(ball) => @bowl(ball)
     :short_over => if @bowling.current_bowler() is not none {
       @bowling.end_over_early()
       @batting.swap_strike()
@@ -183,7 +189,7 @@ pub fn Score.apply(edit self, event: Event) {
 }
 
 fn Score.add_penalty(edit self, runs: Runs) {
-  if @striker() is none { return @batting.add_late_penalty(runs) }
+  if @has_ended() { return @batting.add_late_penalty(runs) }
   @batting.add_penalty(runs)
   @bowling.add_penalty(runs)
 }
@@ -205,6 +211,17 @@ fn Score.bowl(edit self, ball: Ball) {
   }
 
   if ends_over { @batting.swap_strike() }
+}
+
+// The ends change once for an over, so this undoes that until after the ball.
+fn Score.bowl_seventh(edit self, ball: Ball) {
+  claim every was: Position {
+    if (old self).is_at(was) { @is_at(was.crossed().after_ball(ball).crossed()) }
+  }
+
+  @batting.swap_strike()
+  @bowl(ball)
+  @batting.swap_strike()
 }
 
 fn Score.retire(edit self, retirement: Retirement) {
@@ -243,6 +260,8 @@ fn Score.replace_batter(
 
   @batting.leave(leaving, standing, next)
 }
+
+fn Score.has_ended(self) -> Bool { @batting.crease is none or @is_out_of_overs() }
 
 fn Score.is_out_of_overs(self) -> Bool {
   @over_limit is some(limit) and @bowling.finished.size >= limit
