@@ -16,7 +16,7 @@ pub spec data Position {
   non_striker: Name,
   came_in: SpecSet<Name>,
   hurt: SpecSet<Name>,           // those who retired hurt, and haven't come back
-  is_all_out: Bool,              // A batter left, and nobody came in.
+  lacks_a_batter: Bool,          // A batter left, and nobody came in.
   overs: Int,                    // those that are finished
   balls: Int,                    // those that count, in this over
   bowlers: List<Name>,           // of each delivery in this over
@@ -45,7 +45,7 @@ pub spec fn opening(setup: Setup) -> Position {
     non_striker: setup.lineup[1],
     came_in: SpecSet<Name>().with_key(setup.lineup[0]).with_key(setup.lineup[1]),
     hurt: SpecSet<Name>(),
-    is_all_out: false,
+    lacks_a_batter: false,
     overs: 0,
     balls: 0,
     bowlers: [],
@@ -58,7 +58,7 @@ pub spec fn opening(setup: Setup) -> Position {
   }
 }
 
-pub spec fn Position.has_ended(self) -> Bool { @is_all_out or @is_out_of_overs() }
+pub spec fn Position.has_ended(self) -> Bool { @lacks_a_batter or @is_out_of_overs() }
 
 spec fn Position.is_out_of_overs(self) -> Bool {
   @setup.over_limit is some(limit) and @overs >= limit
@@ -71,11 +71,14 @@ spec fn Position.on_strike(self) -> Name? {
 
 // Whether the ball belongs to the over that has just ended, and two batters are there for it.
 pub spec fn Position.is_seventh(self, ball: Ball) -> Bool {
-  @extends_previous_over(ball) and not @is_all_out
+  @extends_previous_over(ball) and not @lacks_a_batter
 }
 
 spec fn Position.could_have_seventh(self) -> Bool {
-  @was_full_over and not @previous_bowlers.is_empty() and @bowlers.is_empty() and not @is_all_out
+  @was_full_over
+    and not @previous_bowlers.is_empty()
+    and @bowlers.is_empty()
+    and not @lacks_a_batter
 }
 
 spec fn Position.extends_previous_over(self, ball: Ball) -> Bool {
@@ -209,7 +212,7 @@ pub spec fn Position.after_leaving(
 
   var now = self
   if is_out { now.wickets += 1 } else { now.hurt = @hurt.with_key(batter) }
-  next = @next_batter(named, nobody_in) else return Position { ..now, is_all_out: true }
+  next = @next_batter(named, nobody_in) else return Position { ..now, lacks_a_batter: true }
   now.came_in = @came_in.with_key(next)
   now.hurt = now.hurt.without(next)
   if batter == @striker { now.striker = next } else { now.non_striker = next }

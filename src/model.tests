@@ -29,7 +29,7 @@ data Model {
   penalties: List<Penalty> = [],
   stands: List<List<Name>>,  // each partnership's batters
   over: Int = 0,
-  is_all_out: Bool = false,
+  lacks_a_batter: Bool = false,  // One left, and nobody came in.
   first_misfit: EntryId? = none,
 }
 
@@ -58,7 +58,7 @@ fn Model.balls_in(self, over: Int) -> List<Ball> {
 
 fn Model.counted(self) -> Int { @balls_in(@over).count(counts) }
 
-fn Model.is_ended(self) -> Bool { @is_all_out or @setup.over_limit == @over }
+fn Model.is_ended(self) -> Bool { @lacks_a_batter or @setup.over_limit == @over }
 
 // Whether the ball goes in the over that has just ended.
 fn Model.is_seventh(self, ball: Ball) -> Bool {
@@ -67,7 +67,7 @@ fn Model.is_seventh(self, ball: Ball) -> Bool {
     and ended.count(counts) == 6
     and ended.last()?.bowler == ball.bowler
     and @balls_in(@over).is_empty()
-    and not @is_all_out
+    and not @lacks_a_batter
 }
 
 fn Model.can_leave(self, batter: Name, next: Name?) -> Bool {
@@ -102,12 +102,12 @@ fn Model.leave(edit self, batter: Name, is_out: Bool, named: Name?, nobody_in: B
   if is_out { @out.push(batter) } else { @hurt.push(batter) }
   was_last_over = @counted() == 6 and @setup.over_limit == @over + 1
   if nobody_in or was_last_over {
-    @is_all_out = true
+    @lacks_a_batter = true
     return
   }
 
   next = named else @setup.lineup.first_where(name => not @came_in.has(name)) else {
-    @is_all_out = true
+    @lacks_a_batter = true
     return
   }
 

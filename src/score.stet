@@ -32,7 +32,7 @@ pub spec fn Score.is_at(self, position: Position) -> Bool {
   @over_limit == position.setup.over_limit
     and @batting.shows(position)
     and @bowling.shows(position)
-    and (@batting.crease is none) == position.is_all_out
+    and (@batting.crease is none) == position.lacks_a_batter
 }
 
 pub fn Score.new(setup: Setup) -> Score {

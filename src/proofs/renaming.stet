@@ -8,7 +8,7 @@ spec fn Renaming.mirrors(self, was: Position, now: Position) -> Bool {
     and now.setup.over_limit == was.setup.over_limit
     and now.striker == @exchanged(was.striker)
     and now.non_striker == @exchanged(was.non_striker)
-    and now.is_all_out == was.is_all_out
+    and now.lacks_a_batter == was.lacks_a_batter
     and now.overs == was.overs
     and now.balls == was.balls
     and now.bowlers == was.bowlers.map(name => @exchanged(name))
