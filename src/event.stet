@@ -34,14 +34,38 @@ pub table Dismissal | is_bowlers: Bool | is_running: Bool | off_wide: Bool | off
   obstructing       | false            | true             | true           | true
 }
 
+// Who comes in when a batter leaves. A Wicket and a Retirement each save this as two fields, since
+// changing those would stop an earlier build from opening the data.
+pub type NextBatter =
+  | from_lineup  // the first who is yet to bat
+  | named(Name)
+  | nobody  // The innings ends here, as at a declaration.
+
+fn NextBatter.given_name(self) -> Name? {
+  if self is :named(name) { name } else { none }
+}
+
 // The batter is named, so that a correction which changes the strike can't give the other one out.
 pub data Wicket {
   how: Dismissal,
   batter: Name,
   fielder: Name? = none,
-  next: Name? = none,       // who comes in, if it isn't the first who is yet to bat
-  nobody_in: Bool = false,  // The innings ends here, as at a declaration.
+  next: Name? = none,
+  nobody_in: Bool = false,
 } where not nobody_in or next is none
+
+pub fn Wicket.new(
+  how: Dismissal,
+  take batter: Name,
+  take fielder: Name?,
+  next: NextBatter,
+) -> Wicket {
+  Wicket { how, batter, fielder, next: next.given_name(), nobody_in: next is :nobody }
+}
+
+pub fn Wicket.next_batter(self) -> NextBatter {
+  if @next is some(name) { :named(name) } else if @nobody_in { :nobody } else { :from_lineup }
+}
 
 pub data Ball {
   bowler: Name,
@@ -66,6 +90,14 @@ pub data Retirement {
   next: Name? = none,
   nobody_in: Bool = false,
 } where not nobody_in or next is none
+
+pub fn Retirement.new(take batter: Name, is_out: Bool, next: NextBatter) -> Retirement {
+  Retirement { batter, is_out, next: next.given_name(), nobody_in: next is :nobody }
+}
+
+pub fn Retirement.next_batter(self) -> NextBatter {
+  if @next is some(name) { :named(name) } else if @nobody_in { :nobody } else { :from_lineup }
+}
 
 pub type Event =
   | ball(Ball)

@@ -4,7 +4,7 @@
 part proofs/laws
 
 import ./checkpoint { Observation }
-import ./event { Ball, Event }
+import ./event { Ball, Event, NextBatter, Retirement, Wicket }
 import ./name { Name }
 import ./replay { Entry }
 import ./setup { Setup }
@@ -167,7 +167,7 @@ pub spec fn Position.after(self, event: Event) -> Position {
     :swap => @crossed()
     :short_over => if @bowlers.is_empty() { self } else { @in_next_over().crossed() }
     :retire(retirement) =>
-      @after_leaving(retirement.batter, retirement.is_out, retirement.next, retirement.nobody_in)
+      @after_leaving(retirement.batter, next_after_retirement(retirement), retirement.is_out)
     :penalty(runs) => Position { ..self, total: @total + runs }
     :check(_) => self
   }
@@ -177,7 +177,7 @@ pub spec fn Position.after(self, event: Event) -> Position {
 pub spec fn Position.after_ball(self, ball: Ball) -> Position {
   var now = @after_delivery(ball)
   if ball.wicket is some(wicket) {
-    now = now.after_leaving(wicket.batter, true, wicket.next, wicket.nobody_in)
+    now = now.after_leaving(wicket.batter, next_after_wicket(wicket), is_out: true)
   }
 
   if now.overs > @overs { now.crossed() } else { now }
@@ -200,28 +200,33 @@ pub spec fn Position.after_delivery(self, ball: Ball) -> Position {
   if now.balls == 6 { now.in_next_over() } else { now }
 }
 
+// These two read what the scorer wrote for themselves, since `next_batter` is the replay's code.
+pub spec fn next_after_wicket(wicket: Wicket) -> NextBatter {
+  if wicket.nobody_in { return :nobody }
+  if wicket.next is some(name) { :named(name) } else { :from_lineup }
+}
+
+pub spec fn next_after_retirement(retirement: Retirement) -> NextBatter {
+  if retirement.nobody_in { return :nobody }
+  if retirement.next is some(name) { :named(name) } else { :from_lineup }
+}
+
 // Any new batter takes the same end. It's the one who is named, or else the first yet to bat.
-pub spec fn Position.after_leaving(
-  self,
-  batter: Name,
-  is_out: Bool,
-  named: Name?,
-  nobody_in: Bool,
-) -> Position {
+pub spec fn Position.after_leaving(self, batter: Name, next: NextBatter, is_out: Bool) -> Position {
   if not @is_batting(batter) { return self }
 
   var now = self
   if is_out { now.wickets += 1 } else { now.hurt = @hurt.with_key(batter) }
-  next = @next_batter(named, nobody_in) else return Position { ..now, lacks_a_batter: true }
-  now.came_in = @came_in.with_key(next)
-  now.hurt = now.hurt.without(next)
-  if batter == @striker { now.striker = next } else { now.non_striker = next }
+  newcomer = @newcomer(next) else return Position { ..now, lacks_a_batter: true }
+  now.came_in = @came_in.with_key(newcomer)
+  now.hurt = now.hurt.without(newcomer)
+  if batter == @striker { now.striker = newcomer } else { now.non_striker = newcomer }
   now
 }
 
-spec fn Position.next_batter(self, named: Name?, nobody_in: Bool) -> Name? {
-  if nobody_in or @is_out_of_overs() { return none }
-  if named is some(name) and @is_waiting(name) { return name }
+spec fn Position.newcomer(self, next: NextBatter) -> Name? {
+  if next is :nobody or @is_out_of_overs() { return none }
+  if next is :named(name) and @is_waiting(name) { return name }
   @setup.lineup.first_where(each => not @came_in.has(each))
 }
 

@@ -98,15 +98,21 @@ fn Model.fits(self, event: Event) -> Bool {
   }
 }
 
-fn Model.leave(edit self, batter: Name, is_out: Bool, named: Name?, nobody_in: Bool) {
-  if is_out { @out.push(batter) } else { @hurt.push(batter) }
+// To the batting side, a wicket is the same as retiring out.
+fn as_retirement(wicket: Wicket) -> Retirement {
+  Retirement { batter: wicket.batter, is_out: true, next: wicket.next, nobody_in: wicket.nobody_in }
+}
+
+fn Model.leave(edit self, leaving: Retirement) {
+  batter = leaving.batter
+  if leaving.is_out { @out.push(batter) } else { @hurt.push(batter) }
   was_last_over = @counted() == 6 and @setup.over_limit == @over + 1
-  if nobody_in or was_last_over {
+  if leaving.nobody_in or was_last_over {
     @lacks_a_batter = true
     return
   }
 
-  next = named else @setup.lineup.first_where(name => not @came_in.has(name)) else {
+  next = leaving.next else @setup.lineup.first_where(name => not @came_in.has(name)) else {
     @lacks_a_batter = true
     return
   }
@@ -131,8 +137,7 @@ fn play(setup: Setup, entries: [Entry]) -> Model {
         model.penalties.push(Penalty { runs, over: none, stand: none })
       :penalty(runs) =>
         model.penalties.push(Penalty { runs, over: model.over, stand: model.stand() })
-      :retire(retirement) =>
-        model.leave(retirement.batter, retirement.is_out, retirement.next, retirement.nobody_in)
+      :retire(retirement) => model.leave(retirement)
       :ball(ball) => {
         if model.is_seventh(ball) { model.over -= 1 }
         model.deliveries.push(Delivery {
@@ -143,9 +148,7 @@ fn play(setup: Setup, entries: [Entry]) -> Model {
         })
 
         for _ in 0..ball.runs { model.ends.reverse() }
-        if ball.wicket is some(wicket) {
-          model.leave(wicket.batter, true, wicket.next, wicket.nobody_in)
-        }
+        if ball.wicket is some(wicket) { model.leave(as_retirement(wicket)) }
 
         if model.counted() == 6 { model.over += 1 }
       }

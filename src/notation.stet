@@ -1,7 +1,9 @@
 // Reads what a scorer writes, and writes an event back in the same words.
 import ./bowling { balls_per_over }
 import ./checkpoint { Checkpoint, Figure, max_figure, max_observations, Observation }
-import ./event { Ball, Dismissal, Event, is_possible, Kind, max_runs, Retirement, Runs, Wicket }
+import ./event {
+  Ball, Dismissal, Event, is_possible, Kind, max_runs, NextBatter, Retirement, Runs, Wicket,
+}
 import ./name { Name }
 import ./rejection { Rejection }
 import ./replay { EntryId }
@@ -118,8 +120,8 @@ fn take_kind(edit details: Details) -> Kind {
 fn take_wicket(edit details: Details) -> Wicket? {
   for how in Dismissal.all {
     batter = details.take_name(how.name) else continue
-    (next, nobody_in) = take_next(edit details)
-    return Wicket { how, batter, fielder: details.take_name("by"), next, nobody_in }
+    next = take_next(edit details)
+    return Wicket(how, batter, details.take_name("by"), next)
   }
 
   none
@@ -128,15 +130,14 @@ fn take_wicket(edit details: Details) -> Wicket? {
 fn parse_retirement(batter: Str, words: [Str]) -> Retirement {
   var details = Details(words)
   is_out = details.take_flag("out")
-  (next, nobody_in) = take_next(edit details)
+  next = take_next(edit details)
   details.check_all_read()
-  Retirement { batter: parse_name(batter), is_out, next, nobody_in }
+  Retirement(parse_name(batter), is_out, next)
 }
 
-// Reads "next=NAME", or else "nobody_in".
-fn take_next(edit details: Details) -> (Name?, Bool) {
-  next = details.take_name("next")
-  (next, next is none and details.take_flag("nobody_in"))
+fn take_next(edit details: Details) -> NextBatter {
+  if details.take_name("next") is some(name) { return :named(name) }
+  if details.take_flag("nobody_in") { :nobody } else { :from_lineup }
 }
 
 fn parse_checkpoint(words: [Str]) -> Checkpoint {
@@ -180,8 +181,7 @@ pub fn format_event(event: Event) -> Text {
     :swap => "swap"
     :short_over => "short_over"
     :penalty(runs) => "penalty {runs}"
-    :retire(Retirement { batter, is_out, next, nobody_in }) =>
-      "retire {batter}{if is_out { " out" } else { "" }}{format_next(next, nobody_in)}"
+    :retire(retirement) => format_retirement(retirement)
     :check(checkpoint) => "check " + checkpoint.map(seen => format_observation(seen)).join(" ")
   }
 }
@@ -208,14 +208,23 @@ fn format_ball(ball: Ball) -> Text {
   text.add(format_detail("faced", ball.faced))
   if ball.wicket is some(wicket) {
     text.add(" {wicket.how.name}={wicket.batter}")
-    text.add(format_detail("by", wicket.fielder) + format_next(wicket.next, wicket.nobody_in))
+    text.add(format_detail("by", wicket.fielder) + format_next(wicket.next_batter()))
   }
 
   text
 }
 
-fn format_next(next: Name?, nobody_in: Bool) -> Text {
-  if nobody_in { " nobody_in" } else { format_detail("next", next) }
+fn format_retirement(retirement: Retirement) -> Text {
+  out = if retirement.is_out { " out" } else { "" }
+  "retire {retirement.batter}{out}{format_next(retirement.next_batter())}"
+}
+
+fn format_next(next: NextBatter) -> Text {
+  match next {
+    :from_lineup => ""
+    :named(name) => " next={name}"
+    :nobody => " nobody_in"
+  }
 }
 
 // Returns " key=name", or nothing if there's no name.

@@ -2,7 +2,7 @@
 part proofs/renaming
 
 import ./checkpoint { Observation }
-import ./event { Ball, Event, Retirement, Wicket }
+import ./event { Ball, Event, NextBatter, Retirement, Wicket }
 import ./laws { Position, position_after }
 import ./name { Name }
 import ./replay { Card, Entry, Line }

@@ -2,7 +2,7 @@
 import ./batting { Batting, Crease, is_out, Standing }
 import ./bowling { Bowling }
 import ./checkpoint { Disagreement, Observation }
-import ./event { Ball, Event, Retirement, Runs }
+import ./event { Ball, Event, NextBatter, Retirement, Runs }
 import ./laws { opening, Position }
 import ./misfit { Misfit }
 import ./name { Name }
@@ -207,7 +207,7 @@ fn Score.bowl(edit self, ball: Ball) {
   @batting.face(ball)
   ends_over = @bowling.bowl(ball, takes_wicket)
   if takes_wicket and ball.wicket is some(wicket) {
-    @replace_batter(wicket.batter, :out(wicket, ball.bowler), wicket.next, wicket.nobody_in)
+    @replace_batter(wicket.batter, :out(wicket, ball.bowler), wicket.next_batter())
   }
 
   if ends_over { @batting.swap_strike() }
@@ -231,34 +231,27 @@ fn Score.retire(edit self, retirement: Retirement) {
 
   if not @batting.is_at_crease(retirement.batter) { return }
   standing: Standing = if retirement.is_out { :retired_out } else { :retired_hurt }
-  @replace_batter(retirement.batter, standing, retirement.next, retirement.nobody_in)
+  @replace_batter(retirement.batter, standing, retirement.next_batter())
 }
 
-fn Score.replace_batter(
-  edit self,
-  leaving: Name,
-  standing: Standing,
-  named: Name?,
-  nobody_in: Bool,
-) {
+fn Score.replace_batter(edit self, leaving: Name, standing: Standing, next: NextBatter) {
   proved require @batting.is_at_crease(leaving)
   proved require standing is not :not_out
 
   claim every was: Position {
-    if (old self).is_at(was) {
-      @is_at(was.after_leaving(leaving, standing.is_out(), named, nobody_in))
-    }
+    if (old self).is_at(was) { @is_at(was.after_leaving(leaving, next, standing.is_out())) }
   }
 
-  next: Name? = if nobody_in or @is_out_of_overs() {
-    none
-  } else if named is some(newcomer) and @batting.can_come_in(newcomer) {
-    newcomer
-  } else {
-    @batting.next_in_lineup()
-  }
+  @batting.leave(leaving, standing, @newcomer(next))
+}
 
-  @batting.leave(leaving, standing, next)
+fn Score.newcomer(self, next: NextBatter) -> Name? {
+  if @is_out_of_overs() { return none }
+  match next {
+    :from_lineup => @batting.next_in_lineup()
+    :named(name) => if @batting.can_come_in(name) { name } else { @batting.next_in_lineup() }
+    :nobody => none
+  }
 }
 
 fn Score.has_ended(self) -> Bool { @batting.crease is none or @is_out_of_overs() }

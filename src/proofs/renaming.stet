@@ -35,20 +35,15 @@ proof fn a_departure_is_mirrored(
   was: Position,
   now: Position,
   batter: Name,
+  next: NextBatter,
   is_out: Bool,
-  next: Name?,
-  nobody_in: Bool,
 ) {
-  require renaming.mirrors(was, now), batter != renaming.to, next != renaming.to
+  require renaming.mirrors(was, now), batter != renaming.to, next != :named(renaming.to)
 
+  spec renamed = if next is :named(name) { NextBatter.named(renaming.name(name)) } else { next }
   claim renaming.mirrors(
-    was.after_leaving(batter, is_out, next, nobody_in),
-    now.after_leaving(
-      renaming.name(batter),
-      is_out,
-      next.map(name => renaming.name(name)),
-      nobody_in,
-    ),
+    was.after_leaving(batter, next, is_out),
+    now.after_leaving(renaming.name(batter), renamed, is_out),
   )
 }
 
@@ -64,9 +59,8 @@ proof fn a_ball_is_mirrored(renaming: Renaming, was: Position, now: Position, ba
       was.after_delivery(ball),
       now.after_delivery(renaming.ball(ball)),
       wicket.batter,
-      true,
-      wicket.next,
-      wicket.nobody_in,
+      laws.next_after_wicket(wicket),
+      is_out: true,
     )
   }
 }
@@ -79,8 +73,9 @@ proof fn an_event_is_mirrored(renaming: Renaming, was: Position, now: Position, 
   if event is :ball(ball) {
     a_ball_is_mirrored(renaming, was, now, ball)
     a_ball_is_mirrored(renaming, was.crossed(), now.crossed(), ball)
-  } else if event is :retire(Retirement { batter, is_out, next, nobody_in }) {
-    a_departure_is_mirrored(renaming, was, now, batter, is_out, next, nobody_in)
+  } else if event is :retire(retirement) {
+    spec next = laws.next_after_retirement(retirement)
+    a_departure_is_mirrored(renaming, was, now, retirement.batter, next, retirement.is_out)
   }
 }
 
