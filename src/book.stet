@@ -1,11 +1,12 @@
 // One innings' scorebook. It holds only what was recorded, and every figure is replayed from that.
 import ./correction { Correction, Edit, start_of_innings }
+import ./entry { agree_on_order, are_unique, Entry, EntryId }
 import ./event { Event }
 import ./laws { all_fit, position_after }
 import ./name { Name }
 import ./rejection { Rejection }
 import ./renaming { a_card_is_mirrored, Renaming }
-import ./replay { Entry, EntryId, first_misfit, replay }
+import ./replay { first_misfit, replay }
 import ./revision { Revision }
 import ./setup { Lineup, Setup }
 
@@ -66,27 +67,6 @@ spec fn Book.has_unique_ids(self) -> Bool {
   @ids_used >= 0
     and are_unique(@entries, @ids_used)
     and if @correction is some(open) { are_unique(open.entries, @ids_used) }
-}
-
-// Whether the entries' ids all differ, and have been handed out. So none is `start_of_innings`.
-pub spec fn are_unique(entries: [Entry], ids_used: Int) -> Bool {
-  every later in 0..entries.size {
-    1 <= Int(entries[later].id) <= ids_used
-      and every earlier in 0..later { entries[earlier].id != entries[later].id }
-  }
-}
-
-// Whether the entries that are in both lists come in the same order in each.
-pub spec fn agree_on_order(one: [Entry], other: [Entry]) -> Bool {
-  every later in 0..one.size {
-    every earlier in 0..later {
-      every second in 0..other.size {
-        every first in 0..second {
-          not (other[first].id == one[later].id and other[second].id == one[earlier].id)
-        }
-      }
-    }
-  }
 }
 
 spec fn Book.keeps_order(self) -> Bool {

@@ -1,10 +1,11 @@
 // The commands that write. Each edits a draft of the State, which is discarded if it's rejected.
 import ./book { Book }
+import ./entry { Entry, EntryId }
 import ./name { Name }
 import ./protocol { Command }
 import ./record { Reason }
 import ./rejection { Rejection }
-import ./replay { Entry, EntryId, replay }
+import ./replay { replay }
 import ./report
 import ./state { State }
 

@@ -1,8 +1,8 @@
 // A scorer's working copy of an innings. Its entries needn't fit until it's committed.
+import ./entry { Entry, EntryId }
 import ./event { Event }
 import ./rejection { Rejection }
 import ./renaming { Renaming }
-import ./replay { Entry, EntryId }
 import ./setup { Lineup, Setup }
 
 // An insertion after this id goes before the first entry.

@@ -1,5 +1,5 @@
 // What a correction changed, with just enough to get the entries back as they were before it.
-import ./replay { Entry }
+import ./entry { Entry }
 
 // A difference is a list of these, from the start of the innings to its end. Each `at` is a
 // position in the entries as they were, so it's right once the changes before it are reverted.

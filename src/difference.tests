@@ -1,5 +1,5 @@
+import ./entry { EntryId }
 import ./event { Runs }
-import ./replay { EntryId }
 
 fn penalty(id: Int, runs: Runs = 0) -> Entry { Entry { id: EntryId(id), event: :penalty(runs) } }
 

@@ -1,8 +1,8 @@
 // What several modules' tests share.
 import ./book { Book }
+import ./entry { Entry, EntryId }
 import ./event { Event }
 import ./notation
-import ./replay { Entry, EntryId }
 import ./setup { Setup }
 
 pub const england = Setup { lineup: ["Cook", "Root", "Pope", "Stokes"] }

@@ -3,13 +3,13 @@
 part proofs/history
 
 import server/store
-import ./book { agree_on_order, are_unique, Book, max_entries }
+import ./book { Book, max_entries }
 import ./difference { boxed, contents, reverted, unboxed }
+import ./entry { agree_on_order, are_unique, Entry }
 import ./laws { all_fit }
 import ./name { Name }
 import ./record { Record }
 import ./rejection { Rejection }
-import ./replay { Entry }
 import ./revision { is_lineup_reversed, is_reversed, lineup_still_stands, Revision, still_stands }
 import ./setup { Lineup, Setup }
 

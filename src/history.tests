@@ -2,11 +2,11 @@
 // whole. Its events always fit, since src/model.tests covers those that don't.
 import random
 import ./commands
+import ./entry { EntryId }
 import ./event { Event }
 import ./helpers { england, respelt }
 import ./protocol { Command }
 import ./renaming { Renaming }
-import ./replay { EntryId }
 import ./state { State }
 import ./view { Section, View }
 

@@ -4,9 +4,9 @@
 part proofs/laws
 
 import ./checkpoint { Observation }
+import ./entry { Entry }
 import ./event { Ball, Event, NextBatter, Retirement, Wicket }
 import ./name { Name }
-import ./replay { Entry }
 import ./setup { Setup }
 
 // Where an innings stands between two events.

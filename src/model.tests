@@ -4,11 +4,12 @@ import random
 import ./batting { Batting }
 import ./book { Book }
 import ./bowling { Bowling }
+import ./entry { Entry, EntryId }
 import ./event { Ball, Dismissal, Event, Kind, Retirement, Wicket }
 import ./helpers { numbered, respelt }
 import ./name { Name }
 import ./renaming { Renaming }
-import ./replay { Card, Entry, EntryId, replay }
+import ./replay { Card, replay }
 import ./report { Row }
 import ./setup { Setup }
 import ./view { Section, View }

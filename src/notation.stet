@@ -1,12 +1,12 @@
 // Reads what a scorer writes, and writes an event back in the same words.
 import ./bowling { balls_per_over }
 import ./checkpoint { Checkpoint, Figure, max_figure, max_observations, Observation }
+import ./entry { EntryId }
 import ./event {
   Ball, Dismissal, Event, is_possible, Kind, max_runs, NextBatter, Retirement, Runs, Wicket,
 }
 import ./name { Name }
 import ./rejection { Rejection }
-import ./replay { EntryId }
 import ./setup { Lineup, max_batters, max_overs, OverLimit, Setup }
 
 pub fn parse_name(word: Str) -> Name {

@@ -1,12 +1,12 @@
 // Parses a line into a request. README.md describes the commands.
 import ./correction { Edit }
+import ./entry { EntryId }
 import ./event { Event }
 import ./name { Name }
 import ./notation { parse_event, parse_id, parse_name, parse_number, parse_setup }
 import ./record { max_reason_size, Reason }
 import ./rejection { Rejection }
 import ./renaming { Renaming }
-import ./replay { EntryId }
 import ./setup { Setup }
 import ./view { Section }
 

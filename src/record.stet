@@ -1,7 +1,8 @@
 // What's kept of a correction once it's committed.
 import ./book { Book }
 import ./difference { Change }
-import ./replay { Entry, replay }
+import ./entry { Entry }
+import ./replay { replay }
 import ./setup { Lineup, Setup }
 
 pub const max_reason_size = 200

@@ -1,7 +1,7 @@
 // Why a request was rejected. A rejected request changes nothing.
+import ./entry { EntryId }
 import ./misfit { Misfit }
 import ./name { Name }
-import ./replay { EntryId }
 
 pub type Rejection =
   | unknown_command

@@ -2,10 +2,11 @@
 part proofs/renaming
 
 import ./checkpoint { Observation }
+import ./entry { Entry }
 import ./event { Ball, Event, NextBatter, Retirement, Wicket }
 import ./laws { Position, position_after }
 import ./name { Name }
-import ./replay { Card, Entry, Line }
+import ./replay { Card, Line }
 import ./score { Score }
 import ./setup { Lineup, Setup }
 

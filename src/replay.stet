@@ -1,17 +1,13 @@
 // Replays an innings from its first ball. Every figure that anyone sees comes from here.
 import ./batting { is_out }
 import ./checkpoint { Disagreement }
+import ./entry { Entry, EntryId }
 import ./event { Event }
 import ./laws { all_fit, Position, position_after }
 import ./misfit { Misfit }
 import ./name { Name }
 import ./score { flags_just_what_is_wrong, Score }
 import ./setup { Setup }
-
-// An entry keeps its id however the entries around it change.
-pub type EntryId = distinct Int
-
-pub data Entry { id: EntryId, event: Event }
 
 // An entry, and what the replay made of it.
 pub data Line {

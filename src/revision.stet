@@ -1,11 +1,10 @@
 // An innings as it stood at one revision, and how to undo the correction that made it.
 part proofs/revision
 
-import ./book { agree_on_order, are_unique }
+import ./entry { agree_on_order, are_unique, Entry, EntryId }
 import ./event { Event }
 import ./name { Name }
 import ./rejection { Rejection }
-import ./replay { Entry, EntryId }
 import ./setup { Lineup, Setup }
 
 pub data Revision {

@@ -3,8 +3,8 @@
 part proofs/sheets
 
 import server/store
+import ./entry { Entry }
 import ./name { Name }
-import ./replay { Entry }
 
 const entries_per_sheet = 32
 

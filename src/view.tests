@@ -1,6 +1,6 @@
+import ./entry { EntryId }
 import ./helpers { book_of, event, numbered }
 import ./book { Cover }
-import ./replay { EntryId }
 import ./setup { Setup }
 
 fn sample() -> View {

@@ -1,0 +1,28 @@
+// An event with its id, and what proofs say of any list of those.
+import ./event { Event }
+
+// An entry keeps its id however the entries around it change.
+pub type EntryId = distinct Int
+
+pub data Entry { id: EntryId, event: Event }
+
+// Whether the entries' ids all differ, and have been handed out. So none is `start_of_innings`.
+pub spec fn are_unique(entries: [Entry], ids_used: Int) -> Bool {
+  every later in 0..entries.size {
+    1 <= Int(entries[later].id) <= ids_used
+      and every earlier in 0..later { entries[earlier].id != entries[later].id }
+  }
+}
+
+// Whether the entries that are in both lists come in the same order in each.
+pub spec fn agree_on_order(one: [Entry], other: [Entry]) -> Bool {
+  every later in 0..one.size {
+    every earlier in 0..later {
+      every second in 0..other.size {
+        every first in 0..second {
+          not (other[first].id == one[later].id and other[second].id == one[earlier].id)
+        }
+      }
+    }
+  }
+}
