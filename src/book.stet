@@ -7,8 +7,8 @@ import ./event { Event }
 import ./laws { all_fit, position_after }
 import ./name { Name }
 import ./rejection { Rejection }
-import ./renaming { a_card_is_mirrored, Renaming }
-import ./replay { first_misfit, replay }
+import ./renaming { Renaming }
+import ./replay { first_misfit }
 import ./revision { Revision }
 import ./setup { Lineup, Setup }
 
@@ -280,28 +280,6 @@ pub spec fn Book.is_renamed(self, was: Book, renaming: Renaming) -> Bool {
     and after.scorer == before.scorer
 }
 
-// **Renaming to a name that isn't in use** leaves the correction's card as it was, but for that
-// name. Nothing calls this code.
-pub fn a_new_name_changes_nothing_else(
-  edit book: Book,
-  scorer: Str,
-  renaming: Renaming,
-) -> ProofOnly<Bool> {
-  claim if succeeds and not (old book).correction_names(renaming.to) { result }
-
-  was = book.open_correction()
-  _ = book.rename(scorer, renaming)
-  now = book.open_correction()
-  (setup, new_setup) = (was.setup(book.setup), now.setup(book.setup))
-  before = replay(setup, was.entries)
-  after = replay(new_setup, now.entries)
-  prove if not (old book).correction_names(renaming.to) { renaming.keeps_card(before, after) } by {
-    a_card_is_mirrored(renaming, setup, was.entries, new_setup, now.entries, before, after)
-  }
-
-  proof_only(renaming.keeps_card(before, after))
-}
-
 // `previewed` is the revision at which the scorer checked the correction.
 pub fn Book.commit(edit self, scorer: Str, previewed: Int? = none) {
   // **A misfit blocks the commit,** and nothing else does but the limit on size, whose it is, or a
@@ -329,21 +307,6 @@ pub spec fn Book.can_commit(self, scorer: Str, previewed: Int?) -> Bool {
     and open.entries.size <= max_entries
     and (previewed is none or previewed == @revision)
     and all_fit(Setup { ..@setup, lineup: @corrected_lineup() }, open.entries)
-}
-
-// **A commit with its preview's revision publishes just what was previewed,** whatever is scored
-// live in between. Nothing calls this code.
-pub fn a_later_entry_is_never_published(edit book: Book, scorer: Str, live: [Event]) {
-  claim if succeeds { book.has_committed(old book) }
-
-  previewed = book.revision
-  for event in live {
-    invariant book.revision > previewed or identical(book, old book)
-
-    _ = book.add(event) catch _ {}
-  }
-
-  book.commit(scorer, previewed)
 }
 
 pub fn Book.abort(edit self, scorer: Str) {

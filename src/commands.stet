@@ -3,7 +3,6 @@ import ./book { Book }
 import ./entry { Entry, EntryId }
 import ./name { Name }
 import ./protocol { Command }
-import ./record { Reason }
 import ./rejection { Rejection }
 import ./replay { replay }
 import ./report
@@ -135,35 +134,6 @@ spec fn was_done(command: Command, scorer: Str, was: Book, now: Book) -> Bool {
     } else {
       now.revision == was.revision and now.entries == was.entries
     }
-}
-
-// **Undoing the latest revision, and committing,** gives the lineup and entries of the one before
-// it, and neither is refused. Nothing calls this code.
-pub fn an_undo_restores_the_revision_before(
-  edit state: State,
-  scorer: Str,
-  innings: Name,
-  reason: Reason?,
-) -> ProofOnly<Bool> fails nothing {
-  claim if (old state).is_valid() { result }
-
-  was = state.book(innings) catch _ { return proof_only(true) }
-  if was.correction is not none or not state.history.has(innings, was.revision) {
-    return proof_only(true)
-  }
-
-  spec before = state.history.entries_at(innings, was, was.revision - 1)
-  spec setup = state.history.setup_at(innings, was, was.revision - 1)
-  now = {
-    _ = run(edit state, scorer, innings, :undo(was.revision))
-    _ = state.book(innings)  // What's claimed of each command is in terms of the book between them.
-    _ = run(edit state, scorer, innings, :commit(reason, none))
-    state.book(innings)
-  } catch _ {
-    return proof_only(false)
-  }
-
-  proof_only(now.entries == before and now.setup == setup)
 }
 
 // This stops a ball from being added twice, by a retry or by two scorers who both saw it.

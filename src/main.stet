@@ -11,6 +11,7 @@ import server/saved_state
 import ./client { Client }
 import ./privacy
 import ./scorers
+import ./sequences
 import ./stand { Seats, Stand }
 import ./state { database }
 import ./talk
