@@ -87,7 +87,7 @@ pub spec fn Book.is_valid(self) -> Bool {
 // showing part of a correction. Its revision moves whenever its entries do.
 pub spec fn Book.follows(self, was: Book) -> Bool {
   @ids_used >= was.ids_used
-    and @revision - @earlier_revisions == was.revision - was.earlier_revisions
+    and @earliest_revision() == was.earliest_revision()
     and if @revision == was.revision {
       @setup == was.setup and @entries == was.entries
     } else {
@@ -130,10 +130,10 @@ pub fn Book.new(setup: Setup) -> Book {
 }
 
 // This is 0, unless the innings was saved before there was a history.
-pub fn Book.earliest_revision(self) -> Int { @revision - @earlier_revisions }
+pub spec fn Book.earliest_revision(self) -> Int { @revision - @earlier_revisions }
 
 pub spec fn Book.has_revision(self, number: Int) -> Bool {
-  @revision - @earlier_revisions <= number <= @revision
+  @earliest_revision() <= number <= @revision
 }
 
 // ## Scoring live

@@ -127,7 +127,7 @@ spec fn was_done(command: Command, scorer: Str, was: Book, now: Book) -> Bool {
     and (command is :commit(_, _) or now.setup == was.setup)
     and (command is :undo(_) | :rename(_) | :abort
       or now.corrected_lineup() == was.corrected_lineup())
-    and now.revision - now.earlier_revisions == was.revision - was.earlier_revisions
+    and now.earliest_revision() == was.earliest_revision()
     and now.ids_used == was.ids_used + (if uses_an_id { 1 } else { 0 })
     and if command is :add(_, _) | :commit(_, _) {
       now.revision == was.revision + 1

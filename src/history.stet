@@ -136,7 +136,7 @@ pub fn History.revision(self, innings: Name, book: Book, number: Int) -> Revisio
   claim succeeds == book.has_revision(number)
   claim if succeeds { @gives(innings, book, result) and result.number == number }
 
-  earliest = book.earliest_revision()
+  earliest = book.revision - book.earlier_revisions
   if not (earliest <= number <= book.revision) {
     fail Rejection.no_such_revision(earliest, book.revision)
   }

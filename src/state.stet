@@ -145,7 +145,7 @@ pub fn State.revision(self, innings: Name, number: Int) -> Revision {
         succeeds and result.number == number and @history.gives(innings, book, result)
       } else {
         fails :no_such_revision(earliest, latest)
-          and earliest == book.revision - book.earlier_revisions
+          and earliest == book.earliest_revision()
           and latest == book.revision
       }
     }
