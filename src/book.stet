@@ -2,7 +2,7 @@
 part cover
 
 import ./correction { Correction, Edit, start_of_innings }
-import ./entry { agree_on_order, are_unique, Entry, EntryId }
+import ./entry { agree_on_order, have_valid_ids, Entry, EntryId }
 import ./event { Event }
 import ./laws { all_fit, position_after }
 import ./name { Name }
@@ -45,14 +45,14 @@ pub type Book {
 
   // **No two entries share an id,** and an id is never handed out twice. `undo` has its own claim.
   claim every method except [undo] {
-    @ids_used >= old @ids_used and if (old self).has_unique_ids() { @has_unique_ids() }
+    @ids_used >= old @ids_used and if (old self).has_valid_ids() { @has_valid_ids() }
   }
 
   claim every method except [add, correct] { @ids_used == old @ids_used }
 
   // A correction never moves an entry past another.
   claim every method {
-    if (old self).has_unique_ids() and (old self).keeps_order() { @keeps_order() }
+    if (old self).has_valid_ids() and (old self).keeps_order() { @keeps_order() }
   }
 
   // A change that's rejected leaves the book as it was.
@@ -65,10 +65,10 @@ spec fn is_kept(book: Book, entry: Entry) -> Bool {
   book.entries.has(entry) and if book.correction is some(open) { open.entries.has(entry) }
 }
 
-spec fn Book.has_unique_ids(self) -> Bool {
+spec fn Book.has_valid_ids(self) -> Bool {
   @ids_used >= 0
-    and are_unique(@entries, @ids_used)
-    and if @correction is some(open) { are_unique(open.entries, @ids_used) }
+    and have_valid_ids(@entries, @ids_used)
+    and if @correction is some(open) { have_valid_ids(open.entries, @ids_used) }
 }
 
 spec fn Book.keeps_order(self) -> Bool {
@@ -77,10 +77,7 @@ spec fn Book.keeps_order(self) -> Bool {
 
 // What's true of every saved book (see `State.rules`).
 pub spec fn Book.is_valid(self) -> Bool {
-  all_fit(@setup, @entries)
-    and @entries.size <= max_entries
-    and @has_unique_ids()
-    and @keeps_order()
+  all_fit(@setup, @entries) and @entries.size <= max_entries and @has_valid_ids() and @keeps_order()
 }
 
 // Whether one change could have made this book from `was` without losing a committed entry, or
@@ -187,8 +184,8 @@ pub fn Book.begin(edit self, scorer: Str) {
 // none if no recorded correction made it.
 pub fn Book.undo(edit self, scorer: Str, number: Int, made: Revision?) {
   // The entries that come back have their own ids, which no others have.
-  claim if made is some(undone) and are_unique(undone.previous, @ids_used) {
-    if (old self).has_unique_ids() { @has_unique_ids() }
+  claim if made is some(undone) and have_valid_ids(undone.previous, @ids_used) {
+    if (old self).has_valid_ids() { @has_valid_ids() }
   }
 
   if @correction is some(open) { fail Rejection.being_corrected(open.scorer) }

@@ -6,12 +6,20 @@ pub type EntryId = distinct Int
 
 pub data Entry { id: EntryId, event: Event }
 
-// Whether the entries' ids all differ, and have been handed out. So none is `start_of_innings`.
-pub spec fn are_unique(entries: [Entry], ids_used: Int) -> Bool {
+pub spec fn has_id(entries: [Entry], id: EntryId) -> Bool {
+  any entry in entries { entry.id == id }
+}
+
+// Whether the entries' ids all differ.
+pub spec fn are_unique(entries: [Entry]) -> Bool {
   every later in 0..entries.size {
-    1 <= Int(entries[later].id) <= ids_used
-      and every earlier in 0..later { entries[earlier].id != entries[later].id }
+    every earlier in 0..later { entries[earlier].id != entries[later].id }
   }
+}
+
+// Whether the entries' ids all differ, and have been handed out. So none is `start_of_innings`.
+pub spec fn have_valid_ids(entries: [Entry], ids_used: Int) -> Bool {
+  are_unique(entries) and every entry in entries { 1 <= Int(entry.id) <= ids_used }
 }
 
 // Whether the entries that are in both lists come in the same order in each.

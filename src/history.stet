@@ -5,7 +5,7 @@ part proofs/history
 import server/store
 import ./book { Book, max_entries }
 import ./difference { boxed, contents, reverted, unboxed }
-import ./entry { agree_on_order, are_unique, Entry }
+import ./entry { agree_on_order, have_valid_ids, Entry }
 import ./laws { all_fit }
 import ./name { Name }
 import ./record { Record }
@@ -78,7 +78,7 @@ pub spec fn History.is_valid(self, innings: Name, book: Book) -> Bool {
     (if book.has_revision(number) {
       all_fit(@setup_at(innings, book, number), entries)
         and entries.size <= max_entries
-        and are_unique(entries, book.ids_used)
+        and have_valid_ids(entries, book.ids_used)
     })
       and if @record(innings, number) is not none {
         book.has_revision(number)

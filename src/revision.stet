@@ -1,7 +1,7 @@
 // An innings as it stood at one revision, and how to undo the correction that made it.
 part proofs/revision
 
-import ./entry { agree_on_order, are_unique, Entry, EntryId }
+import ./entry { agree_on_order, are_unique, Entry, EntryId, has_id }
 import ./event { Event }
 import ./name { Name }
 import ./rejection { Rejection }
@@ -14,6 +14,8 @@ pub data Revision {
   previous: List<Entry>,  // those of the revision before, or the same again for the earliest
   previous_setup: Setup,  // likewise
 }
+
+// ## What an undo promises
 
 // Whether each entry that a correction inserted, amended or removed is still as it left it.
 pub spec fn still_stands(before: [Entry], after: [Entry], latest: [Entry]) -> Bool {
@@ -29,109 +31,54 @@ pub spec fn is_reversed(before: [Entry], after: [Entry], latest: [Entry], undone
   }
 }
 
-spec fn Revision.has_unique_ids(self, ids_used: Int) -> Bool {
-  are_unique(@previous, ids_used) and are_unique(@entries, ids_used)
+spec fn come_from(entries: [Entry], one: [Entry], other: [Entry]) -> Bool {
+  every entry in entries { one.has(entry) or other.has(entry) }
 }
 
-spec fn has_id(entries: [Entry], id: EntryId) -> Bool {
-  any entry in entries { entry.id == id }
-}
+spec fn Revision.has_unique_ids(self) -> Bool { are_unique(@previous) and are_unique(@entries) }
 
 // Returns the latest entries with this revision's changes reversed, and all the others kept.
 pub fn Revision.undone_in(self, latest: [Entry]) -> List<Entry> {
-  // The ids stay unique.
-  claim every ids_used: Int {
-    if succeeds and are_unique(@previous, ids_used) and are_unique(latest, ids_used) {
-      are_unique(result, ids_used)
-    }
-  }
-
   // **An undo is refused just when it would overwrite a later change,** and otherwise loses none.
-  claim every ids_used: Int {
-    if @has_unique_ids(ids_used) and are_unique(latest, ids_used) {
-      succeeds == still_stands(@previous, @entries, latest)
-    }
-  }
+  spec is_unique = @has_unique_ids() and are_unique(latest)
+  claim if is_unique { succeeds == still_stands(@previous, @entries, latest) }
+  claim if succeeds and is_unique { is_reversed(@previous, @entries, latest, result) }
 
-  claim every ids_used: Int {
-    if succeeds and @has_unique_ids(ids_used) and are_unique(latest, ids_used) {
-      is_reversed(@previous, @entries, latest, result)
-    }
-  }
-
-  claim every ids_used: Int {
-    if succeeds and are_unique(latest, ids_used) { agree_on_order(latest, result) }
-  }
+  // **It makes up no entry,** doubles none, and moves none past another.
+  claim if succeeds { come_from(result, latest, @previous) }
+  claim if succeeds and are_unique(latest) { are_unique(result) and agree_on_order(latest, result) }
 
   // **If nothing has happened since,** it gives exactly the entries of the revision before.
-  claim every ids_used: Int {
-    if @has_unique_ids(ids_used) and agree_on_order(@previous, @entries) and latest == @entries {
-      succeeds and result == @previous
-    }
+  claim if @has_unique_ids() and agree_on_order(@previous, @entries) and latest == @entries {
+    succeeds and result == @previous
   }
 
   if @changed_since(latest).min() is some(id) { fail Rejection.changed_since(id) }
   kept = @without_insertions(latest)
   entries = @with_former_entries(kept)
-  prove every ids_used: Int {
-    if @has_unique_ids(ids_used) and are_unique(latest, ids_used) {
-      is_reversed(@previous, @entries, latest, entries)
-    }
-  } by {
-    restoring_reverses(self, latest, kept, entries, ids_used)
-  }
-
-  prove every ids_used: Int {
-    if are_unique(latest, ids_used) and agree_on_order(@previous, latest) {
-      agree_on_order(@previous, kept)
-    }
-  } by {
-    order_carries_over(@previous, latest, kept, ids_used)
-  }
-
-  prove if latest == @entries and agree_on_order(@previous, kept) { @left_just(kept) }
+  proof restoring_reverses(self, latest, kept, entries)
   entries
 }
 
+// ## The steps of an undo
+//
+// Their claims only help to prove the promises above, and are spelt out in proofs/revision.stet.
+
 // The entries that it inserted, amended or removed, and that aren't as it left them.
 fn Revision.changed_since(self, latest: [Entry]) -> List<EntryId> {
-  claim every ids_used: Int {
-    if @has_unique_ids(ids_used) and are_unique(latest, ids_used) {
-      result.is_empty() == still_stands(@previous, @entries, latest)
-    }
-  }
-
-  claim every entry in @previous {
-    if result.is_empty() { has_id(@entries, entry.id) or not has_id(latest, entry.id) }
-  }
+  claim @is_checked_against(latest, result)
 
   before = events_by_id(@previous)
   after = events_by_id(@entries)
   now = events_by_id(latest)
   changed = (before.keys() + after.keys()).filter(id => before.get(id) != after.get(id))
   moved = changed.filter(id => now.get(id) != after.get(id))
-  prove if moved.first() is some(id) {
-    before.get(id) != after.get(id) and now.get(id) != after.get(id)
-  }
-
-  prove every id: EntryId {
-    if before.get(id) != after.get(id) { changed.has(id) }
-  }
-
-  prove every id: EntryId {
-    if moved.is_empty() and before.get(id) != after.get(id) { now.get(id) == after.get(id) }
-  }
-
+  proof every_change_is_compared(before, after, now, changed, moved)
   moved
 }
 
 fn Revision.without_insertions(self, latest: [Entry]) -> List<Entry> {
   claim @is_without_insertions(latest, result)
-  claim every ids_used: Int {
-    if are_unique(latest, ids_used) {
-      are_unique(result, ids_used) and agree_on_order(latest, result)
-    }
-  }
 
   before = events_by_id(@previous)
   after = events_by_id(@entries)
@@ -140,50 +87,15 @@ fn Revision.without_insertions(self, latest: [Entry]) -> List<Entry> {
 
 // Gives the entries that it amended their former events, and brings back those that it removed.
 fn Revision.with_former_entries(self, kept: [Entry]) -> List<Entry> {
-  claim every ids_used: Int {
-    if are_unique(@previous, ids_used) and are_unique(kept, ids_used) {
-      are_unique(result, ids_used)
-    }
-  }
-
-  claim every ids_used: Int {
-    if are_unique(kept, ids_used) { agree_on_order(kept, result) }
-  }
-
-  spec is_unique = any ids_used: Int { @has_unique_ids(ids_used) and are_unique(kept, ids_used) }
-  claim if is_unique { @has_restored(@previous, kept, result) }
-  claim if is_unique and @left_just(kept) { result == @previous }
+  claim @is_restored(@previous.size, kept, result)
 
   after = events_by_id(@entries)
   var entries = copy kept
   var next = 0  // just after the nearest entry that preceded this one then, and is there now
   for done, entry in @previous {
-    invariant every ids_used: Int {
-      if are_unique(@previous, ids_used) and are_unique(kept, ids_used) {
-        are_unique(entries, ids_used)
-      }
-    }
+    invariant @is_restored(done, kept, entries) and if @left_just(kept) { next == done }
 
-    invariant every each in kept { has_id(entries, each.id) }
-    invariant every ids_used: Int {
-      if are_unique(kept, ids_used) { agree_on_order(kept, entries) }
-    }
-
-    invariant if is_unique { @has_restored(@previous[..done], kept, entries) }
-    invariant if is_unique and @left_just(kept) {
-      next == done and @is_rebuilt(done, kept, entries)
-    }
-
-    prove if is_unique and @left_just(kept) {
-      if after.has(entry.id) {
-        done < entries.size and entries[done].id == entry.id
-      } else {
-        not has_id(entries, entry.id)
-      }
-    } by {
-      the_next_entry_is_in_its_place(self, done, kept, entries)
-    }
-
+    proof the_next_entry_is_in_its_place(self, done, kept, entries)
     if entries.find_where(other => other.id == entry.id) is some(at) {
       if after.get(entry.id) != entry.event { entries[at] = entry }
       next = at + 1
@@ -197,13 +109,7 @@ fn Revision.with_former_entries(self, kept: [Entry]) -> List<Entry> {
 }
 
 fn events_by_id(entries: [Entry]) -> Map<EntryId, Event> {
-  claim every id: EntryId { result.has(id) == has_id(entries, id) }
-  claim every id, event in result { entries.has(Entry { id, event }) }
-  claim every ids_used: Int {
-    if are_unique(entries, ids_used) {
-      every entry in entries { result.get(entry.id) == entry.event }
-    }
-  }
+  claim is_index_of(entries, result)
 
   Map.of(entries, entry => (entry.id, entry.event))
 }
