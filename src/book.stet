@@ -4,7 +4,7 @@ part cover
 import ./correction { Correction, Edit, start_of_innings }
 import ./entry { agree_on_order, have_valid_ids, Entry, EntryId }
 import ./event { Event }
-import ./laws { all_fit, position_after }
+import ./innings { Innings }
 import ./name { Name }
 import ./rejection { Rejection }
 import ./renaming { Renaming }
@@ -16,8 +16,7 @@ import ./setup { Lineup, Setup }
 pub const max_entries = 5_000
 
 pub type Book {
-  pub readonly setup: Setup,
-  pub readonly entries: List<Entry> = [],   // what's committed, which is all that readers see
+  pub readonly committed: Innings,          // all that readers see
   pub readonly revision: Int = 0,           // counts each `add` and `commit`
   pub readonly earlier_revisions: Int = 0,  // how many the history can go back
   pub readonly correction: Correction? = none,
@@ -25,20 +24,20 @@ pub type Book {
 }
   // **Every committed entry fits.** A new book has none, and each method keeps it so.
   claim every method {
-    if all_fit(old @setup, old @entries) { all_fit(@setup, @entries) }
+    if (old @committed).fits() { @committed.fits() }
   }
 
   // **What readers see** changes only by live scoring, or by a whole correction at once.
   claim every method except [add, commit] {
-    @entries == old @entries and @revision == old @revision
+    @committed.entries == old @committed.entries and @revision == old @revision
   }
 
-  claim every method except [commit] { @setup == old @setup }
+  claim every method except [commit] { @committed.setup == old @committed.setup }
 
   // **No entry is lost,** or altered, except by an edit that names it or a player in it, or an undo
   // that reverses it.
   claim every method except [correct, rename, undo] {
-    every entry in old @entries {
+    every entry in old @committed.entries {
       if is_kept(old self, entry) { is_kept(self, entry) }
     }
   }
@@ -62,22 +61,25 @@ pub type Book {
 
 // Whether the entry is committed, and still will be whichever way an open correction ends.
 spec fn is_kept(book: Book, entry: Entry) -> Bool {
-  book.entries.has(entry) and if book.correction is some(open) { open.entries.has(entry) }
+  book.committed.entries.has(entry) and if book.correction is some(open) { open.entries.has(entry) }
 }
 
 spec fn Book.has_valid_ids(self) -> Bool {
   @ids_used >= 0
-    and have_valid_ids(@entries, @ids_used)
+    and have_valid_ids(@committed.entries, @ids_used)
     and if @correction is some(open) { have_valid_ids(open.entries, @ids_used) }
 }
 
 spec fn Book.keeps_order(self) -> Bool {
-  if @correction is some(open) { agree_on_order(@entries, open.entries) }
+  if @correction is some(open) { agree_on_order(@committed.entries, open.entries) }
 }
 
 // What's true of every saved book (see `State.rules`).
 pub spec fn Book.is_valid(self) -> Bool {
-  all_fit(@setup, @entries) and @entries.size <= max_entries and @has_valid_ids() and @keeps_order()
+  @committed.fits()
+    and @committed.entries.size <= max_entries
+    and @has_valid_ids()
+    and @keeps_order()
 }
 
 // Whether one change could have made this book from `was` without losing a committed entry, or
@@ -86,22 +88,29 @@ pub spec fn Book.follows(self, was: Book) -> Bool {
   @ids_used >= was.ids_used
     and @earliest_revision() == was.earliest_revision()
     and if @revision == was.revision {
-      @setup == was.setup and @entries == was.entries
+      @committed == was.committed
     } else {
       @revision == was.revision + 1
-        and (@has_committed(was) or (@entries.last() is some(entry) and @is_extended(was, entry)))
+        and (@has_committed(was)
+          or (@committed.entries.last() is some(entry) and @is_extended(was, entry)))
     }
 }
 
 // Whether what's committed is just the correction that `was` had open.
 pub spec fn Book.has_committed(self, was: Book) -> Bool {
-  was.correction?.entries == @entries
-    and @setup.lineup == was.corrected_lineup()
-    and @setup.over_limit == was.setup.over_limit
-    and @correction is none
+  was.corrected() == @committed and @correction is none
 }
 
-pub spec fn Book.corrected_lineup(self) -> Lineup { @correction?.lineup else @setup.lineup }
+// The innings as the open correction has it.
+pub spec fn Book.corrected(self) -> Innings? {
+  open = try @correction
+  setup = Setup { ..@committed.setup, lineup: @corrected_lineup() }
+  Innings { setup, entries: open.entries }
+}
+
+pub spec fn Book.corrected_lineup(self) -> Lineup {
+  @correction?.lineup else @committed.setup.lineup
+}
 
 // Whether it was a commit that made this book from `was`, given that it follows.
 pub spec fn Book.is_commit_of(self, was: Book) -> Bool {
@@ -110,20 +119,22 @@ pub spec fn Book.is_commit_of(self, was: Book) -> Bool {
 
 // Whether this is `was` with one more entry, at the end of both the innings and any correction.
 pub spec fn Book.is_extended(self, was: Book, entry: Entry) -> Bool {
-  @setup == was.setup and @entries == was.entries + [entry] and match was.correction {
-    some(open) => @correction is some(now)
-      and now.scorer == open.scorer
-      and now.lineup == open.lineup
-      and now.entries == open.entries + [entry]
-    none => @correction is none
-  }
+  @committed.setup == was.committed.setup
+    and @committed.entries == was.committed.entries + [entry]
+    and match was.correction {
+      some(open) => @correction is some(now)
+        and now.scorer == open.scorer
+        and now.lineup == open.lineup
+        and now.entries == open.entries + [entry]
+      none => @correction is none
+    }
 }
 
 pub fn Book.new(setup: Setup) -> Book {
-  claim result.setup == setup and result.entries.is_empty() and result.correction is none
+  claim result.committed == Innings { setup } and result.correction is none
   claim result.is_valid()
 
-  Book { setup }
+  Book { committed: Innings { setup } }
 }
 
 // This is 0, unless the innings was saved before there was a history.
@@ -143,12 +154,12 @@ pub fn Book.add(edit self, event: Event) -> EntryId {
   claim if succeeds { @revision == old @revision + 1 }
   claim succeeds == (old self).can_add(event)
 
-  if @entries.size >= max_entries { fail Rejection.too_many_entries(max_entries) }
+  if @committed.entries.size >= max_entries { fail Rejection.too_many_entries(max_entries) }
   entry = Entry { id: @next_id(), event }
-  entries = @entries + [entry]
-  if first_misfit(@setup, entries) is some((_, misfit)) { fail Rejection.misfit(misfit) }
+  extended = Innings { setup: @committed.setup, entries: @committed.entries + [entry] }
+  if first_misfit(extended) is some((_, misfit)) { fail Rejection.misfit(misfit) }
 
-  @entries = entries
+  @committed = extended
   if edit @correction is some(correction) { correction.keep(entry) }
   @revision += 1
   @earlier_revisions += 1
@@ -158,12 +169,12 @@ pub fn Book.add(edit self, event: Event) -> EntryId {
 
 // Whether there's room and it fits. An open correction has no say.
 pub spec fn Book.can_add(self, event: Event) -> Bool {
-  @entries.size < max_entries
-    and all_fit(@setup, @entries)
-    and position_after(@setup, @entries).allows(event)
+  @committed.entries.size < max_entries
+    and @committed.fits()
+    and @committed.last_position().allows(event)
 }
 
-pub fn Book.last_id(self) -> EntryId { @entries.last()?.id else start_of_innings }
+pub fn Book.last_id(self) -> EntryId { @committed.entries.last()?.id else start_of_innings }
 
 fn Book.next_id(self) -> EntryId { EntryId(@ids_used + 1) }
 
@@ -173,11 +184,11 @@ pub fn Book.begin(edit self, scorer: Str) {
   // A correction starts as a copy of what's committed, and never replaces one that's open.
   claim succeeds == (old @correction is none)
   claim if succeeds {
-    @is_corrected_by(scorer) and @correction?.entries == @entries
+    @is_corrected_by(scorer) and @correction?.entries == @committed.entries
   }
 
   if @correction is some(open) { fail Rejection.being_corrected(open.scorer) }
-  @correction = Correction { scorer, entries: @entries }
+  @correction = Correction { scorer, entries: @committed.entries }
 }
 
 // Begins a correction that reverses an earlier one. `made` is the revision with that number, or
@@ -190,8 +201,8 @@ pub fn Book.undo(edit self, scorer: Str, number: Int, made: Revision?) {
 
   if @correction is some(open) { fail Rejection.being_corrected(open.scorer) }
   revision = made else fail Rejection.no_such_record(number)
-  entries = revision.undone_in(@entries)
-  lineup = revision.lineup_undone_in(@setup.lineup)
+  entries = revision.undone_in(@committed.entries)
+  lineup = revision.lineup_undone_in(@committed.setup.lineup)
   @correction = Correction { scorer, entries, undoes: number, lineup }
 }
 
@@ -208,11 +219,11 @@ pub fn Book.correct(edit self, scorer: Str, change: Edit) -> EntryId {
     @ids_used == old @ids_used
   }
 
-  claim every entry in old @entries {
+  claim every entry in old @committed.entries {
     if is_kept(old self, entry) and change.target() != entry.id { is_kept(self, entry) }
   }
 
-  var correction = @correction_by(scorer)
+  var correction = copy @correction_by(scorer)
   is_insertion = change is :insert(_, _)
   if is_insertion and correction.entries.size >= max_entries {
     fail Rejection.too_many_entries(max_entries)
@@ -247,12 +258,12 @@ pub fn Book.rename(edit self, scorer: Str, renaming: Renaming) -> Int {
   // **Nobody in the correction has the old name** afterwards.
   claim if succeeds { not @correction_names(renaming.from) }
 
-  claim every entry in old @entries {
+  claim every entry in old @committed.entries {
     if is_kept(old self, entry) and not entry.event.names(renaming.from) { is_kept(self, entry) }
   }
 
-  var correction = @correction_by(scorer)
-  changed = correction.rename(renaming, @setup)
+  var correction = copy @correction_by(scorer)
+  changed = correction.rename(renaming, @committed.setup)
   @correction = correction
   changed
 }
@@ -266,15 +277,14 @@ pub spec fn Book.can_rename(self, scorer: Str, renaming: Renaming) -> Bool {
 
 // Whether a player in the open correction has this name.
 pub spec fn Book.correction_names(self, name: Name) -> Bool {
-  @correction is some(open)
-    and (@corrected_lineup().has(name) or any entry in open.entries { entry.event.names(name) })
+  @corrected() is some(corrected) and corrected.names(name)
 }
 
 pub spec fn Book.is_renamed(self, was: Book, renaming: Renaming) -> Bool {
-  was.correction is some(before)
-    and @correction is some(after)
-    and renaming.turns(before.setup(was.setup), before.entries, after.setup(@setup), after.entries)
-    and after.scorer == before.scorer
+  was.corrected() is some(before)
+    and @corrected() is some(after)
+    and renaming.turns(before, after)
+    and @correction?.scorer == was.correction?.scorer
 }
 
 // `previewed` is the revision at which the scorer checked the correction.
@@ -282,28 +292,27 @@ pub fn Book.commit(edit self, scorer: Str, previewed: Int? = none) {
   // **A misfit blocks the commit,** and nothing else does but the limit on size, whose it is, or a
   // preview of a revision that isn't the latest.
   claim succeeds == (old self).can_commit(scorer, previewed)
-  claim if succeeds { old @correction?.entries == @entries and @correction is none }
+  claim if succeeds {
+    old @correction?.entries == @committed.entries and @correction is none
+  }
 
-  correction = @correction_by(scorer)
-  setup = correction.setup(@setup)
-  entries = correction.entries
-  if entries.size > max_entries { fail Rejection.too_many_entries(max_entries) }
+  corrected = @correction_by(scorer).innings(@committed.setup)
+  if corrected.entries.size > max_entries { fail Rejection.too_many_entries(max_entries) }
   if previewed is some(number) and number != @revision { fail Rejection.not_latest(@revision) }
-  if first_misfit(setup, entries) is some((id, misfit)) { fail Rejection.blocked(id, misfit) }
+  if first_misfit(corrected) is some((id, misfit)) { fail Rejection.blocked(id, misfit) }
 
-  @setup = setup
-  @entries = entries
+  @committed = corrected
   @correction = none
   @revision += 1
   @earlier_revisions += 1
 }
 
 pub spec fn Book.can_commit(self, scorer: Str, previewed: Int?) -> Bool {
-  @correction is some(open)
-    and open.scorer == scorer
-    and open.entries.size <= max_entries
+  @is_corrected_by(scorer)
     and (previewed is none or previewed == @revision)
-    and all_fit(Setup { ..@setup, lineup: @corrected_lineup() }, open.entries)
+    and @corrected() is some(corrected)
+    and corrected.entries.size <= max_entries
+    and corrected.fits()
 }
 
 pub fn Book.abort(edit self, scorer: Str) {
@@ -325,13 +334,15 @@ pub fn Book.take_over(edit self, scorer: Str) {
   correction.scorer = scorer
 }
 
-pub fn Book.open_correction(self) -> Correction { @correction else fail Rejection.no_correction }
+pub fn Book.open_correction(self) -> read Correction {
+  @correction else fail Rejection.no_correction
+}
 
 pub spec fn Book.is_corrected_by(self, scorer: Str) -> Bool {
   @correction is some(open) and open.scorer == scorer
 }
 
-fn Book.correction_by(self, scorer: Str) -> Correction {
+fn Book.correction_by(self, scorer: Str) -> read Correction {
   correction = @open_correction()
   if correction.scorer != scorer { fail Rejection.being_corrected(correction.scorer) }
   correction

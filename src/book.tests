@@ -5,7 +5,7 @@ import ./helpers { book_of, england, event, maiden, numbered }
 // Sets the entries directly, since adding each would replay the innings thousands of times.
 fn book_of_wides(count: Size) -> Book {
   entries = numbered(List.filled(count, event("ball Starc 0 wide")))
-  Book { setup: england, entries, ids_used: count }
+  Book { committed: Innings { setup: england, entries }, ids_used: count }
 }
 
 test "an innings holds 5,000 entries" {
@@ -25,7 +25,7 @@ test "a full correction doesn't stop live scoring, but has to shrink before it's
   expect book.commit("ann", previewed: book.revision - 1) fails Rejection.too_many_entries(_)
   _ = book.correct("ann", :remove(EntryId(1)))
   book.commit("ann")
-  expect book.entries.size == 5_000
+  expect book.committed.entries.size == 5_000
 }
 
 // Returns a book of these events, with ann's correction open.
@@ -40,7 +40,7 @@ fn Book.amend(edit self, id: Int, text: Str) {
 }
 
 fn Book.written(self) -> List<Text> {
-  @entries.map(entry => "{entry.id} {format_event(entry.event)}")
+  @committed.entries.map(entry => "{entry.id} {format_event(entry.event)}")
 }
 
 test "edits take effect together, at the commit" {
@@ -79,7 +79,7 @@ test "an added ball that no longer fits blocks the commit until it's explained" 
 
   _ = book.correct("ann", :insert(EntryId(6), event(each("short_over", "ball Starc 0"))))
   book.commit("ann")
-  expect book.entries.size == 8
+  expect book.committed.entries.size == 8
 }
 
 test "a seventh ball fits once one of the first six is uncounted" {
@@ -90,7 +90,7 @@ test "a seventh ball fits once one of the first six is uncounted" {
   book.commit("ann")
   _ = book.add(event("ball Starc 4 faced=Cook"))
   _ = book.add(event("ball Lyon 0 faced=Root"))
-  starc = replay(england, book.entries).score.bowling.bowlers["Starc"]
+  starc = replay(book.committed).score.bowling.bowlers["Starc"]
   expect starc.balls == 6 and starc.runs == 4 and starc.maidens == 0
 }
 

@@ -98,7 +98,7 @@ spec fn is_allowed(command: Command, scorer: Str, book: Book) -> Bool {
   match command {
     :create(_) => false
     :add(event, after) => book.can_add(event)
-      and if after is some(id) { id == (book.entries.last()?.id else EntryId(0)) }
+      and if after is some(id) { id == (book.committed.entries.last()?.id else EntryId(0)) }
     :begin | :undo(_) => book.correction is none
     :correct(change) => book.can_correct(scorer, change)
     :rename(renaming) => book.can_rename(scorer, renaming)
@@ -113,7 +113,7 @@ spec fn was_done(command: Command, scorer: Str, was: Book, now: Book) -> Bool {
   has_its_effect = match command {
     :create(_) => false
     :add(event, _) => now.is_extended(was, Entry { id: new_id, event })
-    :begin => now.is_corrected_by(scorer) and now.correction?.entries == was.entries
+    :begin => now.is_corrected_by(scorer) and now.correction?.entries == was.committed.entries
     :undo(revision) => now.is_corrected_by(scorer) and now.correction?.undoes == revision
     :correct(change) => now.is_edited(was, change, change.target() else new_id)
     :rename(renaming) => now.is_renamed(was, renaming) and not now.correction_names(renaming.from)
@@ -124,7 +124,7 @@ spec fn was_done(command: Command, scorer: Str, was: Book, now: Book) -> Bool {
 
   uses_an_id = command is :add(_, _) | :correct(:insert(_, _))
   has_its_effect
-    and (command is :commit(_, _) or now.setup == was.setup)
+    and (command is :commit(_, _) or now.committed.setup == was.committed.setup)
     and (command is :undo(_) | :rename(_) | :abort
       or now.corrected_lineup() == was.corrected_lineup())
     and now.earliest_revision() == was.earliest_revision()
@@ -132,7 +132,7 @@ spec fn was_done(command: Command, scorer: Str, was: Book, now: Book) -> Bool {
     and if command is :add(_, _) | :commit(_, _) {
       now.revision == was.revision + 1
     } else {
-      now.revision == was.revision and now.entries == was.entries
+      now.revision == was.revision and now.committed.entries == was.committed.entries
     }
 }
 
@@ -141,9 +141,8 @@ fn check_is_last(book: Book, id: EntryId) {
   if book.last_id() != id { fail Rejection.not_last(book.last_id()) }
 }
 
-fn committed_summary(book: Book) -> Text { report.summary(replay(book.setup, book.entries)) }
+fn committed_summary(book: Book) -> Text { report.summary(replay(book.committed)) }
 
 fn corrected_summary(book: Book) -> Text {
-  correction = book.open_correction()
-  report.summary(replay(correction.setup(book.setup), correction.entries))
+  report.summary(replay(book.open_correction().innings(book.committed.setup)))
 }

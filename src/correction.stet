@@ -1,6 +1,7 @@
 // A scorer's working copy of an innings. Its entries needn't fit until it's committed.
 import ./entry { Entry, EntryId }
 import ./event { Event }
+import ./innings { Innings }
 import ./rejection { Rejection }
 import ./renaming { Renaming }
 import ./setup { Lineup, Setup }
@@ -52,8 +53,12 @@ pub data Correction {
   lineup: Lineup? = none,  // none while it goes by the committed one
 }
 
-// What its entries are replayed from.
-pub fn Correction.setup(self, committed: Setup) -> Setup {
+// The innings as it would be if this were committed.
+pub fn Correction.innings(self, committed: Setup) -> Innings {
+  Innings { setup: @setup(committed), entries: @entries }
+}
+
+fn Correction.setup(self, committed: Setup) -> Setup {
   Setup { ..committed, lineup: @lineup else committed.lineup }
 }
 

@@ -21,7 +21,7 @@ pub fn Book.cover(self) -> Cover {
   })
 
   Cover {
-    setup: @setup,
+    setup: @committed.setup,
     revision: @revision,
     ids_used: @ids_used,
     session,
@@ -41,8 +41,7 @@ pub fn Book.restore(cover: Cover, take entries: List<Entry>, take corrected: Lis
   }
 
   Book {
-    setup: cover.setup,
-    entries,
+    committed: Innings { setup: cover.setup, entries },
     revision: cover.revision,
     earlier_revisions: cover.earlier_revisions,
     correction,
@@ -51,5 +50,5 @@ pub fn Book.restore(cover: Cover, take entries: List<Entry>, take corrected: Lis
 }
 
 pub proof fn a_book_is_restored_as_it_was(book: Book) {
-  claim Book.restore(book.cover(), book.entries, book.corrected_entries()) == book
+  claim Book.restore(book.cover(), book.committed.entries, book.corrected_entries()) == book
 }

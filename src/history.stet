@@ -25,7 +25,7 @@ pub spec fn History.record(self, innings: Name, revision: Int) -> Record? {
 
 // The entries of one of a book's revisions.
 pub spec fn History.entries_at(self, innings: Name, book: Book, number: Int) -> [Entry] {
-  @rewound(innings, book.entries, book.revision, number)
+  @rewound(innings, book.committed.entries, book.revision, number)
 }
 
 spec fn History.rewound(
@@ -50,7 +50,10 @@ spec fn History.entries_before(self, innings: Name, revision: Int, entries: [Ent
 
 // The lineup and the limit of one of a book's revisions.
 pub spec fn History.setup_at(self, innings: Name, book: Book, number: Int) -> Setup {
-  Setup { ..book.setup, lineup: @rewound_lineup(innings, book.setup.lineup, book.revision, number) }
+  Setup {
+    ..book.committed.setup,
+    lineup: @rewound_lineup(innings, book.committed.setup.lineup, book.revision, number),
+  }
 }
 
 spec fn History.rewound_lineup(
@@ -116,8 +119,15 @@ pub fn History.add(edit self, innings: Name, revision: Int, take record: Record)
       }
     }
   } by {
-    later_records_are_ignored(old self, self, other, book.entries, book.revision, number)
-    later_lineups_are_ignored(old self, self, other, book.setup.lineup, book.revision, number)
+    later_records_are_ignored(old self, self, other, book.committed.entries, book.revision, number)
+    later_lineups_are_ignored(
+      old self,
+      self,
+      other,
+      book.committed.setup.lineup,
+      book.revision,
+      number,
+    )
   }
 
   @rows.insert((innings, revision), record)
@@ -141,7 +151,7 @@ pub fn History.revision(self, innings: Name, book: Book, number: Int) -> Revisio
     fail Rejection.no_such_revision(earliest, book.revision)
   }
 
-  var lineup: Lineup = book.setup.lineup, past = boxed(book.entries)
+  var lineup: Lineup = book.committed.setup.lineup, past = boxed(book.committed.entries)
   for earlier in reverse number..book.revision {
     invariant @rewound(innings, contents(past), earlier, number)
       == @entries_at(innings, book, number)
@@ -155,10 +165,10 @@ pub fn History.revision(self, innings: Name, book: Book, number: Int) -> Revisio
     @revert(innings, earlier + 1, edit lineup, edit past)
   }
 
-  setup = Setup { ..book.setup, lineup }
+  setup = Setup { ..book.committed.setup, lineup }
   entries = unboxed(past)
   if number > earliest { @revert(innings, number, edit lineup, edit past) }
-  previous_setup = Setup { ..book.setup, lineup }
+  previous_setup = Setup { ..book.committed.setup, lineup }
   Revision { setup, number, entries, previous: unboxed(past), previous_setup }
 }
 
@@ -182,12 +192,12 @@ pub spec fn History.can_undo(self, innings: Name, book: Book, number: Int) -> Bo
     and still_stands(
       @entries_at(innings, book, number - 1),
       @entries_at(innings, book, number),
-      book.entries,
+      book.committed.entries,
     )
     and lineup_still_stands(
       @setup_at(innings, book, number - 1).lineup,
       @setup_at(innings, book, number).lineup,
-      book.setup.lineup,
+      book.committed.setup.lineup,
     )
 }
 
@@ -197,8 +207,8 @@ pub spec fn History.is_undone(self, innings: Name, was: Book, number: Int, now: 
   former = @setup_at(innings, was, number - 1).lineup
   given = @setup_at(innings, was, number).lineup
   now.correction is some(open)
-    and is_reversed(before, @entries_at(innings, was, number), was.entries, open.entries)
-    and is_lineup_reversed(former, given, was.setup.lineup, now.corrected_lineup())
+    and is_reversed(before, @entries_at(innings, was, number), was.committed.entries, open.entries)
+    and is_lineup_reversed(former, given, was.committed.setup.lineup, now.corrected_lineup())
     and if number == was.revision { open.entries == before and now.corrected_lineup() == former }
 }
 

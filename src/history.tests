@@ -225,6 +225,6 @@ test "undoing the latest correction gives the entries of the revision before it"
 
   run(edit state, :undo(model.past.size - 1))
   run(edit state, :commit(none, none))
-  expect state.book("eng").entries == before
-  expect state.book("eng").setup.lineup == lineup
+  expect state.book("eng").committed.entries == before
+  expect state.book("eng").committed.setup.lineup == lineup
 }

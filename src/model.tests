@@ -7,6 +7,7 @@ import ./bowling { Bowling }
 import ./entry { Entry, EntryId }
 import ./event { Ball, Dismissal, Event, Kind, Retirement, Wicket }
 import ./helpers { numbered, respelt }
+import ./innings { Innings }
 import ./name { Name }
 import ./renaming { Renaming }
 import ./replay { Card, replay }
@@ -159,6 +160,8 @@ fn play(setup: Setup, entries: [Entry]) -> Model {
   model
 }
 
+fn play_committed(book: Book) -> Model { play(book.committed.setup, book.committed.entries) }
+
 // ## Comparing
 
 fn expect_same_figures(card: Card, model: Model) {
@@ -262,7 +265,8 @@ fn expect_pages_add_up(view: View, late_penalties: Int) {
 
 // A preview's entries needn't fit, so the model can't say where its innings ends.
 fn expect_preview_adds_up(book: Book, draft: [Entry]) {
-  late_penalties = replay(book.setup, draft).score.batting.late_penalties
+  card = replay(Innings { setup: book.committed.setup, entries: copy draft })
+  late_penalties = card.score.batting.late_penalties
   expect_pages_add_up(View.of_correction("eng", book), late_penalties)
 }
 
@@ -321,7 +325,7 @@ fn random_event(edit rng: random.Rng, model: Model) -> Event {
 data Lists { committed: List<Entry> = [], draft: List<Entry>? = none, ids_used: Int = 0 }
 
 fn add_at_random(edit rng: random.Rng, edit book: Book, edit lists: Lists) {
-  model = play(book.setup, lists.committed)
+  model = play(book.committed.setup, lists.committed)
   entry = Entry { id: EntryId(lists.ids_used + 1), event: random_event(edit rng, model) }
   if not model.fits(entry.event) {
     expect book.add(entry.event) fails :misfit(_)
@@ -342,7 +346,7 @@ fn correct_at_random(edit rng: random.Rng, edit book: Book, edit lists: Lists) {
 
   edit draft = lists.draft else panic("it has just begun")
   at = rng.below(draft.size + 1)
-  event = random_event(edit rng, play(book.setup, draft[..at]))
+  event = random_event(edit rng, play(book.committed.setup, draft[..at]))
   if at == draft.size or rng.below(3) == 0 {
     _ = book.correct("ann", :insert(draft[..at].last()?.id else EntryId(0), event))
     lists.ids_used += 1
@@ -357,7 +361,7 @@ fn correct_at_random(edit rng: random.Rng, edit book: Book, edit lists: Lists) {
 
 fn finish_correction(edit book: Book, edit lists: Lists) {
   draft = lists.draft.take() else return
-  if play(book.setup, draft).first_misfit is some(expected) {
+  if play(book.committed.setup, draft).first_misfit is some(expected) {
     expect book.commit("ann") fails :blocked(id, _) and id == expected
     book.abort("ann")
   } else {
@@ -376,13 +380,13 @@ test "a book agrees with the model" (seed: u64, has_limit: Bool) {
       else => add_at_random(edit rng, edit book, edit lists)
     }
 
-    expect book.entries == lists.committed and book.correction?.entries == lists.draft
+    expect book.committed.entries == lists.committed and book.correction?.entries == lists.draft
     if lists.draft is some(draft) { expect_preview_adds_up(book, draft) }
   }
 
-  model = play(book.setup, lists.committed)
+  model = play(book.committed.setup, lists.committed)
   late_penalties = model.penalties.filter(each => each.over is none).sum(each => each.runs)
-  expect_same_figures(replay(book.setup, book.entries), model)
+  expect_same_figures(replay(book.committed), model)
   expect_pages_add_up(View.of_committed("eng", book), late_penalties)
 }
 
@@ -405,7 +409,7 @@ test "nobody_in fits wherever its event would, and nobody comes in after it" (se
   var book = Book(Setup { lineup: batters, over_limit: pick(edit rng, [1, 2, 20]) })
   for _ in 0..30 {
     add_at_random(edit rng, edit book, edit lists)
-    model = play(book.setup, book.entries)
+    model = play_committed(book)
     drawn = random_event(edit rng, model)
     last = with_nobody_in(drawn) else continue
     var ended = copy book
@@ -415,12 +419,12 @@ test "nobody_in fits wherever its event would, and nobody comes in after it" (se
     }
 
     _ = ended.add(last)
-    var ended_lists = Lists { committed: ended.entries, ids_used: ended.ids_used }
+    var ended_lists = Lists { committed: ended.committed.entries, ids_used: ended.ids_used }
     for _ in 0..5 { add_at_random(edit rng, edit ended, edit ended_lists) }
-    card = replay(ended.setup, ended.entries)
+    card = replay(ended.committed)
     expect card.score.striker() is none and card.score.batting.batters.keys() == model.came_in
     expect card.score.batting.partnerships.size == model.stands.size
-    expect_same_figures(card, play(ended.setup, ended.entries))
+    expect_same_figures(card, play_committed(ended))
   }
 }
 
@@ -428,7 +432,7 @@ test "nobody_in fits wherever its event would, and nobody comes in after it" (se
 
 // Sets the entries directly, so that a misfit shows on the card.
 fn card_and_overs(setup: Setup, events: [Event]) -> List<Row> {
-  card = replay(setup, numbered(events))
+  card = replay(Innings { setup, entries: numbered(events) })
   report.card_rows(card) + report.over_rows(card)
 }
 
@@ -437,8 +441,8 @@ test "a fair seventh ball gives the same card and overs as an uncounted sixth" (
   var book = Book(Setup { lineup: batters, over_limit: pick(edit rng, [1, 2, 20]) })
   for _ in 0..30 {
     add_at_random(edit rng, edit book, edit lists)
-    events = book.entries.map(entry => entry.event)
-    model = play(book.setup, book.entries)
+    events = book.committed.entries.map(entry => entry.event)
+    model = play_committed(book)
     if events.last() is not some(:ball(_)) or model.counted() > 0 { continue }
     sixth = model.deliveries[model.deliveries.size - 1].ball
     if not counts(sixth) { continue }
@@ -452,8 +456,8 @@ test "a fair seventh ball gives the same card and overs as an uncounted sixth" (
         :ball(Ball { ..sixth, is_uncounted: true }),
         :ball(Ball { ..seventh, is_uncounted: false }),
       ]
-      expect card_and_overs(book.setup, events + [:ball(seventh)])
-        == card_and_overs(book.setup, corrected)
+      expect card_and_overs(book.committed.setup, events + [:ball(seventh)])
+        == card_and_overs(book.committed.setup, corrected)
     }
   }
 }
@@ -467,7 +471,7 @@ test "a swap fits exactly where a ball could follow, and gives that to the other
     (bowlers + ["Green"]).map(bowler => Event.ball(Ball { bowler, runs: 4, is_uncounted: true }))
   for _ in 0..30 {
     add_at_random(edit rng, edit book, edit lists)
-    score = replay(book.setup, book.entries).score
+    score = replay(book.committed).score
     next = balls.first_where(ball => score.misfit(ball) is none)
     expect (score.misfit(:swap) is none) == (next is not none)
 
@@ -477,7 +481,7 @@ test "a swap fits exactly where a ball could follow, and gives that to the other
     expect swapped.striker_for(ball) is some(other) and score.striker_for(ball) != other
   }
 
-  expect_same_figures(replay(book.setup, book.entries), play(book.setup, book.entries))
+  expect_same_figures(replay(book.committed), play_committed(book))
 }
 
 // ## Renaming
@@ -518,7 +522,11 @@ test "a renamed book agrees with the model, even if two players have become one"
   from = pick(edit rng, (batters + bowlers).filter(name => before.contains(name)))
   to = pick(edit rng, bowlers.filter(name => name != from))
   draft = respelt(book.corrected_entries(), from, to)
-  setup = Setup { ..book.setup, lineup: batters.map(name => if name == from { to } else { name }) }
+  setup = Setup {
+    ..book.committed.setup,
+    lineup: batters.map(name => if name == from { to } else { name }),
+  }
+
   _ = book.rename("ann", Renaming { from, to })
   expect book.corrected_entries() == draft and not previewed(book).contains(from)
 
@@ -527,6 +535,6 @@ test "a renamed book agrees with the model, even if two players have become one"
     expect book.commit("ann") fails :blocked(id, _) and id == expected
   } else {
     book.commit("ann")
-    expect_same_figures(replay(book.setup, book.entries), model)
+    expect_same_figures(replay(book.committed), model)
   }
 }

@@ -1,9 +1,9 @@
 // What's kept of a correction once it's committed.
 import ./book { Book }
 import ./difference { Change }
-import ./entry { Entry }
+import ./innings { Innings }
 import ./replay { replay }
-import ./setup { Lineup, Setup }
+import ./setup { Lineup }
 
 pub const max_reason_size = 200
 
@@ -23,19 +23,25 @@ pub data Record {
 
 // The record of the commit that made `now` from `was`.
 pub fn Record.new(was: Book, now: Book, scorer: Str, reason: Reason?) -> Record {
+  before = was.committed
+  after = now.committed
   Record {
     scorer,
     reason,
     undoes: was.correction?.undoes,
-    was: total_of(was.setup, was.entries),
-    now: total_of(now.setup, now.entries),
-    changes: difference.between(was.entries, now.entries),
-    former_lineup: if now.setup.lineup == was.setup.lineup { none } else { was.setup.lineup },
+    was: total_of(before),
+    now: total_of(after),
+    changes: difference.between(before.entries, after.entries),
+    former_lineup: if after.setup.lineup == before.setup.lineup {
+      none
+    } else {
+      before.setup.lineup
+    },
   }
 }
 
-fn total_of(setup: Setup, entries: [Entry]) -> Total {
-  batting = replay(setup, entries).score.batting
+fn total_of(innings: Innings) -> Total {
+  batting = replay(innings).score.batting
   Total { runs: batting.total, wickets: batting.wickets }
 }
 

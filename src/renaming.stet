@@ -4,11 +4,12 @@ part proofs/renaming
 import ./checkpoint { Observation }
 import ./entry { Entry }
 import ./event { Ball, Event, NextBatter, Retirement, Wicket }
-import ./laws { Position, position_after }
+import ./innings { Innings }
+import ./laws { Position }
 import ./name { Name }
 import ./replay { Card, Line }
 import ./score { Score }
-import ./setup { Lineup, Setup }
+import ./setup { Lineup }
 
 pub data Renaming { from: Name, to: Name } where from != to
 
@@ -73,17 +74,11 @@ fn Renaming.name(self, name: Name) -> Name {
 
 // ## A whole innings
 
-// Whether the second innings is the first renamed, with the same ids in the same order.
-pub spec fn Renaming.turns(
-  self,
-  setup: Setup,
-  entries: [Entry],
-  new_setup: Setup,
-  new_entries: [Entry],
-) -> Bool {
-  new_setup.lineup == setup.lineup.map(name => if name == @from { @to } else { name })
-    and new_setup.over_limit == setup.over_limit
-    and new_entries == entries.map(entry => Entry { id: entry.id, event: @event(entry.event) })
+// Whether `now` is `was` renamed, with the same ids in the same order.
+pub spec fn Renaming.turns(self, was: Innings, now: Innings) -> Bool {
+  now.setup.lineup == was.setup.lineup.map(name => if name == @from { @to } else { name })
+    and now.setup.over_limit == was.setup.over_limit
+    and now.entries == was.entries.map(entry => Entry { id: entry.id, event: @event(entry.event) })
 }
 
 // Whether two cards have the same figures, as far as laws.stet gives them, and the same entries fit

@@ -3,11 +3,11 @@ import ./batting { is_out }
 import ./checkpoint { Disagreement }
 import ./entry { Entry, EntryId }
 import ./event { Event }
-import ./laws { all_fit, Position, position_after }
+import ./innings { Innings }
+import ./laws { Position }
 import ./misfit { Misfit }
 import ./name { Name }
 import ./score { flags_just_what_is_wrong, Score }
-import ./setup { Setup }
 
 // An entry, and what the replay made of it.
 pub data Line {
@@ -23,17 +23,17 @@ pub data Line {
 
 pub data Card { score: Score, lines: List<Line> }
 
-pub fn replay(setup: Setup, entries: [Entry]) -> Card {
+pub fn replay(innings: Innings) -> Card {
   // Each entry has its line.
-  claim result.lines.size == entries.size
-  claim every i in 0..entries.size { result.lines[i].entry == entries[i] }
+  claim result.lines.size == innings.entries.size
+  claim every i in 0..innings.entries.size { result.lines[i].entry == innings.entries[i] }
 
   // **Each line is as the Laws have it,** given the entries before it, and so is the final score.
-  claim every i in 0..entries.size { result.lines[i].follows(position_after(setup, entries[..i])) }
-  claim result.score.is_at(position_after(setup, entries))
+  claim every i in 0..innings.entries.size { result.lines[i].follows(innings.position_before(i)) }
+  claim result.score.is_at(innings.last_position())
 
   // **Once an entry that fits has a batter out,** that batter faces no later ball.
-  claim every later in 0..entries.size {
+  claim every later in 0..innings.entries.size {
     every earlier in 0..later {
       if dismissed(result.lines[earlier]) is some(name) { result.lines[later].faced != name }
     }
@@ -41,11 +41,11 @@ pub fn replay(setup: Setup, entries: [Entry]) -> Card {
 
   claim every line in result.lines { has_its_striker(line) }
 
-  var score = Score(setup), lines = List<Line>()
-  for at, entry in entries {
-    invariant score.is_at(position_after(setup, entries[..at]))
+  var score = Score(innings.setup), lines = List<Line>()
+  for at, entry in innings.entries {
+    invariant score.is_at(innings.position_before(at))
     invariant lines.size == at
-    invariant every i in 0..at { lines[i].follows(position_after(setup, entries[..i])) }
+    invariant every i in 0..at { lines[i].follows(innings.position_before(i)) }
     invariant every line in lines {
       if dismissed(line) is some(name) { is_out(score.batting.batters, name) }
     }
@@ -141,11 +141,11 @@ fn play(edit score: Score, entry: Entry) -> Line {
 }
 
 // Returns the first entry that doesn't fit, and why.
-pub fn first_misfit(setup: Setup, entries: [Entry]) -> (EntryId, Misfit)? {
-  claim (result is none) == replay(setup, entries).lines.all(line => line.misfit is none)
-  claim (result is none) == all_fit(setup, entries)
+pub fn first_misfit(innings: Innings) -> (EntryId, Misfit)? {
+  claim (result is none) == replay(innings).lines.all(line => line.misfit is none)
+  claim (result is none) == innings.fits()
 
-  for line in replay(setup, entries).lines {
+  for line in replay(innings).lines {
     if line.misfit is some(misfit) { return (line.entry.id, misfit) }
   }
 

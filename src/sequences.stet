@@ -32,14 +32,13 @@ pub fn a_new_name_changes_nothing_else(
 ) -> ProofOnly<Bool> {
   claim if succeeds and not (old book).correction_names(renaming.to) { result }
 
-  was = book.open_correction()
+  was = book.open_correction().innings(book.committed.setup)
   _ = book.rename(scorer, renaming)
-  now = book.open_correction()
-  (setup, new_setup) = (was.setup(book.setup), now.setup(book.setup))
-  before = replay(setup, was.entries)
-  after = replay(new_setup, now.entries)
+  now = book.open_correction().innings(book.committed.setup)
+  before = replay(was)
+  after = replay(now)
   prove if not (old book).correction_names(renaming.to) { renaming.keeps_card(before, after) } by {
-    a_card_is_mirrored(renaming, setup, was.entries, new_setup, now.entries, before, after)
+    a_card_is_mirrored(renaming, was, now, before, after)
   }
 
   proof_only(renaming.keeps_card(before, after))
@@ -71,5 +70,5 @@ pub fn an_undo_restores_the_revision_before(
     return proof_only(false)
   }
 
-  proof_only(now.entries == before and now.setup == setup)
+  proof_only(now.committed.entries == before and now.committed.setup == setup)
 }

@@ -36,7 +36,7 @@ pub State is saved_state.Stored {
 // Whether this is the book that's saved for an innings.
 pub spec fn State.holds(self, innings: Name, book: Book) -> Bool {
   @covers.row(innings) == book.cover()
-    and @committed.entries(innings) == book.entries
+    and @committed.entries(innings) == book.committed.entries
     and if book.correction is some(open) { @corrected.entries(innings) == open.entries }
 }
 
@@ -121,8 +121,7 @@ pub fn State.committed_book(self, innings: Name) -> Book {
   claim every book: Book {
     if @holds(innings, book) {
       succeeds
-        and result.setup == book.setup
-        and result.entries == book.entries
+        and result.committed == book.committed
         and result.revision == book.revision
         and result.earlier_revisions == book.earlier_revisions
     }
@@ -252,7 +251,7 @@ fn State.save(edit self, innings: Name, book: Book) {
   }
 
   @covers.put(innings, book.cover())
-  @committed.save(innings, book.entries)
+  @committed.save(innings, book.committed.entries)
   @corrected.save(innings, book.corrected_entries())
 }
 

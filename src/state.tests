@@ -60,7 +60,7 @@ fn send(edit state: State, edit client: Client, line: Str) -> Text {
 // Three balls, a correction that made the first a six, and Ann's open one that removes the third.
 // It has only the fields and tables that were saved before there was a history.
 fn saved_without_history() -> State {
-  entries = book_of(["ball Starc 6", "ball Starc 0", "ball Starc 2"]).entries
+  entries = book_of(["ball Starc 6", "ball Starc 0", "ball Starc 2"]).committed.entries
   session = Session { scorer: "ann", added: 0 }
   var state = State {}
   state.covers.put("eng", Cover { setup: england, revision: 4, ids_used: 3, session })

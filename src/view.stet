@@ -1,6 +1,7 @@
 // A card as it stood at one moment. It's written out whole when it's opened, so its pages agree
 // with each other whatever happens to the book while a reader turns them.
 import ./book { Book }
+import ./innings { Innings }
 import ./name { Name }
 import ./rejection { Rejection }
 import ./replay { Card, replay }
@@ -21,25 +22,28 @@ pub type View {
 pub fn View.of_committed(innings: Name, book: Book) -> View {
   // **The card that a reader is served** is the replay of what's committed.
   claim before View.new(_, shown, changes) {
-    identical(shown, replay(book.setup, book.entries))
+    identical(shown, replay(book.committed))
       and changes.is_empty()
       and if book.is_valid() { shown.is_sound() }
   }
 
   claim last View.new returned view and identical(result, view)
 
-  card = replay(book.setup, book.entries)
+  card = replay(book.committed)
   View("innings={innings} revision={book.revision}", card, changes: [])
 }
 
 // The card as it stood then, with what had changed since the revision before.
 pub fn View.of_revision(innings: Name, revision: Revision) -> View {
   // **An earlier card** is the replay of that revision's entries, as it was when it was the latest.
-  claim before View.new(_, shown, _) { identical(shown, replay(revision.setup, revision.entries)) }
+  claim before View.new(_, shown, _) {
+    identical(shown, replay(Innings { setup: revision.setup, entries: revision.entries }))
+  }
+
   claim last View.new returned view and identical(result, view)
 
-  previous = replay(revision.previous_setup, revision.previous)
-  card = replay(revision.setup, revision.entries)
+  previous = replay(Innings { setup: revision.previous_setup, entries: revision.previous })
+  card = replay(Innings { setup: revision.setup, entries: revision.entries })
   title = "innings={innings} revision={revision.number}"
   View(title, card, changes: report.changes(previous, card))
 }
@@ -48,14 +52,14 @@ pub fn View.of_revision(innings: Name, revision: Revision) -> View {
 pub fn View.of_correction(innings: Name, book: Book) -> View {
   // **The card that a scorer previews** is the replay of what COMMIT would save.
   claim before View.new(_, shown, _) {
-    book.correction is some(open) and identical(shown, replay(open.setup(book.setup), open.entries))
+    book.corrected() is some(corrected) and identical(shown, replay(corrected))
   }
 
   claim if succeeds { last View.new returned view and identical(result, view) }
 
   correction = book.open_correction()
-  committed = replay(book.setup, book.entries)
-  corrected = replay(correction.setup(book.setup), correction.entries)
+  committed = replay(book.committed)
+  corrected = replay(correction.innings(book.committed.setup))
   title = "innings={innings} revision={book.revision} correction={correction.scorer}"
     + " added={correction.added}"
   View(title, corrected, changes: report.changes(committed, corrected))

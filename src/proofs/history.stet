@@ -74,7 +74,7 @@ pub proof fn an_extension_is_valid(
 ) {
   require before.is_valid(innings, was) and after.extends(before, innings, was, now)
   require was.is_valid() and now.is_valid() and now.follows(was)
-  require if now.is_commit_of(was) { agree_on_order(was.entries, now.entries) }
+  require if now.is_commit_of(was) { agree_on_order(was.committed.entries, now.committed.entries) }
 
   claim after.is_valid(innings, now)
 }

@@ -124,69 +124,52 @@ proof fn a_line_is_mirrored(
   the_same_checkpoints_agree(renaming, was, now, event)
 }
 
-spec fn Renaming.is_new_to(self, setup: Setup, entries: [Entry]) -> Bool {
-  not setup.lineup.has(@to) and every entry in entries { not entry.event.names(@to) }
-}
+proof fn an_innings_is_mirrored(renaming: Renaming, was: Innings, now: Innings, count: Int) {
+  require not was.names(renaming.to), renaming.turns(was, now), 0 <= count <= was.entries.size
 
-proof fn an_innings_is_mirrored(
-  renaming: Renaming,
-  setup: Setup,
-  entries: [Entry],
-  new_setup: Setup,
-  new_entries: [Entry],
-  count: Int,
-) {
-  require renaming.is_new_to(setup, entries), renaming.turns(setup, entries, new_setup, new_entries)
-  require 0 <= count <= entries.size
-
-  claim renaming.mirrors(
-    position_after(setup, entries[..count]),
-    position_after(new_setup, new_entries[..count]),
-  )
+  claim renaming.mirrors(was.position_before(count), now.position_before(count))
 
   if count > 0 {
-    an_innings_is_mirrored(renaming, setup, entries, new_setup, new_entries, count - 1)
-    laws.one_more_entry(setup, entries, count)
-    laws.one_more_entry(new_setup, new_entries, count)
+    an_innings_is_mirrored(renaming, was, now, count - 1)
+    laws.one_more_entry(was.setup, was.entries, count)
+    laws.one_more_entry(now.setup, now.entries, count)
     an_event_is_mirrored(
       renaming,
-      position_after(setup, entries[..count - 1]),
-      position_after(new_setup, new_entries[..count - 1]),
-      entries[count - 1].event,
+      was.position_before(count - 1),
+      now.position_before(count - 1),
+      was.entries[count - 1].event,
     )
   }
 }
 
 // What `replay` claims of its card.
-spec fn is_card_of(card: Card, setup: Setup, entries: [Entry]) -> Bool {
-  card.score.is_at(position_after(setup, entries))
-    and card.lines.size == entries.size
+spec fn is_card_of(card: Card, innings: Innings) -> Bool {
+  card.score.is_at(innings.last_position())
+    and card.lines.size == innings.entries.size
     and every at, line in card.lines {
-      line.entry == entries[at] and line.follows(position_after(setup, entries[..at]))
+      line.entry == innings.entries[at] and line.follows(innings.position_before(at))
     }
 }
 
 pub proof fn a_card_is_mirrored(
   renaming: Renaming,
-  setup: Setup,
-  entries: [Entry],
-  new_setup: Setup,
-  new_entries: [Entry],
+  was: Innings,
+  now: Innings,
   before: Card,
   after: Card,
 ) {
-  require renaming.is_new_to(setup, entries), renaming.turns(setup, entries, new_setup, new_entries)
-  require is_card_of(before, setup, entries), is_card_of(after, new_setup, new_entries)
+  require not was.names(renaming.to), renaming.turns(was, now)
+  require is_card_of(before, was), is_card_of(after, now)
 
   claim renaming.keeps_card(before, after)
 
-  an_innings_is_mirrored(renaming, setup, entries, new_setup, new_entries, entries.size)
+  an_innings_is_mirrored(renaming, was, now, was.entries.size)
   prove every at, line in before.lines { renaming.keeps_line(line, after.lines[at]) } by {
-    an_innings_is_mirrored(renaming, setup, entries, new_setup, new_entries, at)
+    an_innings_is_mirrored(renaming, was, now, at)
     a_line_is_mirrored(
       renaming,
-      position_after(setup, entries[..at]),
-      position_after(new_setup, new_entries[..at]),
+      was.position_before(at),
+      now.position_before(at),
       line,
       after.lines[at],
     )
