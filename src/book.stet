@@ -2,7 +2,7 @@
 part cover
 
 import ./correction { Correction, Edit, start_of_innings }
-import ./entry { agree_on_order, have_valid_ids, Entry, EntryId }
+import ./entry { agree_on_order, Entry, EntryId, have_valid_ids }
 import ./event { Event }
 import ./innings { Innings }
 import ./name { Name }
@@ -195,15 +195,14 @@ pub fn Book.begin(edit self, scorer: Str) {
 // none if no recorded correction made it.
 pub fn Book.undo(edit self, scorer: Str, number: Int, made: Revision?) {
   // The entries that come back have their own ids, which no others have.
-  claim if made is some(undone) and have_valid_ids(undone.previous, @ids_used) {
+  claim if made is some(earlier) and have_valid_ids(earlier.previous.entries, @ids_used) {
     if (old self).has_valid_ids() { @has_valid_ids() }
   }
 
   if @correction is some(open) { fail Rejection.being_corrected(open.scorer) }
   revision = made else fail Rejection.no_such_record(number)
-  entries = revision.undone_in(@committed.entries)
-  lineup = revision.lineup_undone_in(@committed.setup.lineup)
-  @correction = Correction { scorer, entries, undoes: number, lineup }
+  Innings { setup, entries } = revision.undone_in(@committed)
+  @correction = Correction { scorer, entries, undoes: number, lineup: setup.lineup }
 }
 
 // Returns the id of the entry that was inserted, amended or removed.

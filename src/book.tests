@@ -131,8 +131,8 @@ test "an abandoned insertion's id isn't used again" {
 test "an undo can bring back more than there's room for, and then has to shrink" {
   var book = book_of_wides(5_000)
   book.ids_used += 1
-  previous: List<Entry> = [Entry { id: EntryId(5_001), event: :swap }]
-  made = Revision { setup: england, number: 2, entries: [], previous, previous_setup: england }
+  previous = Innings { setup: england, entries: numbered([:swap], first_id: 5_001) }
+  made = Revision { number: 2, innings: Innings { setup: england }, previous }
   book.undo("ann", 2, made)
   expect book.commit("ann") fails Rejection.too_many_entries(_)
 

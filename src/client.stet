@@ -9,7 +9,6 @@ import ./commands
 import ./name { Name }
 import ./protocol { Command, Query, Request }
 import ./rejection { Rejection }
-import ./revision { Revision }
 import ./sheets { Sheets }
 import ./state { database, State }
 import ./view { lines_per_page, listing, View }
@@ -84,11 +83,8 @@ pub fn Client.answer(edit self, query: Query, state: State) -> Text {
     if query is :view_revision(innings, number) and state.holds(innings, book) {
       succeeds == book.has_revision(number)
         and if succeeds {
-          any shown: Revision {
-            shown.number == number
-              and state.history.gives(innings, book, shown)
-              and identical(@view, some(View.of_revision(innings, shown)))
-          }
+          shown = state.history.revision_at(innings, book, number)
+          identical(@view, some(View.of_revision(innings, shown)))
         }
     }
   }

@@ -206,10 +206,10 @@ test "every revision shows what it did as the latest, and each commit has its li
   expect state.history_after("eng", 0, 100) == model.past.filter_map(snapshot => snapshot.line)
   for number, snapshot in model.past {
     revision = state.revision("eng", number)
-    expect revision.setup.lineup == snapshot.lineup
-    expect revision.previous_setup.lineup == model.past[max(number - 1, 0)].lineup
-    expect revision.entries == snapshot.entries
-    expect revision.previous == model.past[max(number - 1, 0)].entries
+    expect revision.innings.setup.lineup == snapshot.lineup
+    expect revision.previous.setup.lineup == model.past[max(number - 1, 0)].lineup
+    expect revision.innings.entries == snapshot.entries
+    expect revision.previous.entries == model.past[max(number - 1, 0)].entries
     expect pages(View.of_revision("eng", revision)) == snapshot.pages
   }
 }

@@ -59,8 +59,7 @@ pub fn an_undo_restores_the_revision_before(
     return proof_only(true)
   }
 
-  spec before = state.history.entries_at(innings, was, was.revision - 1)
-  spec setup = state.history.setup_at(innings, was, was.revision - 1)
+  spec before = state.history.innings_at(innings, was, was.revision - 1)
   now = {
     _ = commands.run(edit state, scorer, innings, :undo(was.revision))
     _ = state.book(innings)  // What's claimed of each command is in terms of the book between them.
@@ -70,5 +69,5 @@ pub fn an_undo_restores_the_revision_before(
     return proof_only(false)
   }
 
-  proof_only(now.committed.entries == before and now.committed.setup == setup)
+  proof_only(now.committed == before)
 }

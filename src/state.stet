@@ -141,7 +141,7 @@ pub fn State.revision(self, innings: Name, number: Int) -> Revision {
   claim every book: Book {
     if @holds(innings, book) {
       if book.has_revision(number) {
-        succeeds and result.number == number and @history.gives(innings, book, result)
+        succeeds and identical(result, @history.revision_at(innings, book, number))
       } else {
         fails :no_such_revision(earliest, latest)
           and earliest == book.earliest_revision()

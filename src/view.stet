@@ -1,7 +1,6 @@
 // A card as it stood at one moment. It's written out whole when it's opened, so its pages agree
 // with each other whatever happens to the book while a reader turns them.
 import ./book { Book }
-import ./innings { Innings }
 import ./name { Name }
 import ./rejection { Rejection }
 import ./replay { Card, replay }
@@ -36,14 +35,11 @@ pub fn View.of_committed(innings: Name, book: Book) -> View {
 // The card as it stood then, with what had changed since the revision before.
 pub fn View.of_revision(innings: Name, revision: Revision) -> View {
   // **An earlier card** is the replay of that revision's entries, as it was when it was the latest.
-  claim before View.new(_, shown, _) {
-    identical(shown, replay(Innings { setup: revision.setup, entries: revision.entries }))
-  }
-
+  claim before View.new(_, shown, _) { identical(shown, replay(revision.innings)) }
   claim last View.new returned view and identical(result, view)
 
-  previous = replay(Innings { setup: revision.previous_setup, entries: revision.previous })
-  card = replay(Innings { setup: revision.setup, entries: revision.entries })
+  previous = replay(revision.previous)
+  card = replay(revision.innings)
   title = "innings={innings} revision={revision.number}"
   View(title, card, changes: report.changes(previous, card))
 }
