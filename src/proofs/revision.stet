@@ -128,9 +128,7 @@ proof fn restoring_reverses(made: Revision, latest: [Entry], kept: [Entry], entr
     are_entries_reversed(made.previous.entries, made.innings.entries, latest, entries)
   }
 
-  claim if are_unique(latest) { agree_on_order(latest, entries) } by {
-    order_carries_over(latest, kept, entries)
-  }
+  claim if are_unique(latest) { agree_on_order(latest, entries) }
 
   claim if made.has_unique_ids()
       and agree_on_order(made.previous.entries, latest)
@@ -138,7 +136,6 @@ proof fn restoring_reverses(made: Revision, latest: [Entry], kept: [Entry], entr
     entries == made.previous.entries
   } by {
     order_carries_over(made.previous.entries, latest, kept)
-    prove made.left_just(kept)
   }
 }
 
