@@ -219,6 +219,10 @@ fn Score.bowl_seventh(edit self, ball: Ball) {
     if (old self).is_at(was) { @is_at(was.crossed().after_ball(ball).crossed()) }
   }
 
+  claim if ball.wicket is some(fallen) and (old @batting).is_at_crease(fallen.batter) {
+    is_out(@batting.batters, fallen.batter)
+  }
+
   @batting.swap_strike()
   @bowl(ball)
   @batting.swap_strike()
