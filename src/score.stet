@@ -46,7 +46,10 @@ pub fn Score.crease(self) -> Crease? {
   if @is_out_of_overs() { none } else { @batting.crease }
 }
 
-pub fn Score.striker(self) -> Name? { @crease()?.striker }
+// This runs for every ball, so it doesn't go through `crease`, which copies both names.
+pub fn Score.striker(self) -> Name? {
+  if @has_ended() { none } else { @batting.crease?.striker }
+}
 
 // Whether the event is a ball of the over that has just ended, even if that was the innings' last.
 pub fn Score.is_seventh_ball(self, event: Event) -> Bool {
