@@ -63,6 +63,8 @@
 
 ### Corrections
 - An innings has one correction open at a time.
+- A correction that has 5,000 entries still takes in live ones, and then has to shrink before it's
+  committed.
 - An innings' lineup changes only in how the names are spelt.
 - A checkpoint stays between its neighbors, and is compared with the score at that point.
 - In a preview, an entry that doesn't fit still counts as far as it can. One that comes after the
@@ -85,17 +87,14 @@
 
 ### Requests and connections
 - Each request stands alone, so a `COMMIT` sent behind an edit goes ahead even if that was refused.
-- A name is one word of up to 40 bytes, without `=`, `:` or `,`. Case matters, except in a
-  command's first word. A number that's negative, or too large for 64 bits, gets `ERR bad`.
-- The limits are 100,000 innings, 5,000 entries in each, 2 to 22 batters, 1,000 overs for `overs=`,
-  99 runs in an event and 2,048 bytes in a line. A correction at the limit still takes in live
-  entries, and has to shrink before it's committed.
+- Case matters, except in a command's first word. A number that's negative, or too large for 64
+  bits, gets `ERR bad`.
 - The server closes a connection after a line that isn't a command (even a blank one), a line that's
   too long, a wrong token or `ERR down`. It also closes a reader's after 10 silent minutes, and a
   scorer's after two hours.
 - Each 512 KB of text on an open card counts as another of the readers' connections. A request that
   would pass their share gets `ERR down`, unless it signs in. A card is only counted once it's
   built, so a burst that runs the memory out gets resets instead.
-- Of the silent readers who could give way, those whose cards count for most go first, and then the
-  longest silent. A reader's silence begins once its last reply has been sent.
+- Silent readers give way only if that makes enough room. Those whose cards count for most go first,
+  and then the longest silent. A reader's silence begins once its last reply has been sent.
 - While a failing disk leaves a write in doubt, a scorer's reads get `ERR down` too.
